@@ -1,0 +1,17 @@
+# Notes
+
+## Open questions
+- **What do the files and the datagrams look like?** SPEC.md doesn't say. The timetable is GTFS, the
+  positions are CSV and the datagrams are text. README.md describes each.
+- **Should a bus be listed at the stop where its trip ends, or where it turns back?** It isn't, since
+  nobody can ride on from there. A terminal's sign shows departures.
+
+## Rules that must always hold
+1. A bus that has passed my stop is never listed there for that trip.
+2. A bus that will turn back before my stop is never listed there for that trip.
+3. An estimate from a stale position, or from the timetable alone, is never called live.
+4. One bus is never predicted at a later stop sooner than at an earlier one.
+5. Every route that's coming gets a row before any route gets two, and my sign never gets more rows
+   than it can show.
+6. Nobody can use the server to flood someone else: a reply is at most three times the size of its
+   request.
