@@ -1,0 +1,3 @@
+# Next Bus Signs
+
+A UDP server that tells bus stop signs what is coming.

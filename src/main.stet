@@ -1,0 +1,67 @@
+// Tells bus stop signs what is coming. README.md describes the options, the files and the protocol.
+import cli
+import io
+import net
+import serving
+import tasks
+import ./gtfs
+import ./protocol
+import ./timetable { Timetable }
+
+data Options is cli.Cli {
+  listen: net.Address,  // where signs send their requests
+  timetable: cli.File,  // the folder of the GTFS feed
+}
+
+data Datagram { sender: net.Peer, bytes: List<u8> }
+
+// Only a request gets a reply, so two servers can't be set answering each other.
+fn reply_to(datagram: [u8], schedule: Timetable) -> Text? {
+  request = try protocol.parse_request(datagram)
+  if not request.is_padded(datagram.size) { return protocol.refusal(request.tag, :needs_padding) }
+  if not schedule.stops.any(stop => stop.number == request.stop_number) {
+    return protocol.refusal(request.tag, :unknown_stop)
+  }
+
+  protocol.reply(request.tag)
+}
+
+fn next_datagram(socket: net.Socket) -> tasks.Next<Datagram> {
+  var bytes = List<u8>()
+  match Udp.receive(socket, edit bytes, protocol.max_request_bytes) {
+    :ok(_, sender) => :ok(Datagram { sender, bytes })
+    :refused | :timed_out => :not_yet
+    :closed | :canceled | :malformed => :done
+  }
+}
+
+// Returns true if it was canceled, and false if the socket failed.
+fn answer_signs(socket: net.Socket, schedule: Timetable) -> Bool {
+  tasks.workers<Datagram>(
+    limits: tasks.request_limits,
+    () => next_datagram(socket),
+    datagram => {
+      reply = reply_to(datagram.bytes, schedule) else return
+      _ = Udp.reply(socket, datagram.sender, reply)  // A sign that hears nothing asks again.
+    },
+  )
+  tasks.is_canceled()
+}
+
+// The exit code is 2 for a bad option or timetable, and 1 for any other failure.
+fn main() -> u8 {
+  options = cli.read<Options>("next-bus") catch e { return cli.report(e) }
+  schedule = gtfs.parse(gtfs.read_feed(options.timetable.path())) catch e {
+    return io.report(2, "next-bus: can't read the timetable: {e}")
+  }
+
+  _serving = serving.begin()
+  socket = net.listen_udp(options.listen.host, options.listen.port) catch e {
+    return io.report(1, "next-bus: {e}")
+  }
+
+  Console.line("ready")
+  was_told_to_stop =
+    tasks.cancel_when(() => answer_signs(socket, schedule), () => { _ = Signal.wait_for_term() })
+  if was_told_to_stop { 0 } else { io.report(1, "next-bus: the socket failed") }
+}

@@ -1,0 +1,61 @@
+// These tests run the real main on a simulated network, disk and clock.
+import server/scenarios { checkpoint, run_command, send_sigterm, udp_connect_to, write_bytes }
+
+with scenarios
+
+const stops = "stop_id,stop_code,stop_name,stop_lat,stop_lon\na,101,Alameda,19.0,-99.0\n"
+
+fn with_server(scenario: fn()) {
+  scenarios.run(
+    main,
+    settings: ["--listen", "127.0.0.1:8090", "--timetable", "gtfs"],
+    files: [("gtfs/stops.txt", stops)],
+    scenario,
+  )
+}
+
+fn send(sign: Str, datagram: Str) -> Text {
+  udp_connect_to(sign, scenarios.port)
+  write_bytes(sign, datagram, 100ms).bytes().utf8_lossy()
+}
+
+fn ask(stop_number: Str, rows: Int = 4) -> Text {
+  send("sign", "NEXT 7 {stop_number} {rows}".pad_end(30 * rows))
+}
+
+test "a sign is told whether its stop is known" {
+  with_server(() => {
+    expect ask("101") == "BUSES 7 0\n"
+    expect ask("999") == "ERROR 7 unknown-stop\n"
+  })
+}
+
+test "a request needs 30 bytes for each row" {
+  with_server(() => {
+    expect send("sign", "NEXT 7 101 2".pad_end(59)) == "ERROR 7 needs-padding\n"
+    expect send("sign", "NEXT 7 101 2".pad_end(60)).starts_with("BUSES 7 ")
+  })
+}
+
+test "a datagram that isn't a request gets no reply" {
+  with_server(() => {
+    expect send("sign", "ERROR 7 unknown-stop\n") == ""
+    expect send("sign", "NEXT 7 101 2".pad_end(1201)) == ""
+    expect ask("101").starts_with("BUSES 7 ")
+  })
+}
+
+test "the server stops when it's told to" {
+  with_server(() => {
+    since = checkpoint()
+    send_sigterm()
+    expect since.exit_codes() == [0] and checkpoint().at - since.at < 1000
+  })
+}
+
+test "the server doesn't start without a timetable" {
+  scenarios.run(main, autostart: false, () => {
+    outcome = run_command("--listen 127.0.0.1:8090 --timetable gtfs")
+    expect outcome.exit_code == 2 and outcome.stderr.contains("the file is missing")
+  })
+}

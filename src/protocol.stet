@@ -1,0 +1,35 @@
+// The datagrams that a sign sends and receives. README.md describes them.
+
+// A full reply has to fit in one packet, even over a tunnel.
+pub const max_rows = 16
+pub const max_request_bytes = 1200
+
+// A sender's address can be forged, so a request has to pay for its reply with bytes of its own.
+const request_bytes_per_row = 30
+
+pub type RowCount = Int where 0 <= it <= max_rows
+
+// The reply repeats `tag`, so that a sign can tell it from a late reply to an earlier request.
+pub data Request { tag: u16, stop_number: Text, rows: RowCount }
+
+pub table Refusal | word: Str {
+  unknown_stop    | "unknown-stop"
+  needs_padding   | "needs-padding"
+}
+
+pub fn parse_request(datagram: [u8]) -> Request? {
+  ["NEXT", tag, stop_number, rows] = (try datagram.utf8()).words().list() else return none
+  Request {
+    tag: try u16.of(try tag.parse_digits(10)),
+    stop_number,
+    rows: try RowCount.of(min(try rows.parse_digits(10), max_rows)),
+  }
+}
+
+pub fn Request.is_padded(self, datagram_size: Size) -> Bool {
+  datagram_size >= @rows * request_bytes_per_row
+}
+
+pub fn refusal(tag: u16, reason: Refusal) -> Text { "ERROR {tag} {reason.word}\n" }
+
+pub fn reply(tag: u16) -> Text { "BUSES {tag} 0\n" }
