@@ -23,7 +23,7 @@ fn reply_to(datagram: [u8], schedule: Timetable) -> Text? {
     return protocol.refusal(request.tag, :unknown_stop)
   }
 
-  protocol.reply(request.tag)
+  protocol.reply(request.tag, [])
 }
 
 fn next_datagram(socket: net.Socket) -> tasks.Next<Datagram> {

@@ -1,8 +1,11 @@
 // The datagrams that a sign sends and receives. README.md describes them.
+import ./board { Row }
 
 // A full reply has to fit in one packet, even over a tunnel.
 pub const max_rows = 16
 pub const max_request_bytes = 1200
+const max_route_bytes = 24
+const max_destination_bytes = 32
 
 // A sender's address can be forged, so a request has to pay for its reply with bytes of its own.
 const request_bytes_per_row = 30
@@ -32,4 +35,24 @@ pub fn Request.is_padded(self, datagram_size: Size) -> Bool {
 
 pub fn refusal(tag: u16, reason: Refusal) -> Text { "ERROR {tag} {reason.word}\n" }
 
-pub fn reply(tag: u16) -> Text { "BUSES {tag} 0\n" }
+// A tab or a line break in a name would shift the fields that follow it.
+fn field(name: Str, max_bytes: Size) -> Text {
+  var cleaned = ""
+  for char in name.chars {
+    cleaned.push_char(if char.is_unsafe_to_print() { ' ' } else { char })
+  }
+
+  cleaned.first_bytes(max_bytes)
+}
+
+fn line(row: Row) -> Text {
+  route = field(row.banner.route_name, max_route_bytes)
+  destination = field(row.banner.destination, max_destination_bytes)
+  "{route}\t{row.minutes}\t{row.basis.name}\t{destination}\n"
+}
+
+pub fn reply(tag: u16, rows: [Row]) -> Text {
+  var text = "BUSES {tag} {rows.size}\n"
+  for row in rows { text.add(line(row)) }
+  text
+}

@@ -1,0 +1,67 @@
+// Chooses what one sign shows, out of the buses that are coming to its stop.
+
+// A position that's older than this is stale.
+pub const freshness = 90s
+
+// A bus's clock may be this far ahead of the server's.
+pub const clock_tolerance = 10s
+
+// Signs show nothing that's further off than this.
+pub const horizon = 90m
+
+// What a bus shows on its front. Two routes may have the same name, but not the same id.
+pub data Banner { route_id: Text, route_name: Text, destination: Text }
+
+// `seen_at` is the time of the position that the estimate rests on, if there is one.
+pub data Arrival { banner: Frozen<Banner>, at: Moment, seen_at: Moment? }
+
+pub type Basis = live | stale | timetable
+
+pub type Minutes = Int where 0 <= it <= 90
+pub data Row { banner: Frozen<Banner>, minutes: Minutes, basis: Basis }
+
+pub fn is_fresh(seen_at: Moment, now: Moment) -> Bool {
+  -clock_tolerance <= now - seen_at <= freshness
+}
+
+// The label is chosen as the sign asks, so it stays honest however old the forecast is.
+fn Arrival.basis(self, now: Moment) -> Basis {
+  seen_at = @seen_at else return :timetable
+  if is_fresh(seen_at, now) { :live } else { :stale }
+}
+
+// Minutes are rounded down, since a rider would rather wait for the bus than miss it.
+fn Arrival.row(self, now: Moment) -> Row? {
+  claim if result is some(row) {
+    (row.basis is :live) == (@seen_at is some(seen_at) and -10s <= now - seen_at <= 90s)
+      and (row.basis is :timetable) == (@seen_at is none)
+  }
+
+  basis = @basis(now)
+  wait = @at - now
+
+  // An overdue bus has probably gone by, unless a fresh position says that it hasn't.
+  if wait > horizon or (wait < 0s and basis is not :live) { return none }
+  Row { banner: @banner, minutes: max(wait, 0s) / 1m, basis }
+}
+
+// Returns each route's first bus, soonest first, then each route's second bus, and so on.
+// `coming` is in order of arrival.
+fn share_rows(coming: [Row], room: Size) -> List<Row> {
+  var rows = List<Row>(), waiting = copy coming
+  while rows.size < room {
+    next = waiting.find_min_by(
+      row => rows.count(shown => shown.banner.route_id == row.banner.route_id)
+    ) else break
+    rows.push(waiting.remove(next))
+  }
+
+  rows
+}
+
+pub fn rows_for(arrivals: [Arrival], room: Size, now: Moment) -> List<Row> {
+  share_rows(
+    arrivals.sorted_by(arrival => arrival.at).filter_map(arrival => arrival.row(now)),
+    room,
+  )
+}
