@@ -1,5 +1,114 @@
 // Places and distances. The earth is taken to be flat over the length of a street.
 
+const meters_per_degree = 111_195.0
+
+// A point that's further than this from a course isn't on it.
+const max_offset = 100.0
+
+// Where a course passes a point twice, being 20 m further from the expected place counts as much as
+// being 1 m further from the street.
+const surprise_weight = 0.05
+
+pub type Meters = Int
 pub type Latitude = F64 where -90.0 <= it <= 90.0
 pub type Longitude = F64 where -180.0 <= it <= 180.0
 pub data Point { latitude: Latitude, longitude: Longitude }
+
+// Meters east and north of some point.
+data Offset { east: F64, north: F64 }
+
+fn Offset.dot(self, other: Offset) -> F64 { @east * other.east + @north * other.north }
+
+fn Offset.length(self) -> F64 { @dot(self).sqrt() }
+
+// A flat map of the streets around `center`.
+data LocalMap { center: Point, meters_per_degree_east: F64 }
+
+fn LocalMap.new(center: Point) -> LocalMap {
+  LocalMap {
+    center,
+    meters_per_degree_east: meters_per_degree * center.latitude.to_radians().cos(),
+  }
+}
+
+fn LocalMap.offset(self, point: Point) -> Offset {
+  Offset {
+    east: (point.longitude - @center.longitude) * @meters_per_degree_east,
+    north: (point.latitude - @center.latitude) * meters_per_degree,
+  }
+}
+
+fn whole_meters(length: F64) -> Meters {
+  length.round().to_int() else panic("a distance on earth is finite")
+}
+
+pub fn distance(from: Point, to: Point) -> Meters {
+  whole_meters(LocalMap(from).offset(to).length())
+}
+
+// The streets that a trip follows. A place on it is given by its distance from the start.
+pub type Course { corners: List<Corner> }
+
+data Corner { point: Point, along: Meters }
+
+pub fn Course.new(points: [Point]) -> Course {
+  var corners = List<Corner>(), along = 0
+  for index, point in points {
+    if index > 0 { along += distance(points[index - 1], point) }
+    corners.push(Corner { point, along })
+  }
+
+  Course { corners }
+}
+
+// The place of each point that the course was made from.
+pub fn Course.corner_places(self) -> List<Meters> { @corners.map(corner => corner.along) }
+
+// The part of a course to search, and the likeliest place in it.
+pub data Search { from: Meters = 0, to: Meters = Int.max_value(), expected: Meters }
+
+// Returns the place of `point` on the course, or none if it isn't near the part that's searched.
+pub fn Course.locate(self, point: Point, search: Search) -> Meters? {
+  claim if result is some(along) { search.from <= along <= search.to }
+
+  map = LocalMap(point)
+  var best: Meters? = none, best_score = F64.infinity()
+  for index in 1..@corners.size {
+    start = @corners[index - 1]
+    end = @corners[index]
+    low = max(start.along, search.from)
+    high = min(end.along, search.to)
+    if low > high { continue }
+
+    street = Street.new(map, start, end)
+    along = street.nearest_place().clamp(low, high)
+    offset = street.offset_at(along).length()
+    score = offset + surprise_weight * F64((along - search.expected).abs())
+    if offset <= max_offset and score < best_score { (best, best_score) = (along, score) }
+  }
+
+  best
+}
+
+// A straight piece of a course, as seen from the center of a map. `step` is one meter of it.
+data Street { along: Meters, start: Offset, step: Offset }
+
+fn Street.new(map: LocalMap, from: Corner, to: Corner) -> Street {
+  start = map.offset(from.point)
+  end = map.offset(to.point)
+  length = F64(max(to.along - from.along, 1))  // A feed may repeat a point.
+  step = Offset {
+    east: (end.east - start.east) / length,
+    north: (end.north - start.north) / length,
+  }
+
+  Street { along: from.along, start, step }
+}
+
+// The result may be beyond either end of the street.
+fn Street.nearest_place(self) -> Meters { @along - whole_meters(@start.dot(@step)) }
+
+fn Street.offset_at(self, along: Meters) -> Offset {
+  steps = F64(along - @along)
+  Offset { east: @start.east + steps * @step.east, north: @start.north + steps * @step.north }
+}
