@@ -1,10 +1,15 @@
 // Reads a timetable from the files of a GTFS feed. A feed that contradicts itself is refused.
+import arrays
 import csv
 import io
+import time { Date }
+import tzdata
+import zone { Zone }
+import ./calendar { Service, WeeklyPattern }
 import ./geometry { Latitude, Longitude, Point }
 import ./timetable { Stop, StopIndex, Timetable }
 
-const file_names: List<Text> = ["stops.txt"]
+const file_names: List<Text> = ["agency.txt", "calendar.txt", "calendar_dates.txt", "stops.txt"]
 
 // The text of each file that the feed has, by its name.
 pub type Feed = Map<Text, Text>
@@ -30,7 +35,8 @@ pub fn read_feed(folder: Path) -> Feed {
 }
 
 pub fn parse(feed: Feed) -> Timetable fails InvalidFeed {
-  Timetable { stops: parse_stops(feed).values() }
+  _ = parse_services(feed)
+  Timetable { zone: parse_zone(feed), stops: parse_stops(feed).values() }
 }
 
 // `optional` lists the columns that the file may lack.
@@ -60,6 +66,80 @@ fn each_row<Row: csv.Csv + Owned>(
 fn add_new<T>(edit known: Map<Text, T>, id: Str, take value: T) fails InvalidRow {
   if known.has(id) { fail InvalidRow { problem: "{id} is listed twice" } }
   known[id] = value
+}
+
+data AgencyRow is csv.Csv { agency_timezone: Text }
+
+// GTFS requires all of a feed's agencies to be in the same zone.
+fn parse_zone(feed: Feed) -> Zone {
+  var found: Zone? = none
+  each_row<AgencyRow>(feed, "agency.txt", [], row => {
+    found = tzdata.load(row.agency_timezone)
+      else fail InvalidRow { problem: "{row.agency_timezone} isn't a time zone" }
+  })
+
+  found else fail InvalidFeed { file: "agency.txt", problem: "there's no agency" }
+}
+
+type Flag = Int where 0 <= it <= 1
+
+data CalendarRow is csv.Csv {
+  service_id: Text,
+  monday: Flag,
+  tuesday: Flag,
+  wednesday: Flag,
+  thursday: Flag,
+  friday: Flag,
+  saturday: Flag,
+  sunday: Flag,
+  start_date: Text,
+  end_date: Text,
+}
+
+// 1 adds the date to the service, and 2 removes it.
+type ExceptionType = Int where 1 <= it <= 2
+data CalendarDateRow is csv.Csv { service_id: Text, date: Text, exception_type: ExceptionType }
+
+fn parse_date(text: Str) -> Date fails InvalidRow {
+  if text.size == 8 and text.parse_digits(10) is some(digits) {
+    if Date.of(digits / 10_000, digits / 100 % 100, digits % 100) is some(date) { return date }
+  }
+
+  fail InvalidRow { problem: "{text} isn't a date" }
+}
+
+// A feed may have either of the two files, or both.
+fn parse_services(feed: Feed) -> Map<Text, Service> {
+  var services = Map<Text, Service>()
+  if feed.has("calendar.txt") {
+    each_row<CalendarRow>(feed, "calendar.txt", [], row => {
+      flags = [
+        row.monday,
+        row.tuesday,
+        row.wednesday,
+        row.thursday,
+        row.friday,
+        row.saturday,
+        row.sunday,
+      ]
+      pattern = WeeklyPattern {
+        weekdays: arrays.map(flags, flag => flag == 1),
+        first: parse_date(row.start_date),
+        last: parse_date(row.end_date),
+      }
+
+      add_new(edit services, row.service_id, Service { pattern })
+    })
+  }
+
+  if feed.has("calendar_dates.txt") {
+    each_row<CalendarDateRow>(feed, "calendar_dates.txt", [], row => {
+      edit service = services.get_or_insert(row.service_id, Service {})
+      service.exceptions[parse_date(row.date)] = row.exception_type == 1
+    })
+  }
+
+  services
 }
 
 data StopRow is csv.Csv {

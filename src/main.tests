@@ -9,7 +9,7 @@ fn with_server(scenario: fn()) {
   scenarios.run(
     main,
     settings: ["--listen", "127.0.0.1:8090", "--timetable", "gtfs"],
-    files: [("gtfs/stops.txt", stops)],
+    files: [("gtfs/stops.txt", stops), ("gtfs/agency.txt", "agency_timezone\nUTC\n")],
     scenario,
   )
 }

@@ -1,0 +1,37 @@
+// The days on which trips run, and when those days begin.
+import time { Date }
+import zone { LocalTime, Zone }
+
+// A trip's times count from the start of its service day, and may run on into the next day.
+pub const max_trip_time = 48h
+
+const noon = time.TimeOfDay { hour: 12, minute: 0, second: 0, ms: 0 }
+
+// `weekdays` begins with Monday.
+pub data WeeklyPattern { weekdays: [Bool; 7], first: Date, last: Date }
+
+// `exceptions` says whether the service runs on a date, whatever the pattern says.
+pub data Service { pattern: WeeklyPattern? = none, exceptions: Map<Date, Bool> = Map() }
+
+pub fn Service.runs_on(self, date: Date) -> Bool {
+  if @exceptions.get(date) is some(runs) { return runs }
+  pattern = @pattern else return false
+  pattern.first <= date <= pattern.last and pattern.weekdays[date.weekday() - 1]
+}
+
+pub data ServiceDay { date: Date, start: Moment }
+
+// GTFS counts from 12 hours before noon, which isn't midnight on a day when the clocks change.
+fn ServiceDay.new(date: Date, city: Zone) -> ServiceDay {
+  midday = match city.to_moment(LocalTime { date, time: noon }) {
+    :unique(moment) | :ambiguous(moment, _) | :skipped(_, moment) => moment
+  }
+
+  ServiceDay { date, start: midday - 12h }
+}
+
+// Returns, in order, each day that may have a trip within a few hours of `now`.
+pub fn service_days_around(now: Moment, city: Zone) -> List<ServiceDay> {
+  today = city.to_local(now).date
+  [-2, -1, 0, 1].filter_map(days => today.plus_days(days)).map(date => ServiceDay(date, city))
+}
