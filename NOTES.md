@@ -3,6 +3,8 @@
 ## Open questions
 - **What do the files and the datagrams look like?** SPEC.md doesn't say. The timetable is GTFS, the
   positions are CSV and the datagrams are text. README.md describes each.
+- **Does the city plan any route by headway alone?** A feed with rows in frequencies.txt is refused,
+  so each departure has to be written out as a trip.
 - **Should a bus be listed at the stop where its trip ends, or where it turns back?** It isn't, since
   nobody can ride on from there. A terminal's sign shows departures.
 

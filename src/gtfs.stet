@@ -1,15 +1,22 @@
 // Reads a timetable from the files of a GTFS feed. A feed that contradicts itself is refused.
 import arrays
+
+part gtfs_trips
+
 import csv
 import io
 import time { Date }
 import tzdata
 import zone { Zone }
+import ./board { Banner }
 import ./calendar { Service, WeeklyPattern }
-import ./geometry { Latitude, Longitude, Point }
-import ./timetable { Stop, StopIndex, Timetable }
+import ./geometry { Course, Latitude, Longitude, Meters, Point }
+import ./timetable { Block, Call, Stop, StopIndex, Timetable, Trip }
 
-const file_names: List<Text> = ["agency.txt", "calendar.txt", "calendar_dates.txt", "stops.txt"]
+const file_names: List<Text> = [
+  "agency.txt", "calendar.txt", "calendar_dates.txt", "frequencies.txt", "routes.txt",
+  "stop_times.txt", "stops.txt", "trips.txt",
+]
 
 // The text of each file that the feed has, by its name.
 pub type Feed = Map<Text, Text>
@@ -35,8 +42,20 @@ pub fn read_feed(folder: Path) -> Feed {
 }
 
 pub fn parse(feed: Feed) -> Timetable fails InvalidFeed {
-  _ = parse_services(feed)
-  Timetable { zone: parse_zone(feed), stops: parse_stops(feed).values() }
+  refuse_frequencies(feed)
+  stops = parse_stops(feed).values()
+  (trips, blocks) = parse_trips(feed, stops)
+  Timetable { zone: parse_zone(feed), stops, trips, blocks }
+}
+
+data FrequencyRow is csv.Csv { trip_id: Text }
+
+// Such a trip's stop times are only a template, and would put buses on the signs that don't exist.
+fn refuse_frequencies(feed: Feed) {
+  if not feed.has("frequencies.txt") { return }
+  each_row<FrequencyRow>(feed, "frequencies.txt", [], row => {
+    fail InvalidRow { problem: "each departure of {row.trip_id} has to be a trip of its own" }
+  })
 }
 
 // `optional` lists the columns that the file may lack.

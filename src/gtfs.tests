@@ -1,3 +1,5 @@
+import ./town { TestTrip }
+
 const week =
   "service_id,monday,tuesday,wednesday,thursday,friday,saturday,sunday,start_date,end_date"
 
@@ -21,4 +23,57 @@ test "a stop's number is its code, or else its id, and a station isn't a stop" {
   text = "stop_id,stop_code,stop_name,stop_lat,stop_lon,location_type\na,7,A,19,-99,\nb,,B,19,-99,0\nc,,C,,,3\n"
   expect parse_stops(Map.of_pairs([("stops.txt", text)])).map((_, stop) => stop.number)
     == ["7", "b"]
+}
+
+const stop_times_header = "trip_id,stop_sequence,stop_id,arrival_time,departure_time"
+
+// The town's feed, with one trip named t, and one file replaced.
+fn feed_with(file: Str, text: Str) -> Feed {
+  var feed = town.feed([TestTrip { id: "t", start: 0, stops: "e0 e1" }])
+  feed[file] = text
+  feed
+}
+
+fn problem_with(file: Str, text: Str) -> Text {
+  _ = parse(feed_with(file, text)) catch e { return "{e}" }
+  "none"
+}
+
+test "stops are put in sequence, and one without a time gets it by distance" {
+  rows = "t,30,e4,25:08:00,25:20:00\nt,10,e0,24:50:00,25:00:00\nt,20,e1,,\n"
+  trip = parse(feed_with("stop_times.txt", "{stop_times_header}\n{rows}")).blocks[0][0]
+  expect trip.calls.map(call => (call.place, call.time))
+    == [(0, 25h), (1000, 25h + 2m), (4000, 25h + 8m)]
+  expect trip.banner.route_name == "R1" and trip.banner.destination == "Calle e4"
+}
+
+test "a block has its trips in order, and a trip with no block is by itself" {
+  blocks = parse(town.feed(town.trips.reversed())).blocks
+  expect blocks.map(block => block.map(trip => trip.id))
+    == [["out", "back", "again"], ["north"], ["follower"]]
+}
+
+test "a trip that makes no sense is refused" {
+  (rows, problem) = each(
+    ("t,1,e0,8:00:00,8:00:00", "trip t has fewer than two stops"),
+    ("t,1,e0,8:00:00,8:00:00\nt,2,e1,7:59:00,7:59:00", "trip t goes back in time"),
+    ("t,1,e0,8:00:00,8:00:00\nt,2,e1,,", "trip t needs a time at each end"),
+    ("t,1,e0,,\nt,2,e1,8:00:00,8:00:00", "trip t needs a time at each end"),
+    ("t,1,e9,8:00:00,8:00:00", "line 2: there's no stop e9"),
+    ("u,1,e0,8:00:00,8:00:00", "line 2: there's no trip u"),
+    ("t,1,e0,8:60:00,", "line 2: 8:60:00 isn't a time from 00:00:00 to 48:00:00"),
+    ("t,1,e0,48:00:01,", "line 2: 48:00:01 isn't a time from 00:00:00 to 48:00:00"),
+  )
+  expect problem_with("stop_times.txt", "{stop_times_header}\n{rows}\n")
+    == "stop_times.txt: {problem}"
+}
+
+test "a refusal names the file and the line" {
+  expect problem_with("routes.txt", "route_id,route_long_name\n1,A\n1,B\n")
+    == "routes.txt: line 3: 1 is listed twice"
+  expect problem_with("agency.txt", "agency_timezone\nMarte\n")
+    == "agency.txt: line 2: Marte isn't a time zone"
+  expect problem_with("frequencies.txt", "trip_id,headway_secs\nt,600\n")
+    == "frequencies.txt: line 2: each departure of t has to be a trip of its own"
+  expect problem_with("frequencies.txt", "trip_id,headway_secs\n") == "none"
 }

@@ -1,15 +1,15 @@
 // These tests run the real main on a simulated network, disk and clock.
 import server/scenarios { checkpoint, run_command, send_sigterm, udp_connect_to, write_bytes }
+import ./town
 
 with scenarios
 
-const stops = "stop_id,stop_code,stop_name,stop_lat,stop_lon\na,101,Alameda,19.0,-99.0\n"
-
 fn with_server(scenario: fn()) {
+  files = town.feed().map((name, text) => ("gtfs/{name}", text))
   scenarios.run(
     main,
     settings: ["--listen", "127.0.0.1:8090", "--timetable", "gtfs"],
-    files: [("gtfs/stops.txt", stops), ("gtfs/agency.txt", "agency_timezone\nUTC\n")],
+    files: files.map(((path, text)) => (path[..], text.bytes)),
     scenario,
   )
 }
@@ -25,23 +25,23 @@ fn ask(stop_number: Str, rows: Int = 4) -> Text {
 
 test "a sign is told whether its stop is known" {
   with_server(() => {
-    expect ask("101") == "BUSES 7 0\n"
+    expect ask("e1") == "BUSES 7 0\n"
     expect ask("999") == "ERROR 7 unknown-stop\n"
   })
 }
 
 test "a request needs 30 bytes for each row" {
   with_server(() => {
-    expect send("sign", "NEXT 7 101 2".pad_end(59)) == "ERROR 7 needs-padding\n"
-    expect send("sign", "NEXT 7 101 2".pad_end(60)).starts_with("BUSES 7 ")
+    expect send("sign", "NEXT 7 e1 2".pad_end(59)) == "ERROR 7 needs-padding\n"
+    expect send("sign", "NEXT 7 e1 2".pad_end(60)).starts_with("BUSES 7 ")
   })
 }
 
 test "a datagram that isn't a request gets no reply" {
   with_server(() => {
     expect send("sign", "ERROR 7 unknown-stop\n") == ""
-    expect send("sign", "NEXT 7 101 2".pad_end(1201)) == ""
-    expect ask("101").starts_with("BUSES 7 ")
+    expect send("sign", "NEXT 7 e1 2".pad_end(1201)) == ""
+    expect ask("e1").starts_with("BUSES 7 ")
   })
 }
 

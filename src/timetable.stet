@@ -1,6 +1,8 @@
 // What the city plans to run.
 import zone { Zone }
-import ./geometry { Point }
+import ./board { Banner }
+import ./calendar { Service }
+import ./geometry { Course, Meters, Point }
 
 // A position in `Timetable.stops`.
 pub type StopIndex = Size
@@ -8,4 +10,24 @@ pub type StopIndex = Size
 // `number` is what the stop's sign asks by. The platforms of one station may share it.
 pub data Stop { id: Text, number: Text, name: Text, point: Point }
 
-pub data Timetable { zone: Zone, stops: List<Stop> }
+// A trip's visit to a stop. `place` is on the trip's course, and `time` counts from the start of
+// the service day.
+pub data Call { stop: StopIndex, place: Meters, time: Duration }
+
+pub data Trip {
+  id: Text,
+  banner: Frozen<Banner>,
+  service: Frozen<Service>,
+  course: Frozen<Course>,
+  calls: List<Call>,
+} where calls.size >= 2
+
+// The trips that one bus drives, in order. On any one day, only some of them may run.
+pub type Block = List<Frozen<Trip>>
+
+pub data Timetable {
+  zone: Zone,
+  stops: List<Stop>,
+  trips: Map<Text, Frozen<Trip>>,
+  blocks: List<Block>,
+}

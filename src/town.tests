@@ -1,7 +1,69 @@
 // A small town for the tests to share.
+//
+// One street runs east. It has the stops e0 to e4 on its south side, a kilometer apart, and w0 to
+// w4 opposite them. The stop n is a kilometer north of e3.
+import time
 import ./geometry { Point }
+import ./gtfs { Feed }
+import ./timetable { Timetable }
 
-// The point that's so many meters east and north of the town's center.
+// The point that's so many meters east and north of e0.
 pub fn point(east: Int, north: Int = 0) -> Point {
   Point { latitude: 19.0 + F64(north) / 111_195.0, longitude: -99.0 + F64(east) / 105_137.0 }
+}
+
+// A time such as "08:00:00", in the town, on Friday 8 January 2027.
+pub fn at(clock: Str) -> Moment {
+  time.parse("2027-01-08T{clock}-06:00") else panic("not a time")
+}
+
+// `stops` are separated by spaces, and are four minutes apart. `start` is in minutes after 08:00.
+pub data TestTrip { id: Text, route: Text = "1", block: Text = "", start: Int, stops: Text }
+
+const eastward = "e0 e1 e2 e3 e4"
+const westward = "w4 w3 w2 w1 w0"
+
+// One bus drives route 1 out, back and out again, with ten minutes at each terminal. Another
+// follows it out. Route 2 shares part of the street.
+pub const trips: List<TestTrip> = [
+  TestTrip { id: "out", block: "first", start: 0, stops: eastward },
+  TestTrip { id: "back", block: "first", start: 26, stops: westward },
+  TestTrip { id: "again", block: "first", start: 52, stops: eastward },
+  TestTrip { id: "follower", start: 10, stops: eastward },
+  TestTrip { id: "north", route: "2", start: 30, stops: "e1 e2 e3 n" },
+]
+
+fn stop_line(id: Str, place: Point) -> Text {
+  "{id},Calle {id},{place.latitude},{place.longitude}\n"
+}
+
+pub fn feed(planned: [TestTrip] = trips) -> Feed {
+  var stops = "stop_id,stop_name,stop_lat,stop_lon\n{stop_line("n", point(3000, 1000))}"
+  for km in 0..=4 {
+    stops.add(stop_line("e{km}", point(km * 1000)) + stop_line("w{km}", point(km * 1000, 20)))
+  }
+
+  var trip_rows = "trip_id,route_id,service_id,block_id\n"
+  var stop_times = "trip_id,stop_sequence,stop_id,arrival_time,departure_time\n"
+  for trip in planned {
+    trip_rows.add("{trip.id},{trip.route},friday,{trip.block}\n")
+    for index, stop in trip.stops.words().list() {
+      minutes = 8 * 60 + trip.start + 4 * index
+      clock = "{minutes / 60}:{(minutes % 60).zero_pad(2)}:00"
+      stop_times.add("{trip.id},{index},{stop},{clock},{clock}\n")
+    }
+  }
+
+  Map.of_pairs([
+    ("agency.txt", "agency_timezone\nAmerica/Mexico_City\n"),
+    ("calendar_dates.txt", "service_id,date,exception_type\nfriday,20270108,1\n"),
+    ("routes.txt", "route_id,route_short_name\n1,R1\n2,R2\n"),
+    ("stops.txt", stops),
+    ("trips.txt", trip_rows),
+    ("stop_times.txt", stop_times),
+  ])
+}
+
+pub fn schedule(planned: [TestTrip] = trips) -> Timetable {
+  gtfs.parse(feed(planned)) catch e { panic("{e}") }
 }

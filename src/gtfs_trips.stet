@@ -1,0 +1,169 @@
+// Builds a feed's trips, from the files that each have a part of them.
+part of gtfs
+
+data RouteRow is csv.Csv { route_id: Text, route_short_name: Text?, route_long_name: Text? }
+
+fn parse_route_names(feed: Feed) -> Map<Text, Text> {
+  var names = Map<Text, Text>()
+  each_row<RouteRow>(feed, "routes.txt", ["route_short_name", "route_long_name"], row => {
+    name = row.route_short_name
+      else row.route_long_name
+      else fail InvalidRow { problem: "the route has no name" }
+    add_new(edit names, row.route_id, name)
+  })
+
+  names
+}
+
+data TripRow is csv.Csv {
+  trip_id: Text,
+  route_id: Text,
+  service_id: Text,
+  trip_headsign: Text?,
+  block_id: Text?,
+}
+
+data StopTimeRow is csv.Csv {
+  trip_id: Text,
+  stop_sequence: Size,
+  stop_id: Text,
+  arrival_time: Text?,
+  departure_time: Text?,
+}
+
+// A feed may give times for only some of a trip's stops.
+data StopTime { sequence: Size, stop: StopIndex, arrival: Duration?, departure: Duration? }
+
+data Draft {
+  row: TripRow,
+  route_name: Text,
+  service: Frozen<Service>,
+  stop_times: List<StopTime> = [],
+}
+
+fn unknown(kind: Str, id: Str) -> InvalidRow { InvalidRow { problem: "there's no {kind} {id}" } }
+
+fn parse_drafts(feed: Feed) -> Map<Text, Draft> {
+  route_names = parse_route_names(feed)
+  services = Map.of_pairs(parse_services(feed).map((id, service) => (id, Frozen.of(service))))
+  var drafts = Map<Text, Draft>()
+  each_row<TripRow>(feed, "trips.txt", ["trip_headsign", "block_id"], row => {
+    route_name = route_names.get(row.route_id) else fail unknown("route", row.route_id)
+    service = services.get(row.service_id) else fail unknown("service", row.service_id)
+    add_new(edit drafts, row.trip_id, Draft { row, route_name, service })
+  })
+
+  drafts
+}
+
+fn parse_trip_time(text: Str) -> Duration fails InvalidRow {
+  if text.split(':').map(digits => digits.parse_digits(10))
+      is [some(hours), some(minutes), some(seconds)] {
+    total = hours * 1h + minutes * 1m + seconds * 1s
+    if minutes < 60 and seconds < 60 and total <= calendar.max_trip_time { return total }
+  }
+
+  fail InvalidRow { problem: "{text} isn't a time from 00:00:00 to 48:00:00" }
+}
+
+fn add_stop_times(edit drafts: Map<Text, Draft>, feed: Feed, stops: [Stop]) {
+  var stop_indexes = Map<Text, StopIndex>()
+  for index, stop in stops { stop_indexes[stop.id] = index }
+
+  each_row<StopTimeRow>(feed, "stop_times.txt", [], row => {
+    edit draft = drafts.get(row.trip_id) else fail unknown("trip", row.trip_id)
+    draft.stop_times.push(StopTime {
+      sequence: row.stop_sequence,
+      stop: stop_indexes.get(row.stop_id) else fail unknown("stop", row.stop_id),
+      arrival: row.arrival_time.map(text => parse_trip_time(text)),
+      departure: row.departure_time.map(text => parse_trip_time(text)),
+    })
+  })
+
+  for _, edit draft in drafts { draft.stop_times.sort_by(stop_time => stop_time.sequence) }
+}
+
+fn Draft.invalid(self, problem: Str) -> InvalidFeed {
+  InvalidFeed { file: "stop_times.txt", problem: "trip {@row.trip_id} {problem}" }
+}
+
+// Returns when the bus leaves each stop, and when it reaches the last. A stop without a time gets
+// one by its distance from those on either side.
+fn Draft.times(self, places: [Meters]) -> List<Duration> {
+  var times = List<Duration>()
+  for index, stop_time in @stop_times {
+    is_last = index == @stop_times.size - 1
+    given = if is_last {
+      stop_time.arrival else stop_time.departure
+    } else {
+      stop_time.departure else stop_time.arrival
+    }
+
+    if given is none and (index == 0 or is_last) { fail @invalid("needs a time at each end") }
+    due = given else continue
+    if times.last() is some(earlier) {
+      if due < earlier { fail @invalid("goes back in time") }
+      from = places[times.size - 1]
+      for place in places[times.size..index] {
+        times.push(earlier + (due - earlier) * (place - from) / max(places[index] - from, 1))
+      }
+    }
+
+    times.push(due)
+  }
+
+  times
+}
+
+// A course, and the place of each of a trip's stops on it.
+data Layout { course: Frozen<Course>, places: List<Meters> }
+
+fn Layout.straight(points: [Point]) -> Layout {
+  course = Course(points)
+  Layout { places: course.corner_places(), course: Frozen.of(course) }
+}
+
+fn Draft.trip(self, layout: Layout, stops: [Stop]) -> Trip {
+  if @stop_times.size < 2 { fail @invalid("has fewer than two stops") }
+  times = @times(layout.places)
+  calls = List.filled_by(times.size, index => Call {
+    stop: @stop_times[index].stop,
+    place: layout.places[index],
+    time: times[index],
+  })
+
+  destination = @row.trip_headsign else stops[calls[calls.size - 1].stop].name
+  banner = Banner { route_id: @row.route_id, route_name: @route_name, destination }
+  Trip {
+    id: @row.trip_id,
+    banner: Frozen.of(banner),
+    service: @service,
+    course: layout.course,
+    calls,
+  }
+}
+
+// Returns the trips by their ids, and in their blocks.
+fn parse_trips(feed: Feed, stops: [Stop]) -> (Map<Text, Frozen<Trip>>, List<Block>) {
+  var drafts = parse_drafts(feed)
+  add_stop_times(edit drafts, feed, stops)
+
+  var layouts = Map<List<StopIndex>, Layout>(), trips = Map<Text, Frozen<Trip>>()
+  var named_blocks = Map<Text, Block>(), lone_trips = List<Block>()
+  for id, draft in drafts {
+    pattern = draft.stop_times.map(stop_time => stop_time.stop)
+    layout = layouts.get_or_insert_by(
+      pattern,
+      () => Layout.straight(pattern.map(stop => stops[stop].point)),
+    )
+    trip = Frozen.of(draft.trip(layout, stops))
+    trips[id] = trip
+    match draft.row.block_id {
+      some(block_id) => named_blocks.get_or_insert(block_id, []).push(trip)
+      none => lone_trips.push([trip])
+    }
+  }
+
+  blocks = named_blocks.map((_, block) => block.sorted_by(trip => trip.calls[0].time))
+  (trips, blocks + lone_trips)
+}
