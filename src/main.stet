@@ -1,29 +1,48 @@
 // Tells bus stop signs what is coming. README.md describes the options, the files and the protocol.
 import cli
+import cores
 import io
 import net
 import serving
 import tasks
+import ./forecast { Forecast }
 import ./gtfs
 import ./protocol
 import ./timetable { Timetable }
+
+const refresh_interval = 2s
 
 data Options is cli.Cli {
   listen: net.Address,  // where signs send their requests
   timetable: cli.File,  // the folder of the GTFS feed
 }
 
+// The latest forecast, which is only ever replaced whole.
+shared port Latest = Published { get, set }
+
+type Published { forecast: Frozen<Forecast> }
+
+fn Published.get(self) -> Frozen<Forecast> { @forecast }
+
+fn Published.set(edit self, take forecast: Frozen<Forecast>) { @forecast = forecast }
+
+// The work is done on another thread, so that signs are answered meanwhile.
+fn keep_forecast_current(schedule: Timetable) {
+  while tasks.sleep(refresh_interval) is :woke {
+    now = Clock.now()
+    Latest.set(cores.compute(() => Frozen.of(Forecast(schedule, now))) else return)
+  }
+}
+
 data Datagram { sender: net.Peer, bytes: List<u8> }
 
 // Only a request gets a reply, so two servers can't be set answering each other.
-fn reply_to(datagram: [u8], schedule: Timetable) -> Text? {
+fn reply_to(datagram: [u8], forecast: Forecast, now: Moment) -> Text? {
   request = try protocol.parse_request(datagram)
   if not request.is_padded(datagram.size) { return protocol.refusal(request.tag, :needs_padding) }
-  if not schedule.stops.any(stop => stop.number == request.stop_number) {
-    return protocol.refusal(request.tag, :unknown_stop)
-  }
-
-  protocol.reply(request.tag, [])
+  rows = forecast.rows(request.stop_number, request.rows, now)
+    else return protocol.refusal(request.tag, :unknown_stop)
+  protocol.reply(request.tag, rows)
 }
 
 fn next_datagram(socket: net.Socket) -> tasks.Next<Datagram> {
@@ -36,12 +55,12 @@ fn next_datagram(socket: net.Socket) -> tasks.Next<Datagram> {
 }
 
 // Returns true if it was canceled, and false if the socket failed.
-fn answer_signs(socket: net.Socket, schedule: Timetable) -> Bool {
+fn answer_signs(socket: net.Socket) -> Bool {
   tasks.workers<Datagram>(
     limits: tasks.request_limits,
     () => next_datagram(socket),
     datagram => {
-      reply = reply_to(datagram.bytes, schedule) else return
+      reply = reply_to(datagram.bytes, Latest.get().value, Clock.now()) else return
       _ = Udp.reply(socket, datagram.sender, reply)  // A sign that hears nothing asks again.
     },
   )
@@ -60,8 +79,15 @@ fn main() -> u8 {
     return io.report(1, "next-bus: {e}")
   }
 
-  Console.line("ready")
-  was_told_to_stop =
-    tasks.cancel_when(() => answer_signs(socket, schedule), () => { _ = Signal.wait_for_term() })
+  was_told_to_stop = with Latest = Published {
+    forecast: Frozen.of(Forecast(schedule, Clock.now())),
+  } {
+    Console.line("ready")
+    tasks.cancel_when(
+      () => tasks.cancel_when(() => answer_signs(socket), () => keep_forecast_current(schedule)),
+      () => { _ = Signal.wait_for_term() },
+    )
+  }
+
   if was_told_to_stop { 0 } else { io.report(1, "next-bus: the socket failed") }
 }

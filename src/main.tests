@@ -1,16 +1,23 @@
 // These tests run the real main on a simulated network, disk and clock.
-import server/scenarios { checkpoint, run_command, send_sigterm, udp_connect_to, write_bytes }
+import server/scenarios {
+  checkpoint, move_clock, wait, run_command, send_sigterm, udp_connect_to, write_bytes,
+}
 import ./town
 
 with scenarios
 
+// Starts the server in the town, a little before 08:00.
 fn with_server(scenario: fn()) {
   files = town.feed().map((name, text) => ("gtfs/{name}", text))
   scenarios.run(
     main,
     settings: ["--listen", "127.0.0.1:8090", "--timetable", "gtfs"],
     files: files.map(((path, text)) => (path[..], text.bytes)),
-    scenario,
+    () => {
+      move_clock(town.at("07:59:30") - Clock.now())
+      wait(3s)
+      scenario()
+    },
   )
 }
 
@@ -25,8 +32,17 @@ fn ask(stop_number: Str, rows: Int = 4) -> Text {
 
 test "a sign is told whether its stop is known" {
   with_server(() => {
-    expect ask("e1") == "BUSES 7 0\n"
+    expect ask("e4") == "BUSES 7 0\n"
     expect ask("999") == "ERROR 7 unknown-stop\n"
+  })
+}
+
+test "a sign gets the rows that it has room for, and they count down" {
+  with_server(() => {
+    expect ask("e1", rows: 2)
+      == "BUSES 7 2\nR1\t4\ttimetable\tCalle e4\nR2\t30\ttimetable\tCalle n\n"
+    wait(5m)
+    expect ask("e1", rows: 1) == "BUSES 7 1\nR1\t9\ttimetable\tCalle e4\n"
   })
 }
 

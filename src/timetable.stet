@@ -4,6 +4,9 @@ import ./board { Banner }
 import ./calendar { Service }
 import ./geometry { Course, Meters, Point }
 
+// A bus that's later than this at the end of its trip is taken not to be on that trip.
+const max_lateness = 3h
+
 // A position in `Timetable.stops`.
 pub type StopIndex = Size
 
@@ -31,3 +34,12 @@ pub data Timetable {
   trips: Map<Text, Frozen<Trip>>,
   blocks: List<Block>,
 }
+
+// A trip on one day.
+pub data Run { trip: Frozen<Trip>, day_start: Moment }
+
+pub fn Run.last_call(self) -> Size { @trip.calls.size - 1 }
+
+pub fn Run.time(self, call: Size) -> Moment { @day_start + @trip.calls[call].time }
+
+pub fn Run.is_long_over(self, now: Moment) -> Bool { now > @time(@last_call()) + max_lateness }

@@ -1,0 +1,31 @@
+// The buses that are coming to every stop, worked out ahead so that a request only has to look.
+import ./board { Arrival, Row }
+import ./planner
+import ./timetable { Timetable }
+
+// Every stop number is a key, even if nothing is coming.
+pub type Forecast { arrivals: Map<Text, List<Arrival>> }
+
+pub fn Forecast.new(schedule: Timetable, now: Moment) -> Forecast {
+  var by_stop = List.filled(schedule.stops.size, List<Arrival>())
+  for itinerary in planner.itineraries(schedule, now) {
+    for prediction in itinerary.predict() {
+      if prediction.at < now { continue }
+      trip = itinerary.legs[prediction.leg].run.trip
+      arrival = Arrival { banner: trip.banner, at: prediction.at, seen_at: none }
+      by_stop[trip.calls[prediction.call].stop].push(arrival)
+    }
+  }
+
+  var arrivals = Map<Text, List<Arrival>>()
+  for stop, coming in take by_stop {
+    arrivals.get_or_insert(schedule.stops[stop].number, []).append(coming)
+  }
+
+  Forecast { arrivals }
+}
+
+// Returns none if no stop has that number.
+pub fn Forecast.rows(self, stop_number: Str, room: Size, now: Moment) -> List<Row>? {
+  board.rows_for(try @arrivals.get(stop_number), room, now)
+}
