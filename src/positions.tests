@@ -1,0 +1,42 @@
+import ./town { at }
+
+const header = "bus,time,trip_id,latitude,longitude,turn_back_stop_id\n"
+const good_row = "12,2027-01-08T08:00:00-06:00,out,19.5,-99.25,e3\n"
+
+test "a row says where a bus was, and any of its last four cells may be empty" {
+  positions = parse("{header}{good_row}13,2027-01-08T14:00:05Z,,,,\r\n")
+  point = Point { latitude: 19.5, longitude: -99.25 }
+  expect positions.problems.is_empty()
+  expect positions.reports == [
+    Report { bus: "12", at: at("08:00:00"), trip_id: "out", point, turn_back_stop_id: "e3" },
+    Report { bus: "13", at: at("08:00:05"), trip_id: none, point: none, turn_back_stop_id: none },
+  ]
+}
+
+test "columns are found by name, and the one for turning back may be left out" {
+  text = "time,speed,bus,longitude,latitude,trip_id\n2027-01-08T14:00:00Z,5,12,-99,19,out\n"
+  expect parse(text).reports.map(report => report.point)
+    == [Point { latitude: 19.0, longitude: -99.0 }]
+}
+
+test "a bad row is left out, and the rows after it are kept" {
+  bad_row = each(
+    "13,2027-01-08T14:00:00,out,19,-99,",
+    "13,2027-01-08T14:00:00Z,out,91,-99,",
+    "13,2027-01-08T14:00:00Z,out,NaN,-99,",
+    ",2027-01-08T14:00:00Z,out,19,-99,",
+    "\"13,2027-01-08T14:00:00Z,out,19,-99,",
+    "13",
+  )
+  positions = parse("{header}{bad_row}\n{good_row}")
+  expect positions.reports.map(report => report.bus) == ["12"]
+  expect positions.problems is [problem] and problem.contains("line 2")
+}
+
+test "a line that's still being written is left out" {
+  expect parse("{header}{good_row[..each(1..good_row.size)]}").reports.is_empty()
+}
+
+test "no bytes keep the row after them from being read" (junk: List<u8>) {
+  expect parse(concat([header, junk, "\n", good_row])).reports.last()?.bus == "12"
+}
