@@ -17,3 +17,9 @@
    than it can show.
 6. Nobody can use the server to flood someone else: a reply is at most three times the size of its
    request.
+
+## Other rules
+- A bus has passed a stop once it's 30 m beyond it, or 100 m for the first stop of a trip.
+- A bus never moves back along its trip. A position is ignored if it's over 100 m from the part of
+  the trip that the bus could have reached at 30 m/s, so a bus on a detour goes stale.
+- Where a trip uses a street twice, the bus is put on the pass that best fits the timetable's pace.

@@ -7,6 +7,10 @@ import ./geometry { Course, Meters, Point }
 // A bus that's later than this at the end of its trip is taken not to be on that trip.
 const max_lateness = 3h
 
+// A bus this near a stop is still at it. A terminal is larger, since buses park around it.
+const stop_radius = 30
+const terminal_radius = 100
+
 // A position in `Timetable.stops`.
 pub type StopIndex = Size
 
@@ -23,7 +27,31 @@ pub data Trip {
   service: Frozen<Service>,
   course: Frozen<Course>,
   calls: List<Call>,
-} where calls.size >= 2
+} where calls.size >= 2, every i in 1..calls.size { calls[i - 1].place <= calls[i].place }
+
+// The place beyond which a bus has left a stop, or has reached the last one.
+pub fn Trip.threshold(self, call: Size) -> Meters {
+  place = @calls[call].place
+  if call == 0 {
+    return min(place + terminal_radius, @calls[1].place + stop_radius)
+  }
+
+  if call == @calls.size - 1 { place - terminal_radius } else { place + stop_radius }
+}
+
+pub fn Trip.first_call_ahead(self, place: Meters) -> Size {
+  var call = 0
+  while call < @calls.size and place > @threshold(call) { call += 1 }
+  call
+}
+
+// How far a bus goes in this time, at the trip's average speed.
+pub fn Trip.usual_distance(self, elapsed: Duration) -> Meters {
+  first = @calls[0]
+  last = @calls[@calls.size - 1]
+  whole = max(last.time - first.time, 1s)
+  (last.place - first.place) * elapsed.clamp(0s, whole).seconds() / whole.seconds()
+}
 
 // The trips that one bus drives, in order. On any one day, only some of them may run.
 pub type Block = List<Frozen<Trip>>

@@ -1,0 +1,52 @@
+import ./town { TestTrip, at, point }
+
+fn journey(stops: Str = "e0 e1 e2 e3 e4") -> Journey {
+  trip = town.schedule([TestTrip { id: "t", start: 0, stops }]).blocks[0][0]
+  Journey(Run { trip, day_start: at("00:00:00") })
+}
+
+fn first_seen(stops: Str, east: Int, clock: Str) -> Journey {
+  var bus = journey(stops)
+  bus.move_to(point(east), at(clock))
+  bus
+}
+
+test "a stop is passed 30 m beyond it, and a terminal reaches 100 m" {
+  (east, next) = each((100, 0), (101, 1), (1030, 1), (1031, 2), (3900, 4), (3901, 5))
+  expect first_seen("e0 e1 e2 e3 e4", east, "08:05:00").next_call() == next
+}
+
+test "a GPS wobble doesn't bring a stop back" {
+  var bus = journey()
+  bus.move_to(point(1040), at("08:05:00"))
+  bus.move_to(point(990), at("08:05:20"))
+  expect bus.fix == Fix { place: 1040, at: at("08:05:20") } and bus.next_call() == 2
+}
+
+test "a position that's off the course, far behind, too far ahead or out of order is ignored" {
+  var bus = journey()
+  bus.move_to(point(1000), at("08:05:00"))
+  (place, clock) = each(
+    (point(1200, 300), "08:05:20"),
+    (point(500), "08:05:20"),
+    (point(3000), "08:05:20"),
+    (point(1010), "08:04:59"),
+  )
+  bus.move_to(place, at(clock))
+  expect bus.fix == Fix { place: 1000, at: at("08:05:00") }
+}
+
+test "the terminal of a loop is its start or its end, whichever suits the timetable" {
+  expect first_seen("e0 e1 e2 e1 e0", 0, "08:03:00").next_call() == 0
+  expect first_seen("e0 e1 e2 e1 e0", 0, "08:14:00").next_call() == 5
+}
+
+test "a late bus is followed out and back along the same street" {
+  var bus = first_seen("e0 e1 e2 e1 e0", 0, "08:00:00")
+  bus.move_to(point(0), at("08:05:00"))
+  for step in 1..=16 {
+    place = step * 250
+    bus.move_to(point(min(place, 4000 - place)), at("08:05:00") + step * 90s)
+    expect bus.fix?.place == place
+  }
+}
