@@ -5,6 +5,8 @@
   positions are CSV and the datagrams are text. README.md describes each.
 - **Does the city plan any route by headway alone?** A feed with rows in frequencies.txt is refused,
   so each departure has to be written out as a trip.
+- **Can the position file be trusted on which trip a bus is driving?** It is trusted. If a driver
+  signs on to the return trip too soon, its stops between the terminal and the bus count as passed.
 - **Should a bus be listed at the stop where its trip ends, or where it turns back?** It isn't, since
   nobody can ride on from there. A terminal's sign shows departures.
 
@@ -23,3 +25,6 @@
 - A bus never moves back along its trip. A position is ignored if it's over 100 m from the part of
   the trip that the bus could have reached at 30 m/s, so a bus on a detour goes stale.
 - Where a trip uses a street twice, the bus is put on the pass that best fits the timetable's pace.
+- A bus can be on a trip from an hour before it starts until three hours after it ends. Any other
+  report puts it out of service.
+- A report that's dated over 10 s ahead is refused, and stays refused while it's in the file.

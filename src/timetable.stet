@@ -1,10 +1,11 @@
 // What the city plans to run.
 import zone { Zone }
 import ./board { Banner }
-import ./calendar { Service }
+import ./calendar { Service, ServiceDay }
 import ./geometry { Course, Meters, Point }
 
-// A bus that's later than this at the end of its trip is taken not to be on that trip.
+// A bus can be on a trip from this long before it starts, until this long after it ends.
+const max_earliness = 1h
 const max_lateness = 3h
 
 // A bus this near a stop is still at it. A terminal is larger, since buses park around it.
@@ -66,8 +67,24 @@ pub data Timetable {
 // A trip on one day.
 pub data Run { trip: Frozen<Trip>, day_start: Moment }
 
+pub data RunId { trip_id: Text, day_start: Moment }
+
+pub fn Run.id(self) -> RunId { RunId { trip_id: @trip.id, day_start: @day_start } }
+
 pub fn Run.last_call(self) -> Size { @trip.calls.size - 1 }
 
 pub fn Run.time(self, call: Size) -> Moment { @day_start + @trip.calls[call].time }
 
 pub fn Run.is_long_over(self, now: Moment) -> Bool { now > @time(@last_call()) + max_lateness }
+
+// Finds the day's run of a trip that a bus says it's on at this time.
+pub fn Timetable.run_near(self, trip_id: Str, at: Moment, days: [ServiceDay]) -> Run? {
+  trip = try @trips.get(trip_id)
+  for day in days {
+    run = Run { trip, day_start: day.start }
+    is_near = at >= run.time(0) - max_earliness and not run.is_long_over(at)
+    if is_near and trip.service.runs_on(day.date) { return run }
+  }
+
+  none
+}

@@ -5,6 +5,7 @@
 import time
 import ./geometry { Point }
 import ./gtfs { Feed }
+import ./positions { Report }
 import ./timetable { Timetable }
 
 // The point that's so many meters east and north of e0.
@@ -66,4 +67,9 @@ pub fn feed(planned: [TestTrip] = trips) -> Feed {
 
 pub fn schedule(planned: [TestTrip] = trips) -> Timetable {
   gtfs.parse(feed(planned)) catch e { panic("{e}") }
+}
+
+// A bus on the street, so many meters east of e0.
+pub fn report(bus: Str, clock: Str, trip_id: Text?, east: Int) -> Report {
+  Report { bus, at: at(clock), trip_id, point: point(east), turn_back_stop_id: none }
 }
