@@ -1,18 +1,20 @@
 // The buses that are coming to every stop, worked out ahead so that a request only has to look.
 import ./board { Arrival, Row }
+import ./fleet { Fleet }
 import ./planner
 import ./timetable { Timetable }
 
 // Every stop number is a key, even if nothing is coming.
 pub type Forecast { arrivals: Map<Text, List<Arrival>> }
 
-pub fn Forecast.new(schedule: Timetable, now: Moment) -> Forecast {
+pub fn Forecast.new(schedule: Timetable, buses: Fleet, now: Moment) -> Forecast {
   var by_stop = List.filled(schedule.stops.size, List<Arrival>())
-  for itinerary in planner.itineraries(schedule, now) {
+  for itinerary in planner.itineraries(schedule, buses, now) {
     for prediction in itinerary.predict() {
-      if prediction.at < now { continue }
+      // A live bus stays on the signs while it's overdue, but it can't be overdue for longer.
+      if prediction.at < now - board.freshness { continue }
       trip = itinerary.legs[prediction.leg].run.trip
-      arrival = Arrival { banner: trip.banner, at: prediction.at, seen_at: none }
+      arrival = Arrival { banner: trip.banner, at: prediction.at, seen_at: itinerary.seen_at }
       by_stop[trip.calls[prediction.call].stop].push(arrival)
     }
   }

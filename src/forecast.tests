@@ -1,8 +1,20 @@
-import ./town { TestTrip, at }
+import ./positions { Report }
+import ./town { TestTrip, at, report }
 
-fn sign(schedule: Timetable, stop: Str, now: Moment) -> Text {
-  rows = Forecast(schedule, now).rows(stop, 9, now) else panic("no such stop")
+fn rows_at(schedule: Timetable, stop: Str, now: Moment, reports: [Report]) -> List<Row> {
+  var buses = Fleet()
+  expect buses.update(reports, schedule, now) == []
+  Forecast(schedule, buses, now).rows(stop, 9, now) else panic("no such stop")
+}
+
+fn sign(schedule: Timetable, stop: Str, now: Moment, reports: [Report] = []) -> Text {
+  rows = rows_at(schedule, stop, now, reports)
   rows.map(row => "{row.banner.route_name} {row.minutes} {row.basis.name}").join(", ")
+}
+
+// A sign in a town that has only the trips out, back and again.
+fn one_bus_sign(stop: Str, clock: Str, reports: [Report]) -> Text {
+  sign(town.schedule(town.trips[..3]), stop, at(clock), reports)
 }
 
 test "with no positions, a sign shows the timetable" {
@@ -33,4 +45,59 @@ test "a bus isn't due on its next trip before it has ended this one" {
     TestTrip { id: "back", block: "b", start: 1, stops: "w2 w1 w0" },
   ])
   expect sign(schedule, "w2", at("08:00:00")) == "R1 8 timetable"
+}
+
+test "a bus's position replaces the timetable, for this trip and its next ones" {
+  late = [report("12", "08:09:00", "out", 1530)]
+  expect sign(town.schedule(), "e2", at("08:09:00"), late)
+    == "R1 2 live, R2 25 timetable, R1 9 timetable, R1 51 live"
+}
+
+test "an early bus isn't listed at a stop that it has passed, however old its position gets" {
+  early = [report("12", "07:30:00", "out", 2031)]
+  expect one_bus_sign("e2", "07:30:00", early) == "R1 90 live"
+  expect one_bus_sign("e2", "07:40:00", early) == "R1 80 stale"
+  expect one_bus_sign("e2", "08:01:00", early) == "R1 59 timetable"
+  expect one_bus_sign("e3", "08:01:00", early) == "R1 11 timetable, R1 63 timetable"
+}
+
+test "a live bus stays listed while it's overdue, which doesn't delay it at later stops" {
+  last_heard = [report("12", "08:09:00", "out", 1030)]
+  expect one_bus_sign("e1", "08:10:30", last_heard) == "R1 0 live, R1 45 live"
+  expect one_bus_sign("e3", "08:10:30", last_heard) == "R1 6 live, R1 53 live"
+}
+
+test "a silent bus goes stale, and is taken to drive on" {
+  last_heard = [report("12", "08:09:00", "out", 1030)]
+  expect one_bus_sign("e2", "08:10:30", last_heard) == "R1 2 live, R1 49 live"
+  expect one_bus_sign("e2", "08:10:31", last_heard) == "R1 2 stale, R1 49 stale"
+  expect one_bus_sign("e2", "08:13:01", last_heard) == "R1 46 stale"
+}
+
+test "a bus on a detour goes stale, though it keeps reporting" {
+  detour = Report { ..report("12", "08:11:00", "out", 0), point: town.point(1400, 400) }
+  expect one_bus_sign("e2", "08:11:00", [report("12", "08:09:00", "out", 1030), detour])
+    == "R1 2 stale, R1 49 stale"
+  expect one_bus_sign("e3", "08:11:00", [detour]) == "R1 1 timetable, R1 53 timetable"
+}
+
+test "a bus at the terminal waits for its time, and stays listed if it's late" {
+  expect one_bus_sign("e1", "07:50:00", [report("12", "07:50:00", "out", 20)])
+    == "R1 14 live, R1 66 live"
+  expect one_bus_sign("e0", "08:05:00", [report("12", "08:04:00", "out", 20)])
+    == "R1 0 live, R1 47 live"
+}
+
+test "a bus that leaves service is taken off its trip, and its later trips go by the timetable" {
+  reports = [report("12", "08:04:00", "out", 1000), report("12", "08:05:00", none, 1000)]
+  expect one_bus_sign("e2", "08:05:00", reports) == "R1 55 timetable"
+}
+
+test "a bus that's on its next trip has done the one before, even if nobody saw it" {
+  expect one_bus_sign("e3", "08:10:00", [report("12", "08:10:00", "back", 4000)]) == "R1 54 live"
+}
+
+test "when a second bus takes over a trip, each later trip is still listed once" {
+  reports = [report("12", "08:06:00", "out", 1030), report("13", "08:08:00", "out", 530)]
+  expect one_bus_sign("e2", "08:08:00", reports) == "R1 2 stale, R1 6 live, R1 52 live"
 }

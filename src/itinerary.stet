@@ -1,11 +1,17 @@
 // Predicts when one bus will reach each stop that's ahead of it.
+import ./journey { Fix }
 import ./timetable { Run }
 
-// The part of a trip that a bus has yet to drive, as positions in its calls.
-pub data Leg { run: Run, first: Size, last: Size } where last < run.trip.calls.size
+// How the time of a leg's first call is found.
+pub type Start =
+  | departure  // The bus waits there for the timetable.
+  | under_way(Fix)
 
-// All that one bus has yet to drive, in order.
-pub data Itinerary { legs: List<Leg> }
+// The part of a trip that a bus has yet to drive, as positions in its calls.
+pub data Leg { run: Run, first: Size, last: Size, start: Start } where last < run.trip.calls.size
+
+// All that one bus has yet to drive, in order. Without `seen_at`, there's only the timetable.
+pub data Itinerary { seen_at: Moment?, legs: List<Leg> }
 
 // `leg` and `call` are positions in the itinerary's legs, and in that leg's trip.
 pub data Prediction { leg: Size, call: Size, at: Moment }
@@ -14,11 +20,13 @@ pub data Prediction { leg: Size, call: Size, at: Moment }
 pub fn Itinerary.predict(self) -> List<Prediction> {
   claim every i in 1..result.size { result[i - 1].at <= result[i].at }
 
-  var predictions = List<Prediction>(), clock = Moment.epoch()
+  var predictions = List<Prediction>(), clock = @seen_at else Moment.epoch()
   for leg_index, leg in @legs {
     for call in leg.first..leg.last + 1 {
-      // A timetable may have a bus start one trip before it has ended another.
-      clock = max(clock, leg.run.time(call))
+      estimate = if @seen_at is none { leg.run.time(call) } else { leg.estimate(call, clock) }
+
+      // Even a timetable may have a bus start one trip before it has ended another.
+      clock = max(clock, estimate)
       if call < leg.last {
         predictions.push(Prediction { leg: leg_index, call, at: clock })
       }
@@ -27,3 +35,18 @@ pub fn Itinerary.predict(self) -> List<Prediction> {
 
   predictions
 }
+
+// `previous` is the time of the bus's call before this one.
+fn Leg.estimate(self, call: Size, previous: Moment) -> Moment {
+  if call > @first { return previous + @travel_to(call) }
+  match @start {
+    :departure => @run.time(call)
+    :under_way(fix) => {
+      end = @run.trip.threshold(call)
+      length = end - @run.trip.threshold(call - 1)
+      fix.at + @travel_to(call) * (end - fix.place) / length
+    }
+  }
+}
+
+fn Leg.travel_to(self, call: Size) -> Duration { @run.time(call) - @run.time(call - 1) }

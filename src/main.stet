@@ -5,6 +5,7 @@ import io
 import net
 import serving
 import tasks
+import ./fleet { Fleet }
 import ./forecast { Forecast }
 import ./gtfs
 import ./protocol
@@ -30,7 +31,7 @@ fn Published.set(edit self, take forecast: Frozen<Forecast>) { @forecast = forec
 fn keep_forecast_current(schedule: Timetable) {
   while tasks.sleep(refresh_interval) is :woke {
     now = Clock.now()
-    Latest.set(cores.compute(() => Frozen.of(Forecast(schedule, now))) else return)
+    Latest.set(cores.compute(() => Frozen.of(Forecast(schedule, Fleet(), now))) else return)
   }
 }
 
@@ -80,7 +81,7 @@ fn main() -> u8 {
   }
 
   was_told_to_stop = with Latest = Published {
-    forecast: Frozen.of(Forecast(schedule, Clock.now())),
+    forecast: Frozen.of(Forecast(schedule, Fleet(), Clock.now())),
   } {
     Console.line("ready")
     tasks.cancel_when(
