@@ -1,21 +1,21 @@
 // Tells bus stop signs what is coming. README.md describes the options, the files and the protocol.
 import cli
-import cores
 import io
 import net
 import serving
 import tasks
-import ./fleet { Fleet }
 import ./forecast { Forecast }
 import ./gtfs
 import ./protocol
 import ./timetable { Timetable }
+import ./watcher { Watcher }
 
 const refresh_interval = 2s
 
 data Options is cli.Cli {
   listen: net.Address,  // where signs send their requests
   timetable: cli.File,  // the folder of the GTFS feed
+  positions: cli.File,  // the file that says where the buses are
 }
 
 // The latest forecast, which is only ever replaced whole.
@@ -27,11 +27,9 @@ fn Published.get(self) -> Frozen<Forecast> { @forecast }
 
 fn Published.set(edit self, take forecast: Frozen<Forecast>) { @forecast = forecast }
 
-// The work is done on another thread, so that signs are answered meanwhile.
-fn keep_forecast_current(schedule: Timetable) {
+fn keep_forecast_current(take watching: Watcher, schedule: Timetable) {
   while tasks.sleep(refresh_interval) is :woke {
-    now = Clock.now()
-    Latest.set(cores.compute(() => Frozen.of(Forecast(schedule, Fleet(), now))) else return)
+    if watching.next_forecast(schedule) is some(forecast) { Latest.set(forecast) }
   }
 }
 
@@ -80,12 +78,15 @@ fn main() -> u8 {
     return io.report(1, "next-bus: {e}")
   }
 
-  was_told_to_stop = with Latest = Published {
-    forecast: Frozen.of(Forecast(schedule, Fleet(), Clock.now())),
-  } {
+  var watching = Watcher(options.positions.path())
+  first = watching.next_forecast(schedule) else return 1
+  was_told_to_stop = with Latest = Published { forecast: first } {
     Console.line("ready")
     tasks.cancel_when(
-      () => tasks.cancel_when(() => answer_signs(socket), () => keep_forecast_current(schedule)),
+      () => tasks.cancel_when(
+        () => answer_signs(socket),
+        () => keep_forecast_current(watching, schedule),
+      ),
       () => { _ = Signal.wait_for_term() },
     )
   }

@@ -1,6 +1,8 @@
 // These tests run the real main on a simulated network, disk and clock.
+import tasks
 import server/scenarios {
-  checkpoint, move_clock, wait, run_command, send_sigterm, udp_connect_to, write_bytes,
+  kill, remove_file, set_disk_fault, start, write_file, checkpoint, move_clock, wait, run_command,
+  send_sigterm, udp_connect_to, write_bytes,
 }
 import ./town
 
@@ -11,7 +13,7 @@ fn with_server(scenario: fn()) {
   files = town.feed().map((name, text) => ("gtfs/{name}", text))
   scenarios.run(
     main,
-    settings: ["--listen", "127.0.0.1:8090", "--timetable", "gtfs"],
+    settings: ["--listen", "127.0.0.1:8090", "--timetable", "gtfs", "--positions", "positions.csv"],
     files: files.map(((path, text)) => (path[..], text.bytes)),
     () => {
       move_clock(town.at("07:59:30") - Clock.now())
@@ -30,6 +32,20 @@ fn ask(stop_number: Str, rows: Int = 4) -> Text {
   send("sign", "NEXT 7 {stop_number} {rows}".pad_end(30 * rows))
 }
 
+// Replaces the position file with bus 12's place on the trip named out, and lets the server read
+// it.
+fn move_bus(east: Int, more_rows: Str = "") {
+  place = town.point(east)
+  row = "12,{Clock.now()},out,{place.latitude},{place.longitude}"
+  write_file("positions.csv", "bus,time,trip_id,latitude,longitude\n{row}\n{more_rows}")
+  wait(2s)
+}
+
+// The minutes and the basis of a sign's only row.
+fn first_row(stop_number: Str) -> Text {
+  ask(stop_number, rows: 1).split('\t').list()[1..3].join(" ")
+}
+
 test "a sign is told whether its stop is known" {
   with_server(() => {
     expect ask("e4") == "BUSES 7 0\n"
@@ -43,6 +59,71 @@ test "a sign gets the rows that it has room for, and they count down" {
       == "BUSES 7 2\nR1\t4\ttimetable\tCalle e4\nR2\t30\ttimetable\tCalle n\n"
     wait(5m)
     expect ask("e1", rows: 1) == "BUSES 7 1\nR1\t9\ttimetable\tCalle e4\n"
+  })
+}
+
+test "a bus is live until it passes the stop" {
+  with_server(() => {
+    move_bus(east: 600)
+    expect first_row("e1") == "1 live"
+    wait(1m)
+    move_bus(east: 1100)
+    expect first_row("e1") == "13 timetable"
+  })
+}
+
+test "when the position file goes missing, that's logged once, and the buses go stale" {
+  with_server(() => {
+    move_bus(east: 600)
+    since = checkpoint()
+    remove_file("positions.csv")
+    wait(87s)
+    expect first_row("e2") == "4 live"
+    wait(1s)
+    expect first_row("e2") == "4 stale"
+    expect since.log_lines().size == 1
+    move_bus(east: 900)
+    expect first_row("e2") == "4 live"
+  })
+}
+
+test "a bus goes stale on time, even if a stalled disk holds up the forecast" {
+  with_server(() => {
+    move_bus(east: 600)
+    set_disk_fault(:stalled("positions.csv"))
+    wait(89s)
+    expect first_row("e2") == "4 stale"
+    set_disk_fault(:ok)
+  })
+}
+
+test "a bad row is logged, and the other buses are still placed" {
+  with_server(() => {
+    since = checkpoint()
+    move_bus(east: 600, more_rows: "13,{Clock.now()},nowhere,19,-99\n")
+    expect first_row("e1") == "1 live"
+    expect since.was_logged("1 problem, starting with bus 13: no trip nowhere runs at that time")
+  })
+}
+
+test "after a restart, the first reply already knows where the buses are" {
+  with_server(() => {
+    move_bus(east: 1100)
+    kill()
+    start([])
+    expect first_row("e1") == "14 timetable" and first_row("e2") == "3 live"
+  })
+}
+
+test "signs that ask at once each get their own reply" {
+  with_server(() => {
+    move_bus(east: 600)
+    replies = simulate(only: [], () => tasks.map_index(4, sign => {
+      send("sign-{sign}", "NEXT {sign} w{4 - sign} 1".pad_end(30))
+    }))
+
+    expect replies
+      == List.filled_by(4, sign => "BUSES {sign} 1\nR1\t{26 + 4 * sign}\tlive\tCalle w0\n")
   })
 }
 
@@ -71,7 +152,7 @@ test "the server stops when it's told to" {
 
 test "the server doesn't start without a timetable" {
   scenarios.run(main, autostart: false, () => {
-    outcome = run_command("--listen 127.0.0.1:8090 --timetable gtfs")
+    outcome = run_command("--listen 127.0.0.1:8090 --timetable gtfs --positions positions.csv")
     expect outcome.exit_code == 2 and outcome.stderr.contains("the file is missing")
   })
 }

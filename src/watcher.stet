@@ -1,0 +1,77 @@
+// Turns the position file into forecasts, as it changes and as time passes.
+import cores
+import io
+import tasks
+import ./fleet { Fleet }
+import ./forecast { Forecast }
+import ./positions
+import ./timetable { Timetable }
+
+const max_file_bytes = 16 << 20
+
+// `contents` is what the file held when `buses` was last updated.
+pub type Watcher {
+  file: Path,
+  buses: Frozen<Fleet> = Frozen.of(Fleet()),
+  contents: List<u8> = [],
+  last_complaint: Text? = none,
+}
+
+pub fn Watcher.new(file: Path) -> Watcher { Watcher { file } }
+
+// Returns none if the task was canceled, or if the work was stopped, which is logged.
+pub fn Watcher.next_forecast(edit self, schedule: Timetable) -> Frozen<Forecast>? {
+  @read_positions(schedule)
+  now = Clock.now()
+  buses = @buses
+  compute_aside(() => Frozen.of(Forecast(schedule, buses.value, now)))
+}
+
+// If the file can't be read, the buses keep their last positions, which then go stale.
+fn Watcher.read_positions(edit self, schedule: Timetable) {
+  // The file may be on a network mount, and signs have to be answered while that hangs.
+  file = @file
+  contents = cores.without_blocking(() => io.read(file, max_file_bytes)) catch e {
+    if tasks.is_canceled() { return }
+    @contents.clear()
+    return @complain("{e}")
+  }
+
+  if contents == @contents { return }
+
+  now = Clock.now()
+  earlier = @buses
+  (buses, problems) =
+    compute_aside(() => updated(earlier.value, contents, schedule, now)) else return
+  (@buses, @contents) = (buses, contents)
+  match problems.first() {
+    some(first) =>
+      @complain("{problems.size.with_noun("problem", "problems")}, starting with {first}")
+    none => @last_complaint = none
+  }
+}
+
+fn updated(
+  take buses: Fleet,
+  contents: [u8],
+  schedule: Timetable,
+  now: Moment,
+) -> (Frozen<Fleet>, List<Text>) {
+  parsed = positions.parse(contents)
+  unusable = buses.update(parsed.reports, schedule, now)
+  (Frozen.of(buses), parsed.problems + unusable)
+}
+
+// A problem that lasts is logged only once.
+fn Watcher.complain(edit self, complaint: Text) {
+  if @last_complaint != complaint { Log.line("position file: {complaint}") }
+  @last_complaint = complaint
+}
+
+// Runs `work` on another thread, so that signs are answered meanwhile, and even if it panics.
+fn compute_aside<Result: Copy + Owned>(work: pure fn() -> Result) -> Result? {
+  tasks.isolated(() => cores.compute(work)) catch stop {
+    Log.line("the forecast wasn't updated: {stop}")
+    none
+  }
+}
