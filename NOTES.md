@@ -7,6 +7,8 @@
   so each departure has to be written out as a trip.
 - **Can the position file be trusted on which trip a bus is driving?** It is trusted. If a driver
   signs on to the return trip too soon, its stops between the terminal and the bus count as passed.
+- **How long do drivers rest when they're late?** Five minutes is assumed, or the timetable's layover
+  if that's shorter.
 - **Should a bus be listed at the stop where its trip ends, or where it turns back?** It isn't, since
   nobody can ride on from there. A terminal's sign shows departures.
 

@@ -8,8 +8,10 @@ import ./timetable { Run, RunId, Timetable }
 // Older reports are ignored, so a bus that has been silent for this long can be forgotten.
 const memory = 24h
 
-// `run` is none if the bus is out of service, or on a trip that the timetable doesn't have.
-data Bus { reported_at: Moment, run: RunId? }
+// A bus that names a trip which the timetable doesn't have isn't in service.
+data Bus { reported_at: Moment, last_run: RunId? = none, is_in_service: Bool = false }
+
+fn Bus.is_on(self, run: RunId) -> Bool { @is_in_service and @last_run == run }
 
 // A journey is kept after its bus moves on, so that the timetable can't bring the trip back.
 // `postdated` has the reports in the file that came before their time. They stay refused, or one
@@ -44,17 +46,25 @@ pub fn Fleet.update(edit self, reports: [Report], schedule: Timetable, now: Mome
 }
 
 fn Fleet.apply(edit self, report: Report, schedule: Timetable, days: [ServiceDay]) fails Unusable {
-  edit bus = @buses.get_or_insert(report.bus, Bus { reported_at: report.at, run: none })
+  edit bus = @buses.get_or_insert(report.bus, Bus { reported_at: report.at })
   if report.at < bus.reported_at { return }
 
-  bus = Bus { reported_at: report.at, run: none }
+  (bus.reported_at, bus.is_in_service) = (report.at, false)
   trip_id = report.trip_id else return
   run = schedule.run_near(trip_id, report.at, days)
     else fail Unusable { problem: "no trip {trip_id} runs at that time" }
-  bus.run = run.id()
+  previous_run = replace(edit bus.last_run, run.id())
+  bus.is_in_service = true
 
-  edit journey = @journeys.get_or_insert(run.id(), Map()).get_or_insert(report.bus, Journey(run))
+  unbegun = @new_journey(report.bus, run, previous_run)
+  edit journey = @journeys.get_or_insert(run.id(), Map()).get_or_insert(report.bus, unbegun)
   if report.point is some(point) { journey.move_to(point, report.at) }
+}
+
+fn Fleet.new_journey(self, bus: Str, run: Run, previous_run: RunId?) -> Journey {
+  id = previous_run else return Journey(run)
+  previous = @journeys.get(id)?.get(bus) else return Journey(run)
+  previous.followed_by(run)
 }
 
 // Whether any bus has reported that it's on this run, even if it has left it since.
@@ -65,6 +75,6 @@ pub fn Fleet.journeys_on(self, run: Run) -> List<Journey> {
   id = run.id()
   by_bus = @journeys.get(id) else return []
   by_bus
-    .filter_map((bus, journey) => if @buses.get(bus)?.run == id { journey } else { none })
+    .filter_map((bus, journey) => if @buses.get(bus)?.is_on(id) == true { journey } else { none })
     .sorted_by(journey => journey.fix?.at else Moment.epoch())
 }

@@ -101,3 +101,35 @@ test "when a second bus takes over a trip, each later trip is still listed once"
   reports = [report("12", "08:06:00", "out", 1030), report("13", "08:08:00", "out", 530)]
   expect one_bus_sign("e2", "08:08:00", reports) == "R1 2 stale, R1 6 live, R1 52 live"
 }
+
+// The trip out is due at its terminal at 08:16, and the trip back is due to leave at 08:26.
+test "a layover absorbs a delay, until only five minutes of rest are left" {
+  expect one_bus_sign("w4", "08:17:00", [report("12", "08:17:00", "out", 3030)]) == "R1 9 live"
+  expect one_bus_sign("w4", "08:27:00", [report("12", "08:27:00", "out", 3030)]) == "R1 9 live"
+  expect one_bus_sign("w3", "08:27:00", [report("12", "08:27:00", "out", 3030)]) == "R1 13 live"
+}
+
+test "a rest counts from the bus's arrival, whichever trip it reports meanwhile" {
+  arrival = report("12", "08:30:00", "out", 3990)
+  between = report("12", "08:31:00", each("out", "back", none), 3990)
+  trip = if between.trip_id == "back" { "back" } else { each("out", "back") }
+  resting = report("12", "08:33:00", trip, 3990)
+  expect one_bus_sign("w4", "08:33:00", [arrival, between, resting]) == "R1 2 live"
+}
+
+test "a bus that rests for longer is due as soon as it was last seen" {
+  reports = [
+    report("12", "08:30:00", "out", 3990),
+    report("12", "08:40:00", each("out", "back"), 3990),
+  ]
+  expect one_bus_sign("w3", "08:40:00", reports) == "R1 4 live"
+}
+
+test "no rest is added where the timetable has none" {
+  schedule = town.schedule([
+    TestTrip { id: "out", block: "b", start: 0, stops: "e0 e1 e2" },
+    TestTrip { id: "back", block: "b", start: 8, stops: "w2 w1 w0" },
+  ])
+  expect sign(schedule, "w2", at("08:04:00"), [report("12", "08:04:00", "out", 1030)])
+    == "R1 4 live"
+}

@@ -4,11 +4,17 @@ import ./timetable { Run }
 
 // How the time of a leg's first call is found.
 pub type Start =
-  | departure  // The bus waits there for the timetable.
+  | leaving(Moment)
+  | after_rest(Duration)  // The rest begins when the leg before this one ends.
   | under_way(Fix)
+  | arrived(Moment)  // The first call is also the last.
 
 // The part of a trip that a bus has yet to drive, as positions in its calls.
 pub data Leg { run: Run, first: Size, last: Size, start: Start } where last < run.trip.calls.size
+
+pub fn Leg.followed_by(self, run: Run) -> Leg {
+  Leg { run, first: 0, last: run.last_call(), start: :after_rest(run.rest_after(@run)) }
+}
 
 // All that one bus has yet to drive, in order. Without `seen_at`, there's only the timetable.
 pub data Itinerary { seen_at: Moment?, legs: List<Leg> }
@@ -20,10 +26,13 @@ pub data Prediction { leg: Size, call: Size, at: Moment }
 pub fn Itinerary.predict(self) -> List<Prediction> {
   claim every i in 1..result.size { result[i - 1].at <= result[i].at }
 
-  var predictions = List<Prediction>(), clock = @seen_at else Moment.epoch()
+  var predictions = List<Prediction>(), clock = Moment.epoch()
   for leg_index, leg in @legs {
     for call in leg.first..leg.last + 1 {
-      estimate = if @seen_at is none { leg.run.time(call) } else { leg.estimate(call, clock) }
+      estimate = match @seen_at {
+        some(seen_at) => leg.estimate(call, clock, seen_at)
+        none => leg.run.time(call)
+      }
 
       // Even a timetable may have a bus start one trip before it has ended another.
       clock = max(clock, estimate)
@@ -37,10 +46,12 @@ pub fn Itinerary.predict(self) -> List<Prediction> {
 }
 
 // `previous` is the time of the bus's call before this one.
-fn Leg.estimate(self, call: Size, previous: Moment) -> Moment {
+fn Leg.estimate(self, call: Size, previous: Moment, seen_at: Moment) -> Moment {
   if call > @first { return previous + @travel_to(call) }
   match @start {
-    :departure => @run.time(call)
+    :leaving(departure) => max(departure, seen_at)
+    :after_rest(rest) => max(max(@run.time(call), previous + rest), seen_at)
+    :arrived(arrival) => arrival
     :under_way(fix) => {
       end = @run.trip.threshold(call)
       length = end - @run.trip.threshold(call - 1)

@@ -8,9 +8,28 @@ const max_speed = 30
 // Where a bus was on its trip's course, and when.
 pub data Fix { place: Meters, at: Moment }
 
-pub type Journey { pub readonly run: Run, pub readonly fix: Fix? = none }
+// `rested_at` is when the rest before this trip ends, and `arrived_at` is when the bus was first
+// seen at the trip's end.
+pub type Journey {
+  pub readonly run: Run,
+  pub readonly rested_at: Moment? = none,
+  pub readonly fix: Fix? = none,
+  pub readonly arrived_at: Moment? = none,
+}
 
 pub fn Journey.new(run: Run) -> Journey { Journey { run } }
+
+// The same bus's next journey. If it was never seen to arrive, its rest counts from when it was
+// last seen.
+pub fn Journey.followed_by(self, run: Run) -> Journey {
+  rest_began = @arrived_at else @fix?.at
+  Journey { run, rested_at: rest_began.map(began => began + run.rest_after(@run)) }
+}
+
+// The earliest that the bus would leave this call, if it begins its trip there.
+pub fn Journey.departure_from(self, call: Size) -> Moment {
+  max(@run.time(call), @rested_at else Moment.epoch())
+}
 
 // The first call that the bus hasn't passed, which is one beyond the last if the trip is over.
 pub fn Journey.next_call(self) -> Size {
@@ -30,12 +49,13 @@ pub fn Journey.move_to(edit self, point: Point, at: Moment) {
   if @fix is some(fix) and at <= fix.at { return }
   place = @run.trip.course.locate(point, @search(at)) else return
   @fix = Fix { place, at }
+  if @arrived_at is none and @next_call() > @run.last_call() { @arrived_at = at }
 }
 
 // The bus is expected to have kept the timetable's pace since it was last seen.
 fn Journey.search(self, at: Moment) -> Search {
   trip = @run.trip
-  departure = @run.time(0)
+  departure = @departure_from(0)
   fix = @fix
     else return Search { expected: trip.calls[0].place + trip.usual_distance(at - departure) }
   Search {

@@ -50,3 +50,10 @@ test "a late bus is followed out and back along the same street" {
     expect bus.fix?.place == place
   }
 }
+
+test "a very late bus that has just ended a loop is at the start of its next one" {
+  arrived = first_seen("e0 e1 e2 e1 e0", 0, "08:40:00")
+  var next = arrived.followed_by(arrived.run)
+  next.move_to(point(0), at("08:41:00"))
+  expect arrived.arrived_at == at("08:40:00") and next.next_call() == 0
+}

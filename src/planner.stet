@@ -27,16 +27,17 @@ fn plan_block(runs: [Run], buses: Fleet, now: Moment) -> List<Itinerary> {
   for index, run in runs {
     if buses.has_begun(run) {
       journeys = buses.journeys_on(run)
-      for journey in journeys { found.push(rest_of(journey, now)) }
+      for journey in journeys { found.push(itinerary_of(journey, now)) }
       can_continue = not journeys.is_empty()
       continue
     }
 
-    leg = Leg { run, first: 0, last: run.last_call(), start: :departure }
     was_skipped = last_driven is some(later) and later > index
     if can_continue {
-      found[found.size - 1].legs.push(leg)
+      edit legs = found[found.size - 1].legs
+      legs.push(legs[legs.size - 1].followed_by(run))
     } else if not was_skipped {
+      leg = Leg { run, first: 0, last: run.last_call(), start: :leaving(run.time(0)) }
       found.push(Itinerary { seen_at: none, legs: [leg] })
       can_continue = true
     }
@@ -45,15 +46,29 @@ fn plan_block(runs: [Run], buses: Fleet, now: Moment) -> List<Itinerary> {
   found
 }
 
-fn rest_of(journey: Journey, now: Moment) -> Itinerary {
-  run = journey.run
-  leg = Leg { run, first: journey.next_call(), last: run.last_call(), start: :departure }
-  fix = journey.fix else return Itinerary { seen_at: none, legs: [leg] }
-  if now - fix.at > position_lifetime { return Itinerary { seen_at: none, legs: [leg] } }
-  Itinerary {
-    seen_at: fix.at,
-    legs: [if leg.first == 0 { leg } else { Leg { ..leg, start: :under_way(fix) } }],
+fn itinerary_of(journey: Journey, now: Moment) -> Itinerary {
+  seen_at = if journey.fix is some(fix) and now - fix.at <= position_lifetime {
+    fix.at
+  } else {
+    none
   }
+
+  Itinerary { seen_at, legs: [remaining_leg(journey)] }
+}
+
+fn remaining_leg(journey: Journey) -> Leg {
+  run = journey.run
+  last = run.last_call()
+  if journey.arrived_at is some(arrival) {
+    return Leg { run, first: last, last, start: :arrived(arrival) }
+  }
+
+  first = journey.next_call()
+  if journey.fix is some(fix) and first > 0 {
+    return Leg { run, first, last, start: :under_way(fix) }
+  }
+
+  Leg { run, first, last, start: :leaving(journey.departure_from(first)) }
 }
 
 // Leaves out the runs that are long over, or too far off for a sign.

@@ -8,6 +8,9 @@ import ./geometry { Course, Meters, Point }
 const max_earliness = 1h
 const max_lateness = 3h
 
+// A driver who's running late still rests this long between trips.
+const late_rest = 5m
+
 // A bus this near a stop is still at it. A terminal is larger, since buses park around it.
 const stop_radius = 30
 const terminal_radius = 100
@@ -74,6 +77,12 @@ pub fn Run.id(self) -> RunId { RunId { trip_id: @trip.id, day_start: @day_start 
 pub fn Run.last_call(self) -> Size { @trip.calls.size - 1 }
 
 pub fn Run.time(self, call: Size) -> Moment { @day_start + @trip.calls[call].time }
+
+// The least that a bus rests before this run. It's never more than the timetable allows, so a bus
+// that's on time isn't predicted to leave late.
+pub fn Run.rest_after(self, previous: Run) -> Duration {
+  (@time(0) - previous.time(previous.last_call())).clamp(0s, late_rest)
+}
 
 pub fn Run.is_long_over(self, now: Moment) -> Bool { now > @time(@last_call()) + max_lateness }
 
