@@ -3,7 +3,7 @@ import ./board
 import ./calendar { ServiceDay }
 import ./journey { Journey }
 import ./positions { Report }
-import ./timetable { Run, RunId, Timetable }
+import ./timetable { Run, RunId, Stop, Timetable }
 
 // Older reports are ignored, so a bus that has been silent for this long can be forgotten.
 const memory = 24h
@@ -56,19 +56,34 @@ fn Fleet.apply(edit self, report: Report, schedule: Timetable, days: [ServiceDay
   previous_run = replace(edit bus.last_run, run.id())
   bus.is_in_service = true
 
-  unbegun = @new_journey(report.bus, run, previous_run)
+  unbegun = @new_journey(report.bus, run, previous_run, schedule.stops)
   edit journey = @journeys.get_or_insert(run.id(), Map()).get_or_insert(report.bus, unbegun)
   if report.point is some(point) { journey.move_to(point, report.at) }
+  apply_turn_back(edit journey, report.turn_back_stop_id, schedule.stops)
 }
 
-fn Fleet.new_journey(self, bus: Str, run: Run, previous_run: RunId?) -> Journey {
+// When in doubt the bus is taken to turn back sooner, so that nobody waits for it in vain.
+fn apply_turn_back(edit journey: Journey, stop_id: Text?, stops: [Stop]) fails Unusable {
+  run = journey.run
+  id = stop_id else return journey.end_at(run.last_call())
+  if run.trip.calls[1..].find_where(call => stops[call.stop].id == id) is some(found) {
+    return journey.end_at(found + 1)
+  }
+
+  journey.end_at(min(journey.next_call(), run.last_call()))
+  fail Unusable { problem: "trip {run.trip.id} doesn't go to {id}, where it's to turn back" }
+}
+
+fn Fleet.new_journey(self, bus: Str, run: Run, previous_run: RunId?, stops: [Stop]) -> Journey {
   id = previous_run else return Journey(run)
   previous = @journeys.get(id)?.get(bus) else return Journey(run)
-  previous.followed_by(run)
+  previous.followed_by(run, stops)
 }
 
-// Whether any bus has reported that it's on this run, even if it has left it since.
-pub fn Fleet.has_begun(self, run: Run) -> Bool { @journeys.has(run.id()) }
+// The journey of the bus that was seen last on this run, even if it has left the run since.
+pub fn Fleet.latest_journey(self, run: Run) -> Journey? {
+  (try @journeys.get(run.id())).values().max_by(last_seen)
+}
 
 // The journeys of the buses that are on this run now. The one that was seen last comes last.
 pub fn Fleet.journeys_on(self, run: Run) -> List<Journey> {
@@ -76,5 +91,7 @@ pub fn Fleet.journeys_on(self, run: Run) -> List<Journey> {
   by_bus = @journeys.get(id) else return []
   by_bus
     .filter_map((bus, journey) => if @buses.get(bus)?.is_on(id) == true { journey } else { none })
-    .sorted_by(journey => journey.fix?.at else Moment.epoch())
+    .sorted_by(last_seen)
 }
+
+fn last_seen(journey: Journey) -> Moment { journey.fix?.at else Moment.epoch() }

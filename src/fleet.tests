@@ -8,6 +8,8 @@ fn Fleet.read(edit self, clock: Str, reports: [Report]) -> List<Text> {
   @update(reports, town.schedule(), at(clock))
 }
 
+fn Fleet.has_begun(self, run: Run) -> Bool { @latest_journey(run) is not none }
+
 fn Fleet.places_on(self, trip_id: Str) -> List<Int> {
   @journeys_on(run(trip_id)).filter_map(journey => journey.fix?.place)
 }

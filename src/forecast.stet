@@ -10,11 +10,17 @@ pub type Forecast { arrivals: Map<Text, List<Arrival>> }
 pub fn Forecast.new(schedule: Timetable, buses: Fleet, now: Moment) -> Forecast {
   var by_stop = List.filled(schedule.stops.size, List<Arrival>())
   for itinerary in planner.itineraries(schedule, buses, now) {
+    banners = itinerary.legs.map(leg => leg.banner(schedule.stops))
     for prediction in itinerary.predict() {
       // A live bus stays on the signs while it's overdue, but it can't be overdue for longer.
       if prediction.at < now - board.freshness { continue }
       trip = itinerary.legs[prediction.leg].run.trip
-      arrival = Arrival { banner: trip.banner, at: prediction.at, seen_at: itinerary.seen_at }
+      arrival = Arrival {
+        banner: banners[prediction.leg],
+        at: prediction.at,
+        seen_at: itinerary.seen_at,
+      }
+
       by_stop[trip.calls[prediction.call].stop].push(arrival)
     }
   }

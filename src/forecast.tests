@@ -133,3 +133,50 @@ test "no rest is added where the timetable has none" {
   expect sign(schedule, "w2", at("08:04:00"), [report("12", "08:04:00", "out", 1030)])
     == "R1 4 live"
 }
+
+fn turning(stop_id: Text, take plain: Report) -> Report {
+  Report { ..plain, turn_back_stop_id: stop_id }
+}
+
+test "a bus that will turn back is listed only before the turn, and shows where that is" {
+  reports = [turning("e2", report("12", "08:22:00", "out", 565))]
+  expect one_bus_sign("e2", "08:22:00", reports) == "R1 38 live"
+  expect one_bus_sign("e3", "08:22:00", reports) == "R1 42 live"
+  rows = rows_at(town.schedule(town.trips[..3]), "e1", at("08:22:00"), reports)
+  expect rows.map(row => (Int(row.minutes), row.banner.destination))
+    == [(2, "Calle e2"), (34, "Calle e4")]
+}
+
+test "a bus that turns back joins its return trip across the street, after a rest" {
+  reports = [turning("e2", report("12", "08:30:00", "out", 1030))]
+  expect one_bus_sign(each("w4", "w3"), "08:30:00", reports) == ""
+  expect one_bus_sign("w2", "08:30:00", reports) == "R1 9 live"
+  expect one_bus_sign("w1", "08:30:00", reports) == "R1 13 live"
+}
+
+test "the stops beyond the turn stay unlisted, whatever the bus does as it turns" {
+  turn = turning("e2", report("12", "08:20:00", "out", 1990))
+  (next, expected) = each(
+    (turn, "R1 13 live"),
+    (report("12", "08:21:00", "back", 2000), "R1 13 live"),
+    (report("12", "08:21:00", none, 2000), "R1 13 timetable"),
+    (Report { ..report("12", "08:21:00", "back", 0), point: none }, "R1 13 timetable"),
+  )
+  expect one_bus_sign(each("w4", "w3"), "08:21:00", [turn, next]) == ""
+  expect one_bus_sign("w2", "08:21:00", [turn, next]) == expected
+}
+
+test "a turn can be ordered and called off without a new position" {
+  plain = report("12", "08:04:00", "out", 1030)
+  expect one_bus_sign("e3", "08:04:00", [plain, turning("e2", plain)]) == "R1 60 live"
+  expect one_bus_sign("e3", "08:04:00", [turning("e2", plain), plain]) == "R1 8 live, R1 60 live"
+}
+
+test "a bus that's to turn back at an unknown stop isn't listed anywhere on its trip" {
+  schedule = town.schedule(town.trips[..1])
+  now = at("08:02:00")
+  var buses = Fleet()
+  problems = buses.update([turning("n", report("12", "08:02:00", "out", 500))], schedule, now)
+  expect problems == ["bus 12: trip out doesn't go to n, where it's to turn back"]
+  expect Forecast(schedule, buses, now).arrivals.all((_, coming) => coming.is_empty())
+}

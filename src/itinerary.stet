@@ -1,6 +1,7 @@
 // Predicts when one bus will reach each stop that's ahead of it.
+import ./board { Banner }
 import ./journey { Fix }
-import ./timetable { Run }
+import ./timetable { Run, Stop }
 
 // How the time of a leg's first call is found.
 pub type Start =
@@ -12,8 +13,20 @@ pub type Start =
 // The part of a trip that a bus has yet to drive, as positions in its calls.
 pub data Leg { run: Run, first: Size, last: Size, start: Start } where last < run.trip.calls.size
 
-pub fn Leg.followed_by(self, run: Run) -> Leg {
-  Leg { run, first: 0, last: run.last_call(), start: :after_rest(run.rest_after(@run)) }
+pub fn Leg.whole(run: Run) -> Leg {
+  Leg { run, first: 0, last: run.last_call(), start: :leaving(run.time(0)) }
+}
+
+pub fn Leg.followed_by(self, run: Run, stops: [Stop]) -> Leg {
+  first = run.joining_call(@run, @last, stops)
+  Leg { run, first, last: run.last_call(), start: :after_rest(run.rest_after(@run)) }
+}
+
+// A bus that will turn back shows where, in place of the trip's destination.
+pub fn Leg.banner(self, stops: [Stop]) -> Frozen<Banner> {
+  trip = @run.trip
+  if @last == @run.last_call() { return trip.banner }
+  Frozen.of(Banner { ..trip.banner.value, destination: stops[trip.calls[@last].stop].name })
 }
 
 // All that one bus has yet to drive, in order. Without `seen_at`, there's only the timetable.

@@ -1,6 +1,6 @@
 // Follows one bus along one trip.
 import ./geometry { Meters, Point, Search }
-import ./timetable { Run }
+import ./timetable { Run, Stop }
 
 // A position that would take more than this many meters a second to reach is a GPS error.
 const max_speed = 30
@@ -8,22 +8,28 @@ const max_speed = 30
 // Where a bus was on its trip's course, and when.
 pub data Fix { place: Meters, at: Moment }
 
-// `rested_at` is when the rest before this trip ends, and `arrived_at` is when the bus was first
-// seen at the trip's end.
+// The bus drives the trip's calls from `first_call` to `last_call`. `rested_at` is when its rest
+// before the trip ends, and `arrived_at` is when it was first seen at `last_call`.
 pub type Journey {
   pub readonly run: Run,
+  pub readonly first_call: Size = 0,
+  pub readonly last_call: Size,
   pub readonly rested_at: Moment? = none,
   pub readonly fix: Fix? = none,
   pub readonly arrived_at: Moment? = none,
 }
 
-pub fn Journey.new(run: Run) -> Journey { Journey { run } }
+pub fn Journey.new(run: Run) -> Journey { Journey { run, last_call: run.last_call() } }
 
 // The same bus's next journey. If it was never seen to arrive, its rest counts from when it was
 // last seen.
-pub fn Journey.followed_by(self, run: Run) -> Journey {
+pub fn Journey.followed_by(self, run: Run, stops: [Stop]) -> Journey {
   rest_began = @arrived_at else @fix?.at
-  Journey { run, rested_at: rest_began.map(began => began + run.rest_after(@run)) }
+  Journey {
+    ..Journey(run),
+    first_call: run.joining_call(@run, @last_call, stops),
+    rested_at: rest_began.map(began => began + run.rest_after(@run)),
+  }
 }
 
 // The earliest that the bus would leave this call, if it begins its trip there.
@@ -33,7 +39,7 @@ pub fn Journey.departure_from(self, call: Size) -> Moment {
 
 // The first call that the bus hasn't passed, which is one beyond the last if the trip is over.
 pub fn Journey.next_call(self) -> Size {
-  fix = @fix else return 0
+  fix = @fix else return @first_call
   @run.trip.first_call_ahead(fix.place)
 }
 
@@ -49,15 +55,35 @@ pub fn Journey.move_to(edit self, point: Point, at: Moment) {
   if @fix is some(fix) and at <= fix.at { return }
   place = @run.trip.course.locate(point, @search(at)) else return
   @fix = Fix { place, at }
-  if @arrived_at is none and @next_call() > @run.last_call() { @arrived_at = at }
+  @note_arrival()
+}
+
+// Has the bus turn back at this call, or go all the way if it's the trip's last.
+pub fn Journey.end_at(edit self, call: Size) {
+  require call <= @run.last_call()
+  claim @last_call == call and @fix == old @fix
+
+  @last_call = call
+  @note_arrival()
+}
+
+fn Journey.note_arrival(edit self) {
+  fix = @fix else return
+  @arrived_at = if @run.trip.has_reached(@last_call, fix.place) {
+    @arrived_at else fix.at
+  } else {
+    none
+  }
 }
 
 // The bus is expected to have kept the timetable's pace since it was last seen.
 fn Journey.search(self, at: Moment) -> Search {
   trip = @run.trip
-  departure = @departure_from(0)
-  fix = @fix
-    else return Search { expected: trip.calls[0].place + trip.usual_distance(at - departure) }
+  departure = @departure_from(@first_call)
+  fix = @fix else return Search {
+    expected: trip.calls[@first_call].place + trip.usual_distance(at - departure),
+  }
+
   Search {
     from: fix.place,
     to: fix.place + max_speed * (at - fix.at).seconds(),

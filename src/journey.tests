@@ -53,7 +53,7 @@ test "a late bus is followed out and back along the same street" {
 
 test "a very late bus that has just ended a loop is at the start of its next one" {
   arrived = first_seen("e0 e1 e2 e1 e0", 0, "08:40:00")
-  var next = arrived.followed_by(arrived.run)
+  var next = arrived.followed_by(arrived.run, town.schedule().stops)
   next.move_to(point(0), at("08:41:00"))
   expect arrived.arrived_at == at("08:40:00") and next.next_call() == 0
 }

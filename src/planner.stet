@@ -4,7 +4,7 @@ import ./calendar { ServiceDay }
 import ./fleet { Fleet }
 import ./itinerary { Itinerary, Leg }
 import ./journey { Journey }
-import ./timetable { Block, Run, Timetable }
+import ./timetable { Block, Run, Stop, Timetable }
 
 // A position that's older than this says less than the timetable does.
 const position_lifetime = 30m
@@ -13,7 +13,7 @@ pub fn itineraries(schedule: Timetable, buses: Fleet, now: Moment) -> List<Itine
   var found = List<Itinerary>()
   for day in calendar.service_days_around(now, schedule.zone) {
     for block in schedule.blocks {
-      found.append(plan_block(current_runs(block, day, now), buses, now))
+      found.append(plan_block(current_runs(block, day, now), buses, schedule.stops, now))
     }
   }
 
@@ -21,23 +21,24 @@ pub fn itineraries(schedule: Timetable, buses: Fleet, now: Moment) -> List<Itine
 }
 
 // A run that no bus has begun falls to the bus on the run before it, or else to the timetable.
-fn plan_block(runs: [Run], buses: Fleet, now: Moment) -> List<Itinerary> {
+fn plan_block(runs: [Run], buses: Fleet, stops: [Stop], now: Moment) -> List<Itinerary> {
   last_driven = runs.find_last_where(run => not buses.journeys_on(run).is_empty())
-  var found = List<Itinerary>(), can_continue = false
+  var found = List<Itinerary>(), previous: Leg? = none, can_continue = false
   for index, run in runs {
-    if buses.has_begun(run) {
+    if buses.latest_journey(run) is some(latest) {
       journeys = buses.journeys_on(run)
       for journey in journeys { found.push(itinerary_of(journey, now)) }
+      previous = remaining_leg(journeys.last() else latest)
       can_continue = not journeys.is_empty()
       continue
     }
 
+    leg = previous?.followed_by(run, stops) else Leg.whole(run)
+    previous = leg
     was_skipped = last_driven is some(later) and later > index
     if can_continue {
-      edit legs = found[found.size - 1].legs
-      legs.push(legs[legs.size - 1].followed_by(run))
+      found[found.size - 1].legs.push(leg)
     } else if not was_skipped {
-      leg = Leg { run, first: 0, last: run.last_call(), start: :leaving(run.time(0)) }
       found.push(Itinerary { seen_at: none, legs: [leg] })
       can_continue = true
     }
@@ -58,13 +59,13 @@ fn itinerary_of(journey: Journey, now: Moment) -> Itinerary {
 
 fn remaining_leg(journey: Journey) -> Leg {
   run = journey.run
-  last = run.last_call()
+  last = journey.last_call
   if journey.arrived_at is some(arrival) {
     return Leg { run, first: last, last, start: :arrived(arrival) }
   }
 
   first = journey.next_call()
-  if journey.fix is some(fix) and first > 0 {
+  if journey.fix is some(fix) and first > 0 and first != journey.first_call {
     return Leg { run, first, last, start: :under_way(fix) }
   }
 

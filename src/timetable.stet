@@ -49,6 +49,10 @@ pub fn Trip.first_call_ahead(self, place: Meters) -> Size {
   call
 }
 
+pub fn Trip.has_reached(self, call: Size, place: Meters) -> Bool {
+  place > min(@threshold(call), @calls[call].place - stop_radius)
+}
+
 // How far a bus goes in this time, at the trip's average speed.
 pub fn Trip.usual_distance(self, elapsed: Duration) -> Meters {
   first = @calls[0]
@@ -82,6 +86,15 @@ pub fn Run.time(self, call: Size) -> Moment { @day_start + @trip.calls[call].tim
 // that's on time isn't predicted to leave late.
 pub fn Run.rest_after(self, previous: Run) -> Duration {
   (@time(0) - previous.time(previous.last_call())).clamp(0s, late_rest)
+}
+
+// The call at which a bus begins this run, having ended `previous` at its call `ended`. One that
+// turned back early joins at the nearest stop, which is usually across the street.
+pub fn Run.joining_call(self, previous: Run, ended: Size, stops: [Stop]) -> Size {
+  if ended == previous.last_call() { return 0 }
+  turn = stops[previous.trip.calls[ended].stop].point
+  @trip.calls.find_min_by(call => geometry.distance(turn, stops[call.stop].point))
+    else panic("a trip has calls")
 }
 
 pub fn Run.is_long_over(self, now: Moment) -> Bool { now > @time(@last_call()) + max_lateness }
