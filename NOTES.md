@@ -38,3 +38,6 @@
   than the timetable says. It isn't listed at that trip's earlier stops.
 - If a trip calls twice at the stop where the bus is to turn back, the first call after its start
   counts. If it never calls there, the bus is taken to turn back at its next stop.
+- The time from one stop to the next is the median of the timetable's and those of the last five
+  buses, of any route, in the last 30 minutes. A bus whose way between those stops differs in length
+  by over a fifth doesn't count. Rows that are labeled `timetable` ignore traffic.

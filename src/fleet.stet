@@ -4,6 +4,7 @@ import ./calendar { ServiceDay }
 import ./journey { Journey }
 import ./positions { Report }
 import ./timetable { Run, RunId, Stop, Timetable }
+import ./travel_times { TravelTimes }
 
 // Older reports are ignored, so a bus that has been silent for this long can be forgotten.
 const memory = 24h
@@ -20,6 +21,7 @@ pub type Fleet {
   buses: Map<Text, Bus> = Map(),
   journeys: Map<RunId, Map<Text, Journey>> = Map(),
   postdated: Set<(Text, Moment)> = Set(),
+  pub readonly traffic: TravelTimes = TravelTimes(),
 }
 
 pub fn Fleet.new() -> Fleet { Fleet {} }
@@ -58,7 +60,10 @@ fn Fleet.apply(edit self, report: Report, schedule: Timetable, days: [ServiceDay
 
   unbegun = @new_journey(report.bus, run, previous_run, schedule.stops)
   edit journey = @journeys.get_or_insert(run.id(), Map()).get_or_insert(report.bus, unbegun)
-  if report.point is some(point) { journey.move_to(point, report.at) }
+  if report.point is some(point) {
+    for sample in journey.move_to(point, report.at) { @traffic.record(sample) }
+  }
+
   apply_turn_back(edit journey, report.turn_back_stop_id, schedule.stops)
 }
 

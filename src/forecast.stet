@@ -11,7 +11,7 @@ pub fn Forecast.new(schedule: Timetable, buses: Fleet, now: Moment) -> Forecast 
   var by_stop = List.filled(schedule.stops.size, List<Arrival>())
   for itinerary in planner.itineraries(schedule, buses, now) {
     banners = itinerary.legs.map(leg => leg.banner(schedule.stops))
-    for prediction in itinerary.predict() {
+    for prediction in itinerary.predict(buses.traffic, now) {
       // A live bus stays on the signs while it's overdue, but it can't be overdue for longer.
       if prediction.at < now - board.freshness { continue }
       trip = itinerary.legs[prediction.leg].run.trip

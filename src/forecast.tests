@@ -180,3 +180,24 @@ test "a bus that's to turn back at an unknown stop isn't listed anywhere on its 
   expect problems == ["bus 12: trip out doesn't go to n, where it's to turn back"]
   expect Forecast(schedule, buses, now).arrivals.all((_, coming) => coming.is_empty())
 }
+
+// Reports each minute from a bus that takes ten minutes from e1 to e2, and passes e2 at 08:20.
+fn crawl(bus: Str, trip_id: Str) -> List<Report> {
+  List.filled_by(12, minute => report(bus, "08:{10 + minute}:00", trip_id, 1030 + minute * 100))
+}
+
+fn route_2_at_e3(reports: [Report]) -> (Int, board.Basis) {
+  rows = rows_at(town.schedule(), "e3", at("08:29:00"), reports)
+  row = rows.first_where(row => row.banner.route_id == "2") else panic("route 2 isn't listed")
+  (row.minutes, row.basis)
+}
+
+test "buses in a jam delay a live bus of another route, but not the timetable" {
+  jam = crawl("12", "out") + crawl("13", "follower")
+  waiting = [report("20", "08:29:00", "north", 1000)]
+  expect route_2_at_e3(waiting) == (9, :live)
+  expect route_2_at_e3(jam) == (9, :timetable)
+
+  // The link is 70 m shorter for route 2, whose terminal is at its start.
+  expect route_2_at_e3(jam + waiting) == (14, :live)
+}

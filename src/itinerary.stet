@@ -2,6 +2,7 @@
 import ./board { Banner }
 import ./journey { Fix }
 import ./timetable { Run, Stop }
+import ./travel_times { TravelTimes }
 
 // How the time of a leg's first call is found.
 pub type Start =
@@ -36,14 +37,14 @@ pub data Itinerary { seen_at: Moment?, legs: List<Leg> }
 pub data Prediction { leg: Size, call: Size, at: Moment }
 
 // A leg's last stop gets no prediction, since nobody can ride on from there.
-pub fn Itinerary.predict(self) -> List<Prediction> {
+pub fn Itinerary.predict(self, traffic: TravelTimes, now: Moment) -> List<Prediction> {
   claim every i in 1..result.size { result[i - 1].at <= result[i].at }
 
   var predictions = List<Prediction>(), clock = Moment.epoch()
   for leg_index, leg in @legs {
     for call in leg.first..leg.last + 1 {
       estimate = match @seen_at {
-        some(seen_at) => leg.estimate(call, clock, seen_at)
+        some(seen_at) => leg.estimate(call, clock, seen_at, traffic, now)
         none => leg.run.time(call)
       }
 
@@ -59,8 +60,15 @@ pub fn Itinerary.predict(self) -> List<Prediction> {
 }
 
 // `previous` is the time of the bus's call before this one.
-fn Leg.estimate(self, call: Size, previous: Moment, seen_at: Moment) -> Moment {
-  if call > @first { return previous + @travel_to(call) }
+fn Leg.estimate(
+  self,
+  call: Size,
+  previous: Moment,
+  seen_at: Moment,
+  traffic: TravelTimes,
+  now: Moment,
+) -> Moment {
+  if call > @first { return previous + @travel_to(call, traffic, now) }
   match @start {
     :leaving(departure) => max(departure, seen_at)
     :after_rest(rest) => max(max(@run.time(call), previous + rest), seen_at)
@@ -68,9 +76,12 @@ fn Leg.estimate(self, call: Size, previous: Moment, seen_at: Moment) -> Moment {
     :under_way(fix) => {
       end = @run.trip.threshold(call)
       length = end - @run.trip.threshold(call - 1)
-      fix.at + @travel_to(call) * (end - fix.place) / length
+      fix.at + @travel_to(call, traffic, now) * (end - fix.place) / length
     }
   }
 }
 
-fn Leg.travel_to(self, call: Size) -> Duration { @run.time(call) - @run.time(call - 1) }
+fn Leg.travel_to(self, call: Size, traffic: TravelTimes, now: Moment) -> Duration {
+  planned = @run.time(call) - @run.time(call - 1)
+  traffic.estimate(travel_times.link_to(@run.trip.value, call), planned, now)
+}

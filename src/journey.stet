@@ -1,15 +1,20 @@
 // Follows one bus along one trip.
 import ./geometry { Meters, Point, Search }
 import ./timetable { Run, Stop }
+import ./travel_times { Sample }
 
 // A position that would take more than this many meters a second to reach is a GPS error.
 const max_speed = 30
+
+// Between positions that are further apart than this, there's no telling when a stop was passed.
+const max_timed_gap = 2m
 
 // Where a bus was on its trip's course, and when.
 pub data Fix { place: Meters, at: Moment }
 
 // The bus drives the trip's calls from `first_call` to `last_call`. `rested_at` is when its rest
-// before the trip ends, and `arrived_at` is when it was first seen at `last_call`.
+// before the trip ends, and `arrived_at` is when it was first seen at `last_call`. `passed_at`
+// is when it passed the stop behind it, if that's known.
 pub type Journey {
   pub readonly run: Run,
   pub readonly first_call: Size = 0,
@@ -17,6 +22,7 @@ pub type Journey {
   pub readonly rested_at: Moment? = none,
   pub readonly fix: Fix? = none,
   pub readonly arrived_at: Moment? = none,
+  passed_at: Moment? = none,
 }
 
 pub fn Journey.new(run: Run) -> Journey { Journey { run, last_call: run.last_call() } }
@@ -43,19 +49,47 @@ pub fn Journey.next_call(self) -> Size {
   @run.trip.first_call_ahead(fix.place)
 }
 
-// Moves the bus to `point`. If that's off its course, or can't be right, the bus keeps its last
-// position, which then goes stale.
-pub fn Journey.move_to(edit self, point: Point, at: Moment) {
+// Moves the bus to `point`, and returns its times for the links that it has finished. If the point
+// is off its course, or can't be right, the bus keeps its last position, which then goes stale.
+pub fn Journey.move_to(edit self, point: Point, at: Moment) -> List<Sample> {
   // A bus never goes back along its trip, so a stop that it has passed stays passed.
   claim if old @fix is some(before) { @fix is some(after) and after.place >= before.place }
 
   // A position's time is that of a report that placed the bus.
   claim @fix == old @fix or (@fix is some(after) and after.at == at)
 
-  if @fix is some(fix) and at <= fix.at { return }
-  place = @run.trip.course.locate(point, @search(at)) else return
-  @fix = Fix { place, at }
+  if @fix is some(fix) and at <= fix.at { return [] }
+  place = @run.trip.course.locate(point, @search(at)) else return []
+  next = Fix { place, at }
+  (samples, passed_at) = @time_links(next)
+  (@fix, @passed_at) = (next, passed_at)
   @note_arrival()
+  samples
+}
+
+// Returns the samples, and the new `passed_at`. The bus is taken to have kept a steady speed.
+fn Journey.time_links(self, next: Fix) -> (List<Sample>, Moment?) {
+  fix = @fix else return ([], none)
+  trip = @run.trip
+  (was_ahead, now_ahead) = (@next_call(), trip.first_call_ahead(next.place))
+  if was_ahead == now_ahead { return ([], @passed_at) }
+
+  // A bus that has arrived is resting, which says nothing about traffic.
+  gap = next.at - fix.at
+  if gap > max_timed_gap or @arrived_at is not none { return ([], none) }
+
+  var samples = List<Sample>(), passed_at = @passed_at
+  for call in was_ahead..now_ahead {
+    ended = fix.at + gap * (trip.threshold(call) - fix.place) / (next.place - fix.place)
+    if passed_at is some(began) {
+      link = travel_times.link_to(trip, call)
+      if link.length > 0 { samples.push(Sample { link, took: ended - began, ended }) }
+    }
+
+    passed_at = ended
+  }
+
+  (samples, passed_at)
 }
 
 // Has the bus turn back at this call, or go all the way if it's the trip's last.

@@ -7,7 +7,7 @@ fn journey(stops: Str = "e0 e1 e2 e3 e4") -> Journey {
 
 fn first_seen(stops: Str, east: Int, clock: Str) -> Journey {
   var bus = journey(stops)
-  bus.move_to(point(east), at(clock))
+  _ = bus.move_to(point(east), at(clock))
   bus
 }
 
@@ -18,21 +18,21 @@ test "a stop is passed 30 m beyond it, and a terminal reaches 100 m" {
 
 test "a GPS wobble doesn't bring a stop back" {
   var bus = journey()
-  bus.move_to(point(1040), at("08:05:00"))
-  bus.move_to(point(990), at("08:05:20"))
+  _ = bus.move_to(point(1040), at("08:05:00"))
+  _ = bus.move_to(point(990), at("08:05:20"))
   expect bus.fix == Fix { place: 1040, at: at("08:05:20") } and bus.next_call() == 2
 }
 
 test "a position that's off the course, far behind, too far ahead or out of order is ignored" {
   var bus = journey()
-  bus.move_to(point(1000), at("08:05:00"))
+  _ = bus.move_to(point(1000), at("08:05:00"))
   (place, clock) = each(
     (point(1200, 300), "08:05:20"),
     (point(500), "08:05:20"),
     (point(3000), "08:05:20"),
     (point(1010), "08:04:59"),
   )
-  bus.move_to(place, at(clock))
+  _ = bus.move_to(place, at(clock))
   expect bus.fix == Fix { place: 1000, at: at("08:05:00") }
 }
 
@@ -43,10 +43,10 @@ test "the terminal of a loop is its start or its end, whichever suits the timeta
 
 test "a late bus is followed out and back along the same street" {
   var bus = first_seen("e0 e1 e2 e1 e0", 0, "08:00:00")
-  bus.move_to(point(0), at("08:05:00"))
+  _ = bus.move_to(point(0), at("08:05:00"))
   for step in 1..=16 {
     place = step * 250
-    bus.move_to(point(min(place, 4000 - place)), at("08:05:00") + step * 90s)
+    _ = bus.move_to(point(min(place, 4000 - place)), at("08:05:00") + step * 90s)
     expect bus.fix?.place == place
   }
 }
@@ -54,6 +54,32 @@ test "a late bus is followed out and back along the same street" {
 test "a very late bus that has just ended a loop is at the start of its next one" {
   arrived = first_seen("e0 e1 e2 e1 e0", 0, "08:40:00")
   var next = arrived.followed_by(arrived.run, town.schedule().stops)
-  next.move_to(point(0), at("08:41:00"))
+  _ = next.move_to(point(0), at("08:41:00"))
   expect arrived.arrived_at == at("08:40:00") and next.next_call() == 0
+}
+
+fn Journey.times_to(edit self, east: Int, clock: Str) -> List<Duration> {
+  @move_to(point(east), at(clock)).map(sample => sample.took)
+}
+
+test "a link is timed from leaving one stop to leaving the next" {
+  var bus = first_seen("e0 e1 e2 e3 e4", 930, "08:00:00")
+  expect bus.times_to(1130, "08:01:00") == []
+  expect bus.times_to(1530, "08:09:00") == []
+  expect bus.times_to(3530, "08:11:00") == [9m, 1m]
+}
+
+test "a link isn't timed if a stop was passed during a long silence" {
+  var bus = first_seen("e0 e1 e2 e3 e4", 930, "08:00:00")
+  expect bus.times_to(1130, "08:01:00") == []
+  expect bus.times_to(2900, "08:03:01") == []
+  expect bus.times_to(3100, "08:04:00") == []
+}
+
+test "a rest where the bus turns back isn't taken for traffic" {
+  var bus = first_seen("e0 e1 e2 e3 e4", 930, "08:00:00")
+  bus.end_at(2)
+  expect bus.times_to(2000, "08:02:00") == []
+  expect bus.times_to(2000, "08:09:00") == []
+  expect bus.times_to(2050, "08:10:00") == []
 }
