@@ -1,7 +1,7 @@
 // Reads a timetable from the files of a GTFS feed. A feed that contradicts itself is refused.
 import arrays
 
-part gtfs_trips
+part gtfs_shapes, gtfs_trips
 
 import csv
 import io
@@ -10,11 +10,11 @@ import tzdata
 import zone { Zone }
 import ./board { Banner }
 import ./calendar { Service, WeeklyPattern }
-import ./geometry { Course, Latitude, Longitude, Meters, Point }
+import ./geometry { Course, Latitude, Longitude, Meters, Point, Search }
 import ./timetable { Block, Call, Stop, StopIndex, Timetable, Trip }
 
 const file_names: List<Text> = [
-  "agency.txt", "calendar.txt", "calendar_dates.txt", "frequencies.txt", "routes.txt",
+  "agency.txt", "calendar.txt", "calendar_dates.txt", "frequencies.txt", "routes.txt", "shapes.txt",
   "stop_times.txt", "stops.txt", "trips.txt",
 ]
 
@@ -44,8 +44,15 @@ pub fn read_feed(folder: Path) -> Feed {
 pub fn parse(feed: Feed) -> Timetable fails InvalidFeed {
   refuse_frequencies(feed)
   stops = parse_stops(feed).values()
-  (trips, blocks) = parse_trips(feed, stops)
-  Timetable { zone: parse_zone(feed), stops, trips, blocks }
+  var layouts = Layouts { shapes: parse_shapes(feed) }
+  (trips, blocks) = parse_trips(feed, stops, edit layouts)
+  Timetable {
+    zone: parse_zone(feed),
+    stops,
+    trips,
+    blocks,
+    unusable_shapes: layouts.misfits.keys(),
+  }
 }
 
 data FrequencyRow is csv.Csv { trip_id: Text }

@@ -77,3 +77,30 @@ test "a refusal names the file and the line" {
     == "frequencies.txt: line 2: each departure of t has to be a trip of its own"
   expect problem_with("frequencies.txt", "trip_id,headway_secs\n") == "none"
 }
+
+// The trip goes from e0 to e1, and its shape goes through these points, which are listed backward.
+fn with_shape(corners: [(Int, Int)]) -> Timetable {
+  var rows = "shape_id,shape_pt_sequence,shape_pt_lat,shape_pt_lon\n"
+  for sequence, (east, north) in reverse corners {
+    point = town.point(east, north)
+    rows.add("s,{sequence},{point.latitude},{point.longitude}\n")
+  }
+
+  var feed = feed_with("shapes.txt", rows)
+  feed["trips.txt"] = "trip_id,route_id,service_id,shape_id\nt,1,friday,s\n"
+  parse(feed)
+}
+
+test "a trip follows its shape" {
+  schedule = with_shape([(-50, 0), (500, 0), (500, 400), (1000, 400), (1000, -50)])
+  trip = schedule.blocks[0][0]
+  expect trip.calls.map(call => call.place) == [50, 1850] and schedule.unusable_shapes.is_empty()
+  expect trip.course.locate(town.point(700, 400), Search { expected: 0 }) == 1150
+}
+
+test "a shape that's missing, backward or somewhere else gives way to straight lines" {
+  corners: List<(Int, Int)> = each([], [(1000, 0), (0, 0)], [(0, 0), (1000, 500)])
+  schedule = with_shape(corners)
+  expect schedule.blocks[0][0].calls.map(call => call.place) == [0, 1000]
+  expect schedule.unusable_shapes == ["s"]
+}

@@ -21,6 +21,7 @@ data TripRow is csv.Csv {
   service_id: Text,
   trip_headsign: Text?,
   block_id: Text?,
+  shape_id: Text?,
 }
 
 data StopTimeRow is csv.Csv {
@@ -47,7 +48,7 @@ fn parse_drafts(feed: Feed) -> Map<Text, Draft> {
   route_names = parse_route_names(feed)
   services = Map.of_pairs(parse_services(feed).map((id, service) => (id, Frozen.of(service))))
   var drafts = Map<Text, Draft>()
-  each_row<TripRow>(feed, "trips.txt", ["trip_headsign", "block_id"], row => {
+  each_row<TripRow>(feed, "trips.txt", ["trip_headsign", "block_id", "shape_id"], row => {
     route_name = route_names.get(row.route_id) else fail unknown("route", row.route_id)
     service = services.get(row.service_id) else fail unknown("service", row.service_id)
     add_new(edit drafts, row.trip_id, Draft { row, route_name, service })
@@ -115,14 +116,6 @@ fn Draft.times(self, places: [Meters]) -> List<Duration> {
   times
 }
 
-// A course, and the place of each of a trip's stops on it.
-data Layout { course: Frozen<Course>, places: List<Meters> }
-
-fn Layout.straight(points: [Point]) -> Layout {
-  course = Course(points)
-  Layout { places: course.corner_places(), course: Frozen.of(course) }
-}
-
 fn Draft.trip(self, layout: Layout, stops: [Stop]) -> Trip {
   if @stop_times.size < 2 { fail @invalid("has fewer than two stops") }
   times = @times(layout.places)
@@ -144,18 +137,19 @@ fn Draft.trip(self, layout: Layout, stops: [Stop]) -> Trip {
 }
 
 // Returns the trips by their ids, and in their blocks.
-fn parse_trips(feed: Feed, stops: [Stop]) -> (Map<Text, Frozen<Trip>>, List<Block>) {
+fn parse_trips(
+  feed: Feed,
+  stops: [Stop],
+  edit layouts: Layouts,
+) -> (Map<Text, Frozen<Trip>>, List<Block>) {
   var drafts = parse_drafts(feed)
   add_stop_times(edit drafts, feed, stops)
 
-  var layouts = Map<List<StopIndex>, Layout>(), trips = Map<Text, Frozen<Trip>>()
+  var trips = Map<Text, Frozen<Trip>>()
   var named_blocks = Map<Text, Block>(), lone_trips = List<Block>()
   for id, draft in drafts {
     pattern = draft.stop_times.map(stop_time => stop_time.stop)
-    layout = layouts.get_or_insert_by(
-      pattern,
-      () => Layout.straight(pattern.map(stop => stops[stop].point)),
-    )
+    layout = layouts.get(draft.row.shape_id, pattern, stops)
     trip = Frozen.of(draft.trip(layout, stops))
     trips[id] = trip
     match draft.row.block_id {

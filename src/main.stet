@@ -73,6 +73,10 @@ fn main() -> u8 {
     return io.report(2, "next-bus: can't read the timetable: {e}")
   }
 
+  for id in schedule.unusable_shapes {
+    Log.line("shape {id} is missing or doesn't pass its stops, so straight lines are used")
+  }
+
   _serving = serving.begin()
   socket = net.listen_udp(options.listen.host, options.listen.port) catch e {
     return io.report(1, "next-bus: {e}")

@@ -69,6 +69,7 @@ pub data Timetable {
   stops: List<Stop>,
   trips: Map<Text, Frozen<Trip>>,
   blocks: List<Block>,
+  unusable_shapes: List<Text>,  // Their trips go in straight lines from stop to stop.
 }
 
 // A trip on one day.
