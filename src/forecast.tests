@@ -201,3 +201,47 @@ test "buses in a jam delay a live bus of another route, but not the timetable" {
   // The link is 70 m shorter for route 2, whose terminal is at its start.
   expect route_2_at_e3(jam + waiting) == (14, :live)
 }
+
+type Seconds = Int where 1 <= it <= 200
+type Speed = Int where 0 <= it <= 20
+type Wobble = Int where -25 <= it <= 25
+type TurnStop = Int where 1 <= it <= 4
+type Signal = good(Wobble) | off_course | silent
+data Step { seconds: Seconds, speed: Speed, signal: Signal, last_stop: TurnStop }
+
+// The model is only what was reported: how far the bus got, when, and where it's to turn back.
+test "the signs along a street agree with what a bus reported" (steps: List<Step>) {
+  schedule = town.schedule(town.trips[..1])
+  var buses = Fleet(), now = at("07:55:00"), east = 0
+  _ = buses.update([report("12", "07:55:00", "out", 0)], schedule, now)
+  var furthest = 0, seen_at = now, last_stop = 4
+  for step in steps.first_items(50) {
+    now += step.seconds * 1s
+    east = min(east + step.seconds * step.speed, 4000)
+    if step.signal is not :silent {
+      var point = town.point(east, 500)
+      if step.signal is :good(wobble) {
+        // A wobble that makes the bus seem to outrun 30 m/s is only believed that far.
+        furthest = max(furthest, min(east + wobble, furthest + 30 * (now - seen_at).seconds()))
+        (point, seen_at) = (town.point(east + wobble), now)
+      }
+
+      last_stop = step.last_stop
+      sent = Report { bus: "12", at: now, trip_id: "out", point, turn_back_stop_id: "e{last_stop}" }
+      expect buses.update([sent], schedule, now) == []
+    }
+
+    forecast = Forecast(schedule, buses, now)
+    is_fresh = now - seen_at <= 90s
+    var minutes = List<Int>()
+    for stop in 0..=4 {
+      rows = forecast.rows("e{stop}", 9, now) else panic("no such stop")
+      is_coming = stop < last_stop and furthest <= max(stop * 1000 + 30, 100)
+      expect rows.size <= if is_coming { 1 } else { 0 }
+      expect rows.any(row => row.basis is :live) == (is_coming and is_fresh)
+      for row in rows { minutes.push(row.minutes) }
+    }
+
+    expect minutes.is_sorted()
+  }
+}
