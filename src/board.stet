@@ -32,6 +32,7 @@ fn Arrival.basis(self, now: Moment) -> Basis {
 
 // Minutes are rounded down, since a rider would rather wait for the bus than miss it.
 fn Arrival.row(self, now: Moment) -> Row? {
+  claim if 0s <= @at - now <= 90m { result is not none }
   claim if result is some(row) {
     (row.basis is :live) == (@seen_at is some(seen_at) and -10s <= now - seen_at <= 90s)
       and (row.basis is :timetable) == (@seen_at is none)
@@ -45,23 +46,64 @@ fn Arrival.row(self, now: Moment) -> Row? {
   Row { banner: @banner, minutes: max(wait, 0s) / 1m, basis }
 }
 
+pub spec fn shows_route(rows: [Row], route_id: Str) -> Bool {
+  any row in rows { row.banner.route_id == route_id }
+}
+
+// By the time that a route is shown again, every route that's coming has been shown.
+pub spec fn is_fair(rows: [Row], coming: [Row]) -> Bool {
+  every i in 0..rows.size {
+    if shows_route(rows[..i], rows[i].banner.route_id) {
+      every row in coming { shows_route(rows[..i], row.banner.route_id) }
+    }
+  }
+}
+
 // Returns each route's first bus, soonest first, then each route's second bus, and so on.
 // `coming` is in order of arrival.
 fn share_rows(coming: [Row], room: Size) -> List<Row> {
+  claim result.size == min(room, coming.size)
+  claim every row in result { coming.has(row) }
+  claim is_fair(result, coming)
+
   var rows = List<Row>(), waiting = copy coming
   while rows.size < room {
-    next = waiting.find_min_by(
-      row => rows.count(shown => shown.banner.route_id == row.banner.route_id)
-    ) else break
+    invariant rows.size + waiting.size == coming.size and rows.size <= room
+    invariant every row in rows { coming.has(row) }
+    invariant every row in waiting { coming.has(row) }
+    invariant every row in coming { waiting.has(row) or shows_route(rows, row.banner.route_id) }
+    invariant is_fair(rows, coming)
+
+    next = waiting.find_min_by(row => times_shown(rows, row.banner.route_id)) else break
     rows.push(waiting.remove(next))
   }
 
   rows
 }
 
+fn times_shown(rows: [Row], route_id: Str) -> Size {
+  claim (result > 0) == shows_route(rows, route_id)
+
+  rows.count(row => row.banner.route_id == route_id)
+}
+
 pub fn rows_for(arrivals: [Arrival], room: Size, now: Moment) -> List<Row> {
-  share_rows(
-    arrivals.sorted_by(arrival => arrival.at).filter_map(arrival => arrival.row(now)),
-    room,
-  )
+  spec due = arrivals.filter_map(arrival => arrival.row(now))
+  claim result.size == min(room, due.size)
+  claim is_fair(result, due)
+  claim every row in result {
+    any arrival in arrivals { arrival.row(now) == row }
+  }
+
+  coming = arrivals.filter_map(arrival => arrival.row(now)).sorted_by(row => row.minutes)
+  share_rows(coming, room)
+}
+
+// Rounding to minutes never makes the later of two arrivals look the sooner.
+pub proof fn minutes_keep_order(sooner: Arrival, later: Arrival, now: Moment) {
+  require sooner.at <= later.at
+
+  claim if sooner.row(now) is some(first) and later.row(now) is some(second) {
+    first.minutes <= second.minutes
+  }
 }

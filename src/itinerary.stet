@@ -36,13 +36,48 @@ pub data Itinerary { seen_at: Moment?, legs: List<Leg> }
 // `leg` and `call` are positions in the itinerary's legs, and in that leg's trip.
 pub data Prediction { leg: Size, call: Size, at: Moment }
 
+spec fn Prediction.is_before(self, leg: Int, call: Int) -> Bool {
+  @leg < leg or (@leg == leg and @call < call)
+}
+
+// Each prediction is for a later stop than those before it, and for no earlier a time.
+spec fn is_in_order(predictions: [Prediction]) -> Bool {
+  every j in 0..predictions.size {
+    later = predictions[j]
+    every i in 0..j {
+      predictions[i].is_before(later.leg, later.call) and predictions[i].at <= later.at
+    }
+  }
+}
+
+spec fn Itinerary.covers(self, prediction: Prediction) -> Bool {
+  prediction.leg < @legs.size
+    and @legs[prediction.leg].first <= prediction.call < @legs[prediction.leg].last
+}
+
 // A leg's last stop gets no prediction, since nobody can ride on from there.
 pub fn Itinerary.predict(self, traffic: TravelTimes, now: Moment) -> List<Prediction> {
-  claim every i in 1..result.size { result[i - 1].at <= result[i].at }
+  claim is_in_order(result)
+  claim every prediction in result { @covers(prediction) }
+  claim result.size == @legs.sum(leg => max(leg.last - leg.first, 0))
 
   var predictions = List<Prediction>(), clock = Moment.epoch()
   for leg_index, leg in @legs {
+    invariant is_in_order(predictions)
+    invariant predictions.size == @legs[..leg_index].sum(done => max(done.last - done.first, 0))
+    invariant every made in predictions {
+      @covers(made) and made.at <= clock and made.leg < leg_index
+    }
+
     for call in leg.first..leg.last + 1 {
+      invariant is_in_order(predictions)
+      invariant predictions.size
+        == @legs[..leg_index].sum(done => max(done.last - done.first, 0))
+          + max(min(call, leg.last) - leg.first, 0)
+      invariant every made in predictions {
+        @covers(made) and made.at <= clock and made.is_before(leg_index, call)
+      }
+
       estimate = match @seen_at {
         some(seen_at) => leg.estimate(call, clock, seen_at, traffic, now)
         none => leg.run.time(call)

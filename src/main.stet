@@ -37,6 +37,8 @@ data Datagram { sender: net.Peer, bytes: List<u8> }
 
 // Only a request gets a reply, so two servers can't be set answering each other.
 fn reply_to(datagram: [u8], forecast: Forecast, now: Moment) -> Text? {
+  claim if result is some(reply) { reply.size <= 3 * datagram.size and reply.size <= 1200 }
+
   request = try protocol.parse_request(datagram)
   if not request.is_padded(datagram.size) { return protocol.refusal(request.tag, :needs_padding) }
   rows = forecast.rows(request.stop_number, request.rows, now)

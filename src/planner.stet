@@ -48,6 +48,8 @@ fn plan_block(runs: [Run], buses: Fleet, stops: [Stop], now: Moment) -> List<Iti
 }
 
 fn itinerary_of(journey: Journey, now: Moment) -> Itinerary {
+  claim if result.seen_at is some(seen_at) { journey.fix?.at == seen_at }
+
   seen_at = if journey.fix is some(fix) and now - fix.at <= position_lifetime {
     fix.at
   } else {
@@ -58,6 +60,15 @@ fn itinerary_of(journey: Journey, now: Moment) -> Itinerary {
 }
 
 fn remaining_leg(journey: Journey) -> Leg {
+  claim identical(result.run, journey.run) and result.last == journey.last_call
+
+  // The bus hasn't passed any stop where the leg would list it.
+  claim if journey.fix is some(fix) {
+    every call in result.first..result.last {
+      fix.place <= journey.run.trip.calls[call].place + if call == 0 { 100 } else { 30 }
+    }
+  }
+
   run = journey.run
   last = journey.last_call
   if journey.arrived_at is some(arrival) {

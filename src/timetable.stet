@@ -44,6 +44,14 @@ pub fn Trip.threshold(self, call: Size) -> Meters {
 }
 
 pub fn Trip.first_call_ahead(self, place: Meters) -> Size {
+  // No stop from here on is more than 30 m behind, or 100 m for the first.
+  claim every call in result..@calls.size {
+    place <= @calls[call].place + if call == 0 { 100 } else { 30 }
+  }
+
+  // Every stop that's left out really is behind, apart from the last, which is never listed.
+  claim every call in 0..min(result, @calls.size - 1) { place > @calls[call].place }
+
   var call = 0
   while call < @calls.size and place > @threshold(call) { call += 1 }
   call
