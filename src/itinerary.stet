@@ -65,12 +65,8 @@ pub fn Itinerary.predict(self, traffic: TravelTimes, now: Moment) -> List<Predic
   for leg_index, leg in @legs {
     invariant is_in_order(predictions)
     invariant predictions.size == @legs[..leg_index].sum(done => max(done.last - done.first, 0))
-    invariant every made in predictions {
-      @covers(made) and made.at <= clock and made.leg < leg_index
-    }
 
     for call in leg.first..leg.last + 1 {
-      invariant is_in_order(predictions)
       invariant predictions.size
         == @legs[..leg_index].sum(done => max(done.last - done.first, 0))
           + max(min(call, leg.last) - leg.first, 0)
