@@ -102,7 +102,7 @@ test "a bad row is logged, and the other buses are still placed" {
     since = checkpoint()
     move_bus(east: 600, more_rows: "13,{Clock.now()},nowhere,19,-99\n")
     expect first_row("e1") == "1 live"
-    expect since.was_logged("1 problem, starting with bus 13: no trip nowhere runs at that time")
+    expect since.was_logged(`position file: "bus 13: no trip nowhere runs at that time" (1 of 1)`)
   })
 }
 

@@ -45,8 +45,7 @@ fn Watcher.read_positions(edit self, schedule: Timetable) {
     compute_aside(() => updated(earlier.value, contents, schedule, now)) else return
   (@buses, @contents) = (buses, contents)
   match problems.first() {
-    some(first) =>
-      @complain("{problems.size.with_noun("problem", "problems")}, starting with {first}")
+    some(first) => @complain("{first} (1 of {problems.size})")
     none => @last_complaint = none
   }
 }
@@ -63,9 +62,10 @@ fn updated(
 }
 
 // A problem that lasts is logged only once.
-fn Watcher.complain(edit self, complaint: Text) {
-  if @last_complaint != complaint { Log.line("position file: {complaint}") }
-  @last_complaint = complaint
+fn Watcher.complain(edit self, complaint: LogLine) {
+  text = complaint.unquoted()
+  if @last_complaint != text { Log.line("position file: {complaint}") }
+  @last_complaint = text
 }
 
 // Runs `work` on another thread, so that signs are answered meanwhile, and even if it panics.
