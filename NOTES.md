@@ -6,7 +6,8 @@
 - **Does the city plan any route by headway alone?** A feed with rows in frequencies.txt is refused,
   so each departure has to be written out as a trip.
 - **Can the position file be trusted on which trip a bus is driving?** It is trusted. If a driver
-  signs on to the return trip too soon, its stops between the terminal and the bus count as passed.
+  signs on to a trip while still heading for its start, the stops between there and the bus count as
+  passed, and the bus looks early.
 - **How long do drivers rest when they're late?** Five minutes is assumed, or the timetable's layover
   if that's shorter.
 - **Should a bus be listed at the stop where its trip ends, or where it turns back?** It isn't, since
@@ -41,3 +42,5 @@
 - The time from one stop to the next is the median of the timetable's and those of the last five
   buses, of any route, in the last 30 minutes. A bus whose way between those stops differs in length
   by over a fifth doesn't count. Rows that are labeled `timetable` ignore traffic.
+- A restart forgets all that's no longer in the position file. So a trip that ended early or was cut
+  short can come back as `timetable` rows, unless its bus is on a later trip in the same block.
