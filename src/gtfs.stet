@@ -1,5 +1,4 @@
 // Reads a timetable from the files of a GTFS feed. A feed that contradicts itself is refused.
-import arrays
 
 part gtfs_shapes, gtfs_trips
 
@@ -139,17 +138,17 @@ fn parse_services(feed: Feed) -> Map<Text, Service> {
   var services = Map<Text, Service>()
   if feed.has("calendar.txt") {
     each_row<CalendarRow>(feed, "calendar.txt", [], row => {
-      flags = [
-        row.monday,
-        row.tuesday,
-        row.wednesday,
-        row.thursday,
-        row.friday,
-        row.saturday,
-        row.sunday,
+      weekdays = [
+        row.monday == 1,
+        row.tuesday == 1,
+        row.wednesday == 1,
+        row.thursday == 1,
+        row.friday == 1,
+        row.saturday == 1,
+        row.sunday == 1,
       ]
       pattern = WeeklyPattern {
-        weekdays: arrays.map(flags, flag => flag == 1),
+        weekdays,
         first: parse_date(row.start_date),
         last: parse_date(row.end_date),
       }
