@@ -181,6 +181,88 @@ test "a bus that's to turn back at an unknown stop isn't listed anywhere on its 
   expect Forecast(schedule, buses, now).arrivals.all((_, coming) => coming.is_empty())
 }
 
+// The signs of these stops at the time of the last report, where one bus drives out and back, and
+// another drives the loop.
+fn signs_after(reports: [Report], stops: Str) -> List<Text> {
+  schedule = town.schedule(town.trips[..2] + town.loop_trips)
+  stops.words().map(stop => sign(schedule, stop, reports[reports.size - 1].at, reports))
+}
+
+test "a bus that signs on short of the terminal is listed once it gets there" {
+  reports = [
+    report("12", "08:14:00", "out", 3450),
+    report("12", "08:14:30", "back", 3600),
+    report("12", "08:15:00", "back", 3800),
+    report("12", "08:16:00", "back", 4000),
+    report("12", "08:18:00", "back", 4000),
+  ]
+  expect signs_after(reports[..3], "w4 w3 w2") == ["", "R1 2 live", "R1 6 live"]
+  expect signs_after(reports, "w4 w3 w2") == ["R1 8 live", "R1 12 live", "R1 16 live"]
+}
+
+test "a late bus that signs on early rests from when it was last seen on the trip before" {
+  reports = [
+    report("12", "08:30:00", "out", 3450),
+    report("12", "08:30:30", "back", 3600),
+    report("12", "08:32:00", "back", 4000),
+  ]
+  expect signs_after(reports, "w4 w3") == ["R1 3 live", "R1 7 live"]
+}
+
+test "a bus that comes from a depot along its route is listed once it reaches the start" {
+  reports = [
+    report("12", "07:48:00", "out", 2900),
+    report("12", "07:52:00", "out", 1500),
+    report("12", "07:56:00", "out", 0),
+  ]
+  expect signs_after(reports, "e0 e1 e3") == ["R1 4 live", "R1 8 live", "R1 16 live"]
+}
+
+test "a bus that waits up the street is listed again once it's back" {
+  reports = [
+    report("12", "07:50:00", "out", 0),
+    report("12", "07:51:00", "out", 300),
+    report("12", "07:56:00", "out", 0),
+  ]
+  expect signs_after(reports, "e0 e1") == ["R1 4 live", "R1 8 live"]
+}
+
+test "a GPS slip doesn't put a bus that has begun back at the start" {
+  reports = [
+    report("12", "08:00:00", "out", 0),
+    report("12", "08:04:00", "out", 1100),
+    report("12", "08:05:00", "out", 0),
+  ]
+  expect signs_after(reports, "e0 e1 e2") == ["", "", "R1 2 live"]
+}
+
+test "a bus that signs on short of its turn is listed from where it joins" {
+  reports = [
+    turning("e2", report("12", "08:06:00", "out", 1500)),
+    report("12", "08:07:00", "back", 1700),
+    report("12", "08:08:00", "back", 2000),
+  ]
+  expect signs_after(reports, "w4 w3 w2 w1") == ["", "", "R1 26 live", "R1 30 live"]
+}
+
+fn on_loop(clock: Str, trip_id: Text, round: Int) -> Report {
+  Report { ..report("12", clock, trip_id, 0), point: town.loop_point(round) }
+}
+
+test "a bus that signs on to its next lap early is at that lap's start, and not its end" {
+  reports = [
+    on_loop("08:14:00", "lap1", 3450),
+    on_loop("08:14:30", "lap2", 3600),
+    on_loop("08:16:00", "lap2", 0),
+  ]
+  expect signs_after(reports, "l0 l1") == ["R1 10 live", "R1 14 live"]
+}
+
+test "a bus that's first seen near the end of a lap ends it" {
+  reports = [on_loop("08:14:30", "lap1", 3600), on_loop("08:16:00", "lap1", 0)]
+  expect signs_after(reports, "l0 l1") == ["R1 10 live", "R1 14 live"]
+}
+
 // Reports each minute from a bus that takes ten minutes from e1 to e2, and passes e2 at 08:20.
 fn crawl(bus: Str, trip_id: Str) -> List<Report> {
   List.filled_by(12, minute => report(bus, "08:{10 + minute}:00", trip_id, 1030 + minute * 100))

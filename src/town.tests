@@ -1,7 +1,8 @@
 // A small town for the tests to share.
 //
 // One street runs east. It has the stops e0 to e4 on its south side, a kilometer apart, and w0 to
-// w4 opposite them. The stop n is a kilometer north of e3.
+// w4 opposite them. The stop n is a kilometer north of e3. Further north, l0 to l3 are the corners
+// of a square loop, a kilometer a side.
 import time
 import ./geometry { Point }
 import ./gtfs { Feed }
@@ -11,6 +12,17 @@ import ./timetable { Timetable }
 // The point that's so many meters east and north of e0.
 pub fn point(east: Int, north: Int = 0) -> Point {
   Point { latitude: 19.0 + F64(north) / 111_195.0, longitude: -99.0 + F64(east) / 105_137.0 }
+}
+
+// The point that's so many meters round the loop from l0.
+pub fn loop_point(round: Int) -> Point {
+  along = round % 1000
+  match round / 1000 % 4 {
+    0 => point(along, 2000)
+    1 => point(1000, 2000 + along)
+    2 => point(1000 - along, 3000)
+    else => point(0, 3000 - along)
+  }
 }
 
 // A time such as "08:00:00", in the town, on Friday 8 January 2027.
@@ -34,6 +46,12 @@ pub const trips: List<TestTrip> = [
   TestTrip { id: "north", route: "2", start: 30, stops: "e1 e2 e3 n" },
 ]
 
+// Another bus drives round the loop twice.
+pub const loop_trips: List<TestTrip> = [
+  TestTrip { id: "lap1", block: "loop", start: 0, stops: "l0 l1 l2 l3 l0" },
+  TestTrip { id: "lap2", block: "loop", start: 26, stops: "l0 l1 l2 l3 l0" },
+]
+
 fn stop_line(id: Str, place: Point) -> Text {
   "{id},Calle {id},{place.latitude},{place.longitude}\n"
 }
@@ -43,6 +61,8 @@ pub fn feed(planned: [TestTrip] = trips) -> Feed {
   for km in 0..=4 {
     stops.add(stop_line("e{km}", point(km * 1000)) + stop_line("w{km}", point(km * 1000, 20)))
   }
+
+  for km in 0..4 { stops.add(stop_line("l{km}", loop_point(km * 1000))) }
 
   var trip_rows = "trip_id,route_id,service_id,block_id\n"
   var stop_times = "trip_id,stop_sequence,stop_id,arrival_time,departure_time\n"
