@@ -181,10 +181,12 @@ test "a bus that's to turn back at an unknown stop isn't listed anywhere on its 
   expect Forecast(schedule, buses, now).arrivals.all((_, coming) => coming.is_empty())
 }
 
-// The signs of these stops at the time of the last report, where one bus drives out and back, and
-// another drives the loop.
+// One bus drives out and back, and another drives the loop.
+fn two_buses() -> Timetable { town.schedule(town.trips[..2] + town.loop_trips) }
+
+// The signs of these stops at the time of the last report.
 fn signs_after(reports: [Report], stops: Str) -> List<Text> {
-  schedule = town.schedule(town.trips[..2] + town.loop_trips)
+  schedule = two_buses()
   stops.words().map(stop => sign(schedule, stop, reports[reports.size - 1].at, reports))
 }
 
@@ -291,12 +293,15 @@ type TurnStop = Int where 1 <= it <= 4
 type Signal = good(Wobble) | off_course | silent
 data Step { seconds: Seconds, speed: Speed, signal: Signal, last_stop: TurnStop }
 
+// How many of the street's stops a bus has passed, this far along a trip.
+fn stops_behind(place: Int) -> Size { [100, 1030, 2030, 3030, 3900].count(edge => place > edge) }
+
 // The model is only what was reported: how far the bus got, when, and where it's to turn back.
 test "the signs along a street agree with what a bus reported" (steps: List<Step>) {
   schedule = town.schedule(town.trips[..1])
   var buses = Fleet(), now = at("07:55:00"), east = 0
   _ = buses.update([report("12", "07:55:00", "out", 0)], schedule, now)
-  var furthest = 0, seen_at = now, last_stop = 4
+  var furthest = 0, seen_at = now, last_stop = 4, has_begun = false
   for step in steps.first_items(50) {
     now += step.seconds * 1s
     east = min(east + step.seconds * step.speed, 4000)
@@ -304,7 +309,13 @@ test "the signs along a street agree with what a bus reported" (steps: List<Step
       var point = town.point(east, 500)
       if step.signal is :good(wobble) {
         // A wobble that makes the bus seem to outrun 30 m/s is only believed that far.
-        furthest = max(furthest, min(east + wobble, furthest + 30 * (now - seen_at).seconds()))
+        reached = max(furthest, min(east + wobble, furthest + 30 * (now - seen_at).seconds()))
+        place = if not has_begun and east + wobble <= 100 { max(east + wobble, 0) } else { reached }
+        if now >= at("08:00:00") and stops_behind(place) > stops_behind(furthest) {
+          has_begun = true
+        }
+
+        furthest = place
         (point, seen_at) = (town.point(east + wobble), now)
       }
 
@@ -325,5 +336,119 @@ test "the signs along a street agree with what a bus reported" (steps: List<Step
     }
 
     expect minutes.is_sorted()
+  }
+}
+
+// The ways to come to a trip. `start` is the call at which the bus is to begin it.
+table Approach | trip_id: Str | departure: Str | stops: Str    | start: Int {
+  depot        | "out"        | "08:00:00"     | "e0 e1 e2 e3" | 0
+  terminal     | "back"       | "08:26:00"     | "w4 w3 w2 w1" | 0
+  turn         | "back"       | "08:26:00"     | "w4 w3 w2 w1" | 2
+  lap          | "lap2"       | "08:26:00"     | "l0 l1 l2 l3" | 0
+}
+
+// The fleet before the driver signs on.
+fn Approach.fleet(self, schedule: Timetable) -> Fleet {
+  earlier: List<Report> = match self {
+    :depot => []
+    :terminal => [report("12", "08:14:00", "out", 3450)]
+    :turn => [turning("e2", report("12", "08:06:00", "out", 1500))]
+    :lap => [on_loop("08:14:00", "lap1", 3450)]
+  }
+
+  var buses = Fleet()
+  expect buses.update(earlier, schedule, at("08:14:00")) == []
+  buses
+}
+
+// A report from so many meters along the trip.
+fn Approach.report(self, along: Int, now: Moment) -> Report {
+  point = match self {
+    :depot => town.point(along)
+    :terminal | :turn => town.point(4000 - along, 20)
+    :lap => town.loop_point(along)
+  }
+
+  Report { bus: "12", at: now, trip_id: Text(@trip_id), point, turn_back_stop_id: none }
+}
+
+type Along = Int where 0 <= it <= 4000
+type Wandering = List<(Seconds, Along)> where it.size <= 12
+
+test "a bus that's at its starting stop in good time is listed, wherever it has been" (
+  approach: Approach,
+  wandering: Wandering,
+) {
+  schedule = two_buses()
+  departure = at(approach.departure)
+  var buses = approach.fleet(schedule), now = departure - 11m
+  for (seconds, along) in wandering {
+    if now + seconds * 1s >= departure { break }
+    now += seconds * 1s
+    expect buses.update([approach.report(along, now)], schedule, now) == []
+  }
+
+  now += 1s
+  expect buses.update([approach.report(approach.start * 1000, now)], schedule, now) == []
+  forecast = Forecast(schedule, buses, now)
+  for call, stop in approach.stops.words().list() {
+    rows = forecast.rows(stop, 9, now) else panic("no such stop")
+    expect rows.map(row => row.basis.name) == if call < approach.start { [] } else { ["live"] }
+    if call == approach.start { expect rows[0].minutes == (departure + call * 4m - now) / 1m }
+  }
+}
+
+// Places are in strides of 30 m from the starting stop, so that none is on the edge of a 100 m
+// limit, where rounding would decide.
+type FewStrides = Int where -5 <= it <= 5
+type Strides = Int where -66 <= it <= 132
+type Move = near_start(FewStrides) | nearby(FewStrides) | anywhere(Strides)
+type Lateness = Int where -10 <= it <= 10
+
+// How far the bus has got, and when it was last believed.
+data Progress { place: Int, at: Moment }
+
+test "a bus goes back only to its starting stop, and only until it has begun" (
+  minutes_late: Lateness,
+  moves: List<(Seconds, Move)>,
+) {
+  schedule = two_buses()
+  approach = each(Approach.depot, :terminal, :turn)
+  (departure, start) = (at(approach.departure), approach.start * 1000)
+  var buses = approach.fleet(schedule), now = departure + minutes_late * 1m, along = start
+  var progress: Progress? = none, has_begun = false
+  for (seconds, move) in moves.first_items(30) {
+    now += seconds * 1s
+    wanted = match move {
+      :near_start(strides) => start + 30 * strides
+      :nearby(strides) => along + 30 * strides
+      :anywhere(strides) => start + 30 * strides
+    }
+
+    along = wanted.clamp(start % 30, start % 30 + 3960)  // This keeps it on the street.
+    expect buses.update([approach.report(along, now)], schedule, now) == []
+
+    is_at_start = along >= start - 100 and stops_behind(along) <= approach.start
+    if progress is some(before) and (has_begun or not is_at_start) {
+      place = along.clamp(before.place, before.place + 30 * (now - before.at).seconds())
+      if (along - place).abs() <= 100 {
+        if now >= departure and stops_behind(place) > stops_behind(before.place) {
+          has_begun = true
+        }
+
+        progress = Progress { place, at: now }
+      }
+    } else {
+      progress = Progress { place: along, at: now }
+    }
+
+    seen = progress else panic("a first position is believed")
+    forecast = Forecast(schedule, buses, now)
+    for call, stop in approach.stops.words().list() {
+      rows = forecast.rows(stop, 9, now) else panic("no such stop")
+      is_coming = call >= stops_behind(seen.place)
+      expect rows.size <= if is_coming { 1 } else { 0 }
+      expect rows.any(row => row.basis is :live) == (is_coming and now - seen.at <= 90s)
+    }
   }
 }
