@@ -1,20 +1,17 @@
 # Notes
 
 ## Open questions
-- **What do the files and the datagrams look like?** SPEC.md doesn't say. The timetable is GTFS, the
-  positions are CSV and the datagrams are text. README.md describes each.
-- **Does the city plan any route by headway alone?** A feed with rows in frequencies.txt is refused,
-  so each departure has to be written out as a trip.
-- **Can the position file be trusted on which trip a bus is driving?** It is trusted. If a driver
-  signs on to a trip while still heading for its start, the stops between there and the bus count as
-  passed, and the bus looks early.
-- **How long do drivers rest when they're late?** Five minutes is assumed, or the timetable's layover
-  if that's shorter.
-- **Should a bus be listed at the stop where its trip ends, or where it turns back?** It isn't, since
-  nobody can ride on from there. A terminal's sign shows departures.
+- **Which departure counts for a bus that joins its trip after turning back?** The trip's own, from
+  its first stop, and not the later time at the stop where the bus joins. So such a bus can begin,
+  and stop being put back, before it's due to leave.
+- **Is a bus that turns up at a loop's terminal starting its lap or ending it?** Whichever suits the
+  timetable. So over half a lap after it was due to leave, allowing for its rest, it's put at the end
+  and not at its starting stop. Rule 7 doesn't help it then, even if it's really about to leave.
 
 ## Rules that must always hold
-1. A bus that has passed my stop is never listed there for that trip.
+1. Once a bus has begun its trip, a stop that it has passed never lists it again for that trip.
+   README.md says when a bus has begun. Until then, it's listed at a stop that it has passed only
+   after it has come back to its starting stop.
 2. A bus that will turn back before my stop is never listed there for that trip.
 3. An estimate from a stale position, or from the timetable alone, is never called live.
 4. One bus is never predicted at a later stop sooner than at an earlier one.
@@ -22,11 +19,20 @@
    than it can show.
 6. Nobody can use the server to flood someone else: a reply is at most three times the size of its
    request.
+7. A bus that's reporting from its starting stop, and hasn't begun its trip, is listed for that trip,
+   whenever its driver signed on.
 
 ## Other rules
 - A bus has passed a stop once it's 30 m beyond it, or 100 m for the first stop of a trip.
-- A bus never moves back along its trip. A position is ignored if it's over 100 m from the part of
-  the trip that the bus could have reached at 30 m/s, so a bus on a detour goes stale.
+- A bus never moves back along its trip, except to its starting stop before it has begun. Any other
+  position is ignored if it's over 100 m from the part of the trip that the bus could have reached at
+  30 m/s, so a bus on a detour goes stale.
+- The 100 m within which a bus is at its starting stop are measured along the trip.
+- A position that puts a bus at its starting stop never begins its trip, even if it passes a stop.
+- A late driver rests five minutes, or the timetable's layover if that's shorter. The rest counts
+  from the bus's arrival, or else from when it was last seen on the trip before.
+- A bus isn't listed at the stop where its trip ends, or where it turns back.
+- A feed with rows in frequencies.txt is refused, so each departure has to be written out as a trip.
 - Where a trip uses a street twice, the bus is put on the pass that best fits the timetable's pace.
 - A bus can be on a trip from an hour before it starts until three hours after it ends. Any other
   report puts it out of service.
@@ -43,4 +49,5 @@
   buses, of any route, in the last 30 minutes. A bus whose way between those stops differs in length
   by over a fifth doesn't count. Rows that are labeled `timetable` ignore traffic.
 - A restart forgets all that's no longer in the position file. So a trip that ended early or was cut
-  short can come back as `timetable` rows, unless its bus is on a later trip in the same block.
+  short can come back as `timetable` rows, unless its bus is on a later trip in the same block. And
+  unless the file shows that a bus has begun, it hasn't until it passes another stop.

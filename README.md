@@ -70,14 +70,35 @@ trips a `block_id`, since that's how a delay or a turn is carried over to a bus'
 
 A bad row is logged and left out. If the file can't be read, the buses go stale.
 
+## Signing on early
+
+A driver may sign on to a trip while still heading for its starting stop. That's the trip's first
+stop, or the one where the bus joins after turning back. A position can't always show which way a bus
+is heading, so there's one rule:
+
+- A bus has **begun** its trip once a position dated at or after the trip's timetabled departure
+  takes it past a stop that it hadn't passed. Its first position on the trip never does.
+- Until then, any newer position that would put it at its starting stop, if that were its first on
+  the trip, does put it there. "At" means within 100 m, and not past it. Its earlier positions on the
+  trip are forgotten, but the travel times that they gave stay.
+
+This has limits. **The signs are wrong until the bus reaches its starting stop:** the stops in
+between omit it, and those beyond show it too soon. **They stay wrong if it seemed to begin on the
+way,** as when a late bus passes a stop on the last stretch of a loop, or its GPS wobbles past one.
+At a loop's terminal, a bus that's over half a lap later than expected is taken to have ended the lap.
+
 ## How sure it is
 
 These are proved:
 
-- A bus's position never moves back along a trip. The stops that are predicted for the trip it's on
-  leave out any that its position has passed, and those from its turn onward. Placing the bus on the
-  street, matching its reports to trips and stops, choosing each bus's trips, and putting each
-  prediction on the right sign are only tested.
+- A position that takes a bus past a stop, from the trip's departure on, begins the trip, unless it's
+  the first or puts the bus at its starting stop. No other position does, and none undoes it.
+  A bus moves back along its trip only before it has begun, and only to its starting stop. That a
+  position from there is recognized, and puts the bus on the signs, is only tested.
+- The stops that are predicted for the trip that a bus is on leave out any that its position has
+  passed, and those from its turn onward. Placing the bus on the street, matching its reports to
+  trips and stops, choosing each bus's trips, and putting each prediction on the right sign are only
+  tested.
 - An estimate is labeled live only if it rests on a position that's at most 90 seconds old as the
   sign asks. Carrying that position's time from the file to the estimate is only tested.
 - In one forecast, a bus's times never decrease along its trip or on into the trips that are planned

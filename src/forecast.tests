@@ -286,6 +286,17 @@ test "buses in a jam delay a live bus of another route, but not the timetable" {
   expect route_2_at_e3(jam + waiting) == (14, :live)
 }
 
+test "the travel times that a bus gave stay when it's put back at its start" {
+  // It takes two minutes from e1 to e2, where the timetable has four.
+  reports = [
+    report("12", "07:50:00", "out", 1030),
+    report("12", "07:52:00", "out", 2030),
+    report("12", "07:53:00", "out", 2500),
+    report("12", "07:59:00", "out", 0),
+  ]
+  expect signs_after(reports, "e1 e2") == ["R1 5 live", "R1 8 live"]
+}
+
 type Seconds = Int where 1 <= it <= 200
 type Speed = Int where 0 <= it <= 20
 type Wobble = Int where -25 <= it <= 25

@@ -15,6 +15,9 @@ pub data Fix { place: Meters, at: Moment }
 // The bus drives the trip's calls from `first_call` to `last_call`. `rested_at` is when its rest
 // before the trip ends, and `arrived_at` is when it was first seen at `last_call`. `passed_at`
 // is when it passed the stop behind it, if that's known.
+//
+// A driver may sign on while still heading for `first_call`, and a position doesn't show which way
+// a bus is going. So the bus `has_begun` only once it's seen to pass a stop when the trip is due.
 pub type Journey {
   pub readonly run: Run,
   pub readonly first_call: Size = 0,
@@ -23,6 +26,7 @@ pub type Journey {
   pub readonly fix: Fix? = none,
   pub readonly arrived_at: Moment? = none,
   passed_at: Moment? = none,
+  has_begun: Bool = false,
 }
 
 pub fn Journey.new(run: Run) -> Journey { Journey { run, last_call: run.last_call() } }
@@ -52,19 +56,60 @@ pub fn Journey.next_call(self) -> Size {
 // Moves the bus to `point`, and returns its times for the links that it has finished. If the point
 // is off its course, or can't be right, the bus keeps its last position, which then goes stale.
 pub fn Journey.move_to(edit self, point: Point, at: Moment) -> List<Sample> {
-  // A bus never goes back along its trip, so a stop that it has passed stays passed.
-  claim if old @fix is some(before) { @fix is some(after) and after.place >= before.place }
+  spec is_newer = not (old @fix is some(before) and at <= before.at)
+  spec starts_over = not old @has_begun and is_newer and old @starting_place(point, at) is not none
+
+  // Until it has begun, a bus that's seen at its starting stop is there, wherever it was before.
+  claim if starts_over {
+    @fix is some(after)
+      and after.at == at
+      and @run.trip.is_at_start(@first_call, after.place)
+      and result.is_empty()
+  }
+
+  // Otherwise it never goes back along its trip, so a stop that it has passed stays passed.
+  claim if not starts_over and old @fix is some(before) {
+    @fix is some(after) and after.place >= before.place
+  }
+
+  // It begins by passing a stop, no sooner than the trip's departure, and that's never undone.
+  spec can_begin = old @fix is not none and not starts_over and at >= old @run.time(0)
+  claim @has_begun == (old @has_begun or (can_begin and @next_call() > old @next_call()))
 
   // A position's time is that of a report that placed the bus.
   claim @fix == old @fix or (@fix is some(after) and after.at == at)
 
   if @fix is some(fix) and at <= fix.at { return [] }
+  if not @has_begun and @starting_place(point, at) is some(place) {
+    @start_over(Fix { place, at })
+    return []
+  }
+
   place = @run.trip.course.locate(point, @search(at)) else return []
   next = Fix { place, at }
+  if not @has_begun { @has_begun = @begins_with(next) }
   (samples, passed_at) = @time_links(next)
   (@fix, @passed_at) = (next, passed_at)
   @note_arrival()
   samples
+}
+
+// Where this position would put the bus if it were its first, provided that's at its starting stop.
+fn Journey.starting_place(self, point: Point, at: Moment) -> Meters? {
+  place = try @run.trip.course.locate(point, @first_search(at))
+  if @run.trip.is_at_start(@first_call, place) { place } else { none }
+}
+
+// Forgets the bus's earlier positions on this trip.
+fn Journey.start_over(edit self, fix: Fix) {
+  (@fix, @passed_at, @arrived_at) = (fix, none, none)
+  @note_arrival()
+}
+
+fn Journey.begins_with(self, next: Fix) -> Bool {
+  @fix is not none
+    and next.at >= @run.time(0)
+    and @run.trip.first_call_ahead(next.place) > @next_call()
 }
 
 // Returns the samples, and the new `passed_at`. The bus is taken to have kept a steady speed.
@@ -112,15 +157,18 @@ fn Journey.note_arrival(edit self) {
 
 // The bus is expected to have kept the timetable's pace since it was last seen.
 fn Journey.search(self, at: Moment) -> Search {
-  trip = @run.trip
+  fix = @fix else return @first_search(at)
   departure = @departure_from(@first_call)
-  fix = @fix else return Search {
-    expected: trip.calls[@first_call].place + trip.usual_distance(at - departure),
-  }
-
   Search {
     from: fix.place,
     to: fix.place + max_speed * (at - fix.at).seconds(),
-    expected: fix.place + trip.usual_distance(at - max(fix.at, departure)),
+    expected: fix.place + @run.trip.usual_distance(at - max(fix.at, departure)),
   }
+}
+
+// A first position may be anywhere. The bus is expected to have left on time, and kept pace.
+fn Journey.first_search(self, at: Moment) -> Search {
+  trip = @run.trip
+  elapsed = at - @departure_from(@first_call)
+  Search { expected: trip.calls[@first_call].place + trip.usual_distance(elapsed) }
 }

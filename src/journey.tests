@@ -58,6 +58,48 @@ test "a very late bus that has just ended a loop is at the start of its next one
   expect arrived.arrived_at == at("08:40:00") and next.next_call() == 0
 }
 
+test "a bus begins by passing a stop, no sooner than its departure, and never with a first position" {
+  (east, clock, has_begun) =
+    each((1031, "07:59:59", false), (1031, "08:00:00", true), (1030, "08:00:00", false))
+  var bus = first_seen("e0 e1 e2 e3 e4", 900, "07:59:00")
+  _ = bus.move_to(point(east), at(clock))
+  _ = bus.move_to(point(0), at("08:01:00"))
+  expect bus.fix?.place == if has_begun { east } else { 0 }
+
+  var unseen = first_seen("e0 e1 e2 e3 e4", 1031, "08:05:00")
+  _ = unseen.move_to(point(0), at("08:05:01"))
+  expect unseen.fix?.place == 0
+}
+
+test "a bus is at its starting stop within 100 m, unless it's past it" {
+  (first_call, east, is_there) = each(
+    (0, 100, true),
+    (0, 101, false),
+    (2, 1899, false),
+    (2, 1900, true),
+    (2, 2030, true),
+    (2, 2031, false),
+  )
+  var bus = Journey { ..first_seen("e0 e1 e2 e3 e4", 3500, "07:50:00"), first_call }
+  _ = bus.move_to(point(east), at("07:55:00"))
+  expect bus.fix?.place == if is_there { east } else { 3500 }
+}
+
+test "only a newer position puts a bus back at its start" {
+  var bus = first_seen("e0 e1 e2 e3 e4", 500, "07:55:00")
+  _ = bus.move_to(point(0), at(each("07:54:59", "07:55:00")))
+  expect bus.fix == Fix { place: 500, at: at("07:55:00") }
+}
+
+test "a bus that's put back at its start is just like one that was first seen there" {
+  stops = each("e0 e1 e2 e3 e4", "e0 e1 e2 e1 e0")
+  var bus = first_seen(stops, 900, "07:50:00")
+  _ = bus.move_to(point(1100), at("07:51:00"))
+  _ = bus.move_to(point(each(1500, 4000)), at("07:53:00"))
+  expect bus.move_to(point(0), at("07:55:00")).is_empty()
+  expect bus == first_seen(stops, 0, "07:55:00")
+}
+
 fn Journey.times_to(edit self, east: Int, clock: Str) -> List<Duration> {
   @move_to(point(east), at(clock)).map(sample => sample.took)
 }

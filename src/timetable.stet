@@ -15,6 +15,9 @@ const late_rest = 5m
 const stop_radius = 30
 const terminal_radius = 100
 
+// A bus this far short of the stop where it begins its trip is already at it.
+const starting_radius = 100
+
 // A position in `Timetable.stops`.
 pub type StopIndex = Size
 
@@ -59,6 +62,13 @@ pub fn Trip.first_call_ahead(self, place: Meters) -> Size {
 
 pub fn Trip.has_reached(self, call: Size, place: Meters) -> Bool {
   place > min(@threshold(call), @calls[call].place - stop_radius)
+}
+
+// Whether a bus that begins the trip at this call is there, and not past it.
+pub fn Trip.is_at_start(self, call: Size, place: Meters) -> Bool {
+  claim result == ((place - @calls[call].place).abs() <= 100 and @first_call_ahead(place) <= call)
+
+  place >= @calls[call].place - starting_radius and @first_call_ahead(place) <= call
 }
 
 // How far a bus goes in this time, at the trip's average speed.
