@@ -247,6 +247,18 @@ test "a bus that signs on short of its turn is listed from where it joins" {
   expect signs_after(reports, "w4 w3 w2 w1") == ["", "", "R1 26 live", "R1 30 live"]
 }
 
+test "a bus is listed from where it really joins, if its turn changed after it first signed on" {
+  plain = report("12", "08:04:00", "out", 1000)
+  later = report("12", "08:06:00", "out", 1500)
+  signing_on = report("12", "08:05:00", "back", 1250)
+
+  called_off = [turning("e2", plain), signing_on, later, report("12", "08:16:00", "back", 4000)]
+  expect signs_after(called_off, "w4 w3 w2") == ["R1 10 live", "R1 14 live", "R1 18 live"]
+
+  ordered = [plain, signing_on, turning("e2", later), report("12", "08:08:00", "back", 2000)]
+  expect signs_after(ordered, "w4 w3 w2 w1") == ["", "", "R1 26 live", "R1 30 live"]
+}
+
 fn on_loop(clock: Str, trip_id: Text, round: Int) -> Report {
   Report { ..report("12", clock, trip_id, 0), point: town.loop_point(round) }
 }
