@@ -370,8 +370,9 @@ table Approach | trip_id: Str | departure: Str | stops: Str    | start: Int {
   lap          | "lap2"       | "08:26:00"     | "l0 l1 l2 l3" | 0
 }
 
-// The fleet before the driver signs on.
-fn Approach.fleet(self, schedule: Timetable) -> Fleet {
+// The fleet before the driver signs on. With `former_turn`, the driver has been on the trip back
+// once already, when the trip out was to end at that stop.
+fn Approach.fleet(self, schedule: Timetable, former_turn: TurnStop? = none) -> Fleet {
   earlier: List<Report> = match self {
     :depot => []
     :terminal => [report("12", "08:14:00", "out", 3450)]
@@ -380,6 +381,14 @@ fn Approach.fleet(self, schedule: Timetable) -> Fleet {
   }
 
   var buses = Fleet()
+  if former_turn is some(stop) and @trip_id == "back" {
+    false_start: List<Report> = [
+      turning("e{stop}", report("12", "08:02:00", "out", 500)),
+      report("12", "08:03:00", "back", 750),
+    ]
+    expect buses.update(false_start, schedule, at("08:03:00")) == []
+  }
+
   expect buses.update(earlier, schedule, at("08:14:00")) == []
   buses
 }
@@ -400,11 +409,12 @@ type Wandering = List<(Seconds, Along)> where it.size <= 12
 
 test "a bus that's at its starting stop in good time is listed, wherever it has been" (
   approach: Approach,
+  former_turn: TurnStop?,
   wandering: Wandering,
 ) {
   schedule = two_buses()
   departure = at(approach.departure)
-  var buses = approach.fleet(schedule), now = departure - 11m
+  var buses = approach.fleet(schedule, former_turn), now = departure - 11m
   for (seconds, along) in wandering {
     if now + seconds * 1s >= departure { break }
     now += seconds * 1s
