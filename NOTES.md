@@ -40,9 +40,10 @@
 - A stale bus is taken to drive on, and leaves a sign once it's overdue there. After 30 minutes of
   silence, the timetable is used for the stops that it hadn't passed.
 - A trip that its bus has left is no longer listed, unless a bus signs on to it again. Nor is a trip
-  that nobody began, once a bus is on a later one in its block.
+  that nobody signed on to, once a bus is on a later one in its block.
 - A bus that turns back joins its block's next trip at the nearest stop, after a rest, and no sooner
-  than the timetable says. It isn't listed at that trip's earlier stops.
+  than the timetable says. It isn't listed at that trip's earlier stops. Until it has begun, where it
+  joins is worked out again each time that it signs on from an earlier trip.
 - If a trip calls twice at the stop where the bus is to turn back, the first call after its start
   counts. If it never calls there, the bus is taken to turn back at its next stop.
 - The time from one stop to the next is the median of the timetable's and those of the last five

@@ -58,8 +58,10 @@ fn Fleet.apply(edit self, report: Report, schedule: Timetable, days: [ServiceDay
   previous_run = replace(edit bus.last_run, run.id())
   bus.is_in_service = true
 
-  unbegun = @new_journey(report.bus, run, previous_run, schedule.stops)
-  edit journey = @journeys.get_or_insert(run.id(), Map()).get_or_insert(report.bus, unbegun)
+  previous = @journey_on(previous_run, report.bus)
+  fresh = previous?.followed_by(run, schedule.stops) else Journey(run)
+  edit journey = @journeys.get_or_insert(run.id(), Map()).get_or_insert(report.bus, fresh)
+  if previous is some(left) { journey.rejoin(left, schedule.stops) }
   if report.point is some(point) {
     for sample in journey.move_to(point, report.at) { @traffic.record(sample) }
   }
@@ -79,11 +81,7 @@ fn apply_turn_back(edit journey: Journey, stop_id: Text?, stops: [Stop]) fails U
   fail Unusable { problem: "trip {run.trip.id} doesn't go to {id}, where it's to turn back" }
 }
 
-fn Fleet.new_journey(self, bus: Str, run: Run, previous_run: RunId?, stops: [Stop]) -> Journey {
-  id = previous_run else return Journey(run)
-  previous = @journeys.get(id)?.get(bus) else return Journey(run)
-  previous.followed_by(run, stops)
-}
+fn Fleet.journey_on(self, run: RunId?, bus: Str) -> Journey? { @journeys.get(try run)?.get(bus) }
 
 // The journey of the bus that was seen last on this run, even if it has left the run since.
 pub fn Fleet.latest_journey(self, run: Run) -> Journey? {

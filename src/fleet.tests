@@ -8,7 +8,7 @@ fn Fleet.read(edit self, clock: Str, reports: [Report]) -> List<Text> {
   @update(reports, town.schedule(), at(clock))
 }
 
-fn Fleet.has_begun(self, run: Run) -> Bool { @latest_journey(run) is not none }
+fn Fleet.has_signed_on(self, run: Run) -> Bool { @latest_journey(run) is not none }
 
 fn Fleet.places_on(self, trip_id: Str) -> List<Int> {
   @journeys_on(run(trip_id)).filter_map(journey => journey.fix?.place)
@@ -22,7 +22,7 @@ test "a bus's rows count in order of time, however they're listed and however of
     expect fleet.places_on("back") == [500] and fleet.places_on("out").is_empty()
   }
 
-  expect fleet.has_begun(run("out")) and not fleet.has_begun(run("again"))
+  expect fleet.has_signed_on(run("out")) and not fleet.has_signed_on(run("again"))
 }
 
 test "two buses on one trip are followed separately" {
@@ -57,7 +57,7 @@ test "a bus can be on a trip from an hour before it starts until three hours aft
     each(("06:59:59", false), ("07:00:00", true), ("11:16:00", true), ("11:16:01", false))
   var fleet = Fleet()
   problems = fleet.read(clock, [report("12", clock, "out", 0)])
-  expect fleet.has_begun(run("out")) == is_on
+  expect fleet.has_signed_on(run("out")) == is_on
   expect problems == if is_on { [] } else { ["bus 12: no trip out runs at that time"] }
 }
 

@@ -259,6 +259,16 @@ test "a bus is listed from where it really joins, if its turn changed after it f
   expect signs_after(ordered, "w4 w3 w2 w1") == ["", "", "R1 26 live", "R1 30 live"]
 }
 
+test "a bus that has turned back keeps its starting stop if it names a later trip by mistake" {
+  reports = [
+    turning("e2", report("12", "08:06:00", "out", 1500)),
+    report("12", "08:07:00", "back", 1700),
+    report("12", "08:07:30", "again", 1850),
+    report("12", "08:08:00", "back", 2000),
+  ]
+  expect one_bus_sign("w2", "08:08:00", reports) == "R1 26 live"
+}
+
 fn on_loop(clock: Str, trip_id: Text, round: Int) -> Report {
   Report { ..report("12", clock, trip_id, 0), point: town.loop_point(round) }
 }

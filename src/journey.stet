@@ -42,6 +42,17 @@ pub fn Journey.followed_by(self, run: Run, stops: [Stop]) -> Journey {
   }
 }
 
+// The bus signs on again after `previous`, whose turn may have been ordered or called off
+// meanwhile.
+pub fn Journey.rejoin(edit self, previous: Journey, stops: [Stop]) {
+  claim @fix == old @fix and @has_begun == old @has_begun
+  claim if @has_begun { @first_call == old @first_call }
+
+  if not @has_begun and previous.run.time(0) < @run.time(0) {
+    @first_call = @run.joining_call(previous.run, previous.last_call, stops)
+  }
+}
+
 // The earliest that the bus would leave this call, if it begins its trip there.
 pub fn Journey.departure_from(self, call: Size) -> Moment {
   max(@run.time(call), @rested_at else Moment.epoch())

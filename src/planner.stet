@@ -20,7 +20,7 @@ pub fn itineraries(schedule: Timetable, buses: Fleet, now: Moment) -> List<Itine
   found
 }
 
-// A run that no bus has begun falls to the bus on the run before it, or else to the timetable.
+// A run that no bus has been on falls to the bus on the run before it, or else to the timetable.
 fn plan_block(runs: [Run], buses: Fleet, stops: [Stop], now: Moment) -> List<Itinerary> {
   last_driven = runs.find_last_where(run => not buses.journeys_on(run).is_empty())
   var found = List<Itinerary>(), previous: Leg? = none, can_continue = false
