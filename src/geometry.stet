@@ -38,6 +38,16 @@ fn LocalMap.offset(self, point: Point) -> Offset {
   }
 }
 
+// A quick test that rules out most of a course's streets, as too far from the center.
+fn LocalMap.is_off_to_one_side(self, from: Point, to: Point) -> Bool {
+  (start, end) = (@offset(from), @offset(to))
+  are_both_far(start.north, end.north) or are_both_far(start.east, end.east)
+}
+
+fn are_both_far(a: F64, b: F64) -> Bool {
+  (a > max_offset and b > max_offset) or (a < -max_offset and b < -max_offset)
+}
+
 fn whole_meters(length: F64) -> Meters {
   length.round().to_int() else panic("a distance on earth is finite")
 }
@@ -78,7 +88,7 @@ pub fn Course.locate(self, point: Point, search: Search) -> Meters? {
     end = @corners[index]
     low = max(start.along, search.from)
     high = min(end.along, search.to)
-    if low > high { continue }
+    if low > high or map.is_off_to_one_side(start.point, end.point) { continue }
 
     street = Street.new(map, start, end)
     along = street.nearest_place().clamp(low, high)

@@ -16,6 +16,15 @@ test "a point is placed at the nearest spot on the course, if that's within 100 
   expect course.locate(point(300, 101), anywhere) is none
 }
 
+test "a course reaches 100 m to every side, whichever way it runs" {
+  side = each(-1, 1)
+  (east, north) = each((1, 0), (0, 1))
+  course = Course([point(-500 * north, -500 * east), point(500 * north, 500 * east)])
+  (meters, place) = each((99, some(500)), (101, none))
+  beside = point(side * meters * east, side * meters * north)
+  expect course.locate(beside, Search { expected: 0 }) == place
+}
+
 test "on a street that's driven twice, the pass nearer the expected place is chosen" {
   course = Course([point(0), point(1000), point(0)])
   expect course.locate(point(300), Search { expected: 500 }) == 300
