@@ -27,6 +27,12 @@ test "a terminal's sign shows departures, and not the trips that end there" {
   expect sign(town.schedule(), "e4", at("08:00:00")) == ""
 }
 
+test "stops that share a number share a sign" {
+  schedule = town.schedule(plaza: ["e2", "w2"])
+  expect sign(schedule, "plaza", at("08:09:00"))
+    == "R1 9 timetable, R2 25 timetable, R1 25 timetable, R1 51 timetable"
+}
+
 test "a trip runs only on its days, and may run past midnight" {
   schedule = town.schedule([
     TestTrip { id: "owl", start: 16 * 60 + 30, stops: "e0 e1" },
@@ -170,6 +176,22 @@ test "a turn can be ordered and called off without a new position" {
   plain = report("12", "08:04:00", "out", 1030)
   expect one_bus_sign("e3", "08:04:00", [plain, turning("e2", plain)]) == "R1 60 live"
   expect one_bus_sign("e3", "08:04:00", [turning("e2", plain), plain]) == "R1 8 live, R1 60 live"
+}
+
+test "a bus turns back at its trip's first call at that stop, apart from the start" {
+  schedule = town.schedule([TestTrip { id: "t", start: 0, stops: "e0 e1 e2 e3 e1 e0 e4" }])
+  now = at("08:00:00")
+  waiting = report("12", "08:00:00", "t", 0)
+  expect sign(schedule, each("e1", "e2", "e3"), now, [turning("e1", waiting)]) == ""
+  expect sign(schedule, "e0", now, [turning("e0", waiting)]) == "R1 0 live"
+  expect sign(schedule, "e3", now, [turning("e0", waiting)]) == "R1 12 live"
+}
+
+test "a bus's next trip follows its own turn, and not that of a bus that has left its trip" {
+  (staying, leaving) = (report("12", "08:04:00", "out", 1030), report("13", "08:04:30", "out", 500))
+  left = report("13", "08:05:00", none, 500)
+  expect one_bus_sign("w4", "08:05:00", [turning("e2", staying), leaving, left]) == ""
+  expect one_bus_sign("w4", "08:05:00", [staying, turning("e2", leaving), left]) == "R1 21 live"
 }
 
 test "a bus that's to turn back at an unknown stop isn't listed anywhere on its trip" {

@@ -52,17 +52,21 @@ pub const loop_trips: List<TestTrip> = [
   TestTrip { id: "lap2", block: "loop", start: 26, stops: "l0 l1 l2 l3 l0" },
 ]
 
-fn stop_line(id: Str, place: Point) -> Text {
-  "{id},Calle {id},{place.latitude},{place.longitude}\n"
+fn stop_line(id: Str, place: Point, plaza: [Str]) -> Text {
+  code = if plaza.has(id) { "plaza" } else { "" }
+  "{id},{code},Calle {id},{place.latitude},{place.longitude}\n"
 }
 
-pub fn feed(planned: [TestTrip] = trips) -> Feed {
-  var stops = "stop_id,stop_name,stop_lat,stop_lon\n{stop_line("n", point(3000, 1000))}"
+// A stop's number is its id, except that those in `plaza` share the number plaza.
+pub fn feed(planned: [TestTrip] = trips, plaza: [Str] = []) -> Feed {
+  var stops = "stop_id,stop_code,stop_name,stop_lat,stop_lon\n"
+  stops.add(stop_line("n", point(3000, 1000), plaza))
   for km in 0..=4 {
-    stops.add(stop_line("e{km}", point(km * 1000)) + stop_line("w{km}", point(km * 1000, 20)))
+    stops.add(stop_line("e{km}", point(km * 1000), plaza))
+    stops.add(stop_line("w{km}", point(km * 1000, 20), plaza))
   }
 
-  for km in 0..4 { stops.add(stop_line("l{km}", loop_point(km * 1000))) }
+  for km in 0..4 { stops.add(stop_line("l{km}", loop_point(km * 1000), plaza)) }
 
   var trip_rows = "trip_id,route_id,service_id,block_id\n"
   var stop_times = "trip_id,stop_sequence,stop_id,arrival_time,departure_time\n"
@@ -85,8 +89,8 @@ pub fn feed(planned: [TestTrip] = trips) -> Feed {
   ])
 }
 
-pub fn schedule(planned: [TestTrip] = trips) -> Timetable {
-  gtfs.parse(feed(planned)) catch e { panic("{e}") }
+pub fn schedule(planned: [TestTrip] = trips, plaza: [Str] = []) -> Timetable {
+  gtfs.parse(feed(planned, plaza)) catch e { panic("{e}") }
 }
 
 // A bus on the street, so many meters east of e0.
