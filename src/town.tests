@@ -30,8 +30,22 @@ pub fn at(clock: Str) -> Moment {
   time.parse("2027-01-08T{clock}-06:00") else panic("not a time")
 }
 
+pub type Days = friday | saturday | both
+
+// Meters east and north of e0.
+pub type Spot = (Int, Int)
+
 // `stops` are separated by spaces, and are four minutes apart. `start` is in minutes after 08:00.
-pub data TestTrip { id: Text, route: Text = "1", block: Text = "", start: Int, stops: Text }
+pub data TestTrip {
+  id: Text,
+  route: Text = "1",
+  block: Text = "",
+  days: Days = :friday,
+  start: Int,
+  stops: Text,
+  headsign: Text = "",
+  shape: List<Spot> = [],
+}
 
 const eastward = "e0 e1 e2 e3 e4"
 const westward = "w4 w3 w2 w1 w0"
@@ -68,10 +82,19 @@ pub fn feed(planned: [TestTrip] = trips, plaza: [Str] = []) -> Feed {
 
   for km in 0..4 { stops.add(stop_line("l{km}", loop_point(km * 1000), plaza)) }
 
-  var trip_rows = "trip_id,route_id,service_id,block_id\n"
+  var trip_rows = "trip_id,route_id,service_id,block_id,trip_headsign,shape_id\n"
+  var shapes = "shape_id,shape_pt_sequence,shape_pt_lat,shape_pt_lon\n"
   var stop_times = "trip_id,stop_sequence,stop_id,arrival_time,departure_time\n"
   for trip in planned {
-    trip_rows.add("{trip.id},{trip.route},friday,{trip.block}\n")
+    shape_id = if trip.shape.is_empty() { "" } else { trip.id }
+    trip_rows.add(
+      "{trip.id},{trip.route},{trip.days.name},{trip.block},{trip.headsign},{shape_id}\n"
+    )
+    for index, (east, north) in trip.shape {
+      corner = point(east, north)
+      shapes.add("{shape_id},{index},{corner.latitude},{corner.longitude}\n")
+    }
+
     for index, stop in trip.stops.words().list() {
       minutes = 8 * 60 + trip.start + 4 * index
       clock = "{minutes / 60}:{(minutes % 60).zero_pad(2)}:00"
@@ -79,10 +102,12 @@ pub fn feed(planned: [TestTrip] = trips, plaza: [Str] = []) -> Feed {
     }
   }
 
+  dates = "friday,20270108,1\nsaturday,20270109,1\nboth,20270108,1\nboth,20270109,1\n"
   Map.of_pairs([
     ("agency.txt", "agency_timezone\nAmerica/Mexico_City\n"),
-    ("calendar_dates.txt", "service_id,date,exception_type\nfriday,20270108,1\n"),
+    ("calendar_dates.txt", "service_id,date,exception_type\n{dates}"),
     ("routes.txt", "route_id,route_short_name\n1,R1\n2,R2\n"),
+    ("shapes.txt", shapes),
     ("stops.txt", stops),
     ("trips.txt", trip_rows),
     ("stop_times.txt", stop_times),

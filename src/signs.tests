@@ -1,0 +1,129 @@
+// Compares every sign in a town with the model, while several buses do whatever they like.
+import ./fleet { Fleet }
+import ./forecast { Forecast }
+import ./model { Listing, Model }
+import ./positions { Report }
+import ./timetable { Timetable }
+import ./town { Spot, TestTrip }
+
+const eastward = TestTrip {
+  id: "",
+  days: :both,
+  start: 0,
+  stops: "e0 e1 e2 e3 e4",
+  shape: [(0, 0), (4000, 0)],
+}
+
+const westward = TestTrip { ..eastward, stops: "w4 w3 w2 w1 w0", shape: [(4000, 0), (0, 0)] }
+
+// It takes a longer way than route 1 from e2 to e3.
+const northward = TestTrip {
+  ..eastward,
+  route: "2",
+  stops: "e1 e2 e3 n",
+  shape: [(1000, 0), (2200, 0), (2200, 400), (2800, 400), (2800, 0), (3000, 0), (3000, 1000)],
+}
+
+const midnight = 16 * 60
+
+// The trips run around midnight, on Friday night and Saturday night. So the one named early belongs
+// to the day after the others that are on the street with it.
+const trips: List<TestTrip> = [
+  TestTrip { ..eastward, id: "out", block: "a", start: midnight - 20 },
+  TestTrip { ..westward, id: "back", block: "a", start: midnight + 3 },
+  TestTrip { ..northward, id: "extra", block: "a", days: :saturday, start: midnight + 22 },
+  TestTrip { ..eastward, id: "again", block: "a", start: midnight + 36 },
+  TestTrip { ..northward, id: "north", start: midnight - 15 },
+  TestTrip { ..eastward, id: "early", days: :saturday, start: -8 * 60 + 5 },
+].map(trip => TestTrip { ..trip, headsign: trip.id })
+
+const stops: List<Text> = ["e0", "e1", "e2", "e3", "e4", "w0", "w1", "w2", "w3", "w4", "n"]
+const plaza: List<Str> = ["e2", "w2"]
+
+type TripIndex = Int where 0 <= it < 6
+type Call = Int where 0 <= it <= 4
+type Strides = Int where -15 <= it <= 45
+type Minutes = Int where 1 <= it <= 35
+
+// A bus moves along the trip that it named last, from wherever on it is nearest.
+type Action =
+  | drive(Strides)
+  | drive_to_next_stop
+  | appear_at(Call)
+  | key(TripIndex)
+  | key_next_trip
+  | turn_at(Call)
+  | call_off_turn
+  | sign_off
+  | pause(Minutes)
+
+type BusIndex = Int where 0 <= it < 3
+type Ticks = Int where 1 <= it <= 20            // Of four seconds each.
+type Reception = strong | fair | weak | no_fix  // Only the last makes a difference.
+data Step { bus: BusIndex, ticks: Ticks, action: Action, reception: Reception }
+
+data Driver { trip: Int, spot: Spot, turn: Text? = none, is_in_service: Bool = true }
+
+fn Driver.act(edit self, action: Action) {
+  path = model.path_of(trips[@trip])
+  calls = trips[@trip].stops.words().list()
+  here = path.find_min_by(spot => model.squared_distance(spot, @spot)) else panic("no path")
+  match action {
+    :drive(strides) => @spot = path[(here + strides).clamp(0, path.size - 1)]
+    :drive_to_next_stop => {
+      @spot =
+        calls.map(model.spot_of).first_where(spot => path[here + 1..].has(spot)) else path[here]
+    }
+    :appear_at(call) => @spot = model.spot_of(calls[call % calls.size])
+    :key(trip) => self = Driver { trip, spot: @spot }
+    :key_next_trip => self = Driver { trip: (@trip + 1) % trips.size, spot: @spot }
+    :turn_at(call) => @turn = Text(calls[call % calls.size])
+    :call_off_turn => @turn = none
+    :sign_off => @is_in_service = not @is_in_service
+    :pause(_) => {}
+  }
+}
+
+fn expect_same_signs(schedule: Timetable, buses: Fleet, expected: Model, now: Moment) {
+  forecast = Forecast(schedule, buses, now)
+  listings = expected.listings(now)
+  for stop in stops {
+    number = if plaza.has(stop) { "plaza" } else { stop }
+    wanted = listings
+      .filter(row => row.stop == stop or (plaza.has(stop) and plaza.has(row.stop)))
+      .map(row => (row.route, row.minutes, row.basis, row.destination))
+    rows = (forecast.rows(number, 16, now) else panic("no such stop")).map(row => {
+      (row.banner.route_name, Int(row.minutes), Text(row.basis.name), row.banner.destination)
+    })
+
+    expect (stop, rows.sorted()) == (stop, wanted.sorted())
+  }
+}
+
+test "every sign agrees with the model" (is_saturday: Bool, steps: List<Step>) {
+  schedule = town.schedule(trips, plaza)
+  var buses = Fleet(), expected = Model(trips), file = List<Report>()
+  var now = town.at("23:35:00") + if is_saturday { 24h } else { 0s }
+  var drivers = [0, 0, 4].map(trip => Driver { trip, spot: trips[trip].shape[0] })
+  for step in steps.first_items(60) {
+    now += step.ticks * 4s
+    if step.action is :pause(minutes) {
+      now += minutes * 1m
+    } else {
+      edit driver = drivers[step.bus]
+      driver.act(step.action)
+      bus = "{step.bus}"
+      trip_id = if driver.is_in_service { trips[driver.trip].id } else { none }
+      spot = if step.reception is :no_fix { none } else { driver.spot }
+      expected.hear(bus, now, trip_id, spot, driver.turn)
+
+      // The file keeps a few rows that have been read already, and has the newest first.
+      point = spot.map(((east, north)) => town.point(east, north))
+      file.insert(0, Report { bus, at: now, trip_id, point, turn_back_stop_id: driver.turn })
+      file.truncate(4)
+      _ = buses.update(file, schedule, now)
+    }
+
+    expect_same_signs(schedule, buses, expected, now)
+  }
+}
