@@ -44,6 +44,7 @@
 - A bus that turns back joins its block's next trip at the nearest stop, after a rest, and no sooner
   than the timetable says. It isn't listed at that trip's earlier stops. Until it has begun, where it
   joins is worked out again each time that it signs on from an earlier trip.
+- Three hours after a trip's timetabled end, its turn and its rest no longer affect the bus's next.
 - If a trip calls twice at the stop where the bus is to turn back, the first call after its start
   counts. If it never calls there, the bus is taken to turn back at its next stop.
 - The time from one stop to the next is the median of the timetable's and those of the last five

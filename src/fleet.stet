@@ -58,7 +58,7 @@ fn Fleet.apply(edit self, report: Report, schedule: Timetable, days: [ServiceDay
   previous_run = replace(edit bus.last_run, run.id())
   bus.is_in_service = true
 
-  previous = @journey_on(previous_run, report.bus)
+  previous = @journey_on(previous_run, report.bus, report.at)
   fresh = previous?.followed_by(run, schedule.stops) else Journey(run)
   edit journey = @journeys.get_or_insert(run.id(), Map()).get_or_insert(report.bus, fresh)
   if previous is some(left) { journey.rejoin(left, schedule.stops) }
@@ -81,7 +81,11 @@ fn apply_turn_back(edit journey: Journey, stop_id: Text?, stops: [Stop]) fails U
   fail Unusable { problem: "trip {run.trip.id} doesn't go to {id}, where it's to turn back" }
 }
 
-fn Fleet.journey_on(self, run: RunId?, bus: Str) -> Journey? { @journeys.get(try run)?.get(bus) }
+// A journey that's long over is still here if the file hasn't changed since, as happens overnight.
+fn Fleet.journey_on(self, run: RunId?, bus: Str, at: Moment) -> Journey? {
+  journey = try @journeys.get(try run)?.get(bus)
+  if journey.run.is_long_over(at) { none } else { journey }
+}
 
 // The journey of the bus that was seen last on this run, even if it has left the run since.
 pub fn Fleet.latest_journey(self, run: Run) -> Journey? {

@@ -291,6 +291,26 @@ test "a bus that has turned back keeps its starting stop if it names a later tri
   expect one_bus_sign("w2", "08:08:00", reports) == "R1 26 live"
 }
 
+test "last night's turn doesn't move where a bus starts in the morning" {
+  schedule = town.schedule([
+    TestTrip { id: "night", start: 14 * 60, stops: "e0 e1 e2 e3 e4" },
+    TestTrip { id: "morning", days: :saturday, start: 0, stops: "e0 e1 e2 e3 e4" },
+  ])
+  var buses = Fleet()
+  last_row = turning("e2", report("12", "22:08:00", "night", 2000))
+  expect buses.update([last_row], schedule, last_row.at) == []
+
+  // The file doesn't change until the bus comes from the depot.
+  for (clock, east) in [("07:52:00", 1500), ("07:56:00", 0)] {
+    row = Report { ..report("12", clock, "morning", east), at: at(clock) + 24h }
+    expect buses.update([row], schedule, row.at) == []
+  }
+
+  now = at("07:56:00") + 24h
+  rows = Forecast(schedule, buses, now).rows("e0", 9, now) else panic("no such stop")
+  expect rows.map(row => (Int(row.minutes), row.basis.name)) == [(4, "live")]
+}
+
 fn on_loop(clock: Str, trip_id: Text, round: Int) -> Report {
   Report { ..report("12", clock, trip_id, 0), point: town.loop_point(round) }
 }

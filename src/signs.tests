@@ -56,6 +56,7 @@ type Action =
   | call_off_turn
   | sign_off
   | pause(Minutes)
+  | wait_for_saturday
 
 type BusIndex = Int where 0 <= it < 3
 type Ticks = Int where 1 <= it <= 20            // Of four seconds each.
@@ -80,7 +81,7 @@ fn Driver.act(edit self, action: Action) {
     :turn_at(call) => @turn = Text(calls[call % calls.size])
     :call_off_turn => @turn = none
     :sign_off => @is_in_service = not @is_in_service
-    :pause(_) => {}
+    :pause(_) | :wait_for_saturday => {}
   }
 }
 
@@ -100,15 +101,18 @@ fn expect_same_signs(schedule: Timetable, buses: Fleet, expected: Model, now: Mo
   }
 }
 
-test "every sign agrees with the model" (is_saturday: Bool, steps: List<Step>) {
+test "every sign agrees with the model" (steps: List<Step>) {
   schedule = town.schedule(trips, plaza)
   var buses = Fleet(), expected = Model(trips), file = List<Report>()
-  var now = town.at("23:35:00") + if is_saturday { 24h } else { 0s }
+  friday_night = town.at("23:35:00")
+  var now = friday_night
   var drivers = [0, 0, 4].map(trip => Driver { trip, spot: trips[trip].shape[0] })
   for step in steps.first_items(60) {
     now += step.ticks * 4s
     if step.action is :pause(minutes) {
       now += minutes * 1m
+    } else if step.action is :wait_for_saturday {
+      now = max(now, friday_night + 24h)
     } else {
       edit driver = drivers[step.bus]
       driver.act(step.action)
