@@ -42,7 +42,9 @@
 - A trip that its bus has left is no longer listed, unless a bus signs on to it again. Nor is a trip
   that nobody signed on to, once a bus is on a later one in its block.
 - A bus that turns back joins its block's next trip at the nearest stop, after a rest, and no sooner
-  than the timetable says. It isn't listed at that trip's earlier stops. Until it has begun, where it
+  than the timetable says. It isn't listed at that trip's earlier stops, unless it's seen before them.
+  That holds whatever its driver keys in between, unless it begins that other trip or turns back on
+  it. Any other trip is joined from the one that the bus named last. Until it has begun, where it
   joins is worked out again each time that it signs on from an earlier trip.
 - Three hours after a trip's timetabled end, its turn and its rest no longer affect the bus's next.
 - If a trip calls twice at the stop where the bus is to turn back, the first call after its start

@@ -9,17 +9,32 @@ import ./travel_times { TravelTimes }
 // Older reports are ignored, so a bus that has been silent for this long can be forgotten.
 const memory = 24h
 
-// A bus that names a trip which the timetable doesn't have isn't in service.
-data Bus { reported_at: Moment, last_run: RunId? = none, is_in_service: Bool = false }
+// A bus that names a trip which the timetable doesn't have isn't in service. `turned_on` is the
+// run on which it was last told to turn back, until that's called off or it has begun another.
+data Bus {
+  reported_at: Moment,
+  last_run: RunId? = none,
+  is_in_service: Bool = false,
+  turned_on: RunId? = none,
+}
 
 fn Bus.is_on(self, run: RunId) -> Bool { @is_in_service and @last_run == run }
+
+// The run that the bus comes to this one from. Its driver may have keyed others since it turned.
+fn Bus.comes_from(self, run: Run, schedule: Timetable, days: [ServiceDay]) -> RunId? {
+  turned_on = @turned_on else return @last_run
+  if schedule.run_before(run, days)?.id() == turned_on { turned_on } else { @last_run }
+}
+
+// The journeys on each run, by bus.
+type Journeys = Map<RunId, Map<Text, Journey>>
 
 // A journey is kept after its bus moves on, so that the timetable can't bring the trip back.
 // `postdated` has the reports in the file that came before their time. They stay refused, or one
 // would look fresh when the server's clock caught up with it.
 pub type Fleet {
   buses: Map<Text, Bus> = Map(),
-  journeys: Map<RunId, Map<Text, Journey>> = Map(),
+  journeys: Journeys = Map(),
   postdated: Set<(Text, Moment)> = Set(),
   pub readonly traffic: TravelTimes = TravelTimes(),
 }
@@ -55,15 +70,21 @@ fn Fleet.apply(edit self, report: Report, schedule: Timetable, days: [ServiceDay
   trip_id = report.trip_id else return
   run = schedule.run_near(trip_id, report.at, days)
     else fail Unusable { problem: "no trip {trip_id} runs at that time" }
-  previous_run = replace(edit bus.last_run, run.id())
-  bus.is_in_service = true
+  previous_run = bus.comes_from(run, schedule, days)
+  (bus.last_run, bus.is_in_service) = (run.id(), true)
 
-  previous = @journey_on(previous_run, report.bus, report.at)
+  previous = journey_on(@journeys, previous_run, report.bus, report.at)
   fresh = previous?.followed_by(run, schedule.stops) else Journey(run)
   edit journey = @journeys.get_or_insert(run.id(), Map()).get_or_insert(report.bus, fresh)
   if previous is some(left) { journey.rejoin(left, schedule.stops) }
   if report.point is some(point) {
     for sample in journey.move_to(point, report.at) { @traffic.record(sample) }
+  }
+
+  if report.turn_back_stop_id is not none {
+    bus.turned_on = bus.last_run
+  } else if journey.has_begun or bus.turned_on == bus.last_run {
+    bus.turned_on = none
   }
 
   apply_turn_back(edit journey, report.turn_back_stop_id, schedule.stops)
@@ -82,8 +103,8 @@ fn apply_turn_back(edit journey: Journey, stop_id: Text?, stops: [Stop]) fails U
 }
 
 // A journey that's long over is still here if the file hasn't changed since, as happens overnight.
-fn Fleet.journey_on(self, run: RunId?, bus: Str, at: Moment) -> Journey? {
-  journey = try @journeys.get(try run)?.get(bus)
+fn journey_on(journeys: Journeys, run: RunId?, bus: Str, at: Moment) -> Journey? {
+  journey = try journeys.get(try run)?.get(bus)
   if journey.run.is_long_over(at) { none } else { journey }
 }
 

@@ -291,6 +291,68 @@ test "a bus that has turned back keeps its starting stop if it names a later tri
   expect one_bus_sign("w2", "08:08:00", reports) == "R1 26 live"
 }
 
+test "a bus that has turned back keeps its starting stop if it names another trip on the way" {
+  turn = turning("e2", report("12", "08:06:00", "out", 1500))
+  (first, second) = each(("back", "follower"), ("follower", "back"), ("again", "back"))
+  reports = [
+    turn,
+    report("12", "08:07:00", first, 1700),
+    report("12", "08:07:30", second, 1850),
+    report("12", "08:08:00", "back", 2000),
+  ]
+  signs = ["w4", "w2"].map(stop => sign(town.schedule(), stop, at("08:08:00"), reports))
+  expect signs == ["", "R1 26 live"]
+}
+
+test "a bus that goes on to drive another trip no longer joins at its turn" {
+  reports = [
+    turning("e2", report("12", "08:08:00", "out", 2000)),
+    report("12", "08:18:00", "follower", 2000),
+    report("12", "08:22:00", "follower", 3100),
+    report("12", "08:24:00", "back", 3600),
+    report("12", "08:26:00", "back", 4000),
+  ]
+  expect sign(town.schedule(), "w4", at("08:26:00"), reports) == "R1 0 live"
+}
+
+test "a turn moves the start of only the next trip, even if the bus has no fix on that one" {
+  reports = [
+    turning("e2", report("12", "08:08:00", "out", 2000)),
+    Report { ..report("12", "08:30:00", "back", 0), point: none },
+    Report { ..report("12", "08:45:00", "again", 0), point: none },
+  ]
+  expect one_bus_sign("e0", "08:45:00", reports) == "R1 7 timetable"
+}
+
+type Keyed = out | back | again | follower | north | unknown | nothing
+
+// The bus passes no stop between e1 and its turn, so it can't seem to drive any of these trips.
+test "a bus that turns back joins across the street, whatever its driver keys" (
+  keys: List<(Keyed, Bool)>,
+) {
+  schedule = town.schedule()
+  var buses = Fleet(), now = at("08:05:00"), east = 1200
+  _ = buses.update([turning("e2", report("12", "08:05:00", "out", east))], schedule, now)
+  for (keyed, has_fix) in keys.first_items(12) {
+    (now, east) = (now + 15s, east + 60)
+    sent = Report {
+      bus: "12",
+      at: now,
+      trip_id: if keyed is :nothing { none } else { Text(keyed.name) },
+      point: if has_fix { town.point(east) } else { none },
+      turn_back_stop_id: if keyed is :out { "e2" } else { none },
+    }
+
+    _ = buses.update([sent], schedule, now)
+    expect Forecast(schedule, buses, now).rows("w3", 9, now) == some([])
+  }
+
+  now = at("08:10:00")
+  expect buses.update([report("12", "08:10:00", "back", 2000)], schedule, now) == []
+  rows = Forecast(schedule, buses, now).rows("w2", 9, now) else panic("no such stop")
+  expect rows.map(row => (Int(row.minutes), row.basis.name)) == [(24, "live")]
+}
+
 test "last night's turn doesn't move where a bus starts in the morning" {
   schedule = town.schedule([
     TestTrip { id: "night", start: 14 * 60, stops: "e0 e1 e2 e3 e4" },

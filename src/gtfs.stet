@@ -45,11 +45,17 @@ pub fn parse(feed: Feed) -> Timetable fails InvalidFeed {
   stops = parse_stops(feed).values()
   var layouts = Layouts { shapes: parse_shapes(feed) }
   (trips, blocks) = parse_trips(feed, stops, edit layouts)
+  var block_indexes = Map<Text, Size>()
+  for index, block in blocks {
+    for trip in block { block_indexes[trip.id] = index }
+  }
+
   Timetable {
     zone: parse_zone(feed),
     stops,
     trips,
     blocks,
+    block_indexes,
     unusable_shapes: layouts.misfits.keys(),
   }
 }

@@ -25,8 +25,8 @@ pub type Journey {
   pub readonly rested_at: Moment? = none,
   pub readonly fix: Fix? = none,
   pub readonly arrived_at: Moment? = none,
+  pub readonly has_begun: Bool = false,
   passed_at: Moment? = none,
-  has_begun: Bool = false,
 }
 
 pub fn Journey.new(run: Run) -> Journey { Journey { run, last_call: run.last_call() } }

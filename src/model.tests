@@ -129,11 +129,13 @@ fn Drive.move(edit self, run: Run, spot: Spot, at: Moment, edit timings: List<Ti
 }
 
 // `last_runs` has the run that each bus named last, and `in_service` has those that still name it.
+// `turns` has the run on which a bus turned back, while that still says where it joins the next.
 pub type Model {
   runs: List<Run>,
   drives: List<Drive> = [],
   last_runs: Map<Text, Int> = Map(),
   in_service: Set<Text> = Set(),
+  turns: Map<Text, Int> = Map(),
   timings: List<Timing> = [],
 }
 
@@ -160,7 +162,8 @@ fn Model.run_before(self, index: Int) -> Int? {
 // Returns the position in `drives` of this bus on this run.
 fn Model.sign_on(edit self, bus: Str, index: Int) -> Int {
   run = @runs[index]
-  left = @drive_of(bus, @last_runs.get(bus))
+  has_turned = @turns.has(bus) and @turns.get(bus) == @run_before(index)
+  left = @drive_of(bus, if has_turned { @run_before(index) } else { @last_runs.get(bus) })
   known = @drives.find_where(drive => drive.bus == bus and drive.run == index)
   if known is none { @drives.push(Drive { bus, run: index, last: run.end() }) }
   found = known else @drives.size - 1
@@ -200,6 +203,8 @@ pub fn Model.hear(edit self, bus: Str, at: Moment, trip_id: Text?, spot: Spot?, 
   }
 
   drive.note_arrival(run)
+  if drive.has_begun or @turns.get(bus) == index { @turns.swap_remove(bus) }
+  if turn is not none { @turns[bus] = index }
 }
 
 fn Model.travel_time(self, run: Run, call: Int, now: Moment) -> Duration {

@@ -87,7 +87,8 @@ pub data Timetable {
   stops: List<Stop>,
   trips: Map<Text, Frozen<Trip>>,
   blocks: List<Block>,
-  unusable_shapes: List<Text>,  // Their trips go in straight lines from stop to stop.
+  block_indexes: Map<Text, Size>,  // Each trip's block, by the trip's id.
+  unusable_shapes: List<Text>,     // Their trips go in straight lines from stop to stop.
 }
 
 // A trip on one day.
@@ -128,4 +129,12 @@ pub fn Timetable.run_near(self, trip_id: Str, at: Moment, days: [ServiceDay]) ->
   }
 
   none
+}
+
+// The run before this one in its block, on the same day.
+pub fn Timetable.run_before(self, run: Run, days: [ServiceDay]) -> Run? {
+  date = (try days.first_where(day => day.start == run.day_start)).date
+  block = @blocks[try @block_indexes.get(run.trip.id)]
+  earlier = block[..try block.find_where(trip => trip.id == run.trip.id)]
+  Run { trip: try earlier.last_where(trip => trip.service.runs_on(date)), day_start: run.day_start }
 }
