@@ -28,12 +28,31 @@ pub type Journey {
   pub readonly has_begun: Bool = false,
   passed_at: Moment? = none,
 }
+  claim @first_call < @run.trip.calls.size and @last_call < @run.trip.calls.size
+  claim if @has_begun { @fix is not none }
+  claim (@arrived_at is not none)
+    == (@fix is some(fix) and @run.trip.has_reached(@last_call, fix.place))
+  claim every method { @continues(old self) }
+
+// Once a bus has begun, nothing undoes that, or takes it back along its trip.
+pub spec fn Journey.continues(self, earlier: Journey) -> Bool {
+  identical(@run, earlier.run)
+    and if earlier.has_begun {
+      @has_begun
+        and earlier.fix is some(before)
+        and @fix is some(after)
+        and after.place >= before.place
+    }
+}
 
 pub fn Journey.new(run: Run) -> Journey { Journey { run, last_call: run.last_call() } }
 
 // The same bus's next journey. If it was never seen to arrive, its rest counts from when it was
 // last seen.
 pub fn Journey.followed_by(self, run: Run, stops: [Stop]) -> Journey {
+  claim identical(result.run, run) and result.fix is none
+  claim result.first_call == run.joining_call(@run, @last_call, stops)
+
   rest_began = @arrived_at else @fix?.at
   Journey {
     ..Journey(run),
@@ -45,8 +64,13 @@ pub fn Journey.followed_by(self, run: Run, stops: [Stop]) -> Journey {
 // The bus signs on again after `previous`, whose turn may have been ordered or called off
 // meanwhile.
 pub fn Journey.rejoin(edit self, previous: Journey, stops: [Stop]) {
-  claim @fix == old @fix and @has_begun == old @has_begun
-  claim if @has_begun { @first_call == old @first_call }
+  claim identical(self, Journey { ..old self, first_call: @first_call })
+  claim @first_call
+    == if @has_begun or previous.run.time(0) >= @run.time(0) {
+      old @first_call
+    } else {
+      @run.joining_call(previous.run, previous.last_call, stops)
+    }
 
   if not @has_begun and previous.run.time(0) < @run.time(0) {
     @first_call = @run.joining_call(previous.run, previous.last_call, stops)
@@ -68,14 +92,15 @@ pub fn Journey.next_call(self) -> Size {
 // is off its course, or can't be right, the bus keeps its last position, which then goes stale.
 pub fn Journey.move_to(edit self, point: Point, at: Moment) -> List<Sample> {
   spec is_newer = not (old @fix is some(before) and at <= before.at)
-  spec starts_over = not old @has_begun and is_newer and old @starting_place(point, at) is not none
+  spec first_place = old @run.trip.course.locate(point, old @first_search(at))
+  spec is_at_start =
+    first_place is some(there) and old @run.trip.is_at_start(old @first_call, there)
+  spec starts_over = not old @has_begun and is_newer and is_at_start
 
-  // Until it has begun, a bus that's seen at its starting stop is there, wherever it was before.
-  claim if starts_over {
-    @fix is some(after)
-      and after.at == at
-      and @run.trip.is_at_start(@first_call, after.place)
-      and result.is_empty()
+  // A first position puts the bus at `first_place`. Until the bus has begun, so does any newer one,
+  // if that's at its starting stop.
+  claim if old @fix is none or starts_over {
+    @fix == first_place.map(there => Fix { place: there, at }) and result.is_empty()
   }
 
   // Otherwise it never goes back along its trip, so a stop that it has passed stays passed.
@@ -89,6 +114,7 @@ pub fn Journey.move_to(edit self, point: Point, at: Moment) -> List<Sample> {
 
   // A position's time is that of a report that placed the bus.
   claim @fix == old @fix or (@fix is some(after) and after.at == at)
+  claim @first_call == old @first_call and @last_call == old @last_call
 
   if @fix is some(fix) and at <= fix.at { return [] }
   if not @has_begun and @starting_place(point, at) is some(place) {
@@ -98,10 +124,10 @@ pub fn Journey.move_to(edit self, point: Point, at: Moment) -> List<Sample> {
 
   place = @run.trip.course.locate(point, @search(at)) else return []
   next = Fix { place, at }
-  if not @has_begun { @has_begun = @begins_with(next) }
+  has_begun = @has_begun or @begins_with(next)
   (samples, passed_at) = @time_links(next)
-  (@fix, @passed_at) = (next, passed_at)
-  @note_arrival()
+  arrived_at = arrival(@run, @last_call, next, @arrived_at)
+  (@fix, @has_begun, @passed_at, @arrived_at) = (next, has_begun, passed_at, arrived_at)
   samples
 }
 
@@ -113,8 +139,9 @@ fn Journey.starting_place(self, point: Point, at: Moment) -> Meters? {
 
 // Forgets the bus's earlier positions on this trip.
 fn Journey.start_over(edit self, fix: Fix) {
-  (@fix, @passed_at, @arrived_at) = (fix, none, none)
-  @note_arrival()
+  require not @has_begun
+
+  (@fix, @passed_at, @arrived_at) = (fix, none, arrival(@run, @last_call, fix, none))
 }
 
 fn Journey.begins_with(self, next: Fix) -> Bool {
@@ -151,19 +178,16 @@ fn Journey.time_links(self, next: Fix) -> (List<Sample>, Moment?) {
 // Has the bus turn back at this call, or go all the way if it's the trip's last.
 pub fn Journey.end_at(edit self, call: Size) {
   require call <= @run.last_call()
-  claim @last_call == call and @fix == old @fix
+  claim @last_call == call
+  claim @fix == old @fix and @has_begun == old @has_begun and @first_call == old @first_call
 
   @last_call = call
-  @note_arrival()
+  if @fix is some(fix) { @arrived_at = arrival(@run, call, fix, @arrived_at) }
 }
 
-fn Journey.note_arrival(edit self) {
-  fix = @fix else return
-  @arrived_at = if @run.trip.has_reached(@last_call, fix.place) {
-    @arrived_at else fix.at
-  } else {
-    none
-  }
+// When the bus was first seen at this call, if it's there. `earlier` is the answer until now.
+fn arrival(run: Run, call: Size, fix: Fix, earlier: Moment?) -> Moment? {
+  if run.trip.has_reached(call, fix.place) { earlier else fix.at } else { none }
 }
 
 // The bus is expected to have kept the timetable's pace since it was last seen.

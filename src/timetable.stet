@@ -53,7 +53,8 @@ pub fn Trip.first_call_ahead(self, place: Meters) -> Size {
   }
 
   // Every stop that's left out really is behind, apart from the last, which is never listed.
-  claim every call in 0..min(result, @calls.size - 1) { place > @calls[call].place }
+  claim every call in 0..min(result, @calls.size - 1) { place > @calls[call].place + 30 }
+  claim result <= @calls.size
 
   var call = 0
   while call < @calls.size and place > @threshold(call) { call += 1 }
@@ -61,6 +62,9 @@ pub fn Trip.first_call_ahead(self, place: Meters) -> Size {
 }
 
 pub fn Trip.has_reached(self, call: Size, place: Meters) -> Bool {
+  // A bus is at the end of its trip from 100 m short of it, and at any other stop from 30 m.
+  claim result == (place > @calls[call].place - if call == @calls.size - 1 { 100 } else { 30 })
+
   place > min(@threshold(call), @calls[call].place - stop_radius)
 }
 
@@ -111,6 +115,17 @@ pub fn Run.rest_after(self, previous: Run) -> Duration {
 // The call at which a bus begins this run, having ended `previous` at its call `ended`. One that
 // turned back early joins at the nearest stop, which is usually across the street.
 pub fn Run.joining_call(self, previous: Run, ended: Size, stops: [Stop]) -> Size {
+  spec turn_point = stops[previous.trip.calls[ended].stop].point
+  claim result < @trip.calls.size
+  claim if ended == previous.trip.calls.size - 1 {
+    result == 0
+  } else {
+    every call in @trip.calls {
+      geometry.distance(turn_point, stops[@trip.calls[result].stop].point)
+        <= geometry.distance(turn_point, stops[call.stop].point)
+    }
+  }
+
   if ended == previous.last_call() { return 0 }
   turn = stops[previous.trip.calls[ended].stop].point
   @trip.calls.find_min_by(call => geometry.distance(turn, stops[call.stop].point))
