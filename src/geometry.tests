@@ -44,3 +44,51 @@ test "any points on earth can be searched" (points: List<Point>, bus: Point) {
     expect course.corner_places().last() is some(end) and along <= end
   }
 }
+
+type Blocks = Int where -8 <= it <= 8
+type Corners = List<(Blocks, Blocks)> where 2 <= it.size <= 6
+type Aside = Int where -150 <= it <= 150
+type Percent = Int where 0 <= it <= 100
+
+// Meters east and north of e0, for each meter along a course whose corners are on a 70 m grid.
+fn walk(corners: Corners) -> List<(F64, F64)> {
+  spots = corners.map(((east, north)) => (F64(70 * east), F64(70 * north)))
+  var steps: List<(F64, F64)> = [spots[0]]
+  for index in 1..spots.size {
+    (from, to) = (spots[index - 1], spots[index])
+    length = (to.0 - from.0).hypot(to.1 - from.1).round().to_int_clamped(0, 9999)
+    for step in 1..=length {
+      part = F64(step) / F64(length)
+      steps.push((from.0 + part * (to.0 - from.0), from.1 + part * (to.1 - from.1)))
+    }
+  }
+
+  steps
+}
+
+// No claim says that a search ever succeeds. The 2 m of slack are for rounding to whole meters.
+test "a search finds the course wherever a walk along it would" (
+  corners: Corners,
+  shares: (Percent, Percent, Percent, Percent),
+  aside: (Aside, Aside),
+) {
+  (near, from, to, expected) = shares
+  steps = walk(corners)
+  end = steps.size - 1
+  search = Search {
+    from: end * from / 200,
+    to: end - end * to / 200,
+    expected: end * expected / 100,
+  }
+
+  beside = steps[end * near / 100]
+  east = beside.0.to_int_clamped(-999, 999) + aside.0
+  north = beside.1.to_int_clamped(-999, 999) + aside.1
+  offsets = steps.map(step => (step.0 - F64(east)).hypot(step.1 - F64(north)))
+
+  course = Course(corners.map(corner => point(70 * corner.0, 70 * corner.1)))
+  match course.locate(point(east, north), search) {
+    some(along) => expect offsets[min(along, end)] <= 102.0
+    none => expect offsets[search.from..search.to + 1].all(offset => offset > 98.0)
+  }
+}

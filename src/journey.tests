@@ -125,3 +125,20 @@ test "a rest where the bus turns back isn't taken for traffic" {
   expect bus.times_to(2000, "08:09:00") == []
   expect bus.times_to(2050, "08:10:00") == []
 }
+
+type TownStop = e0 | e1 | e2 | w0 | w1 | w2 | n | l0 | l1
+type Pattern = List<TownStop> where 2 <= it.size <= 7
+
+test "a bus is found at its starting stop, however its trip winds and wherever it was before" (
+  pattern: Pattern,
+  start: u8,
+  former: u8,
+) {
+  stops = town.schedule().stops
+  var bus = journey(pattern.map(stop => stop.name).join(" "))
+  calls = bus.run.trip.calls
+  bus = Journey { ..bus, first_call: start % (calls.size - 1) }
+  _ = bus.move_to(stops[calls[former % calls.size].stop].point, at("07:50:00"))
+  _ = bus.move_to(stops[calls[bus.first_call].stop].point, at("07:55:00"))
+  expect bus.fix == Fix { place: calls[bus.first_call].place, at: at("07:55:00") }
+}
