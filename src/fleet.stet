@@ -1,7 +1,10 @@
 // What's known about every bus, from all of the reports so far.
+
+part fleet_specs
+
 import ./board
 import ./calendar { ServiceDay }
-import ./journey { Journey }
+import ./journey { Fix, Journey }
 import ./positions { Report }
 import ./timetable { Run, RunId, Stop, Timetable }
 import ./travel_times { TravelTimes }
@@ -38,6 +41,11 @@ pub type Fleet {
   postdated: Set<(Text, Moment)> = Set(),
   pub readonly traffic: TravelTimes = TravelTimes(),
 }
+  claim every id, by_bus in @journeys {
+    every _, journey in by_bus {
+      journey.run.trip.id == id.trip_id and journey.run.day_start == id.day_start
+    }
+  }
 
 pub fn Fleet.new() -> Fleet { Fleet {} }
 
@@ -45,10 +53,42 @@ data Unusable { problem: Text }
 
 // Takes in all of the position file's reports, new or not, and describes those that it can't use.
 pub fn Fleet.update(edit self, reports: [Report], schedule: Timetable, now: Moment) -> List<Text> {
+  // Until its trip is long over, no journey is lost, and none that has begun goes back.
+  claim every id: RunId, name: Text {
+    if (old self).journey(id, name) is some(earlier) and not earlier.run.is_long_over(now) {
+      @journey(id, name) is some(journey) and journey.continues(earlier)
+    }
+  }
+
+  // A new position is dated by that bus's own report of a position on that trip.
+  claim @is_placed_by(reports, old self, now)
+
+  // A bus is on the run that its latest report names, and is to end it where that report says.
+  claim every report in reports {
+    if (old self).is_latest(report, reports, now)
+        and named_run(report, schedule, calendar.service_days_around(now, schedule.zone))
+          is some(run) {
+      @follows(report, run, schedule.stops)
+    }
+  }
+
   days = calendar.service_days_around(now, schedule.zone)
   was_postdated = replace(edit @postdated, Set())
   var problems = List<Text>()
-  for report in reports.sorted_by(report => report.at) {
+  in_order = reports.sorted_by(report => report.at)
+  for index, report in in_order {
+    invariant @continues(old self) and @is_placed_by(reports, old self, now)
+    invariant every name, bus in @buses {
+      (old @buses).get(name)?.reported_at == bus.reported_at
+        or any given in reports { given.bus == name and given.at == bus.reported_at }
+    }
+
+    invariant every done in in_order[..index] {
+      if (old self).is_latest(done, reports, now) and named_run(done, schedule, days) is some(run) {
+        @follows(done, run, schedule.stops) and @buses.get(done.bus)?.reported_at == done.at
+      }
+    }
+
     if report.at > now + board.clock_tolerance or was_postdated.has((report.bus, report.at)) {
       @postdated.add((report.bus, report.at))
       problems.push("bus {report.bus}: its time is in the future")
@@ -63,6 +103,40 @@ pub fn Fleet.update(edit self, reports: [Report], schedule: Timetable, now: Mome
 }
 
 fn Fleet.apply(edit self, report: Report, schedule: Timetable, days: [ServiceDay]) fails Unusable {
+  spec is_newest =
+    not ((old @buses).get(report.bus) is some(known) and report.at < known.reported_at)
+  spec named = if is_newest { named_run(report, schedule, days) } else { none }
+
+  // The bus is on the run that it names, and on no other, and it's to end it where it says.
+  claim if is_newest {
+    every id: RunId { @has_on(id, report.bus) == (named?.id() == id) }
+  }
+
+  claim if named is some(run) {
+    @journey(run.id(), report.bus) is some(journey)
+      and obeys(journey, report.turn_back_stop_id, schedule.stops)
+  }
+
+  // Nothing else changes.
+  claim every id: RunId, name: Text {
+    if name != report.bus or named?.id() != id {
+      identical(@journey(id, name), (old self).journey(id, name))
+    }
+  }
+
+  claim every name: Text {
+    if name != report.bus or not is_newest { @buses.get(name) == (old @buses).get(name) }
+  }
+
+  claim if is_newest { @buses.get(report.bus)?.reported_at == report.at }
+
+  claim @continues(old self)
+  claim every id: RunId, name: Text {
+    if @journey(id, name)?.fix is some(fix) {
+      (old self).journey(id, name)?.fix == fix or gives(report, fix, id, name)
+    }
+  }
+
   edit bus = @buses.get_or_insert(report.bus, Bus { reported_at: report.at })
   if report.at < bus.reported_at { return }
 
@@ -76,10 +150,7 @@ fn Fleet.apply(edit self, report: Report, schedule: Timetable, days: [ServiceDay
   previous = journey_on(@journeys, previous_run, report.bus, report.at)
   fresh = previous?.followed_by(run, schedule.stops) else Journey(run)
   edit journey = @journeys.get_or_insert(run.id(), Map()).get_or_insert(report.bus, fresh)
-  if previous is some(left) { journey.rejoin(left, schedule.stops) }
-  if report.point is some(point) {
-    for sample in journey.move_to(point, report.at) { @traffic.record(sample) }
-  }
+  advance(edit journey, previous, report, schedule.stops, edit @traffic)
 
   if report.turn_back_stop_id is not none {
     bus.turned_on = bus.last_run
@@ -90,8 +161,29 @@ fn Fleet.apply(edit self, report: Report, schedule: Timetable, days: [ServiceDay
   apply_turn_back(edit journey, report.turn_back_stop_id, schedule.stops)
 }
 
+fn advance(
+  edit journey: Journey,
+  previous: Journey?,
+  report: Report,
+  stops: [Stop],
+  edit traffic: TravelTimes,
+) {
+  claim journey.continues(old journey)
+  claim journey.fix == old journey.fix
+    or (report.point is not none and journey.fix?.at == report.at)
+
+  if previous is some(left) { journey.rejoin(left, stops) }
+  if report.point is some(point) {
+    for sample in journey.move_to(point, report.at) { traffic.record(sample) }
+  }
+}
+
 // When in doubt the bus is taken to turn back sooner, so that nobody waits for it in vain.
 fn apply_turn_back(edit journey: Journey, stop_id: Text?, stops: [Stop]) fails Unusable {
+  claim obeys(journey, stop_id, stops)
+  claim fails == (stop_id is some(id) and not calls_at(journey.run, id, stops))
+  claim journey.continues(old journey) and journey.fix == old journey.fix
+
   run = journey.run
   id = stop_id else return journey.end_at(run.last_call())
   if run.trip.calls[1..].find_where(call => stops[call.stop].id == id) is some(found) {
@@ -110,11 +202,31 @@ fn journey_on(journeys: Journeys, run: RunId?, bus: Str, at: Moment) -> Journey?
 
 // The journey of the bus that was seen last on this run, even if it has left the run since.
 pub fn Fleet.latest_journey(self, run: Run) -> Journey? {
+  claim if result is none {
+    every name: Text { @journey(run.id(), name) is none }
+  }
+
+  claim if result is some(journey) {
+    any name: Text { identical(@journey(run.id(), name), journey) }
+  }
+
   (try @journeys.get(run.id())).values().max_by(last_seen)
 }
 
 // The journeys of the buses that are on this run now. The one that was seen last comes last.
 pub fn Fleet.journeys_on(self, run: Run) -> List<Journey> {
+  claim every journey in result {
+    any name: Text {
+      @has_on(run.id(), name) and identical(@journey(run.id(), name), journey)
+    }
+  }
+
+  claim every name: Text {
+    if @has_on(run.id(), name) and @journey(run.id(), name) is some(journey) {
+      any found in result { identical(found, journey) }
+    }
+  }
+
   id = run.id()
   by_bus = @journeys.get(id) else return []
   by_bus

@@ -93,7 +93,7 @@ pub data Timetable {
   blocks: List<Block>,
   block_indexes: Map<Text, Size>,  // Each trip's block, by the trip's id.
   unusable_shapes: List<Text>,     // Their trips go in straight lines from stop to stop.
-}
+} where every id, trip in trips { trip.id == id }
 
 // A trip on one day.
 pub data Run { trip: Frozen<Trip>, day_start: Moment }
@@ -136,6 +136,8 @@ pub fn Run.is_long_over(self, now: Moment) -> Bool { now > @time(@last_call()) +
 
 // Finds the day's run of a trip that a bus says it's on at this time.
 pub fn Timetable.run_near(self, trip_id: Str, at: Moment, days: [ServiceDay]) -> Run? {
+  claim if result is some(run) { run.trip.id == trip_id }
+
   trip = try @trips.get(trip_id)
   for day in days {
     run = Run { trip, day_start: day.start }
