@@ -1,4 +1,7 @@
 // Works out which trips each bus has yet to drive.
+
+part planner_specs
+
 import ./board
 import ./calendar { ServiceDay }
 import ./fleet { Fleet }
@@ -10,6 +13,8 @@ import ./timetable { Block, Run, Stop, Timetable }
 const position_lifetime = 30m
 
 pub fn itineraries(schedule: Timetable, buses: Fleet, now: Moment) -> List<Itinerary> {
+  claim every itinerary in result { is_sound(itinerary, buses, schedule.stops) }
+
   var found = List<Itinerary>()
   for day in calendar.service_days_around(now, schedule.zone) {
     for block in schedule.blocks {
@@ -22,33 +27,127 @@ pub fn itineraries(schedule: Timetable, buses: Fleet, now: Moment) -> List<Itine
 
 // A run that no bus has been on falls to the bus on the run before it, or else to the timetable.
 fn plan_block(runs: [Run], buses: Fleet, stops: [Stop], now: Moment) -> List<Itinerary> {
-  last_driven = runs.find_last_where(run => not buses.journeys_on(run).is_empty())
+  claim every itinerary in result { is_sound(itinerary, buses, stops) }
+
+  // Every bus that's on one of these runs is planned for.
+  claim every run in runs { plans_buses_on(result, run, buses, now) }
+
+  // So is a run that no bus has been on, unless one is on a later run. Then it's not left to the
+  // timetable.
+  claim every index, run in runs {
+    if is_undriven(run, buses) and not is_overtaken(runs, index, buses) { has_leg_on(result, run) }
+  }
+
+  claim every itinerary in result { falls_back_fairly(itinerary, runs, buses, stops) }
+
+  last_driven = runs.find_last_where(run => has_a_bus(run, buses))
   var found = List<Itinerary>(), previous: Leg? = none, can_continue = false
   for index, run in runs {
+    invariant every made in found { is_sound(made, buses, stops) }
+    invariant every made in found { falls_back_fairly(made, runs, buses, stops) }
+    invariant every done in runs[..index] { plans_buses_on(found, done, buses, now) }
+    invariant every earlier, done in runs[..index] {
+      if is_undriven(done, buses) and not is_overtaken(runs, earlier, buses) {
+        has_leg_on(found, done)
+      }
+    }
+
+    invariant if can_continue {
+      found.last() is some(open) and identical(previous, open.legs.last())
+    }
+
+    invariant if not can_continue
+        and index > 0
+        and buses.latest_journey(runs[index - 1]) is some(left) {
+      previous is some(ended) and is_rest_of(ended, left)
+    }
+
+    spec before = found
     if buses.latest_journey(run) is some(latest) {
-      journeys = buses.journeys_on(run)
-      for journey in journeys { found.push(itinerary_of(journey, now)) }
-      previous = remaining_leg(journeys.last() else latest)
-      can_continue = not journeys.is_empty()
+      driven = plan_buses(run, buses, stops, now)
+      previous = driven.last()?.legs.last() else remaining_leg(latest)
+      can_continue = not driven.is_empty()
+      proof appending_plans_them(before, driven, run, buses, now)
+      found.append(driven)
+      proof nothing_is_dropped(before, found, buses, now)
+      prove not is_undriven(run, buses)
       continue
     }
 
     leg = previous?.followed_by(run, stops) else Leg.whole(run)
     previous = leg
     was_skipped = last_driven is some(later) and later > index
+    prove is_undriven(run, buses)
+    prove was_skipped == is_overtaken(runs, index, buses)
     if can_continue {
-      found[found.size - 1].legs.push(leg)
+      extend_last(edit found, leg)
+      proof extending_is_sound(
+        before[before.size - 1],
+        found[found.size - 1],
+        leg,
+        runs,
+        buses,
+        stops,
+      )
     } else if not was_skipped {
       found.push(Itinerary { seen_at: none, legs: [leg] })
       can_continue = true
+      prove is_sound(found[before.size], buses, stops)
+      prove falls_back_fairly(found[before.size], runs, buses, stops)
     }
+
+    proof nothing_is_dropped(before, found, buses, now)
+    prove plans_buses_on(found, run, buses, now)
+    prove if not was_skipped { has_leg_on(found, run) }
   }
 
   found
 }
 
+fn has_a_bus(run: Run, buses: Fleet) -> Bool {
+  claim result == is_driven_now(run, buses)
+
+  journeys = buses.journeys_on(run)
+  prove if journeys.first() is some(journey) {
+    any name: Text {
+      buses.has_on(run.id(), name) and identical(buses.journey(run.id(), name), journey)
+    }
+  }
+
+  not journeys.is_empty()
+}
+
+// An itinerary for each bus that's on this run. The one that was seen last comes last.
+fn plan_buses(run: Run, buses: Fleet, stops: [Stop], now: Moment) -> List<Itinerary> {
+  claim plans_buses_on(result, run, buses, now)
+  claim every itinerary in result {
+    is_sound(itinerary, buses, stops)
+      and itinerary.legs.size == 1
+      and not is_undriven(itinerary.legs[0].run, buses)
+  }
+
+  journeys = buses.journeys_on(run)
+  planned = journeys.map(journey => itinerary_of(journey, now))
+  prove every at, journey in journeys {
+    starts_from(planned[at], journey) and is_dated_by(planned[at], journey, now)
+  }
+
+  planned
+}
+
+fn extend_last(edit planned: List<Itinerary>, leg: Leg) {
+  spec last = old planned.size - 1
+  claim planned.size == old planned.size and last >= 0
+  claim every at in 0..last { identical(planned[at], old planned[at]) }
+  claim planned[last].seen_at == old planned[last].seen_at
+    and identical(planned[last].legs, old planned[last].legs + [leg])
+  claim grows_into(old planned, planned) and has_leg_on(planned, leg.run)
+
+  planned[planned.size - 1].legs.push(leg)
+}
+
 fn itinerary_of(journey: Journey, now: Moment) -> Itinerary {
-  claim if result.seen_at is some(seen_at) { journey.fix?.at == seen_at }
+  claim result.legs.size == 1 and starts_from(result, journey) and is_dated_by(result, journey, now)
 
   seen_at = if journey.fix is some(fix) and now - fix.at <= position_lifetime {
     fix.at
@@ -60,14 +159,7 @@ fn itinerary_of(journey: Journey, now: Moment) -> Itinerary {
 }
 
 fn remaining_leg(journey: Journey) -> Leg {
-  claim identical(result.run, journey.run) and result.last == journey.last_call
-
-  // The bus hasn't passed any stop where the leg would list it.
-  claim if journey.fix is some(fix) {
-    every call in result.first..result.last {
-      fix.place <= journey.run.trip.calls[call].place + if call == 0 { 100 } else { 30 }
-    }
-  }
+  claim is_rest_of(result, journey)
 
   run = journey.run
   last = journey.last_call

@@ -1,0 +1,161 @@
+// The terms that the planner's claims use. None of this runs.
+part of planner
+
+// Whether the bus is over 30 m beyond this call, or 100 m for its trip's first.
+pub spec fn has_passed(journey: Journey, call: Int) -> Bool {
+  journey.fix is some(fix)
+    and journey.run.trip.calls.get(call) is some(visit)
+    and fix.place > visit.place + if call == 0 { 100 } else { 30 }
+}
+
+// Whether the leg ends where the journey does, and leaves out the stops that the bus has passed.
+// Until the bus is about to end it, the leg has every other stop, and so the one where it waits.
+pub spec fn is_rest_of(leg: Leg, journey: Journey) -> Bool {
+  trip = journey.run.trip
+  identical(leg.run, journey.run)
+    and leg.last == journey.last_call
+    and (every call in leg.first..leg.last { not has_passed(journey, call) })
+    and match journey.fix {
+      none => leg.first == journey.first_call
+      some(fix) =>
+        trip.has_reached(leg.last, fix.place) or leg.first == trip.first_call_ahead(fix.place)
+    }
+}
+
+// Whether the itinerary begins with the rest of this journey, and rests on no other position.
+pub spec fn starts_from(itinerary: Itinerary, journey: Journey) -> Bool {
+  itinerary.legs.first() is some(leg)
+    and is_rest_of(leg, journey)
+    and (itinerary.seen_at is none or itinerary.seen_at == journey.fix?.at)
+}
+
+// A position is used for 30 minutes.
+spec fn is_dated_by(itinerary: Itinerary, journey: Journey, now: Moment) -> Bool {
+  (itinerary.seen_at is not none) == (journey.fix is some(fix) and now - fix.at <= 30m)
+}
+
+pub spec fn is_undriven(run: Run, buses: Fleet) -> Bool {
+  opaque
+  every name: Text { buses.journey(run.id(), name) is none }
+}
+
+spec fn is_driven_now(run: Run, buses: Fleet) -> Bool {
+  opaque
+  any name: Text {
+    buses.has_on(run.id(), name) and buses.journey(run.id(), name) is not none
+  }
+}
+
+spec fn is_overtaken(runs: [Run], index: Int, buses: Fleet) -> Bool {
+  any later, run in runs { later > index and is_driven_now(run, buses) }
+}
+
+// Whether the itinerary is that of this bus, which is on its first run now.
+pub spec fn belongs_to(itinerary: Itinerary, name: Str, buses: Fleet) -> Bool {
+  itinerary.legs.first() is some(leg)
+    and buses.has_on(leg.run.id(), name)
+    and buses.journey(leg.run.id(), name) is some(journey)
+    and starts_from(itinerary, journey)
+}
+
+// An itinerary is one bus's, or else the timetable's. Apart from that bus's own run, it has only
+// runs that no bus has been on, and joins each from where it ends the one before.
+pub spec fn is_sound(itinerary: Itinerary, buses: Fleet, stops: [Stop]) -> Bool {
+  opaque
+  legs = itinerary.legs
+  first = legs.first() else return false
+  ((any name: Text { belongs_to(itinerary, name, buses) })
+      or (itinerary.seen_at is none and is_undriven(first.run, buses)))
+    and every index in 1..legs.size {
+      is_undriven(legs[index].run, buses) and joins(legs[index], legs[index - 1], stops)
+    }
+}
+
+spec fn joins(leg: Leg, before: Leg, stops: [Stop]) -> Bool {
+  leg.first == leg.run.joining_call(before.run, before.last, stops)
+    and leg.last == leg.run.trip.calls.size - 1
+}
+
+spec fn plans_buses_on(planned: [Itinerary], run: Run, buses: Fleet, now: Moment) -> Bool {
+  opaque
+  every name: Text {
+    if buses.has_on(run.id(), name) and buses.journey(run.id(), name) is some(journey) {
+      any itinerary in planned {
+        starts_from(itinerary, journey) and is_dated_by(itinerary, journey, now)
+      }
+    }
+  }
+}
+
+spec fn has_leg_on(planned: [Itinerary], run: Run) -> Bool {
+  opaque
+  any itinerary in planned {
+    any leg in itinerary.legs { identical(leg.run, run) }
+  }
+}
+
+// If the itinerary is the timetable's, no bus is on a later run than its first, and it keeps to the
+// turn of the last bus to be seen on the run before.
+spec fn falls_back_fairly(itinerary: Itinerary, runs: [Run], buses: Fleet, stops: [Stop]) -> Bool {
+  opaque
+  leg = itinerary.legs.first() else return false
+  if not is_undriven(leg.run, buses) { return true }
+  any index, run in runs {
+    identical(run, leg.run)
+      and not is_overtaken(runs, index, buses)
+      and if index > 0 and buses.latest_journey(runs[index - 1]) is some(left) {
+        leg.first == run.joining_call(left.run, left.last_call, stops)
+      }
+  }
+}
+
+spec fn grows_into(before: [Itinerary], after: [Itinerary]) -> Bool {
+  before.size <= after.size and every index, earlier in before {
+    after[index].seen_at == earlier.seen_at
+      and earlier.legs.size <= after[index].legs.size
+      and every at, leg in earlier.legs { identical(after[index].legs[at], leg) }
+  }
+}
+
+proof fn nothing_is_dropped(before: [Itinerary], after: [Itinerary], buses: Fleet, now: Moment) {
+  require grows_into(before, after)
+  claim every run: Run {
+    if plans_buses_on(before, run, buses, now) { plans_buses_on(after, run, buses, now) }
+  }
+
+  claim every run: Run {
+    if has_leg_on(before, run) { has_leg_on(after, run) }
+  }
+}
+
+proof fn appending_plans_them(
+  before: [Itinerary],
+  added: [Itinerary],
+  run: Run,
+  buses: Fleet,
+  now: Moment,
+) {
+  require plans_buses_on(added, run, buses, now)
+  claim plans_buses_on(before + added, run, buses, now)
+}
+
+proof fn extending_is_sound(
+  before: Itinerary,
+  after: Itinerary,
+  leg: Leg,
+  runs: [Run],
+  buses: Fleet,
+  stops: [Stop],
+) {
+  require after.seen_at == before.seen_at and identical(after.legs, before.legs + [leg])
+  require is_sound(before, buses, stops) and falls_back_fairly(before, runs, buses, stops)
+  require is_undriven(leg.run, buses)
+    and before.legs.last() is some(last)
+    and joins(leg, last, stops)
+  claim is_sound(after, buses, stops) and falls_back_fairly(after, runs, buses, stops)
+
+  prove identical(after.legs.first(), before.legs.first())
+  prove every name: Text {
+    belongs_to(after, name, buses) == belongs_to(before, name, buses)
+  }
+}
