@@ -1,36 +1,129 @@
 // The buses that are coming to every stop, worked out ahead so that a request only has to look.
+
+part forecast_specs
+
 import ./board { Arrival, Row }
 import ./fleet { Fleet }
+import ./itinerary { Itinerary, Prediction }
 import ./planner
-import ./timetable { Timetable }
+import ./timetable { Stop, Timetable }
+import ./travel_times { TravelTimes }
 
 // Every stop number is a key, even if nothing is coming.
 pub type Forecast { arrivals: Map<Text, List<Arrival>> }
 
 pub fn Forecast.new(schedule: Timetable, buses: Fleet, now: Moment) -> Forecast {
-  var by_stop = List.filled(schedule.stops.size, List<Arrival>())
-  for itinerary in planner.itineraries(schedule, buses, now) {
-    banners = itinerary.legs.map(leg => leg.banner(schedule.stops))
-    for prediction in itinerary.predict(buses.traffic, now) {
-      // A live bus stays on the signs while it's overdue, but it can't be overdue for longer.
-      if prediction.at < now - board.freshness { continue }
-      trip = itinerary.legs[prediction.leg].run.trip
-      arrival = Arrival {
-        banner: banners[prediction.leg],
-        at: prediction.at,
-        seen_at: itinerary.seen_at,
-      }
+  spec stops = schedule.stops
 
-      by_stop[trip.calls[prediction.call].stop].push(arrival)
+  // Each arrival is for a call at a stop with that number, by an itinerary that the fleet bears
+  // out.
+  claim every number, coming in result.arrivals {
+    every arrival in coming {
+      any stop, place in stops {
+        place.number == number and is_planned(arrival, stop, buses, stops)
+      }
     }
+  }
+
+  // Each prediction is filed under its stop's number, unless it's long overdue.
+  claim if planner.itineraries(schedule, buses, now) returns planned {
+    every itinerary in planned {
+      if itinerary.predict(buses.traffic, now) returns predictions {
+        every prediction in predictions {
+          prediction.at < now - 90s or result.has(prediction, itinerary, stops)
+        }
+      }
+    }
+  }
+
+  var by_stop = List.filled(schedule.stops.size, List<Arrival>())
+  itineraries = planner.itineraries(schedule, buses, now)
+  for index, itinerary in itineraries {
+    invariant by_stop.size == stops.size
+    invariant every stop, coming in by_stop {
+      every arrival in coming { is_planned(arrival, stop, buses, stops) }
+    }
+
+    invariant every done in itineraries[..index] {
+      if done.predict(buses.traffic, now) returns predictions {
+        are_filed(predictions, done, by_stop, stops, now)
+      }
+    }
+
+    file(edit by_stop, itinerary, itinerary.predict(buses.traffic, now), schedule.stops, now)
+  }
+
+  Forecast { arrivals: by_number(by_stop, schedule.stops) }
+}
+
+// Adds an arrival for each prediction to its stop's list.
+fn file(
+  edit by_stop: List<List<Arrival>>,
+  itinerary: Itinerary,
+  predictions: [Prediction],
+  stops: [Stop],
+  now: Moment,
+) {
+  claim only_adds(old by_stop, by_stop, predictions, itinerary, stops)
+  claim are_filed(predictions, itinerary, by_stop, stops, now)
+
+  banners = itinerary.legs.map(leg => leg.banner(stops))
+  for index, prediction in predictions {
+    invariant only_adds(old by_stop, by_stop, predictions, itinerary, stops)
+    invariant are_filed(predictions[..index], itinerary, by_stop, stops, now)
+
+    // A live bus stays on the signs while it's overdue, but it can't be overdue for longer.
+    if prediction.at < now - board.freshness { continue }
+    trip = itinerary.legs[prediction.leg].run.trip
+    arrival = Arrival {
+      banner: banners[prediction.leg],
+      at: prediction.at,
+      seen_at: itinerary.seen_at,
+    }
+
+    by_stop[trip.calls[prediction.call].stop].push(arrival)
+  }
+}
+
+// Puts together the arrivals of the stops that share a number.
+fn by_number(take by_stop: List<List<Arrival>>, stops: [Stop]) -> Map<Text, List<Arrival>> {
+  require by_stop.size == stops.size
+  claim every number: Text {
+    result.has(number) == stops.any(stop => stop.number == number)
+  }
+
+  claim every number, coming in result {
+    every arrival in coming {
+      any stop, place in stops { place.number == number and old by_stop[stop].has(arrival) }
+    }
+  }
+
+  claim every stop, coming in old by_stop {
+    result.get(stops[stop].number) is some(listed)
+      and every arrival in coming { listed.has(arrival) }
   }
 
   var arrivals = Map<Text, List<Arrival>>()
   for stop, coming in take by_stop {
-    arrivals.get_or_insert(schedule.stops[stop].number, []).append(coming)
+    invariant every number: Text {
+      arrivals.has(number) == stops[..stop].any(done => done.number == number)
+    }
+
+    invariant every number, listed in arrivals {
+      every arrival in listed {
+        any other, place in stops { place.number == number and old by_stop[other].has(arrival) }
+      }
+    }
+
+    invariant every done in 0..stop {
+      arrivals.get(stops[done].number) is some(listed)
+        and every arrival in old by_stop[done] { listed.has(arrival) }
+    }
+
+    arrivals.get_or_insert(stops[stop].number, []).append(coming)
   }
 
-  Forecast { arrivals }
+  arrivals
 }
 
 // Returns none if no stop has that number.

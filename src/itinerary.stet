@@ -25,9 +25,22 @@ pub fn Leg.followed_by(self, run: Run, stops: [Stop]) -> Leg {
 
 // A bus that will turn back shows where, in place of the trip's destination.
 pub fn Leg.banner(self, stops: [Stop]) -> Frozen<Banner> {
+  claim @shows(result.value, stops)
+
   trip = @run.trip
   if @last == @run.last_call() { return trip.banner }
   Frozen.of(Banner { ..trip.banner.value, destination: stops[trip.calls[@last].stop].name })
+}
+
+pub spec fn Leg.shows(self, banner: Banner, stops: [Stop]) -> Bool {
+  trip = @run.trip
+  banner.route_id == trip.banner.route_id
+    and banner.route_name == trip.banner.route_name
+    and if @last == trip.calls.size - 1 {
+      banner.destination == trip.banner.destination
+    } else {
+      stops.get(trip.calls[@last].stop)?.name == banner.destination
+    }
 }
 
 // All that one bus has yet to drive, in order. Without `seen_at`, there's only the timetable.
@@ -50,7 +63,7 @@ spec fn is_in_order(predictions: [Prediction]) -> Bool {
   }
 }
 
-spec fn Itinerary.covers(self, prediction: Prediction) -> Bool {
+pub spec fn Itinerary.covers(self, prediction: Prediction) -> Bool {
   prediction.leg < @legs.size
     and @legs[prediction.leg].first <= prediction.call < @legs[prediction.leg].last
 }
