@@ -31,8 +31,12 @@ fn Arrival.basis(self, now: Moment) -> Basis {
 }
 
 // Minutes are rounded down, since a rider would rather wait for the bus than miss it.
-fn Arrival.row(self, now: Moment) -> Row? {
+pub fn Arrival.row(self, now: Moment) -> Row? {
   claim if 0s <= @at - now <= 90m { result is not none }
+  claim if result is some(row) {
+    row.banner == @banner and row.minutes == max(@at - now, 0s) / 1m
+  }
+
   claim if result is some(row) {
     (row.basis is :live) == (@seen_at is some(seen_at) and -10s <= now - seen_at <= 90s)
       and (row.basis is :timetable) == (@seen_at is none)

@@ -6,7 +6,7 @@ import ./board { Arrival, Row }
 import ./fleet { Fleet }
 import ./itinerary { Itinerary, Prediction }
 import ./planner
-import ./timetable { Stop, Timetable }
+import ./timetable { Run, RunId, Stop, Timetable }
 import ./travel_times { TravelTimes }
 
 // Every stop number is a key, even if nothing is coming.
@@ -34,6 +34,10 @@ pub fn Forecast.new(schedule: Timetable, buses: Fleet, now: Moment) -> Forecast 
         }
       }
     }
+  }
+
+  claim every number: Text {
+    result.arrivals.has(number) == stops.any(stop => stop.number == number)
   }
 
   var by_stop = List.filled(schedule.stops.size, List<Arrival>())
@@ -128,5 +132,27 @@ fn by_number(take by_stop: List<List<Arrival>>, stops: [Stop]) -> Map<Text, List
 
 // Returns none if no stop has that number.
 pub fn Forecast.rows(self, stop_number: Str, room: Size, now: Moment) -> List<Row>? {
+  claim (result is not none) == @arrivals.has(stop_number)
+  claim if result is some(rows) and @arrivals.get(stop_number) is some(coming) {
+    rows == board.rows_for(coming, room, now)
+  }
+
   board.rows_for(try @arrivals.get(stop_number), room, now)
+}
+
+// What a rider relies on, from the fleet to the sign, however old the forecast is.
+pub proof fn no_row_misleads(
+  schedule: Timetable,
+  buses: Fleet,
+  made_at: Moment,
+  stop_number: Text,
+  room: Size,
+  now: Moment,
+) {
+  claim if Forecast.new(schedule, buses, made_at) returns forecast
+      and forecast.rows(stop_number, room, now) returns some(rows) {
+    every row in rows { is_honest(row, stop_number, schedule.stops, buses, now) }
+  }
+
+  planned_rows_are_honest(stop_number, schedule.stops, buses, now)
 }

@@ -66,3 +66,69 @@ spec fn only_adds(
     }
   }
 }
+
+// Whether the row is for a run of its route that calls at this stop. Either a bus is on that run,
+// hasn't passed the stop, and won't turn back by then, or else no bus has been on it. A live row
+// needs a fresh position, which is that bus's own, or else that of a bus on some other run.
+spec fn is_honest(row: Row, stop_number: Str, stops: [Stop], buses: Fleet, now: Moment) -> Bool {
+  any run: Run, call: Size {
+    is_honest_for(row, run, call, stop_number, stops, buses, now)
+  }
+}
+
+spec fn is_honest_for(
+  row: Row,
+  run: Run,
+  call: Size,
+  stop_number: Str,
+  stops: [Stop],
+  buses: Fleet,
+  now: Moment,
+) -> Bool {
+  row.banner.route_id == run.trip.banner.route_id
+    and run.trip.calls.get(call) is some(visit)
+    and stops.get(visit.stop)?.number == stop_number
+    and if planner.is_undriven(run, buses) {
+      row.basis is not :live or any id: RunId, name: Text { is_fresh_on(id, name, buses, now) }
+    } else {
+      any name: Text {
+        buses.has_on(run.id(), name)
+          and buses.journey(run.id(), name) is some(journey)
+          and not planner.has_passed(journey, call)
+          and call < journey.last_call
+          and (row.basis is not :live or is_fresh_on(run.id(), name, buses, now))
+      }
+    }
+}
+
+spec fn is_fresh_on(run: RunId, name: Str, buses: Fleet, now: Moment) -> Bool {
+  buses.has_on(run, name) and buses.journey(run, name)?.fix is some(fix) and now - fix.at <= 90s
+}
+
+proof fn planned_rows_are_honest(stop_number: Text, stops: [Stop], buses: Fleet, now: Moment) {
+  claim every arrival: Arrival, stop: Size {
+    if is_planned(arrival, stop, buses, stops)
+        and stops.get(stop)?.number == stop_number
+        and arrival.row(now) is some(row) {
+      is_honest(row, stop_number, stops, buses, now)
+    }
+  }
+
+  prove every arrival: Arrival, itinerary: Itinerary, prediction: Prediction {
+    if planner.is_sound(itinerary, buses, stops)
+        and itinerary.covers(prediction)
+        and stop_of(prediction, itinerary) is some(stop)
+        and stops.get(stop)?.number == stop_number
+        and is_for(arrival, prediction, itinerary, stops)
+        and arrival.row(now) is some(row) {
+      is_honest(row, stop_number, stops, buses, now)
+    }
+  } by {
+    run = itinerary.legs[prediction.leg].run
+    if arrival.row(now) is some(shown) {
+      prove is_honest_for(shown, run, prediction.call, stop_number, stops, buses, now) by {
+        cases prediction.leg == 0
+      }
+    }
+  }
+}
