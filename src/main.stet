@@ -12,6 +12,9 @@ import ./watcher { Watcher }
 
 const refresh_interval = 2s
 
+// Nothing is sent but the answer to a datagram.
+claim never uses Udp except [net.listen_udp, Udp.receive, answer]
+
 data Options is cli.Cli {
   listen: net.Address,  // where signs send their requests
   timetable: cli.File,  // the folder of the GTFS feed
@@ -39,6 +42,13 @@ data Datagram { sender: net.Peer, bytes: List<u8> }
 fn reply_to(datagram: [u8], forecast: Forecast, now: Moment) -> Text? {
   claim if result is some(reply) { reply.size <= 3 * datagram.size and reply.size <= 1200 }
 
+  // A padded request for a known stop gets that stop's rows, and no more than it has room for.
+  claim if protocol.parse_request(datagram) is some(request)
+      and datagram.size >= 30 * request.rows
+      and forecast.rows(request.stop_number, request.rows, now) is some(rows) {
+    result == protocol.reply(request.tag, rows) and rows.size <= request.rows
+  }
+
   request = try protocol.parse_request(datagram)
   if not request.is_padded(datagram.size) { return protocol.refusal(request.tag, :needs_padding) }
   rows = forecast.rows(request.stop_number, request.rows, now)
@@ -55,15 +65,28 @@ fn next_datagram(socket: net.Socket) -> tasks.Next<Datagram> {
   }
 }
 
+fn answer(socket: net.Socket, datagram: Datagram) {
+  claim never uses Udp except [Udp.reply]
+  claim Udp.reply.calls.size <= 1
+  claim before Udp.reply(_, receiver, bytes) {
+    receiver == datagram.sender and bytes.size <= 3 * datagram.bytes.size and bytes.size <= 1200
+  }
+
+  claim before Udp.reply(_, _, bytes) { last reply_to returned made and made?.bytes == bytes }
+
+  // The labels are chosen by the clock as the sign asks.
+  claim before reply_to(_, _, now) { last Clock.now returned asked_at and asked_at == now }
+
+  reply = reply_to(datagram.bytes, Latest.get().value, Clock.now()) else return
+  _ = Udp.reply(socket, datagram.sender, reply)  // A sign that hears nothing asks again.
+}
+
 // Returns true if it was canceled, and false if the socket failed.
 fn answer_signs(socket: net.Socket) -> Bool {
   tasks.workers<Datagram>(
     limits: tasks.request_limits,
     () => next_datagram(socket),
-    datagram => {
-      reply = reply_to(datagram.bytes, Latest.get().value, Clock.now()) else return
-      _ = Udp.reply(socket, datagram.sender, reply)  // A sign that hears nothing asks again.
-    },
+    datagram => answer(socket, datagram),
   )
   tasks.is_canceled()
 }

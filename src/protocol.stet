@@ -41,6 +41,7 @@ pub fn refusal(tag: u16, reason: Refusal) -> Text { "ERROR {tag} {reason.word}\n
 // A tab or a line break in a name would shift the fields that follow it.
 fn field(name: Str, max_bytes: Size) -> Text {
   claim result.size <= max_bytes
+  claim not result.has('\n') and not result.has('\t')
 
   var cleaned = ""
   for char in name.chars {
@@ -52,6 +53,7 @@ fn field(name: Str, max_bytes: Size) -> Text {
 
 fn line(row: Row) -> Text {
   claim result.size <= max_line_bytes
+  claim result.bytes.count_of('\n') == 1
 
   route = field(row.banner.route_name, max_route_bytes)
   destination = field(row.banner.destination, max_destination_bytes)
@@ -61,6 +63,7 @@ fn line(row: Row) -> Text {
 pub fn reply(tag: u16, rows: [Row]) -> Text {
   require rows.size <= max_rows
   claim result.size <= 15 + rows.size * max_line_bytes
+  claim result.bytes.count_of('\n') == 1 + rows.size
 
   var text = "BUSES {tag} {rows.size}\n"
   for row in rows { text.add(line(row)) }
