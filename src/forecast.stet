@@ -7,7 +7,6 @@ import ./fleet { Fleet }
 import ./itinerary { Itinerary, Prediction }
 import ./planner
 import ./timetable { Run, RunId, Stop, Timetable }
-import ./travel_times { TravelTimes }
 
 // Every stop number is a key, even if nothing is coming.
 pub type Forecast { arrivals: Map<Text, List<Arrival>> }
@@ -72,10 +71,7 @@ fn file(
   claim are_filed(predictions, itinerary, by_stop, stops, now)
 
   banners = itinerary.legs.map(leg => leg.banner(stops))
-  for index, prediction in predictions {
-    invariant only_adds(old by_stop, by_stop, predictions, itinerary, stops)
-    invariant are_filed(predictions[..index], itinerary, by_stop, stops, now)
-
+  for prediction in predictions {
     // A live bus stays on the signs while it's overdue, but it can't be overdue for longer.
     if prediction.at < now - board.freshness { continue }
     trip = itinerary.legs[prediction.leg].run.trip

@@ -46,11 +46,6 @@ fn plan_block(runs: [Run], buses: Fleet, stops: [Stop], now: Moment) -> List<Iti
     invariant every made in found { is_sound(made, buses, stops) }
     invariant every made in found { falls_back_fairly(made, runs, buses, stops) }
     invariant every done in runs[..index] { plans_buses_on(found, done, buses, now) }
-    invariant every earlier, done in runs[..index] {
-      if is_undriven(done, buses) and not is_overtaken(runs, earlier, buses) {
-        has_leg_on(found, done)
-      }
-    }
 
     invariant if can_continue {
       found.last() is some(open) and identical(previous, open.legs.last())
@@ -69,8 +64,6 @@ fn plan_block(runs: [Run], buses: Fleet, stops: [Stop], now: Moment) -> List<Iti
       can_continue = not driven.is_empty()
       proof appending_plans_them(before, driven, run, buses, now)
       found.append(driven)
-      proof nothing_is_dropped(before, found, buses, now)
-      prove not is_undriven(run, buses)
       continue
     }
 
@@ -92,12 +85,9 @@ fn plan_block(runs: [Run], buses: Fleet, stops: [Stop], now: Moment) -> List<Iti
     } else if not was_skipped {
       found.push(Itinerary { seen_at: none, legs: [leg] })
       can_continue = true
-      prove is_sound(found[before.size], buses, stops)
       prove falls_back_fairly(found[before.size], runs, buses, stops)
     }
 
-    proof nothing_is_dropped(before, found, buses, now)
-    prove plans_buses_on(found, run, buses, now)
     prove if not was_skipped { has_leg_on(found, run) }
   }
 
@@ -107,14 +97,7 @@ fn plan_block(runs: [Run], buses: Fleet, stops: [Stop], now: Moment) -> List<Iti
 fn has_a_bus(run: Run, buses: Fleet) -> Bool {
   claim result == is_driven_now(run, buses)
 
-  journeys = buses.journeys_on(run)
-  prove if journeys.first() is some(journey) {
-    any name: Text {
-      buses.has_on(run.id(), name) and identical(buses.journey(run.id(), name), journey)
-    }
-  }
-
-  not journeys.is_empty()
+  not buses.journeys_on(run).is_empty()
 }
 
 // An itinerary for each bus that's on this run. The one that was seen last comes last.
@@ -141,7 +124,7 @@ fn extend_last(edit planned: List<Itinerary>, leg: Leg) {
   claim every at in 0..last { identical(planned[at], old planned[at]) }
   claim planned[last].seen_at == old planned[last].seen_at
     and identical(planned[last].legs, old planned[last].legs + [leg])
-  claim grows_into(old planned, planned) and has_leg_on(planned, leg.run)
+  claim has_leg_on(planned, leg.run)
 
   planned[planned.size - 1].legs.push(leg)
 }

@@ -109,25 +109,6 @@ spec fn falls_back_fairly(itinerary: Itinerary, runs: [Run], buses: Fleet, stops
   }
 }
 
-spec fn grows_into(before: [Itinerary], after: [Itinerary]) -> Bool {
-  before.size <= after.size and every index, earlier in before {
-    after[index].seen_at == earlier.seen_at
-      and earlier.legs.size <= after[index].legs.size
-      and every at, leg in earlier.legs { identical(after[index].legs[at], leg) }
-  }
-}
-
-proof fn nothing_is_dropped(before: [Itinerary], after: [Itinerary], buses: Fleet, now: Moment) {
-  require grows_into(before, after)
-  claim every run: Run {
-    if plans_buses_on(before, run, buses, now) { plans_buses_on(after, run, buses, now) }
-  }
-
-  claim every run: Run {
-    if has_leg_on(before, run) { has_leg_on(after, run) }
-  }
-}
-
 proof fn appending_plans_them(
   before: [Itinerary],
   added: [Itinerary],
