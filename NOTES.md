@@ -7,6 +7,9 @@
 - **Is a bus that turns up at a loop's terminal starting its lap or ending it?** Whichever suits the
   timetable. So over half a lap after it was due to leave, allowing for its rest, it's put at the end
   and not at its starting stop. Rule 7 doesn't help it then, even if it's really about to leave.
+- **Should a trip that was keyed by mistake come back on the signs?** It doesn't. One row that names
+  it counts as a bus having been on it and left, so it has no rows, even from the timetable, until a
+  bus signs on to it again.
 
 ## Rules that must always hold
 1. Once a bus has begun its trip, a stop that it has passed never lists it again for that trip.
@@ -40,7 +43,10 @@
 - A stale bus is taken to drive on, and leaves a sign once it's overdue there. After 30 minutes of
   silence, the timetable is used for the stops that it hadn't passed.
 - A trip that its bus has left is no longer listed, unless a bus signs on to it again. Nor is a trip
-  that nobody signed on to, once a bus is on a later one in its block.
+  that nobody signed on to, while a bus is on a later one in its block, unless another bus that's on
+  an earlier one will come to it.
+- Buses that are on the same trip are all listed, and the block's next trips go to the one seen last.
+- Stops that have the same number share one sign's rows.
 - A bus that turns back joins its block's next trip at the nearest stop, after a rest, and no sooner
   than the timetable says. It isn't listed at that trip's earlier stops, unless it's seen before them.
   That holds whatever its driver keys in between, unless it begins that other trip or turns back on

@@ -89,25 +89,47 @@ At a loop's terminal, a bus that's over half a lap later than expected is taken 
 
 ## How sure it is
 
-These are proved:
+The proofs start from the position file's rows once they're parsed, and from where a position is
+placed along a trip. **Parsing the files and placing a position are only tested.** These are proved:
 
-- A position that takes a bus past a stop, from the trip's departure on, begins the trip, unless it's
-  the first or puts the bus at its starting stop. No other position does, and none undoes it.
-  A bus moves back along its trip only before it has begun, and only to its starting stop. That a
-  position from there is recognized, and puts the bus on the signs, is only tested.
-- The stops that are predicted for the trip that a bus is on leave out any that its position has
-  passed, and those from its turn onward. Placing the bus on the street, matching its reports to
-  trips and stops, choosing each bus's trips, and putting each prediction on the right sign are only
-  tested.
-- An estimate is labeled live only if it rests on a position that's at most 90 seconds old as the
-  sign asks. Carrying that position's time from the file to the estimate is only tested.
-- In one forecast, a bus's times never decrease along its trip or on into the trips that are planned
-  for it, and rounding to minutes keeps that order.
-- Of the buses that are forecast for a stop, every route gets a row before any gets two, and a sign
-  gets no more rows than it has room for, and no fewer while buses are left.
-- A reply is at most three times the size of its request, and at most 1,200 bytes.
+- **Passed stops and turns.** Each row is for a trip of its route that calls at a stop with the sign's
+  number. If any bus has been on that trip, one is on it now that hasn't passed the stop, and isn't
+  to turn back there or sooner. That's as of the forecast, which is remade every two seconds.
+- **Where a bus turns.** It's on the trip that its latest row names, and turns at that trip's first
+  call at the row's `turn_back_stop_id` after the start, or at its next stop if there's none. Finding
+  the day of that trip is only tested, as are rows of one bus that have the same time.
+- **Going back.** Once a bus has begun, no row undoes that or moves it back, and its progress is kept
+  until three hours after the trip's timetabled end, or a restart. It begins just as "Signing on
+  early" says. Until then, a newer position that would put it at its starting stop, as its first,
+  does put it there. That a position at that stop is placed there is only tested.
+- **Labels.** A row is live only if it rests on a position that's at most 90 seconds old by the clock
+  as the sign asks. That's the position of the bus that's planned for the trip, and its time is that
+  of a row in which that bus gave coordinates on the trip that it's on.
+- **Later trips.** Beyond its own trip, a bus is given only trips that no bus has been on, and joins
+  each at the stop nearest its own turn, if it turns back. If every bus has left a trip, the next one
+  keeps to the turn of the last bus seen there. Which bus that is, which trips are in a block, and
+  which turn counts when a driver signs on are only tested.
+- **Nothing is lost.** Among a block's current trips, every bus is planned for, and so is every trip
+  that nobody has been on, unless a bus is on a later one. Each prediction that's not over 90 seconds
+  overdue is filed under its stop's number, even if stops share one. That every block and service day
+  is looked at is only tested.
+- **Order.** In one forecast, a bus's times never decrease along its trip or on into the trips that
+  are planned for it, and rounding to minutes keeps that order.
+- **Fair rows.** Of the buses that are forecast for a stop, every route gets a row before any gets
+  two, and a sign gets no more rows than it has room for, and no fewer while buses are left. The
+  reply has one line for each. Reading the request and the text of each line are only tested.
+- **Flooding.** The server sends nothing but one reply at most to each datagram's sender. It's at most
+  three times the size of that datagram, and at most 1,200 bytes.
 
-Reading the files, travel times, rests and rejoining after a turn are tested, but have never been
-compared with real buses. A test also runs a city of 16,000 stops and 2,400 buses. When measured,
-that started in 3 seconds, needed up to 330 MB, and answered over 30,000 requests a second. NOTES.md
-has the open questions and the finer rules.
+A claim covers the calls that return. Nothing is proved about panics: one would be logged, and would
+cost one reply or one update of the forecast. That a trip's stops are in order along its course, and
+that it's filed under its own id, are checked as the timetable is read.
+
+The minutes themselves, with their travel times and rests, are only tested, and have never been
+compared with real buses. One test compares every sign in a town with a plain model (src/model.tests)
+while three buses on two routes drive, turn back, take over trips, key the wrong ones and fall silent,
+over two nights. The model has no loops, which other tests cover with one bus.
+
+A test also runs a city of 16,000 stops and 2,400 buses. When measured, that started in 3 seconds,
+needed up to 330 MB, and answered over 30,000 requests a second. NOTES.md has the open questions and
+the finer rules.
