@@ -40,15 +40,21 @@ fn plan_block(runs: [Run], buses: Fleet, stops: [Stop], now: Moment) -> List<Iti
 
   claim every itinerary in result { falls_back_fairly(itinerary, runs, buses, stops) }
 
+  // A bus goes on from each run to the very next.
+  claim every itinerary in result { is_unbroken(itinerary, runs) }
+
   last_driven = runs.find_last_where(run => has_a_bus(run, buses))
   var found = List<Itinerary>(), previous: Leg? = none, can_continue = false
   for index, run in runs {
     invariant every made in found { is_sound(made, buses, stops) }
     invariant every made in found { falls_back_fairly(made, runs, buses, stops) }
+    invariant every made in found { is_unbroken(made, runs) }
     invariant every done in runs[..index] { plans_buses_on(found, done, buses, now) }
 
     invariant if can_continue {
-      found.last() is some(open) and identical(previous, open.legs.last())
+      found.last() is some(open)
+        and identical(previous, open.legs.last())
+        and runs_up_to(open, runs, index)
     }
 
     invariant if not can_continue
@@ -62,6 +68,7 @@ fn plan_block(runs: [Run], buses: Fleet, stops: [Stop], now: Moment) -> List<Iti
       driven = plan_buses(run, buses, stops, now)
       previous = driven.last()?.legs.last() else remaining_leg(latest)
       can_continue = not driven.is_empty()
+      prove every made in driven { runs_up_to(made, runs, index + 1) }
       proof appending_plans_them(before, driven, run, buses, now)
       found.append(driven)
       continue
@@ -88,6 +95,7 @@ fn plan_block(runs: [Run], buses: Fleet, stops: [Stop], now: Moment) -> List<Iti
       prove falls_back_fairly(found[before.size], runs, buses, stops)
     }
 
+    prove if can_continue { runs_up_to(found[found.size - 1], runs, index + 1) }
     prove if not was_skipped { has_leg_on(found, run) }
   }
 
@@ -106,6 +114,7 @@ fn plan_buses(run: Run, buses: Fleet, stops: [Stop], now: Moment) -> List<Itiner
   claim every itinerary in result {
     is_sound(itinerary, buses, stops)
       and itinerary.legs.size == 1
+      and itinerary.legs[0].run.id() == run.id()
       and not is_undriven(itinerary.legs[0].run, buses)
   }
 

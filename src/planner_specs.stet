@@ -87,6 +87,18 @@ spec fn plans_buses_on(planned: [Itinerary], run: Run, buses: Fleet, now: Moment
   }
 }
 
+// Whether the itinerary's legs are the runs that come just before `end`.
+spec fn runs_up_to(itinerary: Itinerary, runs: [Run], end: Int) -> Bool {
+  start = end - itinerary.legs.size
+  0 <= start
+    and end <= runs.size
+    and every at, leg in itinerary.legs { leg.run.id() == runs[start + at].id() }
+}
+
+spec fn is_unbroken(itinerary: Itinerary, runs: [Run]) -> Bool {
+  any end in 0..=runs.size { runs_up_to(itinerary, runs, end) }
+}
+
 spec fn has_leg_on(planned: [Itinerary], run: Run) -> Bool {
   opaque
   any itinerary in planned {

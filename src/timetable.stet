@@ -132,7 +132,11 @@ pub fn Run.joining_call(self, previous: Run, ended: Size, stops: [Stop]) -> Size
     else panic("a trip has calls")
 }
 
-pub fn Run.is_long_over(self, now: Moment) -> Bool { now > @time(@last_call()) + max_lateness }
+pub fn Run.is_long_over(self, now: Moment) -> Bool {
+  claim result == (now > @day_start + @trip.calls[@trip.calls.size - 1].time + 3h)
+
+  now > @time(@last_call()) + max_lateness
+}
 
 // Finds the day's run of a trip that a bus says it's on at this time.
 pub fn Timetable.run_near(self, trip_id: Str, at: Moment, days: [ServiceDay]) -> Run? {
