@@ -90,11 +90,12 @@ At a loop's terminal, a bus that's over half a lap later than expected is taken 
 ## How sure it is
 
 The proofs start from the position file's rows once they're parsed, and from where a position is
-placed along a trip. **Parsing the files and placing a position are only tested.** These are proved:
+placed along a trip. **Parsing the files, placing a position, and that each row's position is used are
+only tested.** These are proved:
 
 - **Passed stops and turns.** Each row is for a trip of its route that calls at a stop with the sign's
   number. If any bus has been on that trip, one is on it now that hasn't passed the stop, and isn't
-  to turn back there or sooner. That's as of the forecast, which is remade every two seconds.
+  to turn back there or sooner. That's as of the forecast, normally two seconds old at most.
 - **Where a bus turns.** It's on the trip that its latest row names, and turns at that trip's first
   call at the row's `turn_back_stop_id` after the start, or at its next stop if there's none. Finding
   the day of that trip is only tested, as are rows of one bus that have the same time.
@@ -105,10 +106,10 @@ placed along a trip. **Parsing the files and placing a position are only tested.
 - **Labels.** A row is live only if it rests on a position that's at most 90 seconds old by the clock
   as the sign asks. That's the position of the bus that's planned for the trip, and its time is that
   of a row in which that bus gave coordinates on the trip that it's on.
-- **Later trips.** Beyond its own trip, a bus is given only trips that no bus has been on, and joins
-  each at the stop nearest its own turn, if it turns back. If every bus has left a trip, the next one
-  keeps to the turn of the last bus seen there. Which bus that is, which trips are in a block, and
-  which turn counts when a driver signs on are only tested.
+- **Later trips.** Beyond its own trip, a bus is given only the next ones, up to any that a bus has
+  been on. If it turns back, it joins the next at the stop nearest its own turn. If every bus has left
+  a trip, the next keeps to the turn of one of them. That it's the last one seen, which trips are in
+  a block, and which turn counts when a driver signs on are only tested.
 - **Nothing is lost.** Among a block's current trips, every bus is planned for, and so is every trip
   that nobody has been on, unless a bus is on a later one. Each prediction that's not over 90 seconds
   overdue is filed under its stop's number, even if stops share one. That every block and service day
@@ -118,12 +119,12 @@ placed along a trip. **Parsing the files and placing a position are only tested.
 - **Fair rows.** Of the buses that are forecast for a stop, every route gets a row before any gets
   two, and a sign gets no more rows than it has room for, and no fewer while buses are left. The
   reply has one line for each. Reading the request and the text of each line are only tested.
-- **Flooding.** The server sends nothing but one reply at most to each datagram's sender. It's at most
-  three times the size of that datagram, and at most 1,200 bytes.
+- **Flooding.** The server sends only in answer to a datagram, and then once, to its sender. The reply
+  is at most three times the size of that datagram, and at most 1,200 bytes.
 
-A claim covers the calls that return. Nothing is proved about panics: one would be logged, and would
-cost one reply or one update of the forecast. That a trip's stops are in order along its course, and
-that it's filed under its own id, are checked as the timetable is read.
+A claim covers the calls that return. Nothing is proved about panics. Once the server is
+answering, one would cost a reply or an update of the forecast. That a trip's stops are in order along
+its course, and that it's filed under its own id, are checked as the timetable is read.
 
 The minutes themselves, with their travel times and rests, are only tested, and have never been
 compared with real buses. One test compares every sign in a town with a plain model (src/model.tests)
