@@ -97,6 +97,39 @@ test "a bus goes stale on time, even if a stalled disk holds up the forecast" {
   })
 }
 
+type Trouble = missing | stalled | empty | garbled
+
+test "whatever is wrong with the position file, signs get the timetable until it's mended" {
+  (trouble, restarts) = (each(Trouble.all), each(false, true))
+  with_server(() => {
+    move_clock(-2h)
+    write_file("positions.csv", "bus,time,trip_id,latitude,longitude\n")
+    wait(2s)
+    expect ask("e0") == "BUSES 7 0\n"
+    match trouble {
+      :missing => remove_file("positions.csv")
+      :stalled => set_disk_fault(:stalled("positions.csv"))
+      :empty => write_file("positions.csv", "")
+      :garbled => write_file("positions.csv", "\"bus\n,,\n12")
+    }
+
+    if restarts {
+      kill()
+      start([])
+    }
+
+    wait(3s)
+    move_clock(2h)
+    wait(10s)
+    expect ask("e1", rows: 1) == "BUSES 7 1\nR1\t4\ttimetable\tCalle e4\n"
+
+    set_disk_fault(:ok)
+    move_bus(east: 600)
+    wait(2s)
+    expect first_row("e1") == "1 live"
+  })
+}
+
 test "a bad row is logged, and the other buses are still placed" {
   with_server(() => {
     since = checkpoint()
