@@ -40,6 +40,8 @@
 - A bus can be on a trip from an hour before it starts until three hours after it ends. Any other
   report puts it out of service.
 - A report that's dated over 10 s ahead is refused, and stays refused while it's in the file.
+- A read of the position file is abandoned after 5 s, and each next one gets twice as long, up to five
+  minutes, until one ends. Signs are answered from the last forecast meanwhile.
 - A stale bus is taken to drive on, and leaves a sign once it's overdue there. After 30 minutes of
   silence, the timetable is used for the stops that it hadn't passed.
 - A trip that its bus has left is no longer listed, unless a bus signs on to it again. Nor is a trip

@@ -68,7 +68,8 @@ trips a `block_id`, since that's how a delay or a turn is carried over to a bus'
 - `turn_back_stop_id` cuts the trip short. Repeat it in each row, since an empty one calls that off.
 - End every line, and replace the file by renaming a new one over it.
 
-A bad row is logged and left out. If the file can't be read, the buses go stale.
+A bad row is logged and left out. If the file can't be read, the buses go stale, and in time the
+signs show the timetable.
 
 ## Signing on early
 

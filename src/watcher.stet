@@ -9,11 +9,17 @@ import ./timetable { Timetable }
 
 const max_file_bytes = 16 << 20
 
+// A read that hangs holds up the forecast, so it's abandoned. Each next one gets twice as long, so
+// that a slow mount is still read, and a dead one doesn't tie up a thread every few seconds.
+const first_read_limit = 5s
+const max_read_limit = 5m
+
 // `contents` is what the file held when `buses` was last updated.
 pub type Watcher {
   file: Path,
   buses: Frozen<Fleet> = Frozen.of(Fleet()),
   contents: List<u8> = [],
+  read_limit: Duration = first_read_limit,
   last_complaint: Text? = none,
 }
 
@@ -29,9 +35,7 @@ pub fn Watcher.next_forecast(edit self, schedule: Timetable) -> Frozen<Forecast>
 
 // If the file can't be read, the buses keep their last positions, which then go stale.
 fn Watcher.read_positions(edit self, schedule: Timetable) {
-  // The file may be on a network mount, and signs have to be answered while that hangs.
-  file = @file
-  contents = cores.without_blocking(() => io.read(file, max_file_bytes)) catch e {
+  contents = @read_file() catch e {
     if tasks.is_canceled() { return }
     @contents.clear()
     return @complain("{e}")
@@ -48,6 +52,24 @@ fn Watcher.read_positions(edit self, schedule: Timetable) {
     some(first) => @complain("{first} (1 of {problems.size})")
     none => @last_complaint = none
   }
+}
+
+// The file may be on a network mount, and signs have to be answered while that hangs.
+fn Watcher.read_file(edit self) -> List<u8> {
+  (file, limit) = (@file, replace(edit @read_limit, first_read_limit))
+  tasks.limit_waits(
+    limit,
+    () => cores.without_blocking(() => io.read(file, max_file_bytes)),
+  ) catch cores.Interrupted(_) {
+    @read_limit = min(limit * 2, max_read_limit)
+    fail TooSlow {}
+  }
+}
+
+data TooSlow {}
+
+TooSlow is Shown {
+  fn text(self) -> LogLine { "it's taking too long to read" }
 }
 
 fn updated(
