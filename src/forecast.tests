@@ -304,6 +304,26 @@ test "a bus that has turned back keeps its starting stop if it names another tri
   expect signs == ["", "R1 26 live"]
 }
 
+// Bus 12 has driven the trip out, and is to turn back at w2 on the trip back.
+fn second_trip_turns() -> List<Report> {
+  [
+    report("12", "08:00:00", "out", 0),
+    report("12", "08:16:00", "out", 4000),
+    report("12", "08:26:00", "back", 4000),
+    turning("w2", report("12", "08:31:00", "back", 2800)),
+  ]
+}
+
+test "a bus that has turned back keeps its starting stop if it names a trip that it has finished" {
+  reports = second_trip_turns() + [
+    report("12", "08:32:00", "out", 2500),
+    report("12", "08:33:00", "again", 2300),
+    report("12", "08:34:00", "again", 2000),
+  ]
+  signs = ["e1", "e2", "e3"].map(stop => one_bus_sign(stop, "08:34:00", reports))
+  expect signs == ["", "R1 26 live", "R1 30 live"]
+}
+
 test "a bus that goes on to drive another trip no longer joins at its turn" {
   reports = [
     turning("e2", report("12", "08:08:00", "out", 2000)),
