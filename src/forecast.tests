@@ -346,6 +346,24 @@ test "a turn moves the start of only the next trip, even if the bus has no fix o
 
 type Keyed = out | back | again | follower | north | unknown | nothing
 
+fn Keyed.report(self, now: Moment, east: Int, has_fix: Bool) -> Report {
+  Report {
+    bus: "12",
+    at: now,
+    trip_id: if self is :nothing { none } else { Text(@name) },
+    point: if has_fix { town.point(east) } else { none },
+    turn_back_stop_id: none,
+  }
+}
+
+// The minutes of each stop's live rows.
+fn live_minutes(forecast: Forecast, stops: Str, now: Moment) -> List<List<Int>> {
+  stops.words().map(stop => {
+    rows = forecast.rows(stop, 9, now) else panic("no such stop")
+    rows.filter(row => row.basis is :live).map(row => Int(row.minutes))
+  })
+}
+
 // The bus passes no stop between e1 and its turn, so it can't seem to drive any of these trips.
 test "a bus that turns back joins across the street, whatever its driver keys" (
   keys: List<(Keyed, Bool)>,
@@ -355,15 +373,8 @@ test "a bus that turns back joins across the street, whatever its driver keys" (
   _ = buses.update([turning("e2", report("12", "08:05:00", "out", east))], schedule, now)
   for (keyed, has_fix) in keys.first_items(12) {
     (now, east) = (now + 15s, east + 60)
-    sent = Report {
-      bus: "12",
-      at: now,
-      trip_id: if keyed is :nothing { none } else { Text(keyed.name) },
-      point: if has_fix { town.point(east) } else { none },
-      turn_back_stop_id: if keyed is :out { "e2" } else { none },
-    }
-
-    _ = buses.update([sent], schedule, now)
+    sent = keyed.report(now, east, has_fix)
+    _ = buses.update([if keyed is :out { turning("e2", sent) } else { sent }], schedule, now)
     expect Forecast(schedule, buses, now).rows("w3", 9, now) == some([])
   }
 
@@ -371,6 +382,24 @@ test "a bus that turns back joins across the street, whatever its driver keys" (
   expect buses.update([report("12", "08:10:00", "back", 2000)], schedule, now) == []
   rows = Forecast(schedule, buses, now).rows("w2", 9, now) else panic("no such stop")
   expect rows.map(row => (Int(row.minutes), row.basis.name)) == [(24, "live")]
+}
+
+// The bus heads west, so it can't seem to drive any of the eastbound trips.
+test "a turn stands whatever the driver keys, even with trips behind the bus" (
+  keys: List<(Keyed, Bool)>,
+) {
+  schedule = town.schedule()
+  var buses = Fleet(), now = at("08:31:00"), east = 2800
+  expect buses.update(second_trip_turns(), schedule, now) == []
+  for (keyed, has_fix) in keys.first_items(12) {
+    (now, east) = (now + 15s, east - 60)
+    sent = keyed.report(now, east, has_fix)
+    _ = buses.update([if keyed is :back { turning("w2", sent) } else { sent }], schedule, now)
+  }
+
+  now = at("08:35:00")
+  expect buses.update([report("12", "08:35:00", "again", 2000)], schedule, now) == []
+  expect live_minutes(Forecast(schedule, buses, now), "e0 e1 e2 e3", now) == [[], [], [25], [29]]
 }
 
 test "last night's turn doesn't move where a bus starts in the morning" {

@@ -194,6 +194,7 @@ pub fn Model.hear(edit self, bus: Str, at: Moment, trip_id: Text?, spot: Spot?, 
   found = @sign_on(bus, index)
   run = @runs[index]
   edit drive = @drives[found]
+  was_next = drive.next(run)
   if spot is some(here) { drive.move(run, here, at, edit @timings) }
   drive.note_arrival(run)
   drive.last = match turn {
@@ -203,7 +204,8 @@ pub fn Model.hear(edit self, bus: Str, at: Moment, trip_id: Text?, spot: Spot?, 
   }
 
   drive.note_arrival(run)
-  if drive.has_begun or @turns.get(bus) == index { @turns.swap_remove(bus) }
+  is_driving = drive.has_begun and drive.next(run) > was_next
+  if is_driving or @turns.get(bus) == index { @turns.swap_remove(bus) }
   if turn is not none { @turns[bus] = index }
 }
 
