@@ -13,7 +13,7 @@ import ./travel_times { TravelTimes }
 const memory = 24h
 
 // A bus that names a trip which the timetable doesn't have isn't in service. `turned_on` is the
-// run on which it was last told to turn back, until that's called off or it has begun another.
+// run on which it was last told to turn back, until that's called off or it drives another.
 data Bus {
   reported_at: Moment,
   last_run: RunId? = none,
@@ -150,32 +150,34 @@ fn Fleet.apply(edit self, report: Report, schedule: Timetable, days: [ServiceDay
   previous = journey_on(@journeys, previous_run, report.bus, report.at)
   fresh = previous?.followed_by(run, schedule.stops) else Journey(run)
   edit journey = @journeys.get_or_insert(run.id(), Map()).get_or_insert(report.bus, fresh)
-  advance(edit journey, previous, report, schedule.stops, edit @traffic)
+  is_driving = advance(edit journey, previous, report, schedule.stops, edit @traffic)
 
   if report.turn_back_stop_id is not none {
     bus.turned_on = bus.last_run
-  } else if journey.has_begun or bus.turned_on == bus.last_run {
+  } else if is_driving or bus.turned_on == bus.last_run {
     bus.turned_on = none
   }
 
   apply_turn_back(edit journey, report.turn_back_stop_id, schedule.stops)
 }
 
+// Returns true if the report takes the bus past a stop, on a trip that it has begun.
 fn advance(
   edit journey: Journey,
   previous: Journey?,
   report: Report,
   stops: [Stop],
   edit traffic: TravelTimes,
-) {
+) -> Bool {
   claim journey.continues(old journey)
   claim journey.fix == old journey.fix
     or (report.point is not none and journey.fix?.at == report.at)
 
   if previous is some(left) { journey.rejoin(left, stops) }
-  if report.point is some(point) {
-    for sample in journey.move_to(point, report.at) { traffic.record(sample) }
-  }
+  point = report.point else return false
+  was_next = journey.next_call()
+  for sample in journey.move_to(point, report.at) { traffic.record(sample) }
+  journey.has_begun and journey.next_call() > was_next
 }
 
 // When in doubt the bus is taken to turn back sooner, so that nobody waits for it in vain.
