@@ -123,6 +123,18 @@ test "a rest counts from the bus's arrival, whichever trip it reports meanwhile"
   expect one_bus_sign("w4", "08:33:00", [arrival, between, resting]) == "R1 2 live"
 }
 
+test "a wrong key, before a late bus arrives or after, doesn't take away its rest" {
+  wrong = each(report("12", "08:11:00", "back", 1100), report("12", "08:30:20", "again", 4000))
+  reports = [
+    report("12", "08:10:00", "out", 1000),
+    report("12", "08:20:00", "out", 2500),
+    report("12", "08:30:00", "out", 4000),
+    report("12", "08:31:00", "back", 4000),
+    wrong,
+  ]
+  expect one_bus_sign("w4", "08:31:00", reports) == "R1 4 live"
+}
+
 test "a bus that rests for longer is due as soon as it was last seen" {
   reports = [
     report("12", "08:30:00", "out", 3990),
