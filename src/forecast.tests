@@ -414,6 +414,36 @@ test "a turn stands whatever the driver keys, even with trips behind the bus" (
   expect live_minutes(Forecast(schedule, buses, now), "e0 e1 e2 e3", now) == [[], [], [25], [29]]
 }
 
+test "a late bus rests from its arrival, whatever its driver keys before or after" (
+  before: List<(Keyed, Bool)>,
+  after: List<(Keyed, Bool)>,
+) {
+  km = each(2, 4)
+  schedule = town.schedule()
+  (end, arrival) = (km * 1000, at("08:40:00"))
+  var reports: List<Report> = [report("12", "08:36:00", "out", end - 900)]
+  for step, (keyed, has_fix) in before.first_items(10) {
+    // With a fix here and another at the terminal, the bus would seem to drive the trip follower.
+    is_placed = has_fix and keyed is not :follower
+    reports.push(keyed.report(arrival - 200s + step * 15s, end - 800 + step * 60, is_placed))
+  }
+
+  reports.push(report("12", "08:40:00", "out", end))
+  for step, (keyed, has_fix) in after.first_items(10) {
+    reports.push(keyed.report(arrival + 10s + step * 10s, end, has_fix))
+  }
+
+  now = arrival + 2m
+  reports.push(report("12", "08:42:00", "back", end))
+  var buses = Fleet()
+  for sent in reports {
+    is_cut_short = km < 4 and sent.trip_id == "out"
+    _ = buses.update([if is_cut_short { turning("e2", sent) } else { sent }], schedule, sent.at)
+  }
+
+  expect live_minutes(Forecast(schedule, buses, now), "w{km}", now) == [[3]]
+}
+
 test "last night's turn doesn't move where a bus starts in the morning" {
   schedule = town.schedule([
     TestTrip { id: "night", start: 14 * 60, stops: "e0 e1 e2 e3 e4" },

@@ -129,13 +129,13 @@ fn Drive.move(edit self, run: Run, spot: Spot, at: Moment, edit timings: List<Ti
 }
 
 // `last_runs` has the run that each bus named last, and `in_service` has those that still name it.
-// `turns` has the run on which a bus turned back, while that still says where it joins the next.
+// `named` has each bus's runs since it last drove one or turned back on one, including that one.
 pub type Model {
   runs: List<Run>,
   drives: List<Drive> = [],
   last_runs: Map<Text, Int> = Map(),
   in_service: Set<Text> = Set(),
-  turns: Map<Text, Int> = Map(),
+  named: List<(Text, Int)> = [],
   timings: List<Timing> = [],
 }
 
@@ -162,8 +162,8 @@ fn Model.run_before(self, index: Int) -> Int? {
 // Returns the position in `drives` of this bus on this run.
 fn Model.sign_on(edit self, bus: Str, index: Int) -> Int {
   run = @runs[index]
-  has_turned = @turns.has(bus) and @turns.get(bus) == @run_before(index)
-  left = @drive_of(bus, if has_turned { @run_before(index) } else { @last_runs.get(bus) })
+  follows_block = @run_before(index) is some(prior) and @named.has((bus, prior))
+  left = @drive_of(bus, if follows_block { @run_before(index) } else { @last_runs.get(bus) })
   known = @drives.find_where(drive => drive.bus == bus and drive.run == index)
   if known is none { @drives.push(Drive { bus, run: index, last: run.end() }) }
   found = known else @drives.size - 1
@@ -172,10 +172,10 @@ fn Model.sign_on(edit self, bus: Str, index: Int) -> Int {
     before = @runs[earlier.run]
     if known is none or (not drive.has_begun and before.due(0) < run.due(0)) {
       drive.first = run.joins_at(before, earlier.last)
-    }
-
-    if known is none and (earlier.arrived_at else earlier.seen?.at) is some(began) {
-      drive.rested_at = began + run.rest_after(before)
+      drive.rested_at = match earlier.arrived_at else earlier.seen?.at {
+        some(began) => began + run.rest_after(before)
+        none => Moment.epoch()
+      }
     }
   }
 
@@ -205,8 +205,8 @@ pub fn Model.hear(edit self, bus: Str, at: Moment, trip_id: Text?, spot: Spot?, 
 
   drive.note_arrival(run)
   is_driving = drive.has_begun and drive.next(run) > was_next
-  if is_driving or @turns.get(bus) == index { @turns.swap_remove(bus) }
-  if turn is not none { @turns[bus] = index }
+  if is_driving or turn is not none { @named.retain(((name, _)) => name != bus) }
+  @named.push((bus, index))
 }
 
 fn Model.travel_time(self, run: Run, call: Int, now: Moment) -> Duration {
