@@ -51,10 +51,11 @@
 - Stops that have the same number share one sign's rows.
 - A bus that turns back joins its block's next trip at the nearest stop, after a rest, and no sooner
   than the timetable says. It isn't listed at that trip's earlier stops, unless it's seen before them.
-  That holds whatever its driver keys in between, unless it drives that other trip or turns back on
-  it. A bus drives a trip when it passes a stop there, having begun. Any other trip is joined from
-  the one that the bus named last. Until it has begun, where it joins is worked out again each time
-  that it signs on from an earlier trip.
+- A bus's turn and rest carry over to its block's next trip whatever its driver keys in between,
+  unless it drives that other trip or turns back on it. It drives a trip when it passes a stop there,
+  having begun. Any other trip is joined from the one that the bus named last. Until it has begun,
+  where it joins and when its rest ends are worked out again each time that it signs on from an
+  earlier trip.
 - Three hours after a trip's timetabled end, its turn and its rest no longer affect the bus's next.
 - If a trip calls twice at the stop where the bus is to turn back, the first call after its start
   counts. If it never calls there, the bus is taken to turn back at its next stop.

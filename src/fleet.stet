@@ -12,21 +12,22 @@ import ./travel_times { TravelTimes }
 // Older reports are ignored, so a bus that has been silent for this long can be forgotten.
 const memory = 24h
 
-// A bus that names a trip which the timetable doesn't have isn't in service. `turned_on` is the
-// run on which it was last told to turn back, until that's called off or it drives another.
+// A bus that names a trip which the timetable doesn't have isn't in service. `keyed` has the last
+// run that it drove or was told to turn back on, and any that it has named since.
 data Bus {
   reported_at: Moment,
   last_run: RunId? = none,
   is_in_service: Bool = false,
-  turned_on: RunId? = none,
+  keyed: List<RunId> = [],
 }
 
 fn Bus.is_on(self, run: RunId) -> Bool { @is_in_service and @last_run == run }
 
-// The run that the bus comes to this one from. Its driver may have keyed others since it turned.
+// The run that the bus comes to this one from. Its driver may have keyed others by mistake since.
 fn Bus.comes_from(self, run: Run, schedule: Timetable, days: [ServiceDay]) -> RunId? {
-  turned_on = @turned_on else return @last_run
-  if schedule.run_before(run, days)?.id() == turned_on { turned_on } else { @last_run }
+  if @keyed.size < 2 { return @last_run }
+  before = schedule.run_before(run, days) else return @last_run
+  if @keyed.has(before.id()) { before.id() } else { @last_run }
 }
 
 // The journeys on each run, by bus.
@@ -144,6 +145,7 @@ fn Fleet.apply(edit self, report: Report, schedule: Timetable, days: [ServiceDay
   trip_id = report.trip_id else return
   run = schedule.run_near(trip_id, report.at, days)
     else fail Unusable { problem: "no trip {trip_id} runs at that time" }
+  bus.keyed.retain(id => @journeys.has(id))  // Or a bus without GPS would keep them forever.
   previous_run = bus.comes_from(run, schedule, days)
   (bus.last_run, bus.is_in_service) = (run.id(), true)
 
@@ -152,12 +154,8 @@ fn Fleet.apply(edit self, report: Report, schedule: Timetable, days: [ServiceDay
   edit journey = @journeys.get_or_insert(run.id(), Map()).get_or_insert(report.bus, fresh)
   is_driving = advance(edit journey, previous, report, schedule.stops, edit @traffic)
 
-  if report.turn_back_stop_id is not none {
-    bus.turned_on = bus.last_run
-  } else if is_driving or bus.turned_on == bus.last_run {
-    bus.turned_on = none
-  }
-
+  if is_driving or report.turn_back_stop_id is not none { bus.keyed.clear() }
+  bus.keyed.push_unique(run.id())
   apply_turn_back(edit journey, report.turn_back_stop_id, schedule.stops)
 }
 

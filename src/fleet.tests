@@ -68,3 +68,15 @@ test "nothing is kept for more than a day" {
   _ = fleet.update(reports, town.schedule(), at("08:10:01") + 24h)
   expect fleet.buses.is_empty() and fleet.journeys.is_empty()
 }
+
+test "a bus without GPS doesn't keep the trips of days gone by" {
+  schedule = town.schedule(town.trips.map(trip => town.TestTrip { ..trip, days: :both }))
+  var fleet = Fleet()
+  for (day, trip_id) in [(0, "out"), (0, "back"), (1, "out"), (1, "back")] {
+    now = at("08:00:00") + day * 24h
+    row = Report { bus: "12", at: now, trip_id, point: none, turn_back_stop_id: none }
+    expect fleet.update([row], schedule, now) == []
+  }
+
+  expect fleet.buses.get("12")?.keyed.size == 2
+}

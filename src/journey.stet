@@ -47,33 +47,38 @@ pub spec fn Journey.continues(self, earlier: Journey) -> Bool {
 
 pub fn Journey.new(run: Run) -> Journey { Journey { run, last_call: run.last_call() } }
 
-// The same bus's next journey. If it was never seen to arrive, its rest counts from when it was
-// last seen.
+// The same bus's next journey.
 pub fn Journey.followed_by(self, run: Run, stops: [Stop]) -> Journey {
   claim identical(result.run, run) and result.fix is none
   claim result.first_call == run.joining_call(@run, @last_call, stops)
 
-  rest_began = @arrived_at else @fix?.at
   Journey {
     ..Journey(run),
     first_call: run.joining_call(@run, @last_call, stops),
-    rested_at: rest_began.map(began => began + run.rest_after(@run)),
+    rested_at: @rest_ends(run),
   }
 }
 
-// The bus signs on again after `previous`, whose turn may have been ordered or called off
-// meanwhile.
+// When the bus has rested before `next`. If it was never seen to arrive, its rest counts from when
+// it was last seen.
+fn Journey.rest_ends(self, next: Run) -> Moment? {
+  (try (@arrived_at else @fix?.at)) + next.rest_after(@run)
+}
+
+// The bus signs on again after `previous`, on which it may meanwhile have arrived, or had a turn
+// ordered or called off.
 pub fn Journey.rejoin(edit self, previous: Journey, stops: [Stop]) {
-  claim identical(self, Journey { ..old self, first_call: @first_call })
-  claim @first_call
-    == if @has_begun or previous.run.time(0) >= @run.time(0) {
-      old @first_call
-    } else {
-      @run.joining_call(previous.run, previous.last_call, stops)
-    }
+  claim identical(self, Journey { ..old self, first_call: @first_call, rested_at: @rested_at })
+  claim if @has_begun or previous.run.time(0) >= @run.time(0) {
+    @first_call == old @first_call and @rested_at == old @rested_at
+  } else {
+    @first_call == @run.joining_call(previous.run, previous.last_call, stops)
+      and @rested_at == previous.rest_ends(@run)
+  }
 
   if not @has_begun and previous.run.time(0) < @run.time(0) {
     @first_call = @run.joining_call(previous.run, previous.last_call, stops)
+    @rested_at = previous.rest_ends(@run)
   }
 }
 
