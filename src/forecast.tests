@@ -281,6 +281,14 @@ test "a bus that signs on short of its turn is listed from where it joins" {
   expect signs_after(reports, "w4 w3 w2 w1") == ["", "", "R1 26 live", "R1 30 live"]
 }
 
+test "a late bus that's 900 m short of where it joins isn't shown as there" {
+  reports = [
+    turning("e2", report("12", "08:20:00", "out", 2000)),
+    report("12", "08:45:00", "back", 2900),
+  ]
+  expect signs_after(reports, "w2 w1") == ["R1 3 live", "R1 7 live"]
+}
+
 test "a bus is listed from where it really joins, if its turn changed after it first signed on" {
   plain = report("12", "08:04:00", "out", 1000)
   later = report("12", "08:06:00", "out", 1500)
