@@ -644,6 +644,31 @@ test "a bus that's at its starting stop in good time is listed, wherever it has 
   }
 }
 
+// The timetable's pace is a kilometer in four minutes, and a stop reaches 100 m at most.
+test "a late bus is due at each stop when it can drive there, wherever its trip starts" (
+  east: Along,
+  turn: TurnStop?,
+) {
+  first_km = each(0..=3)
+  stops = List.filled_by(5 - first_km, call => "e{first_km + call}").join(" ")
+  schedule = town.schedule([
+    TestTrip { id: "in", block: "b", start: -30, stops: "w4 w3 w2 w1 w0" },
+    TestTrip { id: "t", block: "b", start: 0, stops, shape: [(0, 0), (4000, 0)] },
+  ])
+  var reports: List<Report> = [report("12", "08:30:00", "t", east)]
+  if turn is some(km) {
+    reports.push(turning("w{km - 1}", report("12", "07:45:00", "in", (km - 1) * 1000)))
+  }
+
+  now = at("08:30:00")
+  for km in first_km..4 {
+    distance = km * 1000 - east
+    if distance < 0 { continue }
+    [row] = rows_at(schedule, "e{km}", now, reports) else panic("the bus isn't listed once")
+    expect (distance - 100) / 250 <= row.minutes <= (distance + 100) / 250
+  }
+}
+
 // Places are in strides of 30 m from the starting stop, so that none is on the edge of a 100 m
 // limit, where rounding would decide.
 type FewStrides = Int where -5 <= it <= 5

@@ -91,6 +91,13 @@ data Drive {
 
 fn Drive.next(self, run: Run) -> Int { @seen.map(seen => run.stops_behind(seen.place)) else @first }
 
+fn Drive.reaches_start(self, run: Run, call: Int) -> Moment {
+  seen = @seen else return Moment.epoch()
+  short = run.places[call] - seen.place
+  if short <= 100 { return seen.at }
+  seen.at + 4m * run.end() * short / (run.places[run.end()] - run.places[0])
+}
+
 fn Drive.note_arrival(edit self, run: Run) {
   seen = @seen else return
   is_there = seen.place > min(run.edge(@last), run.places[@last] - 30)
@@ -289,7 +296,7 @@ fn Model.list_drive(self, drive: Drive, now: Moment, edit listings: List<Listing
     left = run.edge(next) - seen.place
     seen.at + @travel_time(run, next, now) * left / (run.edge(next) - run.edge(next - 1))
   } else {
-    max(max(run.due(next), drive.rested_at), seen_at else Moment.epoch())
+    max(max(run.due(next), drive.rested_at), drive.reaches_start(run, next))
   }
 
   @list(run, next, at, ending, now, edit listings)
