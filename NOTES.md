@@ -31,6 +31,7 @@
   position is ignored if it's over 100 m from the part of the trip that the bus could have reached at
   30 m/s, so a bus on a detour goes stale.
 - The 100 m within which a bus is at its starting stop are measured along the trip.
+- A bus that's further short of its starting stop gets there at the trip's average speed.
 - A position that puts a bus at its starting stop never begins its trip, even if it passes a stop.
 - A late driver rests five minutes, or the timetable's layover if that's shorter. The rest counts
   from the bus's arrival, or else from when it was last seen on the trip before.

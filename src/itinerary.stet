@@ -114,7 +114,7 @@ fn Leg.estimate(
 ) -> Moment {
   if call > @first { return previous + @travel_to(call, traffic, now) }
   match @start {
-    :leaving(departure) => max(departure, seen_at)
+    :leaving(departure) => departure
     :after_rest(rest) => max(max(@run.time(call), previous + rest), seen_at)
     :arrived(arrival) => arrival
     :under_way(fix) => {

@@ -83,8 +83,14 @@ pub fn Journey.rejoin(edit self, previous: Journey, stops: [Stop]) {
 }
 
 // The earliest that the bus would leave this call, if it begins its trip there.
-pub fn Journey.departure_from(self, call: Size) -> Moment {
+fn Journey.departure_from(self, call: Size) -> Moment {
   max(@run.time(call), @rested_at else Moment.epoch())
+}
+
+// The same, but allowing for the way there from the bus's position.
+pub fn Journey.soonest_start(self, call: Size) -> Moment {
+  fix = @fix else return @departure_from(call)
+  max(@departure_from(call), fix.at + @run.trip.time_to_start(call, fix.place))
 }
 
 // The first call that the bus hasn't passed, which is one beyond the last if the trip is over.

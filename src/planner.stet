@@ -164,7 +164,7 @@ fn remaining_leg(journey: Journey) -> Leg {
     return Leg { run, first, last, start: :under_way(fix) }
   }
 
-  Leg { run, first, last, start: :leaving(journey.departure_from(first)) }
+  Leg { run, first, last, start: :leaving(journey.soonest_start(first)) }
 }
 
 // Leaves out the runs that are long over, or too far off for a sign.

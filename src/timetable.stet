@@ -83,6 +83,15 @@ pub fn Trip.usual_distance(self, elapsed: Duration) -> Meters {
   (last.place - first.place) * elapsed.clamp(0s, whole).seconds() / whole.seconds()
 }
 
+// How long a bus takes from `place` to the call where it begins the trip, at the average speed.
+pub fn Trip.time_to_start(self, call: Size, place: Meters) -> Duration {
+  distance = @calls[call].place - place
+  if distance <= starting_radius { return 0s }
+  first = @calls[0]
+  last = @calls[@calls.size - 1]
+  (last.time - first.time) * distance / max(last.place - first.place, 1)
+}
+
 // The trips that one bus drives, in order. On any one day, only some of them may run.
 pub type Block = List<Frozen<Trip>>
 
