@@ -490,6 +490,13 @@ test "a bus that's first seen near the end of a lap ends it" {
   expect signs_after(reports, "l0 l1") == ["R1 10 live", "R1 14 live"]
 }
 
+test "a stop across the avenue lists the bus until it has made its U-turn and come by" {
+  shape: List<town.Spot> = [(0, 0), (1400, 0), (1400, 20), (0, 20)]
+  schedule = town.schedule([TestTrip { id: "t", start: 0, stops: "e0 e1 w1 w0", shape }])
+  reports = [report("12", "08:03:30", "t", 900), report("12", "08:04:30", "t", 1150)]
+  expect sign(schedule, "w1", at("08:04:30"), reports) == "R1 3 live"
+}
+
 // Reports each minute from a bus that takes ten minutes from e1 to e2, and passes e2 at 08:20.
 fn crawl(bus: Str, trip_id: Str) -> List<Report> {
   List.filled_by(12, minute => report(bus, "08:{10 + minute}:00", trip_id, 1030 + minute * 100))
