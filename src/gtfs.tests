@@ -104,3 +104,31 @@ test "a shape that's missing, backward or somewhere else gives way to straight l
   expect schedule.blocks[0][0].calls.map(call => call.place) == [0, 1000]
   expect schedule.unusable_shapes == ["s"]
 }
+
+type Width = Int where 15 <= it <= 150
+type Hundreds = Int where 1 <= it <= 30
+type Percents = List<u8> where 2 <= it.size <= 8
+
+// The shape goes up one side of an avenue and back down the other. A stop that's near the turn may
+// be put 10 m early, and rounding adds a little.
+test "each stop is put on its own side of an avenue" (
+  width: Width,
+  hundreds: Hundreds,
+  percents: Percents,
+) {
+  length = 100 * hundreds
+  corners = [(0, 0), (length, 0), (length, width), (0, width)]
+  course = Course(corners.map(((east, north)) => town.point(east, north)))
+  driven = percents.map(percent => hundreds * (Int(percent) % 201)).sorted()
+  points = driven.map(way => if way <= length {
+    town.point(way)
+  } else {
+    town.point(2 * length - way, width)
+  })
+
+  layout = Layout.along(Frozen.of(course), points) else panic("the shape passes its stops")
+  for index, way in driven {
+    place = if way <= length { way } else { way + width }
+    expect (layout.places[index] - place).abs() <= 12
+  }
+}
