@@ -9,6 +9,9 @@ const max_offset = 100.0
 // being 1 m further from the street.
 const surprise_weight = 0.05
 
+// Maps are drawn no more exactly than this, in meters.
+const map_error = 10.0
+
 pub type Meters = Int
 pub type Latitude = F64 where -90.0 <= it <= 90.0
 pub type Longitude = F64 where -180.0 <= it <= 180.0
@@ -81,8 +84,25 @@ pub data Search { from: Meters = 0, to: Meters = Int.max_value(), expected: Mete
 pub fn Course.locate(self, point: Point, search: Search) -> Meters? {
   claim if result is some(along) { search.from <= along <= search.to }
 
+  @best_match(point, search, surprise_weight)?.along
+}
+
+// Returns the place up to `limit` that's nearest to `point`, if it's clearly nearer than `place`.
+pub fn Course.nearer_place(self, point: Point, place: Meters, limit: Meters) -> Meters? {
+  here = try @best_match(point, Search { from: place, to: place, expected: place }, 0.0)
+  nearest = try @best_match(point, Search { from: place, to: limit, expected: place }, 0.0)
+  if nearest.offset < here.offset - map_error { nearest.along } else { none }
+}
+
+// A place on a course, and how far a point is from it.
+data Match { along: Meters, offset: F64 }
+
+// `weight` is what each meter from the expected place counts for.
+fn Course.best_match(self, point: Point, search: Search, weight: F64) -> Match? {
+  claim if result is some(found) { search.from <= found.along <= search.to }
+
   map = LocalMap(point)
-  var best: Meters? = none, best_score = F64.infinity()
+  var best: Match? = none, best_score = F64.infinity()
   for index in 1..@corners.size {
     start = @corners[index - 1]
     end = @corners[index]
@@ -93,8 +113,10 @@ pub fn Course.locate(self, point: Point, search: Search) -> Meters? {
     street = Street.new(map, start, end)
     along = street.nearest_place().clamp(low, high)
     offset = street.offset_at(along).length()
-    score = offset + surprise_weight * F64((along - search.expected).abs())
-    if offset <= max_offset and score < best_score { (best, best_score) = (along, score) }
+    score = offset + weight * F64((along - search.expected).abs())
+    if offset <= max_offset and score < best_score {
+      (best, best_score) = (Match { along, offset }, score)
+    }
   }
 
   best

@@ -39,6 +39,13 @@ fn Layout.along(course: Frozen<Course>, points: [Point]) -> Layout? {
     places.push(place)
   }
 
+  // That favors the first time that the course comes near a stop, which may be across the avenue.
+  var limit = Int.max_value()
+  for index, point in reverse points {
+    if course.nearer_place(point, places[index], limit) is some(nearer) { places[index] = nearer }
+    limit = places[index]
+  }
+
   Layout { course, places }
 }
 
