@@ -9,8 +9,10 @@ import ./town
 with scenarios
 
 // Starts the server in the town, a little before 08:00.
-fn with_server(scenario: fn()) {
-  files = town.feed().map((name, text) => ("gtfs/{name}", text))
+fn with_server(scenario: fn()) { with_feed(town.feed(), scenario) }
+
+fn with_feed(feed: gtfs.Feed, scenario: fn()) {
+  files = feed.map((name, text) => ("gtfs/{name}", text))
   scenarios.run(
     main,
     settings: ["--listen", "127.0.0.1:8090", "--timetable", "gtfs", "--positions", "positions.csv"],
@@ -50,6 +52,28 @@ test "a sign is told whether its stop is known" {
   with_server(() => {
     expect ask("e4") == "BUSES 7 0\n"
     expect ask("999") == "ERROR 7 unknown-stop\n"
+  })
+}
+
+// The town's feed, in which one stop has this code.
+fn feed_with_code(stop_id: Str, code: Str) -> gtfs.Feed {
+  var feed = town.feed()
+  feed["stops.txt"] = feed["stops.txt"].replace("\n{stop_id},,", "\n{stop_id},{code},")
+  feed
+}
+
+test "a sign doesn't get the buses of a stop whose id is the same as its code" {
+  with_feed(feed_with_code("w3", "e1"), () => {
+    expect ask("e1") == "BUSES 7 1\nR1\t30\ttimetable\tCalle w0\n"
+  })
+}
+
+test "a stop that no sign can ask for is logged at the start" {
+  (code, stop_id) = each(("e1", "e1"), ("Plaza Mayor", "w3"))
+  with_feed(feed_with_code("w3", code), () => {
+    since = checkpoint()
+    start([])
+    expect since.was_logged("no sign can ask for stop \"{stop_id}\"")
   })
 }
 
