@@ -1,3 +1,4 @@
+import ./gtfs
 import ./positions { Report }
 import ./town { TestTrip, at, report }
 
@@ -31,6 +32,30 @@ test "stops that share a number share a sign" {
   schedule = town.schedule(plaza: ["e2", "w2"])
   expect sign(schedule, "plaza", at("08:09:00"))
     == "R1 9 timetable, R2 25 timetable, R1 25 timetable, R1 51 timetable"
+}
+
+type Code = e0 | e1 | e2 | e3 | other
+
+test "only the same code makes stops share a sign, and an id counts if it's nobody's code" (
+  codes: [Code?; 4],
+) {
+  ids: List<Text> = ["e0", "e1", "e2", "e3"]
+  var feed = town.feed(ids.map(id => TestTrip { id, start: 0, stops: "{id} e4", headsign: id }))
+  for index, id in ids {
+    code = codes[index]?.name else ""
+    feed["stops.txt"] = feed["stops.txt"].replace("\n{id},,", "\n{id},{code},")
+  }
+
+  now = at("08:00:00")
+  forecast = Forecast(gtfs.parse(feed), Fleet(), now)
+  for index, id in ids {
+    if codes[index] is none and codes.any(code => code?.name == id) { continue }
+    rows = forecast.rows(codes[index]?.name else id, 9, now) else panic("no such stop")
+    for other, other_id in ids {
+      is_shared = other == index or (codes[index] is not none and codes[other] == codes[index])
+      expect rows.any(row => row.banner.destination == other_id) == is_shared
+    }
+  }
 }
 
 test "a trip runs only on its days, and may run past midnight" {
