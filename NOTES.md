@@ -51,7 +51,7 @@
   that nobody signed on to, while a bus is on a later one in its block, unless another bus that's on
   an earlier one will come to it.
 - Buses that are on the same trip are all listed, and the block's next trips go to the one seen last.
-- Stops that have the same number share one sign's rows.
+- Stops that have the same code share one sign's rows.
 - A bus that turns back joins its block's next trip at the nearest stop, after a rest, and no sooner
   than the timetable says. It isn't listed at that trip's earlier stops, unless it's seen before them.
 - A bus's turn and rest carry over to its block's next trip whatever its driver keys in between,

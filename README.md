@@ -31,7 +31,8 @@ or timetable. It saves nothing, so after a restart it knows only what's in the p
 A request is one datagram of UTF-8 text, `NEXT TAG STOP ROWS`:
 
 - `TAG` is any number up to 65535. The reply repeats it, so that a sign can ignore a late one.
-- `STOP` is the stop's `stop_code`, or its `stop_id` if it has no code.
+- `STOP` is the stop's `stop_code`, or its `stop_id` if it has no code and that's no other stop's
+  code. It has to be one word. A stop that no sign can ask for is logged at the start.
 - `ROWS` is how many rows the sign can show. More than 16 counts as 16.
 
 Pad the request with spaces to at least 30 bytes for each row, and at most 1,200 in all. That keeps

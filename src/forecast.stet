@@ -24,7 +24,7 @@ pub fn Forecast.new(schedule: Timetable, buses: Fleet, now: Moment) -> Forecast 
     }
   }
 
-  // Each prediction is filed under its stop's number, unless it's long overdue.
+  // Each prediction is filed under its stop's number, if there is one, unless it's long overdue.
   claim if planner.itineraries(schedule, buses, now) returns planned {
     every itinerary in planned {
       if itinerary.predict(buses.traffic, now) returns predictions {
@@ -99,8 +99,9 @@ fn by_number(take by_stop: List<List<Arrival>>, stops: [Stop]) -> Map<Text, List
   }
 
   claim every stop, coming in old by_stop {
-    result.get(stops[stop].number) is some(listed)
-      and every arrival in coming { listed.has(arrival) }
+    if stops[stop].number is some(number) {
+      result.get(number) is some(listed) and every arrival in coming { listed.has(arrival) }
+    }
   }
 
   var arrivals = Map<Text, List<Arrival>>()
@@ -116,11 +117,13 @@ fn by_number(take by_stop: List<List<Arrival>>, stops: [Stop]) -> Map<Text, List
     }
 
     invariant every done in 0..stop {
-      arrivals.get(stops[done].number) is some(listed)
-        and every arrival in old by_stop[done] { listed.has(arrival) }
+      if stops[done].number is some(number) {
+        arrivals.get(number) is some(listed)
+          and every arrival in old by_stop[done] { listed.has(arrival) }
+      }
     }
 
-    arrivals.get_or_insert(stops[stop].number, []).append(coming)
+    if stops[stop].number is some(number) { arrivals.get_or_insert(number, []).append(coming) }
   }
 
   arrivals

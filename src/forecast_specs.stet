@@ -31,8 +31,10 @@ spec fn is_planned(arrival: Arrival, stop: Int, buses: Fleet, stops: [Stop]) -> 
 spec fn Forecast.has(self, prediction: Prediction, itinerary: Itinerary, stops: [Stop]) -> Bool {
   stop_of(prediction, itinerary) is some(stop)
     and stops.get(stop) is some(place)
-    and @arrivals.get(place.number) is some(coming)
-    and any arrival in coming { is_for(arrival, prediction, itinerary, stops) }
+    and if place.number is some(number) {
+      @arrivals.get(number) is some(coming)
+        and any arrival in coming { is_for(arrival, prediction, itinerary, stops) }
+    }
 }
 
 spec fn are_filed(

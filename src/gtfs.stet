@@ -182,16 +182,34 @@ data StopRow is csv.Csv {
   location_type: Int?,
 }
 
-fn parse_stops(feed: Feed) -> Map<Text, Stop> {
-  var stops = Map<Text, Stop>()
+// A stop without a code goes by its id, unless that's another stop's code. A request can only carry
+// a number that's one word.
+fn StopRow.number(self, codes: Set<Text>) -> Text? {
+  if @stop_code is none and codes.has(@stop_id) { return none }
+  number = @stop_code else @stop_id
+  if number.words().count() == 1 { number } else { none }
+}
+
+fn each_stop(feed: Feed, visit: fn(StopRow) fails InvalidRow) fails InvalidFeed {
   each_row<StopRow>(feed, "stops.txt", ["stop_code", "location_type"], row => {
     // The other types are stations, entrances and the like, where no bus calls.
-    if (row.location_type else 0) != 0 { return }
+    if (row.location_type else 0) == 0 { visit(row) }
+  })
+}
+
+fn parse_stops(feed: Feed) -> Map<Text, Stop> {
+  var codes = Set<Text>()
+  each_stop(feed, row => {
+    if row.stop_code is some(code) { codes.add(code) }
+  })
+
+  var stops = Map<Text, Stop>()
+  each_stop(feed, row => {
     (some(latitude), some(longitude)) = (row.stop_lat, row.stop_lon)
       else fail InvalidRow { problem: "the stop has no position" }
     stop = Stop {
       id: row.stop_id,
-      number: row.stop_code else row.stop_id,
+      number: row.number(codes),
       name: row.stop_name,
       point: Point { latitude, longitude },
     }

@@ -22,7 +22,7 @@ test "a date has eight digits, and has to exist" {
 test "a stop's number is its code, or else its id, and a station isn't a stop" {
   text = "stop_id,stop_code,stop_name,stop_lat,stop_lon,location_type\na,7,A,19,-99,\nb,,B,19,-99,0\nc,,C,,,3\n"
   expect parse_stops(Map.of_pairs([("stops.txt", text)])).map((_, stop) => stop.number)
-    == ["7", "b"]
+    == [some("7"), some("b")]
 }
 
 const stop_times_header = "trip_id,stop_sequence,stop_id,arrival_time,departure_time"

@@ -102,6 +102,12 @@ fn main() -> u8 {
     Log.line("shape {id} is missing or doesn't pass its stops, so straight lines are used")
   }
 
+  for stop in schedule.stops {
+    if stop.number is none {
+      Log.line("no sign can ask for stop {stop.id}, until it has a code of one word")
+    }
+  }
+
   _serving = serving.begin()
   socket = net.listen_udp(options.listen.host, options.listen.port) catch e {
     return io.report(1, "next-bus: {e}")

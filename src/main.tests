@@ -73,7 +73,7 @@ test "a stop that no sign can ask for is logged at the start" {
   with_feed(feed_with_code("w3", code), () => {
     since = checkpoint()
     start([])
-    expect since.was_logged("no sign can ask for stop \"{stop_id}\"")
+    expect since.was_logged("no sign can ask for stop {stop_id},")
   })
 }
 

@@ -21,8 +21,8 @@ const starting_radius = 100
 // A position in `Timetable.stops`.
 pub type StopIndex = Size
 
-// `number` is what the stop's sign asks by. The platforms of one station may share it.
-pub data Stop { id: Text, number: Text, name: Text, point: Point }
+// `number` is what the stop's sign asks by, if any can. The platforms of one station may share it.
+pub data Stop { id: Text, number: Text?, name: Text, point: Point }
 
 // A trip's visit to a stop. `place` is on the trip's course, and `time` counts from the start of
 // the service day.
