@@ -96,6 +96,22 @@ test "a bus is live until it passes the stop" {
   })
 }
 
+test "what a bus has passed is remembered when the file no longer shows it" {
+  with_server(() => {
+    wait(70s)
+    move_bus(east: 900)
+    wait(20s)
+    move_bus(east: 1100)
+    if each(false, true) {
+      remove_file("positions.csv")
+      wait(4s)
+    }
+
+    move_bus(east: 0)
+    expect first_row("e1") == "12 timetable" and first_row("e2") == "3 live"
+  })
+}
+
 test "when the position file goes missing, that's logged once, and the buses go stale" {
   with_server(() => {
     move_bus(east: 600)
