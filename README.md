@@ -64,7 +64,8 @@ trips a `block_id`, since that's how a delay or a turn is carried over to a bus'
     12,2027-01-08T08:09:00-06:00,T104,19.4326,-99.1332,
     15,2027-01-08T08:09:04-06:00,T105,19.4270,-99.1677,S77
 
-- It may have just each bus's latest row, or recent ones too, in any order.
+- It may have just each bus's latest row, or recent ones too, in any order. But of one bus's rows
+  that have the same time, the last in the file says which trip it's on and where it turns.
 - Leave `trip_id` empty for a bus that's out of service, and the coordinates for one with no fix.
 - `turn_back_stop_id` cuts the trip short. Repeat it in each row, since an empty one calls that off.
 - End every line, and replace the file by renaming a new one over it.
@@ -92,8 +93,9 @@ At a loop's terminal, a bus that's over half a lap later than expected is taken 
 ## How sure it is
 
 The proofs start from the position file's rows once they're parsed, and from where a position is
-placed along a trip. **Parsing the files, placing a position, and that each row's position is used are
-only tested.** These are proved:
+placed along a trip. **These are only tested: parsing the files, giving stops their numbers, placing
+stops and positions, that each row's position is used, and that the server remembers the buses from
+one read to the next and keeps its forecast current.** These are proved:
 
 - **Passed stops and turns.** Each row is for a trip of its route that calls at a stop with the sign's
   number. If any bus has been on that trip, one is on it now that hasn't passed the stop, and isn't
@@ -111,16 +113,17 @@ only tested.** These are proved:
 - **Later trips.** Beyond its own trip, a bus is given only the next ones, up to any that a bus has
   been on. If it turns back, it joins the next at the stop nearest its own turn. If every bus has left
   a trip, the next keeps to the turn of one of them. That it's the last one seen, which trips are in
-  a block, and which turn counts when a driver signs on are only tested.
+  a block, and which turn and rest count when a driver signs on are only tested.
 - **Nothing is lost.** Among a block's current trips, every bus is planned for, and so is every trip
   that nobody has been on, unless a bus is on a later one. Each prediction that's not over 90 seconds
   overdue is filed under its stop's number, even if stops share one. That every block and service day
-  is looked at is only tested.
+  is looked at, and that no bus is listed twice for one call, are only tested.
 - **Order.** In one forecast, a bus's times never decrease along its trip or on into the trips that
   are planned for it, and rounding to minutes keeps that order.
 - **Fair rows.** Of the buses that are forecast for a stop, every route gets a row before any gets
   two, and a sign gets no more rows than it has room for, and no fewer while buses are left. The
-  reply has one line for each. Reading the request and the text of each line are only tested.
+  reply has one line for each. Reading the request, the text of each line, and that a route's
+  soonest bus comes first are only tested.
 - **Flooding.** The server sends only in answer to a datagram, and then once, to its sender. The reply
   is at most three times the size of that datagram, and at most 1,200 bytes.
 
