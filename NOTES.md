@@ -9,7 +9,19 @@
   and not at its starting stop. Rule 7 doesn't help it then, even if it's really about to leave.
 - **Should a trip that was keyed by mistake come back on the signs?** It doesn't. One row that names
   it counts as a bus having been on it and left, so it has no rows, even from the timetable, until a
-  bus signs on to it again.
+  bus signs on to it again. That's so even for the bus's own next trip. It could come back once the
+  bus drives an earlier trip, at the risk of listing it at a stop that it has passed.
+- **Should a bus that turns back be found at its next trip's earlier stops?** Only its first position
+  on that trip can put it there. If it signs on and then goes to the terminal after all, it's missing
+  from the signs up to where it was to join. Any stop up to there could count as its starting stop.
+- **Where does a bus join after turning back on a circuit?** At the nearest stop, which is the one
+  where it turned, so the next lap's earlier stops lose it. It could join at the lap's start.
+- **Does a bus wait out a layover in the middle of a trip?** The wait is spread over the street before
+  that stop. With ten minutes of it, a late bus that's two minutes off shows 7, and while a bus
+  waits, later stops show it up to ten minutes too soon. Holding it until its departure would need a
+  rule for which waits count, and for how long a late driver rests there.
+- **Should a bus be listed where it only lets riders off?** It is, since `pickup_type` isn't read.
+- **Should an expired timetable be refused?** It isn't, and every sign is then empty.
 
 ## Rules that must always hold
 1. Once a bus has begun its trip, a stop that it has passed never lists it again for that trip.
@@ -53,7 +65,8 @@
 - Buses that are on the same trip are all listed, and the block's next trips go to the one seen last.
 - Stops that have the same code share one sign's rows.
 - A bus that turns back joins its block's next trip at the nearest stop, after a rest, and no sooner
-  than the timetable says. It isn't listed at that trip's earlier stops, unless it's seen before them.
+  than the timetable says. It isn't listed at that trip's earlier stops, unless its first position on
+  the trip is before them.
 - A bus's turn and rest carry over to its block's next trip whatever its driver keys in between,
   unless it drives that other trip or turns back on it. It drives a trip when it passes a stop there,
   having begun. Any other trip is joined from the one that the bus named last. Until it has begun,
