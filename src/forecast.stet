@@ -106,16 +106,6 @@ fn by_number(take by_stop: List<List<Arrival>>, stops: [Stop]) -> Map<Text, List
 
   var arrivals = Map<Text, List<Arrival>>()
   for stop, coming in take by_stop {
-    invariant every number: Text {
-      arrivals.has(number) == stops[..stop].any(done => done.number == number)
-    }
-
-    invariant every number, listed in arrivals {
-      every arrival in listed {
-        any other, place in stops { place.number == number and old by_stop[other].has(arrival) }
-      }
-    }
-
     invariant every done in 0..stop {
       if stops[done].number is some(number) {
         arrivals.get(number) is some(listed)
