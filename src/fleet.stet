@@ -25,7 +25,7 @@ fn Bus.is_on(self, run: RunId) -> Bool { @is_in_service and @last_run == run }
 
 // The run that the bus comes to this one from. Its driver may have keyed others by mistake since.
 fn Bus.comes_from(self, run: Run, schedule: Timetable, days: [ServiceDay]) -> RunId? {
-  if @keyed.size < 2 { return @last_run }
+  if @keyed.all(id => id == @last_run) { return @last_run }  // This usually saves a search.
   before = schedule.run_before(run, days) else return @last_run
   if @keyed.has(before.id()) { before.id() } else { @last_run }
 }
