@@ -244,9 +244,12 @@ test "a bus that's to turn back at an unknown stop isn't listed anywhere on its 
 fn two_buses() -> Timetable { town.schedule(town.trips[..2] + town.loop_trips) }
 
 // The signs of these stops at the time of the last report.
-fn signs_after(reports: [Report], stops: Str) -> List<Text> {
-  schedule = two_buses()
+fn signs_in(schedule: Timetable, reports: [Report], stops: Str) -> List<Text> {
   stops.words().map(stop => sign(schedule, stop, reports[reports.size - 1].at, reports))
+}
+
+fn signs_after(reports: [Report], stops: Str) -> List<Text> {
+  signs_in(two_buses(), reports, stops)
 }
 
 test "a bus that signs on short of the terminal is listed once it gets there" {
@@ -753,5 +756,66 @@ test "a bus goes back only to its starting stop, and only until it has begun" (
       expect rows.size <= if is_coming { 1 } else { 0 }
       expect rows.any(row => row.basis is :live) == (is_coming and now - seen.at <= 90s)
     }
+  }
+}
+
+const other_trip = TestTrip { id: "other", block: "second", start: 20, stops: "e0 e1 e2 e3 e4" }
+
+// One bus drives out and back, and another follows it out.
+fn with_other() -> Timetable { town.schedule(town.trips[..2] + [other_trip]) }
+
+test "a return trip that was keyed by mistake is back once the bus drives on" {
+  reports = [
+    report("12", "08:00:00", "out", 0),
+    report("12", "08:04:00", "out", 1000),
+    report("12", "08:04:30", "back", 1100),
+    report("12", "08:05:00", "out", 1250),
+  ]
+  expect signs_after(reports, "e1 e2 w4 w3 w2")
+    == ["", "R1 3 live", "R1 21 live", "R1 25 live", "R1 29 live"]
+}
+
+test "another bus's trip that was keyed by mistake is back once the bus drives, and no sooner" {
+  reports = [
+    report("12", "07:55:00", "other", 0),
+    report("12", "07:56:00", "out", 0),
+    report("12", "08:02:00", "out", 500),
+  ]
+  expect signs_in(with_other(), reports[..2], "e0") == ["R1 4 live"]
+  expect signs_in(with_other(), reports, "e0 e1")
+    == ["R1 18 timetable", "R1 2 live, R1 22 timetable"]
+}
+
+test "a trip whose last row ordered a turn stays off" {
+  reports = [
+    turning("e2", report("12", "07:55:00", "other", 0)),
+    report("12", "07:56:00", "out", 0),
+    report("12", "08:02:00", "out", 500),
+  ]
+  expect signs_in(with_other(), reports, "e0 e3") == ["", "R1 10 live"]
+}
+
+test "a trip that the bus has begun stays off" {
+  reports = [
+    report("12", "08:20:00", "other", 0),
+    report("12", "08:22:00", "other", 500),
+    report("12", "08:22:30", "out", 600),
+    report("12", "08:24:00", "out", 1100),
+  ]
+  expect signs_in(with_other(), reports, "e2") == ["R1 3 live"]
+}
+
+test "a wrong key stays forgotten when the file is read again, even if the next row has its time" {
+  schedule = two_buses()
+  now = at("08:02:00")
+  reports = [
+    report("12", "08:00:00", "out", 0),
+    report("12", "08:02:00", "back", 500),
+    report("12", "08:02:00", "out", 500),
+  ]
+  var buses = Fleet()
+  for _ in 0..2 {
+    expect buses.update(reports, schedule, now) == []
+    expect live_minutes(Forecast(schedule, buses, now), "w4", now) == [[24]]
   }
 }
