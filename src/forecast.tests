@@ -819,3 +819,36 @@ test "a wrong key stays forgotten when the file is read again, even if the next 
     expect live_minutes(Forecast(schedule, buses, now), "w4", now) == [[24]]
   }
 }
+
+data KeyedRow { keyed: Keyed, has_fix: Bool, turns: Bool }
+
+// Bus 12 drives out, too early to seem to begin any other trip. Bus 13 may be on the trip follower.
+test "once a bus drives, the signs are as if its driver had keyed nothing else, apart from turns" (
+  rows: List<KeyedRow>,
+  has_company: Bool,
+) {
+  var reports: List<Report> = [report("12", "08:00:00", "out", 0)]
+  if has_company { reports.push(report("13", "08:00:00", "follower", 0)) }
+  for step, row in rows.first_items(16) {
+    sent = row.keyed.report(at("08:00:15") + step * 15s, step * 60, row.has_fix)
+    reports.push(
+      if row.turns {
+        turning(if row.keyed is :back { "w2" } else { "e2" }, sent)
+      } else {
+        sent
+      }
+    )
+  }
+
+  reports.push(report("12", "08:04:30", "out", 1100))
+  meant = reports.filter(sent => {
+    last_row = reports.last_where(later => later.bus == sent.bus and later.trip_id == sent.trip_id)
+    sent.bus == "13" or sent.trip_id == "out" or last_row?.turn_back_stop_id is not none
+  })
+
+  (schedule, now) = (town.schedule(), at("08:04:30"))
+  var mistaken = Fleet(), careful = Fleet()
+  _ = mistaken.update(reports, schedule, now)
+  _ = careful.update(meant, schedule, now)
+  expect Forecast(schedule, mistaken, now).arrivals == Forecast(schedule, careful, now).arrivals
+}

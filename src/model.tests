@@ -84,6 +84,7 @@ data Drive {
   last: Int,
   seen: Seen? = none,
   has_begun: Bool = false,
+  was_told_to_turn: Bool = false,
   rested_at: Moment = Moment.epoch(),
   arrived_at: Moment? = none,
   passed_at: Moment? = none,
@@ -211,7 +212,12 @@ pub fn Model.hear(edit self, bus: Str, at: Moment, trip_id: Text?, spot: Spot?, 
   }
 
   drive.note_arrival(run)
+  drive.was_told_to_turn = turn is not none
   is_driving = drive.has_begun and drive.next(run) > was_next
+  if is_driving {
+    @drives.retain(kept => kept.bus != bus or kept.has_begun or kept.was_told_to_turn)
+  }
+
   if is_driving or turn is not none { @named.retain(((name, _)) => name != bus) }
   @named.push((bus, index))
 }
