@@ -7,10 +7,6 @@
 - **Is a bus that turns up at a loop's terminal starting its lap or ending it?** Whichever suits the
   timetable. So over half a lap after it was due to leave, allowing for its rest, it's put at the end
   and not at its starting stop. Rule 7 doesn't help it then, even if it's really about to leave.
-- **Should a trip that was keyed by mistake come back on the signs?** It doesn't. One row that names
-  it counts as a bus having been on it and left, so it has no rows, even from the timetable, until a
-  bus signs on to it again. That's so even for the bus's own next trip. It could come back once the
-  bus drives an earlier trip, at the risk of listing it at a stop that it has passed.
 - **Should a bus that turns back be found at its next trip's earlier stops?** Only its first position
   on that trip can put it there. If it signs on and then goes to the terminal after all, it's missing
   from the signs up to where it was to join. Any stop up to there could count as its starting stop.
@@ -24,9 +20,9 @@
 - **Should an expired timetable be refused?** It isn't, and every sign is then empty.
 
 ## Rules that must always hold
-1. Once a bus has begun its trip, a stop that it has passed never lists it again for that trip.
-   README.md says when a bus has begun. Until then, it's listed at a stop that it has passed only
-   after it has come back to its starting stop.
+1. Once a bus has begun its trip, a stop that it has passed never lists it again for that trip,
+   whatever its driver keys. README.md says when a bus has begun. Until then, it's listed at a stop
+   that it has passed only after it has come back to its starting stop, or by rule 8.
 2. A bus that will turn back before my stop is never listed there for that trip.
 3. An estimate from a stale position, or from the timetable alone, is never called live.
 4. One bus is never predicted at a later stop sooner than at an earlier one.
@@ -36,6 +32,8 @@
    request.
 7. A bus that's reporting from its starting stop, and hasn't begun its trip, is listed for that trip,
    whenever its driver signed on.
+8. A trip that a bus only keyed by mistake is back on the signs once that bus drives another.
+   README.md says which trips those are.
 
 ## Other rules
 - A bus has passed a stop once it's 30 m beyond it, or 100 m for the first stop of a trip.
@@ -59,19 +57,20 @@
   minutes, until one ends. Signs are answered from the last forecast meanwhile.
 - A stale bus is taken to drive on, and leaves a sign once it's overdue there. After 30 minutes of
   silence, the timetable is used for the stops that it hadn't passed.
-- A trip that its bus has left is no longer listed, unless a bus signs on to it again. Nor is a trip
-  that nobody signed on to, while a bus is on a later one in its block, unless another bus that's on
-  an earlier one will come to it.
+- A trip that its bus has left is no longer listed, unless a bus signs on to it again or rule 8 brings
+  it back. Nor is a trip that nobody signed on to, while a bus is on a later one in its block, unless
+  another bus that's on an earlier one will come to it.
+- The travel times that a bus gave on a wrongly keyed trip stay, since it did drive those streets.
+- Any `turn_back_stop_id` counts as ordering a turn, even the trip's last stop or one that it lacks.
 - Buses that are on the same trip are all listed, and the block's next trips go to the one seen last.
 - Stops that have the same code share one sign's rows.
 - A bus that turns back joins its block's next trip at the nearest stop, after a rest, and no sooner
   than the timetable says. It isn't listed at that trip's earlier stops, unless its first position on
   the trip is before them.
 - A bus's turn and rest carry over to its block's next trip whatever its driver keys in between,
-  unless it drives that other trip or turns back on it. It drives a trip when it passes a stop there,
-  having begun. Any other trip is joined from the one that the bus named last. Until it has begun,
-  where it joins and when its rest ends are worked out again each time that it signs on from an
-  earlier trip.
+  unless it drives that other trip or turns back on it. Any other trip is joined from the one that
+  the bus named last. Until it has begun, where it joins and when its rest ends are worked out again
+  each time that it signs on from an earlier trip.
 - Three hours after a trip's timetabled end, its turn and its rest no longer affect the bus's next.
 - If a trip calls twice at the stop where the bus is to turn back, the first call after its start
   counts. If it never calls there, the bus is taken to turn back at its next stop.

@@ -90,6 +90,18 @@ between omit it, and those beyond show it too soon. **They stay wrong if it seem
 way,** as when a late bus passes a stop on the last stretch of a loop, or its GPS wobbles past one.
 At a loop's terminal, a bus that's over half a lap later than expected is taken to have ended the lap.
 
+## Wrong keys
+
+A trip that a bus has named and left is off the signs. No report marks a mistake, so there's one rule:
+
+- A bus **drives** a trip when it passes a stop on it, having begun.
+- Every other trip that it has named but not begun then becomes as if that bus had never named it,
+  unless its last row on that trip ordered a turn.
+
+This has limits. A wrongly keyed trip is missing until the bus drives. **A trip that the bus seemed to
+begin stays off,** as when it passes a stop there before the driver corrects the key. And **one that
+it ran without beginning can come back,** as when it had no GPS, even at stops that it has passed.
+
 ## How sure it is
 
 The proofs start from the position file's rows once they're parsed, and from where a position is
@@ -99,7 +111,12 @@ one read to the next and keeps its forecast current.** These are proved:
 
 - **Passed stops and turns.** Each row is for a trip of its route that calls at a stop with the sign's
   number. If any bus has been on that trip, one is on it now that hasn't passed the stop, and isn't
-  to turn back there or sooner. That's as of the forecast, normally two seconds old at most.
+  to turn back there or sooner. That's as of the forecast, normally two seconds old at most. Here
+  and below, a wrong key that has been forgotten doesn't count as having been on a trip.
+- **Wrong keys.** When a bus's latest row has it drive, each trip that it hasn't begun or been told
+  to turn on is forgotten. A trip that it has begun isn't, nor is one whose turn stands, and nor are
+  other buses' trips. That nothing is forgotten until the bus drives is proved of the step that
+  forgets, and tested of the whole.
 - **Where a bus turns.** It's on the trip that its latest row names, and turns at that trip's first
   call at the row's `turn_back_stop_id` after the start, or at its next stop if there's none. Finding
   the day of that trip is only tested, as are rows of one bus that have the same time.

@@ -33,18 +33,27 @@ fn Bus.comes_from(self, run: Run, schedule: Timetable, days: [ServiceDay]) -> Ru
 // The journeys on each run, by bus.
 type Journeys = Map<RunId, Map<Text, Journey>>
 
-// A journey is kept after its bus moves on, so that the timetable can't bring the trip back.
+// A journey is kept after its bus moves on, so that the timetable can't bring the trip back. But
+// one that may be a mistake goes when its bus drives. To find those, `unbegun` has the runs that
+// each bus has named since it last drove, without having begun them.
+//
 // `postdated` has the reports in the file that came before their time. They stay refused, or one
 // would look fresh when the server's clock caught up with it.
 pub type Fleet {
   buses: Map<Text, Bus> = Map(),
   journeys: Journeys = Map(),
+  unbegun: Map<Text, Set<RunId>> = Map(),
   postdated: Set<(Text, Moment)> = Set(),
   pub readonly traffic: TravelTimes = TravelTimes(),
 }
   claim every id, by_bus in @journeys {
     every _, journey in by_bus {
       journey.run.trip.id == id.trip_id and journey.run.day_start == id.day_start
+    }
+  }
+  claim every id: RunId, name: Text {
+    if @journeys.get(id)?.get(name) is some(journey) and journey.may_be_mistaken() {
+      @unbegun.get(name) is some(ids) and ids.has(id)
     }
   }
 
@@ -54,11 +63,19 @@ data Unusable { problem: Text }
 
 // Takes in all of the position file's reports, new or not, and describes those that it can't use.
 pub fn Fleet.update(edit self, reports: [Report], schedule: Timetable, now: Moment) -> List<Text> {
-  // Until its trip is long over, no journey is lost, and none that has begun goes back.
+  // Until its trip is long over, no journey is lost unless it may be a wrong key, and none that has
+  // begun goes back.
   claim every id: RunId, name: Text {
-    if (old self).journey(id, name) is some(earlier) and not earlier.run.is_long_over(now) {
+    if (old self).journey(id, name) is some(earlier)
+        and must_stay(earlier, id, name, reports)
+        and not earlier.run.is_long_over(now) {
       @journey(id, name) is some(journey) and journey.continues(earlier)
     }
+  }
+
+  // A bus that's driving keeps no other trip off the signs, unless it has begun or turned on it.
+  claim every report in reports {
+    if (old self).is_latest(report, reports, now) { @has_no_wrong_keys_if_driving(report.bus) }
   }
 
   // A new position is dated by that bus's own report of a position on that trip.
@@ -78,7 +95,11 @@ pub fn Fleet.update(edit self, reports: [Report], schedule: Timetable, now: Mome
   var problems = List<Text>()
   in_order = reports.sorted_by(report => report.at)
   for index, report in in_order {
-    invariant @continues(old self) and @is_placed_by(reports, old self, now)
+    invariant @keeps(old self, reports) and @is_placed_by(reports, old self, now)
+    invariant every done in in_order[..index] {
+      if (old self).is_latest(done, reports, now) { @has_no_wrong_keys_if_driving(done.bus) }
+    }
+
     invariant every name, bus in @buses {
       (old @buses).get(name)?.reported_at == bus.reported_at
         or any given in reports { given.bus == name and given.at == bus.reported_at }
@@ -95,11 +116,14 @@ pub fn Fleet.update(edit self, reports: [Report], schedule: Timetable, now: Mome
       problems.push("bus {report.bus}: its time is in the future")
     } else if report.at >= now - memory {
       @apply(report, schedule, days) catch e { problems.push("bus {report.bus}: {e.problem}") }
+      @forget_wrong_keys(report.bus)
     }
   }
 
   @buses.retain((_, bus) => bus.reported_at >= now - memory)
   @journeys.retain((_, by_bus) => not by_bus.all((_, journey) => journey.run.is_long_over(now)))
+  for _, edit ids in @unbegun { ids.retain(id => @journeys.has(id)) }
+  @unbegun.retain((_, ids) => not ids.is_empty())
   problems
 }
 
@@ -152,30 +176,78 @@ fn Fleet.apply(edit self, report: Report, schedule: Timetable, days: [ServiceDay
   previous = journey_on(@journeys, previous_run, report.bus, report.at)
   fresh = previous?.followed_by(run, schedule.stops) else Journey(run)
   edit journey = @journeys.get_or_insert(run.id(), Map()).get_or_insert(report.bus, fresh)
-  is_driving = advance(edit journey, previous, report, schedule.stops, edit @traffic)
+  advance(edit journey, previous, report, schedule.stops, edit @traffic)
 
+  if not journey.has_begun() { @unbegun.get_or_insert(report.bus, Set()).add(run.id()) }
+  is_driving = journey.drove_at == report.at
   if is_driving or report.turn_back_stop_id is not none { bus.keyed.clear() }
   bus.keyed.push_unique(run.id())
   apply_turn_back(edit journey, report.turn_back_stop_id, schedule.stops)
 }
 
-// Returns true if the report takes the bus past a stop, on a trip that it has begun.
+// If the bus is driving a trip, it's as if it had never named those that may be mistakes.
+fn Fleet.forget_wrong_keys(edit self, bus: Str) {
+  claim identical(self, Fleet { ..old self, journeys: @journeys, unbegun: @unbegun })
+  claim every id: RunId, name: Text {
+    before = (old self).journey(id, name)
+    if name == bus and (old self).is_driving(bus) and is_wrong_key(before) {
+      @journey(id, name) is none
+    } else {
+      identical(@journey(id, name), before)
+    }
+  }
+
+  if not @is_driving(bus) { return }
+  runs = @unbegun.swap_remove(bus) else return
+  for run in runs {
+    invariant every id: RunId, name: Text {
+      before = (old self).journey(id, name)
+      if name == bus and not _rest.has(id) and is_wrong_key(before) {
+        @journeys.get(id)?.get(name) is none
+      } else {
+        identical(@journeys.get(id)?.get(name), before)
+      }
+    }
+
+    forget_if_mistaken(edit @journeys, run, bus)
+  }
+}
+
+fn forget_if_mistaken(edit journeys: Journeys, run: RunId, bus: Str) {
+  claim every id: RunId, name: Text {
+    before = (old journeys).get(id)?.get(name)
+    if id == run and name == bus and is_wrong_key(before) {
+      journeys.get(id)?.get(name) is none
+    } else {
+      identical(journeys.get(id)?.get(name), before)
+    }
+  }
+
+  edit by_bus = journeys.get(run) else return
+  by_bus.retain((name, journey) => name != bus or not journey.may_be_mistaken())
+}
+
+// Whether the bus's latest report took it past a stop, on a trip that it has begun.
+fn Fleet.is_driving(self, name: Str) -> Bool {
+  bus = @buses.get(name) else return false
+  run = bus.last_run else return false
+  @journeys.get(run)?.get(name)?.drove_at == bus.reported_at
+}
+
 fn advance(
   edit journey: Journey,
   previous: Journey?,
   report: Report,
   stops: [Stop],
   edit traffic: TravelTimes,
-) -> Bool {
+) {
   claim journey.continues(old journey)
   claim journey.fix == old journey.fix
     or (report.point is not none and journey.fix?.at == report.at)
 
   if previous is some(left) { journey.rejoin(left, stops) }
-  point = report.point else return false
-  was_next = journey.next_call()
+  point = report.point else return
   for sample in journey.move_to(point, report.at) { traffic.record(sample) }
-  journey.has_begun and journey.next_call() > was_next
 }
 
 // When in doubt the bus is taken to turn back sooner, so that nobody waits for it in vain.
@@ -185,7 +257,7 @@ fn apply_turn_back(edit journey: Journey, stop_id: Text?, stops: [Stop]) fails U
   claim journey.continues(old journey) and journey.fix == old journey.fix
 
   run = journey.run
-  id = stop_id else return journey.end_at(run.last_call())
+  id = stop_id else return journey.end_at(none)
   if run.trip.calls[1..].find_where(call => stops[call.stop].id == id) is some(found) {
     return journey.end_at(found + 1)
   }

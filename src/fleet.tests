@@ -66,7 +66,7 @@ test "nothing is kept for more than a day" {
   reports = [report("12", "08:10:00", "out", 2500)]
   _ = fleet.read("08:10:00", reports)
   _ = fleet.update(reports, town.schedule(), at("08:10:01") + 24h)
-  expect fleet.buses.is_empty() and fleet.journeys.is_empty()
+  expect fleet.buses.is_empty() and fleet.journeys.is_empty() and fleet.unbegun.is_empty()
 }
 
 test "a bus without GPS doesn't keep the trips of days gone by" {
@@ -78,5 +78,5 @@ test "a bus without GPS doesn't keep the trips of days gone by" {
     expect fleet.update([row], schedule, now) == []
   }
 
-  expect fleet.buses.get("12")?.keyed.size == 2
+  expect fleet.buses.get("12")?.keyed.size == 2 and fleet.unbegun.get("12")?.size == 2
 }

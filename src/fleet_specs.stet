@@ -48,6 +48,7 @@ spec fn is_call_at(run: Run, call: Int, stop_id: Str, stops: [Stop]) -> Bool {
 // Whether the journey ends where a report with this `turn_back_stop_id` says.
 spec fn obeys(journey: Journey, stop_id: Text?, stops: [Stop]) -> Bool {
   (run, last) = (journey.run, journey.last_call)
+  if journey.is_told_to_turn != (stop_id is not none) { return false }
   id = stop_id else return last == run.trip.calls.size - 1
   if not calls_at(run, id, stops) {
     return last == min(journey.next_call(), run.trip.calls.size - 1)
@@ -63,6 +64,35 @@ spec fn Fleet.continues(self, earlier: Fleet) -> Bool {
   every id: RunId, name: Text {
     if earlier.journey(id, name) is some(before) {
       @journey(id, name) is some(after) and after.continues(before)
+    }
+  }
+}
+
+spec fn is_wrong_key(journey: Journey?) -> Bool {
+  journey is some(named) and named.drove_at is none and not named.is_told_to_turn
+}
+
+spec fn Fleet.has_no_wrong_keys_if_driving(self, bus: Str) -> Bool {
+  if @is_driving(bus) {
+    every id: RunId { not is_wrong_key(@journey(id, bus)) }
+  }
+}
+
+// Whether the bus has begun the journey, or isn't heard from, or has a turn that stands.
+spec fn must_stay(journey: Journey, run: RunId, bus: Str, reports: [Report]) -> Bool {
+  journey.has_begun() or every report in reports {
+    report.bus != bus or (journey.is_told_to_turn and report.trip_id != run.trip_id)
+  }
+}
+
+// Whether this fleet has each journey of the earlier one that must stay. One that had begun hasn't
+// gone back, and the others haven't changed.
+spec fn Fleet.keeps(self, earlier: Fleet, reports: [Report]) -> Bool {
+  every id: RunId, name: Text {
+    if earlier.journey(id, name) is some(before) and must_stay(before, id, name, reports) {
+      @journey(id, name) is some(after)
+        and after.continues(before)
+        and (before.has_begun() or identical(after, before))
     }
   }
 }

@@ -17,7 +17,8 @@ pub data Fix { place: Meters, at: Moment }
 // is when it passed the stop behind it, if that's known.
 //
 // A driver may sign on while still heading for `first_call`, and a position doesn't show which way
-// a bus is going. So the bus `has_begun` only once it's seen to pass a stop when the trip is due.
+// a bus is going. So the bus has begun only once it's seen to pass a stop when the trip is due.
+// `drove_at` is the time of the latest position that showed that.
 pub type Journey {
   pub readonly run: Run,
   pub readonly first_call: Size = 0,
@@ -25,20 +26,26 @@ pub type Journey {
   pub readonly rested_at: Moment? = none,
   pub readonly fix: Fix? = none,
   pub readonly arrived_at: Moment? = none,
-  pub readonly has_begun: Bool = false,
+  pub readonly drove_at: Moment? = none,
+  pub readonly is_told_to_turn: Bool = false,
   passed_at: Moment? = none,
 }
   claim @first_call < @run.trip.calls.size and @last_call < @run.trip.calls.size
-  claim if @has_begun { @fix is not none }
+  claim if @drove_at is not none { @fix is not none }
   claim (@arrived_at is not none)
     == (@fix is some(fix) and @run.trip.has_reached(@last_call, fix.place))
   claim every method { @continues(old self) }
 
+pub fn Journey.has_begun(self) -> Bool { @drove_at is not none }
+
+// Whether nothing shows that the driver meant to key this trip.
+pub fn Journey.may_be_mistaken(self) -> Bool { not @has_begun() and not @is_told_to_turn }
+
 // Once a bus has begun, nothing undoes that, or takes it back along its trip.
 pub spec fn Journey.continues(self, earlier: Journey) -> Bool {
   identical(@run, earlier.run)
-    and if earlier.has_begun {
-      @has_begun
+    and if earlier.has_begun() {
+      @has_begun()
         and earlier.fix is some(before)
         and @fix is some(after)
         and after.place >= before.place
@@ -69,14 +76,14 @@ fn Journey.rest_ends(self, next: Run) -> Moment? {
 // ordered or called off.
 pub fn Journey.rejoin(edit self, previous: Journey, stops: [Stop]) {
   claim identical(self, Journey { ..old self, first_call: @first_call, rested_at: @rested_at })
-  claim if @has_begun or previous.run.time(0) >= @run.time(0) {
+  claim if @has_begun() or previous.run.time(0) >= @run.time(0) {
     @first_call == old @first_call and @rested_at == old @rested_at
   } else {
     @first_call == @run.joining_call(previous.run, previous.last_call, stops)
       and @rested_at == previous.rest_ends(@run)
   }
 
-  if not @has_begun and previous.run.time(0) < @run.time(0) {
+  if not @has_begun() and previous.run.time(0) < @run.time(0) {
     @first_call = @run.joining_call(previous.run, previous.last_call, stops)
     @rested_at = previous.rest_ends(@run)
   }
@@ -106,7 +113,7 @@ pub fn Journey.move_to(edit self, point: Point, at: Moment) -> List<Sample> {
   spec first_place = old @run.trip.course.locate(point, old @first_search(at))
   spec is_at_start =
     first_place is some(there) and old @run.trip.is_at_start(old @first_call, there)
-  spec starts_over = not old @has_begun and is_newer and is_at_start
+  spec starts_over = not old @has_begun() and is_newer and is_at_start
 
   // A first position puts the bus at `first_place`. Until the bus has begun, so does any newer one,
   // if that's at its starting stop.
@@ -121,24 +128,28 @@ pub fn Journey.move_to(edit self, point: Point, at: Moment) -> List<Sample> {
 
   // It begins by passing a stop, no sooner than the trip's departure, and that's never undone.
   spec can_begin = old @fix is not none and not starts_over and at >= old @run.time(0)
-  claim @has_begun == (old @has_begun or (can_begin and @next_call() > old @next_call()))
+  claim @has_begun() == (old @has_begun() or (can_begin and @next_call() > old @next_call()))
+
+  // From then on, it drives the trip each time that it passes a stop.
+  claim @drove_at
+    == if @has_begun() and @next_call() > old @next_call() { at } else { old @drove_at }
 
   // A position's time is that of a report that placed the bus.
   claim @fix == old @fix or (@fix is some(after) and after.at == at)
   claim @first_call == old @first_call and @last_call == old @last_call
 
   if @fix is some(fix) and at <= fix.at { return [] }
-  if not @has_begun and @starting_place(point, at) is some(place) {
+  if not @has_begun() and @starting_place(point, at) is some(place) {
     @start_over(Fix { place, at })
     return []
   }
 
   place = @run.trip.course.locate(point, @search(at)) else return []
   next = Fix { place, at }
-  has_begun = @has_begun or @begins_with(next)
+  drove_at = if @drives_to(next) { at } else { @drove_at }
   (samples, passed_at) = @time_links(next)
   arrived_at = arrival(@run, @last_call, next, @arrived_at)
-  (@fix, @has_begun, @passed_at, @arrived_at) = (next, has_begun, passed_at, arrived_at)
+  (@fix, @drove_at, @passed_at, @arrived_at) = (next, drove_at, passed_at, arrived_at)
   samples
 }
 
@@ -150,14 +161,14 @@ fn Journey.starting_place(self, point: Point, at: Moment) -> Meters? {
 
 // Forgets the bus's earlier positions on this trip.
 fn Journey.start_over(edit self, fix: Fix) {
-  require not @has_begun
+  require not @has_begun()
 
   (@fix, @passed_at, @arrived_at) = (fix, none, arrival(@run, @last_call, fix, none))
 }
 
-fn Journey.begins_with(self, next: Fix) -> Bool {
+fn Journey.drives_to(self, next: Fix) -> Bool {
   @fix is not none
-    and next.at >= @run.time(0)
+    and (@has_begun() or next.at >= @run.time(0))
     and @run.trip.first_call_ahead(next.place) > @next_call()
 }
 
@@ -186,13 +197,14 @@ fn Journey.time_links(self, next: Fix) -> (List<Sample>, Moment?) {
   (samples, passed_at)
 }
 
-// Has the bus turn back at this call, or go all the way if it's the trip's last.
-pub fn Journey.end_at(edit self, call: Size) {
-  require call <= @run.last_call()
-  claim @last_call == call
-  claim @fix == old @fix and @has_begun == old @has_begun and @first_call == old @first_call
+// Has the bus turn back at the call `turn`, or go all the way if there's none.
+pub fn Journey.end_at(edit self, turn: Size?) {
+  require (turn else 0) <= @run.last_call()
+  claim @last_call == (turn else @run.last_call()) and @is_told_to_turn == (turn is not none)
+  claim @fix == old @fix and @drove_at == old @drove_at and @first_call == old @first_call
 
-  @last_call = call
+  call = turn else @run.last_call()
+  (@last_call, @is_told_to_turn) = (call, turn is not none)
   if @fix is some(fix) { @arrived_at = arrival(@run, call, fix, @arrived_at) }
 }
 
