@@ -852,3 +852,45 @@ test "once a bus drives, the signs are as if its driver had keyed nothing else, 
   _ = careful.update(meant, schedule, now)
   expect Forecast(schedule, mistaken, now).arrivals == Forecast(schedule, careful, now).arrivals
 }
+
+// The trip out reaches e2 at 08:08 and leaves it at 08:18. The trip back leaves at 08:36.
+const layover_trips: List<TestTrip> = [
+  TestTrip { ..town.trips[0], waits: [(2, 10)] },
+  TestTrip { ..town.trips[1], start: 36 },
+]
+
+test "a bus is held at its layover, unless it's late or has gone by" {
+  (left_at, clock, east, expected) = each(
+    ("08:00:00", "08:08:00", 2000, "R1 10 live|R1 14 live"),
+    ("08:15:00", "08:21:00", 1500, "R1 2 live|R1 6 live"),
+    ("08:00:00", "08:10:00", 2500, "|R1 2 live"),
+  )
+  reports = [report("12", left_at, "out", 0), report("12", clock, "out", east)]
+  expect signs_in(town.schedule(layover_trips), reports, "e2 e3").join("|") == expected
+}
+
+test "a layover isn't taken for traffic" {
+  var reports = List.filled_by(20, minute => {
+    east = 250 * (min(minute, 8) + max(minute - 18, 0))
+    report("12", "08:{minute.zero_pad(2)}:00", "out", east)
+  })
+
+  reports.push(report("13", "08:19:00", "other", 0))
+  expect signs_in(town.schedule(layover_trips + [other_trip]), reports, "e1 e2")
+    == ["R1 4 live", "R1 8 live"]
+}
+
+test "a layover doesn't slow a late bus on its way to the stop where it joins" {
+  schedule = town.schedule([town.trips[0], TestTrip { ..town.trips[1], waits: [(3, 20)] }])
+  reports = [
+    turning("e2", report("12", "08:20:00", "out", 2000)),
+    report("12", "08:45:00", "back", 2900),
+  ]
+  expect signs_in(schedule, reports, "w2 w1") == ["R1 3 live", "R1 13 live"]
+}
+
+test "a bus that's first seen at its layover isn't put on its way back along the same street" {
+  trip = TestTrip { id: "t", start: 0, stops: "e0 e1 e2 e1 e0", waits: [(1, 30)] }
+  expect signs_in(town.schedule([trip]), [report("12", "08:30:00", "t", 1000)], "e1 e2")
+    == ["R1 4 live, R1 12 live", "R1 8 live"]
+}

@@ -47,6 +47,13 @@ test "stops are put in sequence, and one without a time gets it by distance" {
   expect trip.banner.route_name == "R1" and trip.banner.destination == "Calle e4"
 }
 
+test "the way to a layover ends at its arrival, and the way to a shorter wait at its departure" {
+  (departure, untimed) = each(("8:09:59", 4m + 59500ms), ("8:10:00", 4m))
+  rows = "t,1,e0,8:00:00,8:00:00\nt,2,e1,,\nt,3,e2,8:08:00,{departure}\nt,4,e4,8:30:00,\n"
+  trip = parse(feed_with("stop_times.txt", "{stop_times_header}\n{rows}")).blocks[0][0]
+  expect trip.calls[1].time == 8h + untimed
+}
+
 test "a block has its trips in order, and a trip with no block is by itself" {
   blocks = parse(town.feed(town.trips.reversed())).blocks
   expect blocks.map(block => block.map(trip => trip.id))

@@ -36,6 +36,7 @@ pub type Days = friday | saturday | both
 pub type Spot = (Int, Int)
 
 // `stops` are separated by spaces, and are four minutes apart. `start` is in minutes after 08:00.
+// `waits` has the calls where the timetable has the bus stand, and for how many minutes.
 pub data TestTrip {
   id: Text,
   route: Text = "1",
@@ -45,6 +46,11 @@ pub data TestTrip {
   stops: Text,
   headsign: Text = "",
   shape: List<Spot> = [],
+  waits: List<(Int, Int)> = [],
+}
+
+pub fn TestTrip.wait_at(self, call: Int) -> Int {
+  @waits.sum(((index, minutes)) => if index == call { minutes } else { 0 })
 }
 
 const eastward = "e0 e1 e2 e3 e4"
@@ -71,6 +77,8 @@ fn stop_line(id: Str, place: Point, plaza: [Str]) -> Text {
   "{id},{code},Calle {id},{place.latitude},{place.longitude}\n"
 }
 
+fn feed_time(minutes: Int) -> Text { "{minutes / 60}:{(minutes % 60).zero_pad(2)}:00" }
+
 // A stop's number is its id, except that those in `plaza` share the number plaza.
 pub fn feed(planned: [TestTrip] = trips, plaza: [Str] = []) -> Feed {
   var stops = "stop_id,stop_code,stop_name,stop_lat,stop_lon\n"
@@ -95,10 +103,11 @@ pub fn feed(planned: [TestTrip] = trips, plaza: [Str] = []) -> Feed {
       shapes.add("{shape_id},{index},{corner.latitude},{corner.longitude}\n")
     }
 
+    var arrival = 8 * 60 + trip.start
     for index, stop in trip.stops.words().list() {
-      minutes = 8 * 60 + trip.start + 4 * index
-      clock = "{minutes / 60}:{(minutes % 60).zero_pad(2)}:00"
-      stop_times.add("{trip.id},{index},{stop},{clock},{clock}\n")
+      departure = arrival + trip.wait_at(index)
+      stop_times.add("{trip.id},{index},{stop},{feed_time(arrival)},{feed_time(departure)}\n")
+      arrival = departure + 4
     }
   }
 
