@@ -142,3 +142,23 @@ test "a bus is found at its starting stop, however its trip winds and wherever i
   _ = bus.move_to(stops[calls[bus.first_call].stop].point, at("07:55:00"))
   expect bus.fix == Fix { place: calls[bus.first_call].place, at: at("07:55:00") }
 }
+
+type Layover = Int where 2 <= it <= 40
+type Short = Int where 0 <= it <= 60
+
+// The bus is up to 60 m short of the stop, and may have been seen on its way there.
+test "a bus that's at its layover in good time is never put on a later pass of the street" (
+  layover: Layover,
+  short: Short,
+  minutes: u8,
+  was_seen: Bool,
+) {
+  call = each(1, 2)
+  planned = TestTrip { id: "t", start: 0, stops: "e0 e1 e2 e1 e0", waits: [(call, layover)] }
+  var bus = Journey(Run { trip: town.schedule([planned]).blocks[0][0], day_start: at("00:00:00") })
+  if was_seen { _ = bus.move_to(point(500), at("08:02:00")) }
+  for minute in Int(minutes) % layover..layover {
+    _ = bus.move_to(point(call * 1000 - short), at("08:00:00") + (4 * call + minute) * 1m)
+    expect bus.next_call() == call
+  }
+}

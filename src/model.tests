@@ -41,8 +41,21 @@ fn Run.new(trip: TestTrip, day: Int) -> Run {
 
 fn Run.end(self) -> Int { @stops.size - 1 }
 
+// The minutes that the timetable has the bus stand at this call, before it goes on.
+fn Run.wait(self, call: Int) -> Int {
+  if call == @end() { 0 } else { @trip.wait_at(call) }
+}
+
+fn Run.is_layover(self, call: Int) -> Bool { call > 0 and @wait(call) >= 2 }
+
 fn Run.due(self, call: Int) -> Moment {
-  town.at("08:00:00") + @day * 24h + (@trip.start + 4 * call) * 1m
+  waited = List.filled_by(call + 1, earlier => @wait(earlier)).sum()
+  town.at("08:00:00") + @day * 24h + (@trip.start + 4 * call + waited) * 1m
+}
+
+// The timetable's time from the stop before.
+fn Run.way_to(self, call: Int) -> Duration {
+  if @is_layover(call) { 4m } else { 4m + @wait(call) * 1m }
 }
 
 fn Run.is_over(self, now: Moment) -> Bool { now > @due(@end()) + 3h }
@@ -96,7 +109,9 @@ fn Drive.reaches_start(self, run: Run, call: Int) -> Moment {
   seen = @seen else return Moment.epoch()
   short = run.places[call] - seen.place
   if short <= 100 { return seen.at }
-  seen.at + 4m * run.end() * short / (run.places[run.end()] - run.places[0])
+  var driving = 0s
+  for link in 1..=run.end() { driving += run.way_to(link) }
+  seen.at + driving * short / (run.places[run.end()] - run.places[0])
 }
 
 fn Drive.note_arrival(edit self, run: Run) {
@@ -124,7 +139,7 @@ fn Drive.move(edit self, run: Run, spot: Spot, at: Moment, edit timings: List<Ti
     if at >= run.due(0) { @has_begun = true }
     ended = before.at + gap * (run.edge(call) - before.place) / (place - before.place)
     is_timed = gap <= 2m and @arrived_at is none
-    if is_timed and @passed_at is some(began) {
+    if is_timed and not run.is_layover(call) and @passed_at is some(began) {
       (from, to) = (run.stops[call - 1], run.stops[call])
       length = run.edge(call) - run.edge(call - 1)
       timings.push(Timing { from, to, length, took: ended - began, ended })
@@ -227,7 +242,7 @@ fn Model.travel_time(self, run: Run, call: Int, now: Moment) -> Duration {
   recent = @timings
     .filter(timing => timing.from == run.stops[call - 1] and timing.to == run.stops[call])
     .sorted_by(timing => timing.ended)
-  var times: List<Duration> = [4m]
+  var times: List<Duration> = [run.way_to(call)]
   for timing in recent.last_items(5) {
     is_alike = 5 * (timing.length - length).abs() <= max(timing.length, length)
     if is_alike and now - timing.ended <= 30m { times.push(timing.took * length / timing.length) }
@@ -273,6 +288,7 @@ fn Model.list(
       ending.at + @travel_time(run, call, now)
     }
 
+    if run.is_layover(call) { ending.at = max(ending.at, run.due(call)) }
     wait = ending.at - now
     if call < ending.call and wait <= 90m and (wait >= 0s or basis == "live") {
       minutes = max(wait, 0s) / 1m

@@ -101,9 +101,18 @@ fn expect_same_signs(schedule: Timetable, buses: Fleet, expected: Model, now: Mo
   }
 }
 
-test "every sign agrees with the model" (steps: List<Step>) {
-  schedule = town.schedule(trips, plaza)
-  var buses = Fleet(), expected = Model(trips), file = List<Report>()
+// The minutes that each trip stands at its second, third and fourth stops, if it does.
+type Wait = Int where 1 <= it <= 12
+type Waits = [[Wait?; 3]; 6]
+
+test "every sign agrees with the model" (steps: List<Step>, waits: Waits) {
+  var planned = copy trips
+  for index, edit trip in planned {
+    trip.waits = List.filled_by(3, call => (call + 1, waits[index][call] else 0))
+  }
+
+  schedule = town.schedule(planned, plaza)
+  var buses = Fleet(), expected = Model(planned), file = List<Report>()
   friday_night = town.at("23:35:00")
   var now = friday_night
   var drivers = [0, 0, 4].map(trip => Driver { trip, spot: trips[trip].shape[0] })
