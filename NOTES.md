@@ -12,10 +12,6 @@
   from the signs up to where it was to join. Any stop up to there could count as its starting stop.
 - **Where does a bus join after turning back on a circuit?** At the nearest stop, which is the one
   where it turned, so the next lap's earlier stops lose it. It could join at the lap's start.
-- **Does a bus wait out a layover in the middle of a trip?** The wait is spread over the street before
-  that stop. With ten minutes of it, a late bus that's two minutes off shows 7, and while a bus
-  waits, later stops show it up to ten minutes too soon. Holding it until its departure would need a
-  rule for which waits count, and for how long a late driver rests there.
 - **Should a bus be listed where it only lets riders off?** It is, since `pickup_type` isn't read.
 - **Should an expired timetable be refused?** It isn't, and every sign is then empty.
 
@@ -34,6 +30,7 @@
    whenever its driver signed on.
 8. A trip that a bus only keyed by mistake is back on the signs once that bus drives another.
    README.md says which trips those are.
+9. A bus that hasn't passed its layover is never predicted to leave it before the timetable says.
 
 ## Other rules
 - A bus has passed a stop once it's 30 m beyond it, or 100 m for the first stop of a trip.
@@ -41,13 +38,17 @@
   position is ignored if it's over 100 m from the part of the trip that the bus could have reached at
   30 m/s, so a bus on a detour goes stale.
 - The 100 m within which a bus is at its starting stop are measured along the trip.
-- A bus that's further short of its starting stop gets there at the trip's average speed.
+- A bus that's further short of its starting stop gets there at the trip's average speed, not
+  counting its layovers.
 - A position that puts a bus at its starting stop never begins its trip, even if it passes a stop.
-- A late driver rests five minutes, or the timetable's layover if that's shorter. The rest counts
-  from the bus's arrival, or else from when it was last seen on the trip before.
+- A late driver rests five minutes between trips, or the timetable's gap if that's shorter. The rest
+  counts from the bus's arrival, or else from when it was last seen on the trip before.
+- A layover whose `arrival_time` is before the departure from the stop before begins at that
+  departure. The feed isn't refused.
 - A bus isn't listed at the stop where its trip ends, or where it turns back.
 - A feed with rows in frequencies.txt is refused, so each departure has to be written out as a trip.
 - Where a trip uses a street twice, the bus is put on the pass that best fits the timetable's pace.
+  It isn't expected beyond a layover before it's due to leave that.
 - Where a shape passes a stop twice, and the order of the stops allows either, the stop is put on the
   nearer pass. Up to 10 m of difference may go to the first. `shape_dist_traveled` isn't read.
 - A bus can be on a trip from an hour before it starts until three hours after it ends. Any other

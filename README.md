@@ -102,6 +102,17 @@ This has limits. A wrongly keyed trip is missing until the bus drives. **A trip 
 begin stays off,** as when it passes a stop there before the driver corrects the key. And **one that
 it ran without beginning can come back,** as when it had no GPS, even at stops that it has passed.
 
+## Layovers
+
+A layover is a call between a trip's ends whose `departure_time` is at least two minutes after its
+`arrival_time`. A shorter wait counts as part of the way to its stop.
+
+- The timetable's way to a layover ends at its arrival, also for stops before it that have no time.
+- A bus leaves it on getting there or at its departure, whichever is later, so a late bus doesn't
+  wait. That stop's sign shows when the bus leaves, and later stops count from then.
+- A bus that has passed it isn't held, even if it has only parked over 30 m beyond the stop.
+- A bus's time from the stop before to its own layover isn't learned as traffic.
+
 ## How sure it is
 
 The proofs start from the position file's rows once they're parsed, and from where a position is
@@ -137,6 +148,9 @@ one read to the next and keeps its forecast current.** These are proved:
   is looked at, and that no bus is listed twice for one call, are only tested.
 - **Order.** In one forecast, a bus's times never decrease along its trip or on into the trips that
   are planned for it, and rounding to minutes keeps that order.
+- **Layovers.** A row at a layover never shows fewer minutes than are left until the timetable's
+  departure, and by "Order" the bus is no sooner at its later stops. Which calls are layovers, and
+  that a late bus doesn't wait, are only tested.
 - **Fair rows.** Of the buses that are forecast for a stop, every route gets a row before any gets
   two, and a sign gets no more rows than it has room for, and no fewer while buses are left. The
   reply has one line for each. Reading the request, the text of each line, and that a route's
@@ -151,7 +165,7 @@ its course, and that it's filed under its own id, are checked as the timetable i
 The minutes themselves, with their travel times and rests, are only tested, and have never been
 compared with real buses. One test compares every sign in a town with a plain model (src/model.tests)
 while three buses on two routes drive, turn back, take over trips, key the wrong ones and fall silent,
-over two nights. The model has no loops, which other tests cover with one bus.
+over two nights, on trips with waits and layovers. The model has no loops, which other tests cover with one bus.
 
 A test also runs a city of 16,000 stops and 2,400 buses. When measured, that started in 3 seconds,
 needed up to 330 MB, and answered over 30,000 requests a second. NOTES.md has the open questions and

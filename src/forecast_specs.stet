@@ -23,6 +23,7 @@ spec fn is_planned(arrival: Arrival, stop: Int, buses: Fleet, stops: [Stop]) -> 
   any itinerary: Itinerary, prediction: Prediction {
     planner.is_sound(itinerary, buses, stops)
       and itinerary.covers(prediction)
+      and itinerary.waits_for_layover(prediction)
       and stop_of(prediction, itinerary) == stop
       and is_for(arrival, prediction, itinerary, stops)
   }
@@ -71,7 +72,8 @@ spec fn only_adds(
 
 // Whether the row is for a run of its route that calls at this stop. Either a bus is on that run,
 // hasn't passed the stop, and won't turn back by then, or else no bus has been on it. A live row
-// needs a fresh position, which is that bus's own, or else that of a bus on some other run.
+// needs a fresh position, which is that bus's own, or else that of a bus on some other run. At a
+// layover, the row's minutes are at least those until the timetable's departure.
 spec fn is_honest(row: Row, stop_number: Str, stops: [Stop], buses: Fleet, now: Moment) -> Bool {
   any run: Run, call: Size {
     is_honest_for(row, run, call, stop_number, stops, buses, now)
@@ -90,6 +92,7 @@ spec fn is_honest_for(
   row.banner.route_id == run.trip.banner.route_id
     and run.trip.calls.get(call) is some(visit)
     and stops.get(visit.stop)?.number == stop_number
+    and (visit.layover is none or row.minutes >= (run.day_start + visit.time - now) / 1m)
     and if planner.is_undriven(run, buses) {
       row.basis is not :live or any id: RunId, name: Text { is_fresh_on(id, name, buses, now) }
     } else {
@@ -119,6 +122,7 @@ proof fn planned_rows_are_honest(stop_number: Text, stops: [Stop], buses: Fleet,
   prove every arrival: Arrival, itinerary: Itinerary, prediction: Prediction {
     if planner.is_sound(itinerary, buses, stops)
         and itinerary.covers(prediction)
+        and itinerary.waits_for_layover(prediction)
         and stop_of(prediction, itinerary) is some(stop)
         and stops.get(stop)?.number == stop_number
         and is_for(arrival, prediction, itinerary, stops)

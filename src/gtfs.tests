@@ -54,6 +54,13 @@ test "the way to a layover ends at its arrival, and the way to a shorter wait at
   expect trip.calls[1].time == 8h + untimed
 }
 
+test "a wait at either end of a trip isn't a layover, and none begins before the stop before is left" {
+  rows = "t,1,e0,7:50:00,8:00:00\nt,2,e1,,\nt,3,e2,7:55:00,8:10:00\nt,4,e4,8:20:00,8:30:00\n"
+  trip = parse(feed_with("stop_times.txt", "{stop_times_header}\n{rows}")).blocks[0][0]
+  expect trip.calls.map(call => (call.time - 8h, call.layover))
+    == [(0m, none), (0m, none), (10m, some(10m)), (20m, none)]
+}
+
 test "a block has its trips in order, and a trip with no block is by itself" {
   blocks = parse(town.feed(town.trips.reversed())).blocks
   expect blocks.map(block => block.map(trip => trip.id))

@@ -1,6 +1,9 @@
 // Builds a feed's trips, from the files that each have a part of them.
 part of gtfs
 
+// A shorter wait is part of the way to its stop.
+const min_layover = 2m
+
 data RouteRow is csv.Csv { route_id: Text, route_short_name: Text?, route_long_name: Text? }
 
 fn parse_route_names(feed: Feed) -> Map<Text, Text> {
@@ -34,6 +37,10 @@ data StopTimeRow is csv.Csv {
 
 // A feed may give times for only some of a trip's stops.
 data StopTime { sequence: Size, stop: StopIndex, arrival: Duration?, departure: Duration? }
+
+fn StopTime.call(self, place: Meters, time: Duration) -> Call {
+  Call { stop: @stop, place, time, layover: none }
+}
 
 data Draft {
   row: TripRow,
@@ -88,10 +95,11 @@ fn Draft.invalid(self, problem: Str) -> InvalidFeed {
   InvalidFeed { file: "stop_times.txt", problem: "trip {@row.trip_id} {problem}" }
 }
 
-// Returns when the bus leaves each stop, and when it reaches the last. A stop without a time gets
-// one by its distance from those on either side.
-fn Draft.times(self, places: [Meters]) -> List<Duration> {
-  var times = List<Duration>()
+// A call's time is when the bus leaves it, or reaches the last. A stop without a time gets one by
+// its distance from those on either side.
+fn Draft.calls(self, places: [Meters]) -> List<Call> {
+  var calls = List<Call>()
+  calls.reserve(@stop_times.size)
   for index, stop_time in @stop_times {
     is_last = index == @stop_times.size - 1
     given = if is_last {
@@ -102,29 +110,32 @@ fn Draft.times(self, places: [Meters]) -> List<Duration> {
 
     if given is none and (index == 0 or is_last) { fail @invalid("needs a time at each end") }
     due = given else continue
-    if times.last() is some(earlier) {
-      if due < earlier { fail @invalid("goes back in time") }
-      from = places[times.size - 1]
-      for place in places[times.size..index] {
-        times.push(earlier + (due - earlier) * (place - from) / max(places[index] - from, 1))
+    var call = stop_time.call(places[index], due)
+    if calls.last() is some(earlier) {
+      if due < earlier.time { fail @invalid("goes back in time") }
+      if stop_time.arrival is some(arrival) and due - arrival >= min_layover {
+        // A layover can't begin before the bus has left the stop before.
+        call.layover = due - max(arrival, earlier.time)
+      }
+
+      (way, length) = (call.arrival() - earlier.time, max(call.place - earlier.place, 1))
+      for untimed in calls.size..index {
+        place = places[untimed]
+        calls.push(
+          @stop_times[untimed].call(place, earlier.time + way * (place - earlier.place) / length)
+        )
       }
     }
 
-    times.push(due)
+    calls.push(call)
   }
 
-  times
+  calls
 }
 
 fn Draft.trip(self, layout: Layout, stops: [Stop]) -> Trip {
   if @stop_times.size < 2 { fail @invalid("has fewer than two stops") }
-  times = @times(layout.places)
-  calls = List.filled_by(times.size, index => Call {
-    stop: @stop_times[index].stop,
-    place: layout.places[index],
-    time: times[index],
-  })
-
+  calls = @calls(layout.places)
   destination = @row.trip_headsign else stops[calls[calls.size - 1].stop].name
   banner = Banner { route_id: @row.route_id, route_name: @route_name, destination }
   Trip {

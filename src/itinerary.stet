@@ -68,10 +68,19 @@ pub spec fn Itinerary.covers(self, prediction: Prediction) -> Bool {
     and @legs[prediction.leg].first <= prediction.call < @legs[prediction.leg].last
 }
 
+// If the prediction is for a layover, it's no sooner than the timetable's departure.
+pub spec fn Itinerary.waits_for_layover(self, prediction: Prediction) -> Bool {
+  if @legs.get(prediction.leg) is some(leg)
+      and leg.run.trip.calls.get(prediction.call) is some(visit)
+      and visit.layover is not none {
+    prediction.at >= leg.run.day_start + visit.time
+  }
+}
+
 // A leg's last stop gets no prediction, since nobody can ride on from there.
 pub fn Itinerary.predict(self, traffic: TravelTimes, now: Moment) -> List<Prediction> {
   claim is_in_order(result)
-  claim every prediction in result { @covers(prediction) }
+  claim every prediction in result { @covers(prediction) and @waits_for_layover(prediction) }
   claim result.size == @legs.sum(leg => max(leg.last - leg.first, 0))
 
   var predictions = List<Prediction>(), clock = Moment.epoch()
@@ -84,7 +93,10 @@ pub fn Itinerary.predict(self, traffic: TravelTimes, now: Moment) -> List<Predic
         == @legs[..leg_index].sum(done => max(done.last - done.first, 0))
           + max(min(call, leg.last) - leg.first, 0)
       invariant every made in predictions {
-        @covers(made) and made.at <= clock and made.is_before(leg_index, call)
+        @covers(made)
+          and @waits_for_layover(made)
+          and made.at <= clock
+          and made.is_before(leg_index, call)
       }
 
       estimate = match @seen_at {
@@ -94,6 +106,7 @@ pub fn Itinerary.predict(self, traffic: TravelTimes, now: Moment) -> List<Predic
 
       // Even a timetable may have a bus start one trip before it has ended another.
       clock = max(clock, estimate)
+      if leg.run.trip.calls[call].is_layover() { clock = max(clock, leg.run.time(call)) }
       if call < leg.last {
         predictions.push(Prediction { leg: leg_index, call, at: clock })
       }
@@ -126,6 +139,5 @@ fn Leg.estimate(
 }
 
 fn Leg.travel_to(self, call: Size, traffic: TravelTimes, now: Moment) -> Duration {
-  planned = @run.time(call) - @run.time(call - 1)
-  traffic.estimate(travel_times.link_to(@run.trip.value, call), planned, now)
+  traffic.estimate(travel_times.link_to(@run.trip.value, call), @run.trip.time_to(call), now)
 }

@@ -186,7 +186,9 @@ fn Journey.time_links(self, next: Fix) -> (List<Sample>, Moment?) {
   var samples = List<Sample>(), passed_at = @passed_at
   for call in was_ahead..now_ahead {
     ended = fix.at + gap * (trip.threshold(call) - fix.place) / (next.place - fix.place)
-    if passed_at is some(began) {
+
+    // Nor does the time to a layover, which includes the wait there.
+    if passed_at is some(began) and not trip.calls[call].is_layover() {
       link = travel_times.link_to(trip, call)
       if link.length > 0 { samples.push(Sample { link, took: ended - began, ended }) }
     }
@@ -220,13 +222,12 @@ fn Journey.search(self, at: Moment) -> Search {
   Search {
     from: fix.place,
     to: fix.place + max_speed * (at - fix.at).seconds(),
-    expected: fix.place + @run.trip.usual_distance(at - max(fix.at, departure)),
+    expected: @run.expected_place(fix.place, at - max(fix.at, departure), at),
   }
 }
 
 // A first position may be anywhere. The bus is expected to have left on time, and kept pace.
 fn Journey.first_search(self, at: Moment) -> Search {
-  trip = @run.trip
   elapsed = at - @departure_from(@first_call)
-  Search { expected: trip.calls[@first_call].place + trip.usual_distance(elapsed) }
+  Search { expected: @run.expected_place(@run.trip.calls[@first_call].place, elapsed, at) }
 }

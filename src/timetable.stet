@@ -25,8 +25,13 @@ pub type StopIndex = Size
 pub data Stop { id: Text, number: Text?, name: Text, point: Point }
 
 // A trip's visit to a stop. `place` is on the trip's course, and `time` counts from the start of
-// the service day.
-pub data Call { stop: StopIndex, place: Meters, time: Duration }
+// the service day. At a layover, `time` is when the bus leaves, having stood there for `layover`.
+pub data Call { stop: StopIndex, place: Meters, time: Duration, layover: Duration? }
+
+pub fn Call.is_layover(self) -> Bool { @layover is not none }
+
+// When the timetable's way to this call ends.
+pub fn Call.arrival(self) -> Duration { @time - (@layover else 0s) }
 
 pub data Trip {
   id: Text,
@@ -75,6 +80,9 @@ pub fn Trip.is_at_start(self, call: Size, place: Meters) -> Bool {
   place >= @calls[call].place - starting_radius and @first_call_ahead(place) <= call
 }
 
+// The timetable's time from the stop before.
+pub fn Trip.time_to(self, call: Size) -> Duration { @calls[call].arrival() - @calls[call - 1].time }
+
 // How far a bus goes in this time, at the trip's average speed.
 pub fn Trip.usual_distance(self, elapsed: Duration) -> Meters {
   first = @calls[0]
@@ -83,13 +91,16 @@ pub fn Trip.usual_distance(self, elapsed: Duration) -> Meters {
   (last.place - first.place) * elapsed.clamp(0s, whole).seconds() / whole.seconds()
 }
 
-// How long a bus takes from `place` to the call where it begins the trip, at the average speed.
+// How long a bus takes from `place` to the call where it begins the trip, at the average speed
+// between layovers.
 pub fn Trip.time_to_start(self, call: Size, place: Meters) -> Duration {
   distance = @calls[call].place - place
   if distance <= starting_radius { return 0s }
   first = @calls[0]
   last = @calls[@calls.size - 1]
-  (last.time - first.time) * distance / max(last.place - first.place, 1)
+  var driving = 0s
+  for next in 1..@calls.size { driving += @time_to(next) }
+  driving * distance / max(last.place - first.place, 1)
 }
 
 // The trips that one bus drives, in order. On any one day, only some of them may run.
@@ -114,6 +125,16 @@ pub fn Run.id(self) -> RunId { RunId { trip_id: @trip.id, day_start: @day_start 
 pub fn Run.last_call(self) -> Size { @trip.calls.size - 1 }
 
 pub fn Run.time(self, call: Size) -> Moment { @day_start + @trip.calls[call].time }
+
+// Where a bus that set off from `place` is expected at the time `at`, after `elapsed` at the trip's
+// average speed. It doesn't get by a layover before it's due to leave that.
+pub fn Run.expected_place(self, place: Meters, elapsed: Duration, at: Moment) -> Meters {
+  driven = place + @trip.usual_distance(elapsed)
+  held = @trip.calls.first_where(
+    call => call.is_layover() and place <= call.place + stop_radius and at <= @day_start + call.time
+  ) else return driven
+  min(driven, held.place - stop_radius)
+}
 
 // The least that a bus rests before this run. It's never more than the timetable allows, so a bus
 // that's on time isn't predicted to leave late.
