@@ -894,3 +894,23 @@ test "a bus that's first seen at its layover isn't put on its way back along the
   expect signs_in(town.schedule([trip]), [report("12", "08:30:00", "t", 1000)], "e1 e2")
     == ["R1 4 live, R1 12 live", "R1 8 live"]
 }
+
+// The trips out and back, with this `pickup_type` at e2 and at w2.
+fn with_pickup_type(cell: Text) -> Timetable {
+  town.schedule(town.trips[..2].map(trip => TestTrip { ..trip, pickup_types: ["", "", cell] }))
+}
+
+test "a bus isn't listed where it only lets riders off" {
+  (cell, expected) = each(("1", ""), ("0", "R1 6 live"), ("2", "R1 6 live"), ("3", "R1 6 live"))
+  reports = [report("12", "08:00:00", "out", 0), report("12", "08:02:00", "out", 500)]
+  expect signs_in(with_pickup_type(cell), reports, "e1 e2 e3")
+    == ["R1 2 live", expected, "R1 10 live"]
+}
+
+test "a bus can turn back and join where it only lets riders off" {
+  reports = [
+    turning("e2", report("12", "08:06:00", "out", 1500)),
+    report("12", "08:08:00", "back", 2000),
+  ]
+  expect signs_in(with_pickup_type("1"), reports, "e3 w3 w2 w1") == ["", "", "", "R1 30 live"]
+}

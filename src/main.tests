@@ -229,3 +229,18 @@ test "the server doesn't start without a timetable" {
     expect outcome.exit_code == 2 and outcome.stderr.contains("the file is missing")
   })
 }
+
+test "the server doesn't start with an unknown pickup_type, and names its line" {
+  cell = each("7", "4", "-1", "1.5", "no")
+  feed = town.feed([town.TestTrip { ..town.trips[0], pickup_types: ["", "", cell] }])
+  files = feed.map((name, text) => ("gtfs/{name}", text))
+  scenarios.run(
+    main,
+    autostart: false,
+    files: files.map(((path, text)) => (path[..], text.bytes)),
+    () => {
+      outcome = run_command("--listen 127.0.0.1:8090 --timetable gtfs --positions positions.csv")
+      expect outcome.exit_code == 2 and outcome.stderr.contains("stop_times.txt: line 4")
+    },
+  )
+}

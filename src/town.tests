@@ -37,6 +37,7 @@ pub type Spot = (Int, Int)
 
 // `stops` are separated by spaces, and are four minutes apart. `start` is in minutes after 08:00.
 // `waits` has the calls where the timetable has the bus stand, and for how many minutes.
+// `pickup_types` has the cells of its first calls. The others are empty.
 pub data TestTrip {
   id: Text,
   route: Text = "1",
@@ -47,6 +48,7 @@ pub data TestTrip {
   headsign: Text = "",
   shape: List<Spot> = [],
   waits: List<(Int, Int)> = [],
+  pickup_types: List<Text> = [],
 }
 
 pub fn TestTrip.wait_at(self, call: Int) -> Int {
@@ -92,7 +94,7 @@ pub fn feed(planned: [TestTrip] = trips, plaza: [Str] = []) -> Feed {
 
   var trip_rows = "trip_id,route_id,service_id,block_id,trip_headsign,shape_id\n"
   var shapes = "shape_id,shape_pt_sequence,shape_pt_lat,shape_pt_lon\n"
-  var stop_times = "trip_id,stop_sequence,stop_id,arrival_time,departure_time\n"
+  var stop_times = "trip_id,stop_sequence,stop_id,arrival_time,departure_time,pickup_type\n"
   for trip in planned {
     shape_id = if trip.shape.is_empty() { "" } else { trip.id }
     trip_rows.add(
@@ -106,7 +108,8 @@ pub fn feed(planned: [TestTrip] = trips, plaza: [Str] = []) -> Feed {
     var arrival = 8 * 60 + trip.start
     for index, stop in trip.stops.words().list() {
       departure = arrival + trip.wait_at(index)
-      stop_times.add("{trip.id},{index},{stop},{feed_time(arrival)},{feed_time(departure)}\n")
+      times = "{feed_time(arrival)},{feed_time(departure)}"
+      stop_times.add("{trip.id},{index},{stop},{times},{trip.pickup_types.get(index) else ""}\n")
       arrival = departure + 4
     }
   }
