@@ -290,7 +290,8 @@ fn Model.list(
 
     if run.is_layover(call) { ending.at = max(ending.at, run.due(call)) }
     wait = ending.at - now
-    if call < ending.call and wait <= 90m and (wait >= 0s or basis == "live") {
+    takes_riders = call < ending.call and run.trip.pickup_types.get(call) != "1"
+    if takes_riders and wait <= 90m and (wait >= 0s or basis == "live") {
       minutes = max(wait, 0s) / 1m
       listings.push(Listing {
         stop: run.stops[call],

@@ -105,10 +105,18 @@ fn expect_same_signs(schedule: Timetable, buses: Fleet, expected: Model, now: Mo
 type Wait = Int where 1 <= it <= 12
 type Waits = [[Wait?; 3]; 6]
 
-test "every sign agrees with the model" (steps: List<Step>, waits: Waits) {
+type PickupType = Int where 0 <= it <= 3
+type PickupTypes = [[PickupType?; 5]; 6]
+
+test "every sign agrees with the model" (
+  steps: List<Step>,
+  waits: Waits,
+  pickup_types: PickupTypes,
+) {
   var planned = copy trips
   for index, edit trip in planned {
     trip.waits = List.filled_by(3, call => (call + 1, waits[index][call] else 0))
+    trip.pickup_types = pickup_types[index].map(cell => cell.map(kind => "{kind}") else "")
   }
 
   schedule = town.schedule(planned, plaza)
