@@ -12,7 +12,6 @@
   from the signs up to where it was to join. Any stop up to there could count as its starting stop.
 - **Where does a bus join after turning back on a circuit?** At the nearest stop, which is the one
   where it turned, so the next lap's earlier stops lose it. It could join at the lap's start.
-- **Should a bus be listed where it only lets riders off?** It is, since `pickup_type` isn't read.
 - **Should an expired timetable be refused?** It isn't, and every sign is then empty.
 
 ## Rules that must always hold
@@ -27,10 +26,11 @@
 6. Nobody can use the server to flood someone else: a reply is at most three times the size of its
    request.
 7. A bus that's reporting from its starting stop, and hasn't begun its trip, is listed for that trip,
-   whenever its driver signed on.
+   whenever its driver signed on, unless that call takes no riders.
 8. A trip that a bus only keyed by mistake is back on the signs once that bus drives another.
    README.md says which trips those are.
 9. A bus that hasn't passed its layover is never predicted to leave it before the timetable says.
+10. A bus is never listed for a call that takes no riders.
 
 ## Other rules
 - A bus has passed a stop once it's 30 m beyond it, or 100 m for the first stop of a trip.

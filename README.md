@@ -58,6 +58,9 @@ stops.txt, routes.txt, trips.txt, stop_times.txt, and calendar.txt or calendar_d
 shapes.txt, buses are followed along their streets, and not in straight lines between stops. Give
 trips a `block_id`, since that's how a delay or a turn is carried over to a bus's next trip.
 
+A call whose `pickup_type` is 1 gets no row, though a bus is followed past it, and can turn back or
+join there. With 0, 2, 3 or nothing it's listed, and any other value refuses the timetable.
+
 **The position file** is CSV of up to 16 MiB, and is read every two seconds:
 
     bus,time,trip_id,latitude,longitude,turn_back_stop_id
@@ -120,10 +123,10 @@ placed along a trip. **These are only tested: parsing the files, giving stops th
 stops and positions, that each row's position is used, and that the server remembers the buses from
 one read to the next and keeps its forecast current.** These are proved:
 
-- **Passed stops and turns.** Each row is for a trip of its route that calls at a stop with the sign's
-  number. If any bus has been on that trip, one is on it now that hasn't passed the stop, and isn't
-  to turn back there or sooner. That's as of the forecast, normally two seconds old at most. Here
-  and below, a wrong key that has been forgotten doesn't count as having been on a trip.
+- **Passed stops and turns.** Each row is for a trip of its route that takes riders at a stop with the
+  sign's number. If any bus has been on that trip, one is on it now that hasn't passed the stop, and
+  isn't to turn back there or sooner. That's as of the forecast, normally two seconds old at most.
+  Here and below, a wrong key that has been forgotten doesn't count as having been on a trip.
 - **Wrong keys.** When a bus's latest row has it drive, each trip that it hasn't begun or been told
   to turn on is forgotten. A trip that it has begun isn't, nor is one whose turn stands, and nor are
   other buses' trips. That nothing is forgotten until the bus drives is proved of the step that

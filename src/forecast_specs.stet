@@ -70,10 +70,10 @@ spec fn only_adds(
   }
 }
 
-// Whether the row is for a run of its route that calls at this stop. Either a bus is on that run,
-// hasn't passed the stop, and won't turn back by then, or else no bus has been on it. A live row
-// needs a fresh position, which is that bus's own, or else that of a bus on some other run. At a
-// layover, the row's minutes are at least those until the timetable's departure.
+// Whether the row is for a run of its route that takes riders at this stop. Either a bus is on that
+// run, hasn't passed the stop, and won't turn back by then, or else no bus has been on it. A live
+// row needs a fresh position, which is that bus's own, or else that of a bus on some other run. At
+// a layover, the row's minutes are at least those until the timetable's departure.
 spec fn is_honest(row: Row, stop_number: Str, stops: [Stop], buses: Fleet, now: Moment) -> Bool {
   any run: Run, call: Size {
     is_honest_for(row, run, call, stop_number, stops, buses, now)
@@ -92,6 +92,7 @@ spec fn is_honest_for(
   row.banner.route_id == run.trip.banner.route_id
     and run.trip.calls.get(call) is some(visit)
     and stops.get(visit.stop)?.number == stop_number
+    and visit.takes_riders
     and (visit.layover is none or row.minutes >= (run.day_start + visit.time - now) / 1m)
     and if planner.is_undriven(run, buses) {
       row.basis is not :live or any id: RunId, name: Text { is_fresh_on(id, name, buses, now) }

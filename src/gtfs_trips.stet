@@ -27,19 +27,29 @@ data TripRow is csv.Csv {
   shape_id: Text?,
 }
 
+// 1 means that nobody may board. With 2 or 3, riders may by arrangement.
+type PickupType = Int where 0 <= it <= 3
+
 data StopTimeRow is csv.Csv {
   trip_id: Text,
   stop_sequence: Size,
   stop_id: Text,
   arrival_time: Text?,
   departure_time: Text?,
+  pickup_type: PickupType?,
 }
 
 // A feed may give times for only some of a trip's stops.
-data StopTime { sequence: Size, stop: StopIndex, arrival: Duration?, departure: Duration? }
+data StopTime {
+  sequence: Size,
+  stop: StopIndex,
+  arrival: Duration?,
+  departure: Duration?,
+  takes_riders: Bool,
+}
 
 fn StopTime.call(self, place: Meters, time: Duration) -> Call {
-  Call { stop: @stop, place, time, layover: none }
+  Call { stop: @stop, place, time, layover: none, takes_riders: @takes_riders }
 }
 
 data Draft {
@@ -78,13 +88,14 @@ fn add_stop_times(edit drafts: Map<Text, Draft>, feed: Feed, stops: [Stop]) {
   var stop_indexes = Map<Text, StopIndex>()
   for index, stop in stops { stop_indexes[stop.id] = index }
 
-  each_row<StopTimeRow>(feed, "stop_times.txt", [], row => {
+  each_row<StopTimeRow>(feed, "stop_times.txt", ["pickup_type"], row => {
     edit draft = drafts.get(row.trip_id) else fail unknown("trip", row.trip_id)
     draft.stop_times.push(StopTime {
       sequence: row.stop_sequence,
       stop: stop_indexes.get(row.stop_id) else fail unknown("stop", row.stop_id),
       arrival: row.arrival_time.map(text => parse_trip_time(text)),
       departure: row.departure_time.map(text => parse_trip_time(text)),
+      takes_riders: row.pickup_type != 1,
     })
   })
 

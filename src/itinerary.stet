@@ -64,8 +64,18 @@ spec fn is_in_order(predictions: [Prediction]) -> Bool {
 }
 
 pub spec fn Itinerary.covers(self, prediction: Prediction) -> Bool {
-  prediction.leg < @legs.size
-    and @legs[prediction.leg].first <= prediction.call < @legs[prediction.leg].last
+  @legs.get(prediction.leg) is some(leg)
+    and leg.first <= prediction.call < leg.last
+    and leg.run.trip.calls[prediction.call].takes_riders
+}
+
+// How many of the leg's calls before `end` take riders.
+spec fn Leg.pickups_before(self, end: Int) -> Int {
+  if @first < end <= @last {
+    @run.trip.calls[@first..end].count(call => call.takes_riders)
+  } else {
+    0
+  }
 }
 
 // If the prediction is for a layover, it's no sooner than the timetable's departure.
@@ -77,21 +87,22 @@ pub spec fn Itinerary.waits_for_layover(self, prediction: Prediction) -> Bool {
   }
 }
 
-// A leg's last stop gets no prediction, since nobody can ride on from there.
+// A leg's last stop gets no prediction, since nobody can ride on from there. Nor does a call that
+// takes no riders.
 pub fn Itinerary.predict(self, traffic: TravelTimes, now: Moment) -> List<Prediction> {
   claim is_in_order(result)
   claim every prediction in result { @covers(prediction) and @waits_for_layover(prediction) }
-  claim result.size == @legs.sum(leg => max(leg.last - leg.first, 0))
+  claim result.size == @legs.sum(leg => leg.pickups_before(leg.last))
 
   var predictions = List<Prediction>(), clock = Moment.epoch()
   for leg_index, leg in @legs {
     invariant is_in_order(predictions)
-    invariant predictions.size == @legs[..leg_index].sum(done => max(done.last - done.first, 0))
+    invariant predictions.size == @legs[..leg_index].sum(done => done.pickups_before(done.last))
 
     for call in leg.first..leg.last + 1 {
       invariant predictions.size
-        == @legs[..leg_index].sum(done => max(done.last - done.first, 0))
-          + max(min(call, leg.last) - leg.first, 0)
+        == @legs[..leg_index].sum(done => done.pickups_before(done.last))
+          + leg.pickups_before(min(call, leg.last))
       invariant every made in predictions {
         @covers(made)
           and @waits_for_layover(made)
@@ -106,8 +117,9 @@ pub fn Itinerary.predict(self, traffic: TravelTimes, now: Moment) -> List<Predic
 
       // Even a timetable may have a bus start one trip before it has ended another.
       clock = max(clock, estimate)
-      if leg.run.trip.calls[call].is_layover() { clock = max(clock, leg.run.time(call)) }
-      if call < leg.last {
+      visit = leg.run.trip.calls[call]
+      if visit.is_layover() { clock = max(clock, leg.run.time(call)) }
+      if call < leg.last and visit.takes_riders {
         predictions.push(Prediction { leg: leg_index, call, at: clock })
       }
     }

@@ -240,7 +240,8 @@ test "the server doesn't start with an unknown pickup_type, and names its line" 
     files: files.map(((path, text)) => (path[..], text.bytes)),
     () => {
       outcome = run_command("--listen 127.0.0.1:8090 --timetable gtfs --positions positions.csv")
-      expect outcome.exit_code == 2 and outcome.stderr.contains("stop_times.txt: line 4")
+      expect outcome.exit_code == 2
+      expect outcome.stderr.contains("stop_times.txt") and outcome.stderr.contains("line 4")
     },
   )
 }

@@ -26,7 +26,13 @@ pub data Stop { id: Text, number: Text?, name: Text, point: Point }
 
 // A trip's visit to a stop. `place` is on the trip's course, and `time` counts from the start of
 // the service day. At a layover, `time` is when the bus leaves, having stood there for `layover`.
-pub data Call { stop: StopIndex, place: Meters, time: Duration, layover: Duration? }
+pub data Call {
+  stop: StopIndex,
+  place: Meters,
+  time: Duration,
+  layover: Duration?,
+  takes_riders: Bool,
+}
 
 pub fn Call.is_layover(self) -> Bool { @layover is not none }
 
