@@ -245,3 +245,38 @@ test "the server doesn't start with an unknown pickup_type, and names its line" 
     },
   )
 }
+
+fn times_run_out(since: scenarios.Checkpoint) -> Int {
+  since.log_lines().count(line => line.contains("the timetable has run out"))
+}
+
+test "an expired timetable is logged once at the start, and signs are still answered" {
+  var feed = town.feed()
+  feed["calendar_dates.txt"] = "service_id,date,exception_type\nfriday,20200101,1\n"
+  with_feed(feed, () => {
+    since = checkpoint()
+    start([])
+    expect since.output().contains("ready") and times_run_out(since) == 1
+    expect ask("e1", rows: 1) == "BUSES 7 0\n"
+    wait(1m)
+    expect times_run_out(since) == 1
+  })
+}
+
+test "a timetable that runs out is logged once at midnight, and its last trips are still listed" {
+  is_file_hung = each(false, true)
+  with_feed(town.feed([town.TestTrip { id: "owl", start: 16 * 60 + 30, stops: "e0 e1" }]), () => {
+    move_clock(town.at("23:58:00") - Clock.now())
+    since = checkpoint()
+    start([])
+    if is_file_hung { set_disk_fault(:stalled("positions.csv")) }
+    wait(town.at("23:59:59") - Clock.now())
+    expect times_run_out(since) == 0
+    wait(4s)
+    expect times_run_out(since) == 1
+    wait(1m)
+    expect times_run_out(since) == 1
+    expect ask("e0", rows: 1) == "BUSES 7 1\nR1\t28\ttimetable\tCalle e1\n"
+    set_disk_fault(:ok)
+  })
+}
