@@ -280,3 +280,38 @@ test "a timetable that runs out is logged once at midnight, and its last trips a
     set_disk_fault(:ok)
   })
 }
+
+// A day in January 2027, when today is Friday the 8th. An exception adds its day, or removes it.
+type Day = Int where 1 <= it <= 18
+type Exceptions = List<(Day, Bool)> where it.size <= 4
+data Calendar { weekdays: [Bool; 7], first: Day, last: Day, exceptions: Exceptions }
+
+fn Calendar.runs_on(self, day: Int) -> Bool {
+  if @exceptions.last_where(((changed, _)) => changed == day) is some((_, runs)) { return runs }
+  @first <= day <= @last and @weekdays[(day + 3) % 7]
+}
+
+// The first two services have a trip each, and the third has none.
+test "the timetable has run out just when no trip runs today or later" (calendars: [Calendar; 3]) {
+  var weeks =
+    "service_id,monday,tuesday,wednesday,thursday,friday,saturday,sunday,start_date,end_date\n"
+  var dates = "service_id,date,exception_type\n"
+  for index, service in calendars {
+    id = town.Days.all[index].name
+    flags = service.weekdays.map(runs => if runs { "1" } else { "0" }).join(",")
+    weeks.add("{id},{flags},{20270100 + service.first},{20270100 + service.last}\n")
+    for (day, runs) in service.exceptions {
+      dates.add("{id},{20270100 + day},{if runs { 1 } else { 2 }}\n")
+    }
+  }
+
+  var feed = town.feed([town.trips[0], town.TestTrip { ..town.trips[1], days: :saturday }])
+  (feed["calendar.txt"], feed["calendar_dates.txt"]) = (weeks, dates)
+  days_left = List.filled_by(11, ahead => 8 + ahead)
+  will_run = calendars[..2].any(service => days_left.any(day => service.runs_on(day)))
+  with_feed(feed, () => {
+    since = checkpoint()
+    start([])
+    expect times_run_out(since) == if will_run { 0 } else { 1 }
+  })
+}
