@@ -12,7 +12,6 @@
   from the signs up to where it was to join. Any stop up to there could count as its starting stop.
 - **Where does a bus join after turning back on a circuit?** At the nearest stop, which is the one
   where it turned, so the next lap's earlier stops lose it. It could join at the lap's start.
-- **Should an expired timetable be refused?** It isn't, and every sign is then empty.
 
 ## Rules that must always hold
 1. Once a bus has begun its trip, a stop that it has passed never lists it again for that trip,

@@ -61,6 +61,10 @@ trips a `block_id`, since that's how a delay or a turn is carried over to a bus'
 A call whose `pickup_type` is 1 gets no row, though a bus is followed past it, and can turn back or
 join there. With 0, 2, 3 or nothing it's listed, and any other value refuses the timetable.
 
+When no trip runs today or on any later date, in the feed's time zone, the server logs
+`the timetable has run out`. It does so once, at the start or at that midnight. It keeps answering,
+and trips that run past midnight are still listed.
+
 **The position file** is CSV of up to 16 MiB, and is read every two seconds:
 
     bus,time,trip_id,latitude,longitude,turn_back_stop_id
@@ -120,8 +124,9 @@ A layover is a call between a trip's ends whose `departure_time` is at least two
 
 The proofs start from the position file's rows once they're parsed, and from where a position is
 placed along a trip. **These are only tested: parsing the files, giving stops their numbers, placing
-stops and positions, that each row's position is used, and that the server remembers the buses from
-one read to the next and keeps its forecast current.** These are proved:
+stops and positions, that each row's position is used, that the server remembers the buses from one
+read to the next and keeps its forecast current, and when the timetable has run out.** These are
+proved:
 
 - **Passed stops and turns.** Each row is for a trip of its route that takes riders at a stop with the
   sign's number. If any bus has been on that trip, one is on it now that hasn't passed the stop, and

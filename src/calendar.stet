@@ -19,6 +19,21 @@ pub fn Service.runs_on(self, date: Date) -> Bool {
   pattern.first <= date <= pattern.last and pattern.weekdays[date.weekday() - 1]
 }
 
+// The last date on which the service runs, if it ever does.
+pub fn Service.last_date(self) -> Date? {
+  var dates = @exceptions.filter_map((date, runs) => if runs { date } else { none })
+  if @pattern is some(pattern) and pattern.weekdays.has(true) {
+    var date = pattern.last
+    while date > pattern.first and not @runs_on(date) {
+      date = Date.from_day_number(date.day_number() - 1)
+    }
+
+    if @runs_on(date) { dates.push(date) }
+  }
+
+  dates.max()
+}
+
 pub data ServiceDay { date: Date, start: Moment }
 
 // GTFS counts from 12 hours before noon, which isn't midnight on a day when the clocks change.

@@ -13,6 +13,13 @@ test "a service runs on its weekdays between its dates, apart from its exception
   expect dates == [5, 7, 8, 11, 12, 17].map(january)
 }
 
+test "a service's last date is found, even if its pattern spans every year" {
+  (first, last) = (Date { year: 0, month: 1, day: 1 }, Date { year: 9999, month: 12, day: 31 })
+  runs = each(false, true)
+  service = Service { pattern: WeeklyPattern { weekdays: [runs; 7], first, last } }
+  expect service.last_date() == if runs { last } else { none }
+}
+
 test "service days follow the city's clocks, even when those change" {
   tijuana = tzdata.load("America/Tijuana") else panic("no zone")
   saturday_night = time.parse("2027-03-13T23:30:00-08:00") else panic("not a time")

@@ -44,7 +44,9 @@ pub fn parse(feed: Feed) -> Timetable fails InvalidFeed {
   refuse_frequencies(feed)
   stops = parse_stops(feed).values()
   var layouts = Layouts { shapes: parse_shapes(feed) }
-  (trips, blocks) = parse_trips(feed, stops, edit layouts)
+  drafts = parse_drafts(feed)
+  last_date = last_date_of(drafts)
+  (trips, blocks) = parse_trips(feed, drafts, stops, edit layouts)
   var block_indexes = Map<Text, Size>()
   for index, block in blocks {
     for trip in block { block_indexes[trip.id] = index }
@@ -56,6 +58,7 @@ pub fn parse(feed: Feed) -> Timetable fails InvalidFeed {
     trips,
     blocks,
     block_indexes,
+    last_date,
     unusable_shapes: layouts.misfits.keys(),
   }
 }

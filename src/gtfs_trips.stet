@@ -74,6 +74,13 @@ fn parse_drafts(feed: Feed) -> Map<Text, Draft> {
   drafts
 }
 
+// A service that no trip uses doesn't count.
+fn last_date_of(drafts: Map<Text, Draft>) -> Date? {
+  var services = Map<Text, Frozen<Service>>()
+  for _, draft in drafts { services[draft.row.service_id] = draft.service }
+  services.filter_map((_, service) => service.last_date()).max()
+}
+
 fn parse_trip_time(text: Str) -> Duration fails InvalidRow {
   if text.split(':').map(digits => digits.parse_digits(10))
       is [some(hours), some(minutes), some(seconds)] {
@@ -161,10 +168,10 @@ fn Draft.trip(self, layout: Layout, stops: [Stop]) -> Trip {
 // Returns the trips by their ids, and in their blocks.
 fn parse_trips(
   feed: Feed,
+  take drafts: Map<Text, Draft>,
   stops: [Stop],
   edit layouts: Layouts,
 ) -> (Map<Text, Frozen<Trip>>, List<Block>) {
-  var drafts = parse_drafts(feed)
   add_stop_times(edit drafts, feed, stops)
 
   var trips = Map<Text, Frozen<Trip>>()

@@ -36,6 +36,20 @@ fn keep_forecast_current(take watching: Watcher, schedule: Timetable) {
   }
 }
 
+// Returns true if it has.
+fn log_if_run_out(schedule: Timetable) -> Bool {
+  has_run_out = schedule.has_run_out(Clock.now())
+  if has_run_out { Log.line("the timetable has run out") }
+  has_run_out
+}
+
+// This has its own task, so that a position file that hangs can't hold it up.
+fn log_when_run_out(schedule: Timetable) {
+  while tasks.sleep(refresh_interval) is :woke {
+    if log_if_run_out(schedule) { return }
+  }
+}
+
 data Datagram { sender: net.Peer, bytes: List<u8> }
 
 // Only a request gets a reply, so two servers can't be set answering each other.
@@ -108,6 +122,7 @@ fn main() -> u8 {
     }
   }
 
+  had_run_out = log_if_run_out(schedule)
   _serving = serving.begin()
   socket = net.listen_udp(options.listen.host, options.listen.port) catch e {
     return io.report(1, "next-bus: {e}")
@@ -120,7 +135,12 @@ fn main() -> u8 {
     tasks.cancel_when(
       () => tasks.cancel_when(
         () => answer_signs(socket),
-        () => keep_forecast_current(watching, schedule),
+        () => {
+          _ = tasks.all(
+            () => keep_forecast_current(watching, schedule),
+            () => if not had_run_out { log_when_run_out(schedule) },
+          )
+        },
       ),
       () => { _ = Signal.wait_for_term() },
     )

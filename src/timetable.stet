@@ -1,4 +1,5 @@
 // What the city plans to run.
+import time { Date }
 import zone { Zone }
 import ./board { Banner }
 import ./calendar { Service, ServiceDay }
@@ -118,8 +119,15 @@ pub data Timetable {
   trips: Map<Text, Frozen<Trip>>,
   blocks: List<Block>,
   block_indexes: Map<Text, Size>,  // Each trip's block, by the trip's id.
+  last_date: Date?,                // The last service day that has a trip.
   unusable_shapes: List<Text>,     // Their trips go in straight lines from stop to stop.
 } where every id, trip in trips { trip.id == id }
+
+// Whether no trip runs today or later. Yesterday's may still be on the street.
+pub fn Timetable.has_run_out(self, now: Moment) -> Bool {
+  last = @last_date else return true
+  @zone.to_local(now).date > last
+}
 
 // A trip on one day.
 pub data Run { trip: Frozen<Trip>, day_start: Moment }
