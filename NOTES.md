@@ -1,17 +1,7 @@
 # Notes
 
 ## Open questions
-- **Which departure counts for a bus that joins its trip after turning back?** The trip's own, from
-  its first stop, and not the later time at the stop where the bus joins. So such a bus can begin,
-  and stop being put back, before it's due to leave.
-- **Is a bus that turns up at a loop's terminal starting its lap or ending it?** Whichever suits the
-  timetable. So over half a lap after it was due to leave, allowing for its rest, it's put at the end
-  and not at its starting stop. Rule 7 doesn't help it then, even if it's really about to leave.
-- **Should a bus that turns back be found at its next trip's earlier stops?** Only its first position
-  on that trip can put it there. If it signs on and then goes to the terminal after all, it's missing
-  from the signs up to where it was to join. Any stop up to there could count as its starting stop.
-- **Where does a bus join after turning back on a circuit?** At the nearest stop, which is the one
-  where it turned, so the next lap's earlier stops lose it. It could join at the lap's start.
+None. README.md gives the limits that the owner has settled.
 
 ## Rules that must always hold
 1. Once a bus has begun its trip, a stop that it has passed never lists it again for that trip,
@@ -72,11 +62,7 @@
   the bus named last. Until it has begun, where it joins and when its rest ends are worked out again
   each time that it signs on from an earlier trip.
 - Three hours after a trip's timetabled end, its turn and its rest no longer affect the bus's next.
-- If a trip calls twice at the stop where the bus is to turn back, the first call after its start
-  counts. If it never calls there, the bus is taken to turn back at its next stop.
+- If a trip never calls at the stop where the bus is to turn back, it's taken to turn at its next stop.
 - The time from one stop to the next is the median of the timetable's and those of the last five
   buses, of any route, in the last 30 minutes. A bus whose way between those stops differs in length
   by over a fifth doesn't count. Rows that are labeled `timetable` ignore traffic.
-- A restart forgets all that's no longer in the position file. So a trip that ended early or was cut
-  short can come back as `timetable` rows, unless its bus is on a later trip in the same block. And
-  unless the file shows that a bus has begun, it hasn't until it passes another stop.

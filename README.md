@@ -95,7 +95,7 @@ is heading, so there's one rule:
 This has limits. **The signs are wrong until the bus reaches its starting stop:** the stops in
 between omit it, and those beyond show it too soon. **They stay wrong if it seemed to begin on the
 way,** as when a late bus passes a stop on the last stretch of a loop, or its GPS wobbles past one.
-At a loop's terminal, a bus that's over half a lap later than expected is taken to have ended the lap.
+And a bus that never reports within 100 m of its starting stop stays missing at the stops in between.
 
 ## Wrong keys
 
@@ -119,6 +119,25 @@ A layover is a call between a trip's ends whose `departure_time` is at least two
   wait. That stop's sign shows when the bus leaves, and later stops count from then.
 - A bus that has passed it isn't held, even if it has only parked over 30 m beyond the stop.
 - A bus's time from the stop before to its own layover isn't learned as traffic.
+
+## Other limits
+
+- **After a turn, the departure that counts for beginning is the trip's own,** from its first stop,
+  and not the later time at the stop where the bus joins. So the bus can begin before it's due to
+  leave, and a wobble of 50 m while it rests can take it off that stop's sign.
+- **A bus that's late at a loop's terminal can vanish.** If it turns up there over half a lap after it
+  was due to leave, allowing for its rest, it's taken to have ended the lap, even if it's really about
+  to leave. It's taken for the start for longer only while it's still due at a layover before halfway.
+- **A turned bus that goes to the terminal after all is missing** from the signs up to where it was
+  to join, unless its first position on that trip is before them.
+- **A turn on a circuit takes the next lap off its early stops,** since the bus joins that lap at the
+  nearest stop, which is the one where it turned.
+- **A turn at a stop that's called at twice** is at the first call after the trip's start, even if the
+  bus has passed that.
+- **A file with the newest rows first can hide a turn,** if two of one bus's rows have the same time.
+- **A restart forgets all that's no longer in the position file.** So a trip that ended early or was
+  cut short can come back as `timetable` rows, unless its bus is on a later trip in the same block.
+  And unless the file shows that a bus has begun, it hasn't until it passes another stop.
 
 ## How sure it is
 
@@ -176,5 +195,4 @@ while three buses on two routes drive, turn back, take over trips, key the wrong
 over two nights, on trips with waits and layovers. The model has no loops, which other tests cover with one bus.
 
 A test also runs a city of 16,000 stops and 2,400 buses. When measured, that started in 3 seconds,
-needed up to 330 MB, and answered over 30,000 requests a second. NOTES.md has the open questions and
-the finer rules.
+needed up to 330 MB, and answered over 30,000 requests a second. NOTES.md has the finer rules.
