@@ -71,6 +71,7 @@ fn plan_block(runs: [Run], buses: Fleet, stops: [Stop], now: Moment) -> List<Iti
       prove every made in driven { runs_up_to(made, runs, index + 1) }
       proof appending_plans_them(before, driven, run, buses, now)
       found.append(driven)
+      prove every made in found { is_sound(made, buses, stops) }
       continue
     }
 
@@ -89,9 +90,11 @@ fn plan_block(runs: [Run], buses: Fleet, stops: [Stop], now: Moment) -> List<Iti
         buses,
         stops,
       )
+      prove every at in 0..found.size { is_sound(found[at], buses, stops) } by { cases at == found.size - 1 }
     } else if not was_skipped {
       found.push(Itinerary { seen_at: none, legs: [leg] })
       can_continue = true
+      prove is_sound(found[before.size], buses, stops)
       prove falls_back_fairly(found[before.size], runs, buses, stops)
     }
 
