@@ -37,7 +37,7 @@ None. README.md gives the limits that the owner has settled.
 - A bus isn't listed at the stop where its trip ends, or where it turns back.
 - A feed with rows in frequencies.txt is refused, so each departure has to be written out as a trip.
 - Where a trip uses a street twice, the bus is put on the pass that best fits the timetable's pace.
-  It isn't expected beyond a layover before it's due to leave that.
+  But one that's seen at a layover, before it's due to leave that, isn't put on a later pass.
 - Where a shape passes a stop twice, and the order of the stops allows either, the stop is put on the
   nearer pass. Up to 10 m of difference may go to the first. `shape_dist_traveled` isn't read.
 - A bus can be on a trip from an hour before it starts until three hours after it ends. Any other

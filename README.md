@@ -127,7 +127,7 @@ A layover is a call between a trip's ends whose `departure_time` is at least two
   leave, and a wobble of 50 m while it rests can take it off that stop's sign.
 - **A bus that's late at a loop's terminal can vanish.** If it turns up there over half a lap after it
   was due to leave, allowing for its rest, it's taken to have ended the lap, even if it's really about
-  to leave. It's taken for the start for longer only while it's still due at a layover before halfway.
+  to leave.
 - **A turned bus that goes to the terminal after all is missing** from the signs up to where it was
   to join, unless its first position on that trip is before them.
 - **A turn on a circuit takes the next lap off its early stops,** since the bus joins that lap at the
@@ -195,4 +195,4 @@ while three buses on two routes drive, turn back, take over trips, key the wrong
 over two nights, on trips with waits and layovers. The model has no loops, which other tests cover with one bus.
 
 A test also runs a city of 16,000 stops and 2,400 buses. When measured, that started in 3 seconds,
-needed up to 330 MB, and answered over 30,000 requests a second. NOTES.md has the finer rules.
+needed up to 370 MB, and answered over 30,000 requests a second. NOTES.md has the finer rules.

@@ -110,7 +110,7 @@ pub fn Journey.next_call(self) -> Size {
 // is off its course, or can't be right, the bus keeps its last position, which then goes stale.
 pub fn Journey.move_to(edit self, point: Point, at: Moment) -> List<Sample> {
   spec is_newer = not (old @fix is some(before) and at <= before.at)
-  spec first_place = old @run.trip.course.locate(point, old @first_search(at))
+  spec first_place = old @run.trip.course.locate(point, old @first_search(point, at))
   spec is_at_start =
     first_place is some(there) and old @run.trip.is_at_start(old @first_call, there)
   spec starts_over = not old @has_begun() and is_newer and is_at_start
@@ -144,7 +144,7 @@ pub fn Journey.move_to(edit self, point: Point, at: Moment) -> List<Sample> {
     return []
   }
 
-  place = @run.trip.course.locate(point, @search(at)) else return []
+  place = @run.trip.course.locate(point, @search(point, at)) else return []
   next = Fix { place, at }
   drove_at = if @drives_to(next) { at } else { @drove_at }
   (samples, passed_at) = @time_links(next)
@@ -155,7 +155,7 @@ pub fn Journey.move_to(edit self, point: Point, at: Moment) -> List<Sample> {
 
 // Where this position would put the bus if it were its first, provided that's at its starting stop.
 fn Journey.starting_place(self, point: Point, at: Moment) -> Meters? {
-  place = try @run.trip.course.locate(point, @first_search(at))
+  place = try @run.trip.course.locate(point, @first_search(point, at))
   if @run.trip.is_at_start(@first_call, place) { place } else { none }
 }
 
@@ -216,18 +216,18 @@ fn arrival(run: Run, call: Size, fix: Fix, earlier: Moment?) -> Moment? {
 }
 
 // The bus is expected to have kept the timetable's pace since it was last seen.
-fn Journey.search(self, at: Moment) -> Search {
-  fix = @fix else return @first_search(at)
+fn Journey.search(self, point: Point, at: Moment) -> Search {
+  fix = @fix else return @first_search(point, at)
   departure = @departure_from(@first_call)
   Search {
     from: fix.place,
     to: fix.place + max_speed * (at - fix.at).seconds(),
-    expected: @run.expected_place(fix.place, at - max(fix.at, departure), at),
+    expected: @run.expected_place(fix.place, at - max(fix.at, departure), point, at),
   }
 }
 
 // A first position may be anywhere. The bus is expected to have left on time, and kept pace.
-fn Journey.first_search(self, at: Moment) -> Search {
+fn Journey.first_search(self, point: Point, at: Moment) -> Search {
   elapsed = at - @departure_from(@first_call)
-  Search { expected: @run.expected_place(@run.trip.calls[@first_call].place, elapsed, at) }
+  Search { expected: @run.expected_place(@run.trip.calls[@first_call].place, elapsed, point, at) }
 }

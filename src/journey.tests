@@ -1,8 +1,11 @@
 import ./town { TestTrip, at, point }
 
+fn journey_on(planned: TestTrip) -> Journey {
+  Journey(Run { trip: town.schedule([planned]).blocks[0][0], day_start: at("00:00:00") })
+}
+
 fn journey(stops: Str = "e0 e1 e2 e3 e4") -> Journey {
-  trip = town.schedule([TestTrip { id: "t", start: 0, stops }]).blocks[0][0]
-  Journey(Run { trip, day_start: at("00:00:00") })
+  journey_on(TestTrip { id: "t", start: 0, stops })
 }
 
 fn first_seen(stops: Str, east: Int, clock: Str) -> Journey {
@@ -155,10 +158,18 @@ test "a bus that's at its layover in good time is never put on a later pass of t
 ) {
   call = each(1, 2)
   planned = TestTrip { id: "t", start: 0, stops: "e0 e1 e2 e1 e0", waits: [(call, layover)] }
-  var bus = Journey(Run { trip: town.schedule([planned]).blocks[0][0], day_start: at("00:00:00") })
+  var bus = journey_on(planned)
   if was_seen { _ = bus.move_to(point(500), at("08:02:00")) }
   for minute in Int(minutes) % layover..layover {
     _ = bus.move_to(point(call * 1000 - short), at("08:00:00") + (4 * call + minute) * 1m)
     expect bus.next_call() == call
   }
+}
+
+test "a layover doesn't change which end of a loop a late bus is put at" {
+  planned = TestTrip { ..town.loop_trips[0], waits: [(each(1, 2, 3), 20)] }
+  (clock, next) = each(("08:17:00", 0), ("08:19:00", 5))
+  var bus = journey_on(planned)
+  _ = bus.move_to(town.loop_point(0), at(clock))
+  expect bus.next_call() == next
 }

@@ -90,7 +90,9 @@ fn plan_block(runs: [Run], buses: Fleet, stops: [Stop], now: Moment) -> List<Iti
         buses,
         stops,
       )
-      prove every at in 0..found.size { is_sound(found[at], buses, stops) } by { cases at == found.size - 1 }
+      prove every at in 0..found.size { is_sound(found[at], buses, stops) } by {
+        cases at == found.size - 1
+      }
     } else if not was_skipped {
       found.push(Itinerary { seen_at: none, legs: [leg] })
       can_continue = true

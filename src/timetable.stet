@@ -3,7 +3,7 @@ import time { Date }
 import zone { Zone }
 import ./board { Banner }
 import ./calendar { Service, ServiceDay }
-import ./geometry { Course, Meters, Point }
+import ./geometry { Course, Meters, Point, Search }
 
 // A bus can be on a trip from this long before it starts, until this long after it ends.
 const max_earliness = 1h
@@ -140,14 +140,26 @@ pub fn Run.last_call(self) -> Size { @trip.calls.size - 1 }
 
 pub fn Run.time(self, call: Size) -> Moment { @day_start + @trip.calls[call].time }
 
-// Where a bus that set off from `place` is expected at the time `at`, after `elapsed` at the trip's
-// average speed. It doesn't get by a layover before it's due to leave that.
-pub fn Run.expected_place(self, place: Meters, elapsed: Duration, at: Moment) -> Meters {
+// Where a bus that's seen at `point` is expected, having driven for `elapsed` from `place`. If that
+// point is at a layover that it isn't yet due to leave, it's expected no further.
+pub fn Run.expected_place(
+  self,
+  place: Meters,
+  elapsed: Duration,
+  point: Point,
+  at: Moment,
+) -> Meters {
   driven = place + @trip.usual_distance(elapsed)
-  held = @trip.calls.first_where(
-    call => call.is_layover() and place <= call.place + stop_radius and at <= @day_start + call.time
-  ) else return driven
-  min(driven, held.place - stop_radius)
+  for call in @trip.calls {
+    if call.is_layover() and place <= call.place + stop_radius and at <= @day_start + call.time {
+      there = Search { from: call.place, to: call.place, expected: call.place }
+      if @trip.course.locate(point, there) is not none {
+        return min(driven, call.place - stop_radius)
+      }
+    }
+  }
+
+  driven
 }
 
 // The least that a bus rests before this run. It's never more than the timetable allows, so a bus
