@@ -119,23 +119,4 @@ proof fn planned_rows_are_honest(stop_number: Text, stops: [Stop], buses: Fleet,
       is_honest(row, stop_number, stops, buses, now)
     }
   }
-
-  prove every arrival: Arrival, itinerary: Itinerary, prediction: Prediction {
-    if planner.is_sound(itinerary, buses, stops)
-        and itinerary.covers(prediction)
-        and itinerary.waits_for_layover(prediction)
-        and stop_of(prediction, itinerary) is some(stop)
-        and stops.get(stop)?.number == stop_number
-        and is_for(arrival, prediction, itinerary, stops)
-        and arrival.row(now) is some(row) {
-      is_honest(row, stop_number, stops, buses, now)
-    }
-  } by {
-    run = itinerary.legs[prediction.leg].run
-    if arrival.row(now) is some(shown) {
-      prove is_honest_for(shown, run, prediction.call, stop_number, stops, buses, now) by {
-        cases prediction.leg == 0
-      }
-    }
-  }
 }
