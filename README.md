@@ -151,10 +151,10 @@ proved:
   sign's number. If any bus has been on that trip, one is on it now that hasn't passed the stop, and
   isn't to turn back there or sooner. That's as of the forecast, normally two seconds old at most.
   Here and below, a wrong key that has been forgotten doesn't count as having been on a trip.
-- **Wrong keys.** When a bus's latest row has it drive, each trip that it hasn't begun or been told
-  to turn on is forgotten. A trip that it has begun isn't, nor is one whose turn stands, and nor are
-  other buses' trips. That nothing is forgotten until the bus drives is proved of the step that
-  forgets, and tested of the whole.
+- **Wrong keys.** When a bus's latest row has it drive, it's forgotten on each trip that it hasn't
+  begun or been told to turn on. It isn't forgotten on a trip that it has begun, or whose turn stands,
+  and no bus is forgotten because of another's rows. That nothing is forgotten until the bus drives,
+  and that the trip is then listed just as if it had never been keyed, are only tested.
 - **Where a bus turns.** It's on the trip that its latest row names, and turns at that trip's first
   call at the row's `turn_back_stop_id` after the start, or at its next stop if there's none. Finding
   the day of that trip is only tested, as are rows of one bus that have the same time.

@@ -229,6 +229,12 @@ fn forget_if_mistaken(edit journeys: Journeys, run: RunId, bus: Str) {
 
 // Whether the bus's latest report took it past a stop, on a trip that it has begun.
 fn Fleet.is_driving(self, name: Str) -> Bool {
+  claim every id: RunId {
+    if @has_on(id, name) and @journey(id, name) is some(journey) {
+      result == (journey.drove_at is some(at) and @buses.get(name)?.reported_at == at)
+    }
+  }
+
   bus = @buses.get(name) else return false
   run = bus.last_run else return false
   @journeys.get(run)?.get(name)?.drove_at == bus.reported_at
