@@ -1,7 +1,10 @@
 # Notes
 
 ## Open questions
-None. README.md gives the limits that the owner has settled.
+- **Should a layover that arrives before the bus has left the stop before refuse the feed?** It
+  doesn't, since such feeds have always loaded. The layover begins at that earlier stop's departure.
+- **Should the travel times that a bus gave on a wrongly keyed trip be forgotten with it?** They stay,
+  since it did drive those streets.
 
 ## Rules that must always hold
 1. Once a bus has begun its trip, a stop that it has passed never lists it again for that trip,
@@ -32,8 +35,6 @@ None. README.md gives the limits that the owner has settled.
 - A position that puts a bus at its starting stop never begins its trip, even if it passes a stop.
 - A late driver rests five minutes between trips, or the timetable's gap if that's shorter. The rest
   counts from the bus's arrival, or else from when it was last seen on the trip before.
-- A layover whose `arrival_time` is before the departure from the stop before begins at that
-  departure. The feed isn't refused.
 - A bus isn't listed at the stop where its trip ends, or where it turns back.
 - A feed with rows in frequencies.txt is refused, so each departure has to be written out as a trip.
 - Where a trip uses a street twice, the bus is put on the pass that best fits the timetable's pace.
@@ -50,7 +51,6 @@ None. README.md gives the limits that the owner has settled.
 - A trip that its bus has left is no longer listed, unless a bus signs on to it again or rule 8 brings
   it back. Nor is a trip that nobody signed on to, while a bus is on a later one in its block, unless
   another bus that's on an earlier one will come to it.
-- The travel times that a bus gave on a wrongly keyed trip stay, since it did drive those streets.
 - Any `turn_back_stop_id` counts as ordering a turn, even the trip's last stop or one that it lacks.
 - Buses that are on the same trip are all listed, and the block's next trips go to the one seen last.
 - Stops that have the same code share one sign's rows.
