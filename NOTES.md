@@ -1,10 +1,11 @@
 # Notes
 
 ## Open questions
-- **Should a layover that arrives before the bus has left the stop before refuse the feed?** It
-  doesn't, since such feeds have always loaded. The layover begins at that earlier stop's departure.
-- **Should the travel times that a bus gave on a wrongly keyed trip be forgotten with it?** They stay,
-  since it did drive those streets.
+- **Should a `start_time` past 48:00:00 name a departure of an interval trip?** It doesn't, since the
+  timetable's clock ends there. The row is logged, and the bus is out of service.
+- **Are Friday's `24:25:00` and Saturday's `00:25:00` one departure, if the trip runs on both days?**
+  They're two, as they would be if they were written out. So a bus that changes from one to the other
+  has changed trips, and an exact trip whose periods have both is listed for both.
 
 ## Rules that must always hold
 1. Once a bus has begun its trip, a stop that it has passed never lists it again for that trip,
@@ -23,6 +24,11 @@
    README.md says which trips those are.
 9. A bus that hasn't passed its layover is never predicted to leave it before the timetable says.
 10. A bus is never listed for a call that takes no riders.
+11. An interval trip counts down only to a departure that a bus has named.
+12. An `every` row appears only where and while its period is in force, and never ahead of a bus of
+    its route.
+13. Once a bus has begun a departure, a stop that it has passed never lists it again for that
+    departure. A departure is a trip of its own in every other rule too.
 
 ## Other rules
 - A bus has passed a stop once it's 30 m beyond it, or 100 m for the first stop of a trip.
@@ -36,7 +42,11 @@
 - A late driver rests five minutes between trips, or the timetable's gap if that's shorter. The rest
   counts from the bus's arrival, or else from when it was last seen on the trip before.
 - A bus isn't listed at the stop where its trip ends, or where it turns back.
-- A feed with rows in frequencies.txt is refused, so each departure has to be written out as a trip.
+- A layover whose arrival is before the bus has left the stop before begins at that stop's departure.
+- The travel times that a bus gave on a wrongly keyed trip stay when that trip is forgotten.
+- A trip's periods may be listed in any order. Of two that clash, the refusal names the later line.
+- A bus can name a departure only for a day on which the trip's service runs.
+- Whether a period is in force goes by the clock as the sign asks.
 - Where a trip uses a street twice, the bus is put on the pass that best fits the timetable's pace.
   But one that's seen at a layover, before it's due to leave that, isn't put on a later pass.
 - Where a shape passes a stop twice, and the order of the stops allows either, the stop is put on the
