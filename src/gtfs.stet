@@ -1,6 +1,6 @@
 // Reads a timetable from the files of a GTFS feed. A feed that contradicts itself is refused.
 
-part gtfs_shapes, gtfs_trips
+part gtfs_patterns, gtfs_shapes, gtfs_trips
 
 import csv
 import io
@@ -10,6 +10,7 @@ import zone { Zone }
 import ./board { Banner }
 import ./calendar { Service, WeeklyPattern }
 import ./geometry { Course, Latitude, Longitude, Meters, Point, Search }
+import ./pattern { Pattern, Period }
 import ./timetable { Block, Call, Stop, StopIndex, Timetable, Trip }
 
 const file_names: List<Text> = [
@@ -41,12 +42,13 @@ pub fn read_feed(folder: Path) -> Feed {
 }
 
 pub fn parse(feed: Feed) -> Timetable fails InvalidFeed {
-  refuse_frequencies(feed)
   stops = parse_stops(feed).values()
   var layouts = Layouts { shapes: parse_shapes(feed) }
-  drafts = parse_drafts(feed)
-  last_date = last_date_of(drafts)
-  (trips, blocks) = parse_trips(feed, drafts, stops, edit layouts)
+  var drafts = parse_drafts(feed)
+  add_stop_times(edit drafts, feed, stops)
+  trips = trips_of(drafts, stops, edit layouts)
+  patterns = parse_patterns(feed, trips)
+  blocks = blocks_of(drafts, trips, patterns)
   var block_indexes = Map<Text, Size>()
   for index, block in blocks {
     for trip in block { block_indexes[trip.id] = index }
@@ -56,21 +58,12 @@ pub fn parse(feed: Feed) -> Timetable fails InvalidFeed {
     zone: parse_zone(feed),
     stops,
     trips,
+    patterns,
     blocks,
     block_indexes,
-    last_date,
+    last_date: last_date_of(drafts),
     unusable_shapes: layouts.misfits.keys(),
   }
-}
-
-data FrequencyRow is csv.Csv { trip_id: Text }
-
-// Such a trip's stop times are only a template, and would put buses on the signs that don't exist.
-fn refuse_frequencies(feed: Feed) {
-  if not feed.has("frequencies.txt") { return }
-  each_row<FrequencyRow>(feed, "frequencies.txt", [], row => {
-    fail InvalidRow { problem: "each departure of {row.trip_id} has to be a trip of its own" }
-  })
 }
 
 // `optional` lists the columns that the file may lack.

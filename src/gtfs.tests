@@ -26,6 +26,7 @@ test "a stop's number is its code, or else its id, and a station isn't a stop" {
 }
 
 const stop_times_header = "trip_id,stop_sequence,stop_id,arrival_time,departure_time"
+const periods_header = "trip_id,start_time,end_time,headway_secs"
 
 // The town's feed, with one trip named t, and one file replaced.
 fn feed_with(file: Str, text: Str) -> Feed {
@@ -87,8 +88,8 @@ test "a refusal names the file and the line" {
     == "routes.txt: line 3: 1 is listed twice"
   expect problem_with("agency.txt", "agency_timezone\nMarte\n")
     == "agency.txt: line 2: Marte isn't a time zone"
-  expect problem_with("frequencies.txt", "trip_id,headway_secs\nt,600\n")
-    == "frequencies.txt: line 2: each departure of t has to be a trip of its own"
+  expect problem_with("frequencies.txt", "{periods_header}\nu,8:00:00,9:00:00,600\n")
+    == "frequencies.txt: line 2: there's no trip u"
   expect problem_with("frequencies.txt", "trip_id,headway_secs\n") == "none"
 }
 
@@ -145,4 +146,50 @@ test "each stop is put on its own side of an avenue" (
     place = if way <= length { way } else { way + width }
     expect (layout.places[index] - place).abs() <= 12
   }
+}
+
+test "a trip is exact only if its exact_times is 1" {
+  (column, cell) =
+    each(("", ""), (",exact_times", ","), (",exact_times", ",0"), (",exact_times", ",1"))
+  text = "{periods_header}{column}\nt,8:00:00,25:00:00,60{cell}\n"
+  planned = parse(feed_with("frequencies.txt", text)).patterns["t"]
+  expect planned.is_exact == (cell == ",1")
+  expect planned.periods == [Period { start: 8h, end: 25h, headway: 1m }]
+}
+
+test "a headway is at least a second, or a minute on an exact trip" {
+  (cells, problem) = each(
+    ("1,0", "none"),
+    ("0,0", "frequencies.txt: line 2: the headway is less than 1s"),
+    ("60,1", "none"),
+    ("59,1", "frequencies.txt: line 2: the headway is less than 60s"),
+  )
+  text = "{periods_header},exact_times\nt,8:00:00,9:00:00,{cells}\n"
+  expect problem_with("frequencies.txt", text) == problem
+}
+
+type Hour = Int where 0 <= it <= 20
+type Hours = Int where 1 <= it <= 5
+
+test "periods may touch and come in any order, and the first to overlap another is refused" (
+  spans: List<(Hour, Hours)>,
+) {
+  var text = "{periods_header}\n", taken = Set<Int>(), problem: Text? = none
+  for index, (start, length) in spans {
+    text.add("t,{start}:00:00,{start + length}:00:00,600\n")
+    for hour in start..start + length {
+      if taken.has(hour) and problem is none {
+        problem = "frequencies.txt: line {index + 2}: the period overlaps another of the same trip"
+      }
+
+      taken.add(hour)
+    }
+  }
+
+  expect problem_with("frequencies.txt", text) == (problem else "none")
+}
+
+test "a trip with periods is in no block, whatever its block_id" {
+  blocks = town.schedule([each(town.exact_trip, town.interval_trip)] + town.trips[1..3]).blocks
+  expect blocks.map(block => block.map(trip => trip.id)) == [["back", "again"]]
 }

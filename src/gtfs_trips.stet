@@ -165,28 +165,36 @@ fn Draft.trip(self, layout: Layout, stops: [Stop]) -> Trip {
   }
 }
 
-// Returns the trips by their ids, and in their blocks.
-fn parse_trips(
-  feed: Feed,
-  take drafts: Map<Text, Draft>,
+// Returns the trips by their ids.
+fn trips_of(
+  drafts: Map<Text, Draft>,
   stops: [Stop],
   edit layouts: Layouts,
-) -> (Map<Text, Frozen<Trip>>, List<Block>) {
-  add_stop_times(edit drafts, feed, stops)
-
+) -> Map<Text, Frozen<Trip>> {
   var trips = Map<Text, Frozen<Trip>>()
-  var named_blocks = Map<Text, Block>(), lone_trips = List<Block>()
   for id, draft in drafts {
-    pattern = draft.stop_times.map(stop_time => stop_time.stop)
-    layout = layouts.get(draft.row.shape_id, pattern, stops)
-    trip = Frozen.of(draft.trip(layout, stops))
-    trips[id] = trip
-    match draft.row.block_id {
+    visited = draft.stop_times.map(stop_time => stop_time.stop)
+    layout = layouts.get(draft.row.shape_id, visited, stops)
+    trips[id] = Frozen.of(draft.trip(layout, stops))
+  }
+
+  trips
+}
+
+// A trip that has periods is in no block, not even one of its own.
+fn blocks_of(
+  drafts: Map<Text, Draft>,
+  trips: Map<Text, Frozen<Trip>>,
+  patterns: Map<Text, Pattern>,
+) -> List<Block> {
+  var named_blocks = Map<Text, Block>(), lone_trips = List<Block>()
+  for id, trip in trips {
+    if patterns.has(id) { continue }
+    match drafts[id].row.block_id {
       some(block_id) => named_blocks.get_or_insert(block_id, []).push(trip)
       none => lone_trips.push([trip])
     }
   }
 
-  blocks = named_blocks.map((_, block) => block.sorted_by(trip => trip.calls[0].time))
-  (trips, blocks + lone_trips)
+  named_blocks.map((_, block) => block.sorted_by(trip => trip.calls[0].time)) + lone_trips
 }

@@ -230,9 +230,7 @@ test "the server doesn't start without a timetable" {
   })
 }
 
-test "the server doesn't start with an unknown pickup_type, and names its line" {
-  cell = each("7", "4", "-1", "1.5", "no")
-  feed = town.feed([town.TestTrip { ..town.trips[0], pickup_types: ["", "", cell] }])
+fn expect_refusal(feed: gtfs.Feed, file: Str, line: Int) {
   files = feed.map((name, text) => ("gtfs/{name}", text))
   scenarios.run(
     main,
@@ -241,9 +239,47 @@ test "the server doesn't start with an unknown pickup_type, and names its line" 
     () => {
       outcome = run_command("--listen 127.0.0.1:8090 --timetable gtfs --positions positions.csv")
       expect outcome.exit_code == 2
-      expect outcome.stderr.contains("stop_times.txt") and outcome.stderr.contains("line 4")
+      expect outcome.stderr.contains(file) and outcome.stderr.contains("line {line}")
     },
   )
+}
+
+test "the server doesn't start with an unknown pickup_type, and names its line" {
+  cell = each("7", "4", "-1", "1.5", "no")
+  feed = town.feed([town.TestTrip { ..town.trips[0], pickup_types: ["", "", cell] }])
+  expect_refusal(feed, "stop_times.txt", line: 4)
+}
+
+fn feed_with_third_period(row: Str) -> gtfs.Feed {
+  var feed = town.feed([town.interval_trip])
+  feed["frequencies.txt"].add("{row}\n")
+  feed
+}
+
+test "the server starts with a period that touches another, or whose trip would end at 48:00:00" {
+  end = each("11:00:00", "47:44:00")
+  with_feed(feed_with_third_period("out,10:00:00,{end},600,0"), () => {
+    expect ask("e2") == "BUSES 7 0\n"
+  })
+}
+
+test "the server doesn't start with a bad period, and names its line" {
+  row = each(
+    "out,09:59:59,11:00:00,600,0",
+    "out,10:00:00,10:00:00,600,0",
+    "out,11:00:00,10:30:00,600,0",
+    "out,10:00:00,47:44:01,600,0",
+    "out,10:00,11:00:00,600,0",
+    "out,10:00:00,,600,0",
+    "out,10:00:00,11:00:00,0,0",
+    "out,10:00:00,11:00:00,-600,0",
+    "out,10:00:00,11:00:00,1.5,0",
+    "out,10:00:00,11:00:00,,0",
+    "out,10:00:00,11:00:00,600,1",
+    "out,10:00:00,11:00:00,600,2",
+    "nowhere,10:00:00,11:00:00,600,0",
+  )
+  expect_refusal(feed_with_third_period(row), "frequencies.txt", line: 4)
 }
 
 fn times_run_out(since: scenarios.Checkpoint) -> Int {

@@ -4,6 +4,7 @@ import zone { Zone }
 import ./board { Banner }
 import ./calendar { Service, ServiceDay }
 import ./geometry { Course, Meters, Point, Search }
+import ./pattern { Pattern }
 
 // A bus can be on a trip from this long before it starts, until this long after it ends.
 const max_earliness = 1h
@@ -117,7 +118,8 @@ pub data Timetable {
   zone: Zone,
   stops: List<Stop>,
   trips: Map<Text, Frozen<Trip>>,
-  blocks: List<Block>,
+  patterns: Map<Text, Pattern>,    // The trips that have periods, by their ids.
+  blocks: List<Block>,             // All of the other trips.
   block_indexes: Map<Text, Size>,  // Each trip's block, by the trip's id.
   last_date: Date?,                // The last service day that has a trip.
   unusable_shapes: List<Text>,     // Their trips go in straight lines from stop to stop.

@@ -35,6 +35,9 @@ pub type Days = friday | saturday | both
 // Meters east and north of e0.
 pub type Spot = (Int, Int)
 
+// `start` and `end` count from midnight.
+pub data TestPeriod { start: Duration, end: Duration, headway: Duration }
+
 // `stops` are separated by spaces, and are four minutes apart. `start` is in minutes after 08:00.
 // `waits` has the calls where the timetable has the bus stand, and for how many minutes.
 // `pickup_types` has the cells of its first calls. The others are empty.
@@ -49,6 +52,8 @@ pub data TestTrip {
   shape: List<Spot> = [],
   waits: List<(Int, Int)> = [],
   pickup_types: List<Text> = [],
+  periods: List<TestPeriod> = [],
+  is_exact: Bool = false,
 }
 
 pub fn TestTrip.wait_at(self, call: Int) -> Int {
@@ -74,12 +79,47 @@ pub const loop_trips: List<TestTrip> = [
   TestTrip { id: "lap2", block: "loop", start: 26, stops: "l0 l1 l2 l3 l0" },
 ]
 
+// The trip out, as a bus every ten minutes from 08:00, and then more often from 09:00 until 10:00.
+pub const interval_trip = TestTrip {
+  ..trips[0],
+  start: -3 * 60,
+  headsign: "Centro",
+  periods: [
+    TestPeriod { start: 8h, end: 9h, headway: 600s },
+    TestPeriod { start: 9h, end: 10h, headway: 450s },
+  ],
+}
+
+// The same trip, leaving at exactly 08:00, 08:10 and 08:20.
+pub const exact_trip = TestTrip {
+  ..interval_trip,
+  periods: [TestPeriod { start: 8h, end: 8h + 30m, headway: 600s }],
+  is_exact: true,
+}
+
 fn stop_line(id: Str, place: Point, plaza: [Str]) -> Text {
   code = if plaza.has(id) { "plaza" } else { "" }
   "{id},{code},Calle {id},{place.latitude},{place.longitude}\n"
 }
 
 fn feed_time(minutes: Int) -> Text { "{minutes / 60}:{(minutes % 60).zero_pad(2)}:00" }
+
+fn clock_text(since_midnight: Duration) -> Text {
+  seconds = since_midnight.seconds()
+  "{seconds / 3600}:{(seconds / 60 % 60).zero_pad(2)}:{(seconds % 60).zero_pad(2)}"
+}
+
+fn frequencies(planned: [TestTrip]) -> Text {
+  var rows = "trip_id,start_time,end_time,headway_secs,exact_times\n"
+  for trip in planned {
+    for period in trip.periods {
+      times = "{clock_text(period.start)},{clock_text(period.end)}"
+      rows.add("{trip.id},{times},{period.headway.seconds()},{if trip.is_exact { 1 } else { 0 }}\n")
+    }
+  }
+
+  rows
+}
 
 // A stop's number is its id, except that those in `plaza` share the number plaza.
 pub fn feed(planned: [TestTrip] = trips, plaza: [Str] = []) -> Feed {
@@ -115,7 +155,7 @@ pub fn feed(planned: [TestTrip] = trips, plaza: [Str] = []) -> Feed {
   }
 
   dates = "friday,20270108,1\nsaturday,20270109,1\nboth,20270108,1\nboth,20270109,1\n"
-  Map.of_pairs([
+  var files: Feed = Map.of_pairs([
     ("agency.txt", "agency_timezone\nAmerica/Mexico_City\n"),
     ("calendar_dates.txt", "service_id,date,exception_type\n{dates}"),
     ("routes.txt", "route_id,route_short_name\n1,R1\n2,R2\n"),
@@ -124,6 +164,11 @@ pub fn feed(planned: [TestTrip] = trips, plaza: [Str] = []) -> Feed {
     ("trips.txt", trip_rows),
     ("stop_times.txt", stop_times),
   ])
+  if planned.any(trip => not trip.periods.is_empty()) {
+    files["frequencies.txt"] = frequencies(planned)
+  }
+
+  files
 }
 
 pub fn schedule(planned: [TestTrip] = trips, plaza: [Str] = []) -> Timetable {

@@ -1,0 +1,10 @@
+// Trips that are planned by frequency, as "a bus every ten minutes".
+import ./timetable { Trip }
+
+// `start` and `end` count from the start of the service day, and `end` isn't included.
+pub data Period { start: Duration, end: Duration, headway: Duration } where headway >= 1s
+
+// The trip's own times only say how long it takes, since each departure shifts them. An exact trip
+// departs at each headway of its periods. An interval trip departs only when a bus says that it
+// does.
+pub data Pattern { trip: Frozen<Trip>, is_exact: Bool, periods: List<Period> = [] }
