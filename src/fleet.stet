@@ -48,7 +48,9 @@ pub type Fleet {
 }
   claim every id, by_bus in @journeys {
     every _, journey in by_bus {
-      journey.run.trip.id == id.trip_id and journey.run.day_start == id.day_start
+      journey.run.trip.id == id.trip_id
+        and journey.run.day_start == id.day_start
+        and journey.run.start_time == id.start_time
     }
   }
   claim every id: RunId, name: Text {

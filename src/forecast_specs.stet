@@ -93,7 +93,7 @@ spec fn is_honest_for(
     and run.trip.calls.get(call) is some(visit)
     and stops.get(visit.stop)?.number == stop_number
     and visit.takes_riders
-    and (visit.layover is none or row.minutes >= (run.day_start + visit.time - now) / 1m)
+    and (visit.layover is none or row.minutes >= (run.time(call) - now) / 1m)
     and if planner.is_undriven(run, buses) {
       row.basis is not :live or any id: RunId, name: Text { is_fresh_on(id, name, buses, now) }
     } else {

@@ -83,7 +83,7 @@ pub spec fn Itinerary.waits_for_layover(self, prediction: Prediction) -> Bool {
   if @legs.get(prediction.leg) is some(leg)
       and leg.run.trip.calls.get(prediction.call) is some(visit)
       and visit.layover is not none {
-    prediction.at >= leg.run.day_start + visit.time
+    prediction.at >= leg.run.time(prediction.call)
   }
 }
 

@@ -8,3 +8,18 @@ pub data Period { start: Duration, end: Duration, headway: Duration } where head
 // departs at each headway of its periods. An interval trip departs only when a bus says that it
 // does.
 pub data Pattern { trip: Frozen<Trip>, is_exact: Bool, periods: List<Period> = [] }
+
+// When the timetable has the trip leave its first stop, counting from the start of the service day.
+pub fn Pattern.departures(self) -> List<Duration> {
+  var found = List<Duration>()
+  if not @is_exact { return found }
+  for period in @periods {
+    var departure = period.start
+    while departure < period.end {
+      found.push(departure)
+      departure += period.headway
+    }
+  }
+
+  found
+}

@@ -7,6 +7,7 @@ import ./calendar { ServiceDay }
 import ./fleet { Fleet }
 import ./itinerary { Itinerary, Leg }
 import ./journey { Journey }
+import ./pattern { Pattern }
 import ./timetable { Block, Run, Stop, Timetable }
 
 // A position that's older than this says less than the timetable does.
@@ -19,6 +20,12 @@ pub fn itineraries(schedule: Timetable, buses: Fleet, now: Moment) -> List<Itine
   for day in calendar.service_days_around(now, schedule.zone) {
     for block in schedule.blocks {
       found.append(plan_block(current_runs(block, day, now), buses, schedule.stops, now))
+    }
+
+    for _, planned in schedule.patterns {
+      for run in current_departures(planned, day, now) {
+        found.append(plan_block([run], buses, schedule.stops, now))
+      }
     }
   }
 
@@ -172,11 +179,22 @@ fn remaining_leg(journey: Journey) -> Leg {
   Leg { run, first, last, start: :leaving(journey.soonest_start(first)) }
 }
 
-// Leaves out the runs that are long over, or too far off for a sign.
+// Whether the run is neither long over, nor too far off for a sign.
+fn is_current(run: Run, now: Moment) -> Bool {
+  run.time(0) <= now + board.horizon and not run.is_long_over(now)
+}
+
 fn current_runs(block: Block, day: ServiceDay, now: Moment) -> List<Run> {
   block.filter_map(trip => {
     run = Run { trip, day_start: day.start }
-    is_current = run.time(0) <= now + board.horizon and not run.is_long_over(now)
-    if is_current and trip.service.runs_on(day.date) { run } else { none }
+    if is_current(run, now) and trip.service.runs_on(day.date) { run } else { none }
+  })
+}
+
+fn current_departures(planned: Pattern, day: ServiceDay, now: Moment) -> List<Run> {
+  if not planned.trip.service.runs_on(day.date) { return [] }
+  planned.departures().filter_map(start_time => {
+    run = Run { trip: planned.trip, day_start: day.start, start_time }
+    if is_current(run, now) { run } else { none }
   })
 }

@@ -91,6 +91,9 @@ pub fn Trip.is_at_start(self, call: Size, place: Meters) -> Bool {
 // The timetable's time from the stop before.
 pub fn Trip.time_to(self, call: Size) -> Duration { @calls[call].arrival() - @calls[call - 1].time }
 
+// The timetable's time from leaving the first stop to leaving this one, or to reaching the last.
+pub fn Trip.time_from_start(self, call: Size) -> Duration { @calls[call].time - @calls[0].time }
+
 // How far a bus goes in this time, at the trip's average speed.
 pub fn Trip.usual_distance(self, elapsed: Duration) -> Meters {
   first = @calls[0]
@@ -131,16 +134,22 @@ pub fn Timetable.has_run_out(self, now: Moment) -> Bool {
   @zone.to_local(now).date > last
 }
 
-// A trip on one day.
-pub data Run { trip: Frozen<Trip>, day_start: Moment }
+// A trip on one day. If it's a departure of a pattern, `start_time` is when it leaves its first
+// stop, counting from `day_start`.
+pub data Run { trip: Frozen<Trip>, day_start: Moment, start_time: Duration? = none }
 
-pub data RunId { trip_id: Text, day_start: Moment }
+pub data RunId { trip_id: Text, day_start: Moment, start_time: Duration? = none }
 
-pub fn Run.id(self) -> RunId { RunId { trip_id: @trip.id, day_start: @day_start } }
+pub fn Run.id(self) -> RunId {
+  RunId { trip_id: @trip.id, day_start: @day_start, start_time: @start_time }
+}
 
 pub fn Run.last_call(self) -> Size { @trip.calls.size - 1 }
 
-pub fn Run.time(self, call: Size) -> Moment { @day_start + @trip.calls[call].time }
+pub fn Run.time(self, call: Size) -> Moment {
+  start_time = @start_time else return @day_start + @trip.calls[call].time
+  @day_start + start_time + @trip.time_from_start(call)
+}
 
 // Where a bus that's seen at `point` is expected, having driven for `elapsed` from `place`. If that
 // point is at a layover that it isn't yet due to leave, it's expected no further.
@@ -152,8 +161,8 @@ pub fn Run.expected_place(
   at: Moment,
 ) -> Meters {
   driven = place + @trip.usual_distance(elapsed)
-  for call in @trip.calls {
-    if call.is_layover() and place <= call.place + stop_radius and at <= @day_start + call.time {
+  for index, call in @trip.calls {
+    if call.is_layover() and place <= call.place + stop_radius and at <= @time(index) {
       there = Search { from: call.place, to: call.place, expected: call.place }
       if @trip.course.locate(point, there) is not none {
         return min(driven, call.place - stop_radius)
@@ -191,7 +200,7 @@ pub fn Run.joining_call(self, previous: Run, ended: Size, stops: [Stop]) -> Size
 }
 
 pub fn Run.is_long_over(self, now: Moment) -> Bool {
-  claim result == (now > @day_start + @trip.calls[@trip.calls.size - 1].time + 3h)
+  claim result == (now > @time(@trip.calls.size - 1) + 3h)
 
   now > @time(@last_call()) + max_lateness
 }
