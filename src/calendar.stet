@@ -7,6 +7,14 @@ pub const max_trip_time = 48h
 
 const noon = time.TimeOfDay { hour: 12, minute: 0, second: 0, ms: 0 }
 
+// Reads a time by the timetable's clock, such as 08:10:00 or 24:25:00.
+pub fn parse_time(text: Str) -> Duration? {
+  [some(hours), some(minutes), some(seconds)] =
+    text.split(':').map(digits => digits.parse_digits(10)) else return none
+  total = hours * 1h + minutes * 1m + seconds * 1s
+  if minutes < 60 and seconds < 60 and total <= max_trip_time { total } else { none }
+}
+
 // `weekdays` begins with Monday.
 pub data WeeklyPattern { weekdays: [Bool; 7], first: Date, last: Date }
 

@@ -63,6 +63,16 @@ pub fn Fleet.new() -> Fleet { Fleet {} }
 
 data Unusable { problem: Text }
 
+fn no_such_run(trip_id: Str, schedule: Timetable) -> Unusable {
+  if schedule.patterns.has(trip_id) {
+    Unusable {
+      problem: "trip {trip_id} needs the start_time of a departure that runs at that time",
+    }
+  } else {
+    Unusable { problem: "no trip {trip_id} runs at that time" }
+  }
+}
+
 // Takes in all of the position file's reports, new or not, and describes those that it can't use.
 pub fn Fleet.update(edit self, reports: [Report], schedule: Timetable, now: Moment) -> List<Text> {
   // Until its trip is long over, no journey is lost unless it may be a wrong key, and none that has
@@ -169,8 +179,8 @@ fn Fleet.apply(edit self, report: Report, schedule: Timetable, days: [ServiceDay
 
   (bus.reported_at, bus.is_in_service) = (report.at, false)
   trip_id = report.trip_id else return
-  run = schedule.run_near(trip_id, report.at, days)
-    else fail Unusable { problem: "no trip {trip_id} runs at that time" }
+  run = schedule.run_near(trip_id, report.start_time, report.at, days)
+    else fail no_such_run(trip_id, schedule)
   bus.keyed.retain(id => @journeys.has(id))  // Or a bus without GPS would keep them forever.
   previous_run = bus.comes_from(run, schedule, days)
   (bus.last_run, bus.is_in_service) = (run.id(), true)
@@ -312,6 +322,11 @@ pub fn Fleet.journeys_on(self, run: Run) -> List<Journey> {
   by_bus
     .filter_map((bus, journey) => if @buses.get(bus)?.is_on(id) == true { journey } else { none })
     .sorted_by(last_seen)
+}
+
+// Each run that a bus has been on, even if it has left the run since.
+pub fn Fleet.runs(self) -> List<Run> {
+  @journeys.filter_map((_, by_bus) => by_bus.values().first()?.run)
 }
 
 fn last_seen(journey: Journey) -> Moment { journey.fix?.at else Moment.epoch() }

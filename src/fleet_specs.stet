@@ -8,7 +8,7 @@ pub spec fn Fleet.has_on(self, run: RunId, bus: Str) -> Bool {
 }
 
 spec fn named_run(report: Report, schedule: Timetable, days: [ServiceDay]) -> Run? {
-  schedule.run_near(try report.trip_id, report.at, days)
+  schedule.run_near(try report.trip_id, report.start_time, report.at, days)
 }
 
 // Whether the report's time is believable, and nothing that's known of its bus is newer.
@@ -32,6 +32,7 @@ spec fn Fleet.follows(self, report: Report, run: Run, stops: [Stop]) -> Bool {
 spec fn gives(report: Report, fix: Fix, run: RunId, bus: Str) -> Bool {
   report.bus == bus
     and report.trip_id == run.trip_id
+    and (run.start_time is none or report.start_time == run.start_time)
     and report.point is not none
     and report.at == fix.at
 }

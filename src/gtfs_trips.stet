@@ -82,13 +82,8 @@ fn last_date_of(drafts: Map<Text, Draft>) -> Date? {
 }
 
 fn parse_trip_time(text: Str) -> Duration fails InvalidRow {
-  if text.split(':').map(digits => digits.parse_digits(10))
-      is [some(hours), some(minutes), some(seconds)] {
-    total = hours * 1h + minutes * 1m + seconds * 1s
-    if minutes < 60 and seconds < 60 and total <= calendar.max_trip_time { return total }
-  }
-
-  fail InvalidRow { problem: "{text} isn't a time from 00:00:00 to 48:00:00" }
+  calendar.parse_time(text)
+    else fail InvalidRow { problem: "{text} isn't a time from 00:00:00 to 48:00:00" }
 }
 
 fn add_stop_times(edit drafts: Map<Text, Draft>, feed: Feed, stops: [Stop]) {

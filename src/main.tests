@@ -179,6 +179,26 @@ test "a bad row is logged, and the other buses are still placed" {
   })
 }
 
+test "a bus names its departure by start_time, and one that names none is logged" {
+  cell = each("08:10:00", "08:11:00", "", "soon")
+  with_feed(town.feed([town.exact_trip]), () => {
+    var text = "bus,time,trip_id,start_time,latitude,longitude\n"
+    for (clock, east) in [("08:12:00", 0), ("08:17:00", 1250)] {
+      place = town.point(east)
+      text.add("12,{town.at(clock)},out,{cell},{place.latitude},{place.longitude}\n")
+    }
+
+    move_clock(town.at("08:16:55") - Clock.now())
+    since = checkpoint()
+    write_file("positions.csv", text)
+    wait(4s)
+    is_named = cell == "08:10:00"
+    first = if is_named { "3\tlive" } else { "1\ttimetable" }
+    expect ask("e2") == "BUSES 7 2\nR1\t{first}\tCentro\nR1\t11\ttimetable\tCentro\n"
+    expect since.was_logged("bus 12: trip out needs the start_time") != is_named
+  })
+}
+
 test "after a restart, the first reply already knows where the buses are" {
   with_server(() => {
     move_bus(east: 1100)

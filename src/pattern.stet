@@ -4,6 +4,10 @@ import ./timetable { Trip }
 // `start` and `end` count from the start of the service day, and `end` isn't included.
 pub data Period { start: Duration, end: Duration, headway: Duration } where headway >= 1s
 
+fn Period.has_departure(self, start_time: Duration) -> Bool {
+  @start <= start_time < @end and (start_time - @start).micros() % @headway.micros() == 0
+}
+
 // The trip's own times only say how long it takes, since each departure shifts them. An exact trip
 // departs at each headway of its periods. An interval trip departs only when a bus says that it
 // does.
@@ -22,4 +26,9 @@ pub fn Pattern.departures(self) -> List<Duration> {
   }
 
   found
+}
+
+// Whether a bus may name this departure.
+pub fn Pattern.can_depart_at(self, start_time: Duration) -> Bool {
+  not @is_exact or @periods.any(period => period.has_departure(start_time))
 }

@@ -29,6 +29,13 @@ pub fn itineraries(schedule: Timetable, buses: Fleet, now: Moment) -> List<Itine
     }
   }
 
+  // An interval trip's only departures are those that buses name.
+  for run in buses.runs() {
+    if schedule.patterns.get(run.trip.id)?.is_exact == false and is_current(run, now) {
+      found.append(plan_buses(run, buses, schedule.stops, now))
+    }
+  }
+
   found
 }
 

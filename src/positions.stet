@@ -1,9 +1,18 @@
 // Reads the position file, in which one bad row mustn't cost the other buses their places.
 import csv
+import ./calendar
 import ./geometry { Latitude, Longitude, Point }
 
 // A bus with no `trip_id` is out of service, and one with no `point` has no GPS fix.
-pub data Report { bus: Text, at: Moment, trip_id: Text?, point: Point?, turn_back_stop_id: Text? }
+// A `start_time` that isn't a time counts as none, since an ordinary trip ignores that cell.
+pub data Report {
+  bus: Text,
+  at: Moment,
+  trip_id: Text?,
+  point: Point?,
+  turn_back_stop_id: Text?,
+  start_time: Duration? = none,
+}
 
 // `problems` describes each row that was left out.
 pub data Positions { reports: List<Report> = [], problems: List<Text> = [] }
@@ -15,6 +24,7 @@ data PositionRow is csv.Csv {
   latitude: Latitude?,
   longitude: Longitude?,
   turn_back_stop_id: Text?,
+  start_time: Text?,
 } where not bus.is_empty()
 
 fn PositionRow.report(self) -> Report {
@@ -23,11 +33,23 @@ fn PositionRow.report(self) -> Report {
     else => none
   }
 
-  Report { bus: @bus, at: @time, trip_id: @trip_id, point, turn_back_stop_id: @turn_back_stop_id }
+  start_time = if @start_time is some(text) { calendar.parse_time(text) } else { none }
+  Report {
+    bus: @bus,
+    at: @time,
+    trip_id: @trip_id,
+    point,
+    turn_back_stop_id: @turn_back_stop_id,
+    start_time,
+  }
 }
 
 pub fn parse(contents: [u8]) -> Positions {
-  options = csv.RecordOptions { allow_missing: ["turn_back_stop_id"], trim_cells: true }
+  options = csv.RecordOptions {
+    allow_missing: ["turn_back_stop_id", "start_time"],
+    trim_cells: true,
+  }
+
   var positions = Positions {}, reader = csv.named_line_reader(','), rest = contents
   while rest.find('\n') is some(line_end) {
     outcome = reader.add_line(rest[..line_end + 1])

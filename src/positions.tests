@@ -40,3 +40,19 @@ test "a line that's still being written is left out" {
 test "no bytes keep the row after them from being read" (junk: List<u8>) {
   expect parse(concat([header, junk, "\n", good_row])).reports.last()?.bus == "12"
 }
+
+test "start_time is read by the timetable's clock, and a bad one doesn't cost the row" {
+  (cell, start_time) = each(
+    ("08:10:00", some(8h + 10m)),
+    ("24:25:01", some(24h + 25m + 1s)),
+    ("", none),
+    ("soon", none),
+    ("08:10", none),
+    ("-1:00:00", none),
+    ("48:00:01", none),
+    ("9223372036854775807:00:00", none),
+    ("18446744073709551615:00:00", none),
+  )
+  text = "bus,time,trip_id,latitude,longitude,start_time\n12,2027-01-08T14:00:00Z,out,,,{cell}\n"
+  expect parse(text).reports.map(report => report.start_time) == [start_time]
+}

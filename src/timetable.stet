@@ -205,13 +205,26 @@ pub fn Run.is_long_over(self, now: Moment) -> Bool {
   now > @time(@last_call()) + max_lateness
 }
 
-// Finds the day's run of a trip that a bus says it's on at this time.
-pub fn Timetable.run_near(self, trip_id: Str, at: Moment, days: [ServiceDay]) -> Run? {
+// Finds the day's run of a trip that a bus says it's on at this time. `named_start` counts only if
+// the trip is a pattern.
+pub fn Timetable.run_near(
+  self,
+  trip_id: Str,
+  named_start: Duration?,
+  at: Moment,
+  days: [ServiceDay],
+) -> Run? {
   claim if result is some(run) { run.trip.id == trip_id }
 
   trip = try @trips.get(trip_id)
+  var start_time: Duration? = none
+  if @patterns.get(trip_id) is some(planned) {
+    if not planned.can_depart_at(try named_start) { return none }
+    start_time = named_start
+  }
+
   for day in days {
-    run = Run { trip, day_start: day.start }
+    run = Run { trip, day_start: day.start, start_time }
     is_near = at >= run.time(0) - max_earliness and not run.is_long_over(at)
     if is_near and trip.service.runs_on(day.date) { return run }
   }

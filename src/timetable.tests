@@ -16,7 +16,7 @@ test "the run before another is in its block, and runs on its day" {
   )
   now = at("08:00:00") + day * 24h
   days = calendar.service_days_around(now, schedule.zone)
-  run = schedule.run_near(trip_id, now, days) else panic("no such run")
+  run = schedule.run_near(trip_id, none, now, days) else panic("no such run")
   expect schedule.run_before(run, days)?.id()
     == before.map(id => RunId { trip_id: id, day_start: run.day_start })
 }
