@@ -12,10 +12,19 @@ pub const horizon = 90m
 // What a bus shows on its front. Two routes may have the same name, but not the same id.
 pub data Banner { route_id: Text, route_name: Text, destination: Text }
 
+fn Banner.goes_like(self, other: Banner) -> Bool {
+  @route_id == other.route_id and @destination == other.destination
+}
+
 // `seen_at` is the time of the position that the estimate rests on, if there is one.
 pub data Arrival { banner: Frozen<Banner>, at: Moment, seen_at: Moment? }
 
-pub type Basis = live | stale | timetable
+// A bus is planned at every `headway`, from `start` up to but not including `end`.
+pub data Interval { banner: Frozen<Banner>, headway: Duration, start: Moment, end: Moment }
+  where headway > 0s
+
+// With `every`, a row's minutes are the time between buses. Any other row counts down to one bus.
+pub type Basis = live | stale | timetable | every
 
 pub type Minutes = Int where 0 <= it <= 90
 pub data Row { banner: Frozen<Banner>, minutes: Minutes, basis: Basis }
@@ -50,6 +59,22 @@ pub fn Arrival.row(self, now: Moment) -> Row? {
   Row { banner: @banner, minutes: max(wait, 0s) / 1m, basis }
 }
 
+// Minutes are rounded up, so as to promise no more buses than are planned.
+pub fn Interval.row(self, now: Moment) -> Row? {
+  if now < @start or now >= @end or @headway > horizon { return none }
+  Row { banner: @banner, minutes: @headway.round_up(1m) / 1m, basis: :every }
+}
+
+// The shortest interval that's in force for each route and destination, shortest first.
+fn interval_rows(intervals: [Interval], now: Moment) -> List<Row> {
+  var rows = List<Row>()
+  for row in intervals.filter_map(interval => interval.row(now)).sorted_by(row => row.minutes) {
+    if not rows.any(shorter => shorter.banner.goes_like(row.banner.value)) { rows.push(row) }
+  }
+
+  rows
+}
+
 pub spec fn shows_route(rows: [Row], route_id: Str) -> Bool {
   any row in rows { row.banner.route_id == route_id }
 }
@@ -63,8 +88,8 @@ pub spec fn is_fair(rows: [Row], coming: [Row]) -> Bool {
   }
 }
 
-// Returns each route's first bus, soonest first, then each route's second bus, and so on.
-// `coming` is in order of arrival.
+// Returns each route's first row, then each route's second, and so on. Each round is in the order
+// of `coming`, and so are a route's rows, except that its intervals follow its buses.
 fn share_rows(coming: [Row], room: Size) -> List<Row> {
   claim result.size == min(room, coming.size)
   claim every row in result { coming.has(row) }
@@ -77,11 +102,18 @@ fn share_rows(coming: [Row], room: Size) -> List<Row> {
     invariant every row in coming { waiting.has(row) or shows_route(rows, row.banner.route_id) }
     invariant is_fair(rows, coming)
 
-    next = waiting.find_min_by(row => times_shown(rows, row.banner.route_id)) else break
+    next = waiting.find_min_by(
+      row => (waits_for_bus(row, waiting), times_shown(rows, row.banner.route_id))
+    ) else break
     rows.push(waiting.remove(next))
   }
 
   rows
+}
+
+fn waits_for_bus(row: Row, waiting: [Row]) -> Bool {
+  row.basis is :every
+    and waiting.any(bus => bus.basis is not :every and bus.banner.route_id == row.banner.route_id)
 }
 
 fn times_shown(rows: [Row], route_id: Str) -> Size {
@@ -90,15 +122,21 @@ fn times_shown(rows: [Row], route_id: Str) -> Size {
   rows.count(row => row.banner.route_id == route_id)
 }
 
-pub fn rows_for(arrivals: [Arrival], room: Size, now: Moment) -> List<Row> {
-  spec due = arrivals.filter_map(arrival => arrival.row(now))
+pub fn rows_for(arrivals: [Arrival], intervals: [Interval], room: Size, now: Moment) -> List<Row> {
+  spec due = arrivals.filter_map(arrival => arrival.row(now)) + interval_rows(intervals, now)
   claim result.size == min(room, due.size)
   claim is_fair(result, due)
   claim every row in result {
-    any arrival in arrivals { arrival.row(now) == row }
+    if row.basis is :every {
+      any interval in intervals { interval.row(now) == row }
+    } else {
+      any arrival in arrivals { arrival.row(now) == row }
+    }
   }
 
-  coming = arrivals.filter_map(arrival => arrival.row(now)).sorted_by(row => row.minutes)
+  // The sort is stable, so an interval follows a bus that has the same minutes.
+  buses = arrivals.filter_map(arrival => arrival.row(now))
+  coming = (buses + interval_rows(intervals, now)).sorted_by(row => row.minutes)
   share_rows(coming, room)
 }
 

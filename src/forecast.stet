@@ -2,14 +2,15 @@
 
 part forecast_specs
 
-import ./board { Arrival, Row }
+import ./board { Arrival, Interval, Row }
 import ./fleet { Fleet }
+import ./intervals
 import ./itinerary { Itinerary, Prediction }
 import ./planner
 import ./timetable { Run, RunId, Stop, Timetable }
 
-// Every stop number is a key, even if nothing is coming.
-pub type Forecast { arrivals: Map<Text, List<Arrival>> }
+// Every stop number is a key of `arrivals`, even if nothing is coming.
+pub type Forecast { arrivals: Map<Text, List<Arrival>>, intervals: Map<Text, List<Interval>> }
 
 pub fn Forecast.new(schedule: Timetable, buses: Fleet, now: Moment) -> Forecast {
   spec stops = schedule.stops
@@ -56,7 +57,10 @@ pub fn Forecast.new(schedule: Timetable, buses: Fleet, now: Moment) -> Forecast 
     file(edit by_stop, itinerary, itinerary.predict(buses.traffic, now), schedule.stops, now)
   }
 
-  Forecast { arrivals: by_number(by_stop, schedule.stops) }
+  Forecast {
+    arrivals: by_number(by_stop, schedule.stops),
+    intervals: intervals.by_number(schedule, now),
+  }
 }
 
 // Adds an arrival for each prediction to its stop's list.
@@ -123,10 +127,14 @@ fn by_number(take by_stop: List<List<Arrival>>, stops: [Stop]) -> Map<Text, List
 pub fn Forecast.rows(self, stop_number: Str, room: Size, now: Moment) -> List<Row>? {
   claim (result is not none) == @arrivals.has(stop_number)
   claim if result is some(rows) and @arrivals.get(stop_number) is some(coming) {
-    rows == board.rows_for(coming, room, now)
+    rows == board.rows_for(coming, @intervals_at(stop_number), room, now)
   }
 
-  board.rows_for(try @arrivals.get(stop_number), room, now)
+  board.rows_for(try @arrivals.get(stop_number), @intervals_at(stop_number), room, now)
+}
+
+fn Forecast.intervals_at(self, stop_number: Str) -> [Interval] {
+  @intervals.get(stop_number) else []
 }
 
 // What a rider relies on, from the fleet to the sign, however old the forecast is.
@@ -140,7 +148,9 @@ pub proof fn no_row_misleads(
 ) {
   claim if Forecast.new(schedule, buses, made_at) returns forecast
       and forecast.rows(stop_number, room, now) returns some(rows) {
-    every row in rows { is_honest(row, stop_number, schedule.stops, buses, now) }
+    every row in rows {
+      row.basis is :every or is_honest(row, stop_number, schedule.stops, buses, now)
+    }
   }
 
   planned_rows_are_honest(stop_number, schedule.stops, buses, now)

@@ -19,7 +19,7 @@ fn FrequencyRow.period(self, trip: Trip) -> Period fails InvalidRow {
     fail InvalidRow { problem: "the period doesn't end after it starts" }
   }
 
-  if end + trip.time_from_start(trip.calls.size - 1) > calendar.max_trip_time {
+  if end + trip.duration() > calendar.max_trip_time {
     fail InvalidRow { problem: "the period's end plus the trip's length is past 48:00:00" }
   }
 

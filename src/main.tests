@@ -199,6 +199,13 @@ test "a bus names its departure by start_time, and one that names none is logged
   })
 }
 
+test "a sign is told the time between the buses of an interval trip" {
+  with_feed(town.feed([town.interval_trip]), () => {
+    wait(town.at("08:09:00") - Clock.now())
+    expect ask("e2", rows: 3) == "BUSES 7 1\nR1\t10\tevery\tCentro\n"
+  })
+}
+
 test "after a restart, the first reply already knows where the buses are" {
   with_server(() => {
     move_bus(east: 1100)

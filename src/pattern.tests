@@ -134,3 +134,92 @@ test "an interval departure that was keyed by mistake is never listed again" {
   expect signs([interval_trip], reports[..2], "e1") == ["R1 4 live"]
   expect signs([interval_trip], reports, "e1") == ["R1 2 live"]
 }
+
+test "an interval is shown while its period is in force at that stop" {
+  (clock, rows) = each(
+    ("08:07:00", ""),
+    ("08:07:59", ""),
+    ("08:08:00", "R1 10 every"),
+    ("08:09:00", "R1 10 every"),
+    ("09:07:00", "R1 10 every"),
+    ("09:08:00", "R1 8 every"),
+    ("09:09:00", "R1 8 every"),
+    ("10:07:00", "R1 8 every"),
+    ("10:07:59", "R1 8 every"),
+    ("10:08:00", ""),
+    ("10:09:00", ""),
+  )
+
+  // It goes by the clock as the sign asks, even if the forecast has been held up.
+  made = Forecast(town.schedule([interval_trip]), Fleet(), at(clock) - each(0s, 5m))
+  expect shown(made, "e2", at(clock)) == rows and shown(made, "e4", at(clock)) == ""
+}
+
+test "a call that takes no riders shows no interval" {
+  trip = TestTrip { ..interval_trip, pickup_types: ["", "", "1", "2"] }
+  expect ["e2", "e3"].map(stop => sign([trip], stop, at("08:30:00"))) == ["", "R1 10 every"]
+}
+
+test "a period is shifted by the time from leaving the first stop to leaving this one" {
+  trip = TestTrip { ..interval_trip, waits: [(0, 5), (2, 10)] }
+  expect ["08:17:59", "08:18:00"].map(clock => sign([trip], "e2", at(clock))) == ["", "R1 10 every"]
+}
+
+test "stops that share a sign show only the shorter of their intervals" {
+  now = at("09:05:00")
+  made = Forecast(town.schedule([interval_trip], plaza: ["e1", "e2"]), Fleet(), now)
+  expect shown(made, "plaza", now) == "R1 8 every"
+}
+
+fn two_buses(turn_back_stop_id: Text? = none) -> List<Report> {
+  [
+    Report { ..on(8h + 13m, "08:13:00", 0), turn_back_stop_id },
+    Report { ..on(8h + 13m, "08:19:00", 1500), turn_back_stop_id },
+    on(8h + 24m, "08:19:00", 0, bus: "15"),
+  ]
+}
+
+test "an interval follows the buses of its route, and no position changes it" {
+  expect signs([interval_trip], two_buses(), "e1 e2")
+    == ["R1 9 live, R1 10 every", "R1 2 live, R1 13 live, R1 10 every"]
+  expect signs([interval_trip], two_buses("e2"), "e2") == ["R1 13 live, R1 10 every"]
+}
+
+test "a bus that has ended one departure is listed afresh for its next" {
+  reports = [
+    on(9h + 20m, "09:20:00", 0),
+    on(9h + 20m, "09:36:00", 4000),
+    on(10h + 5m, "10:03:00", 0),
+  ]
+  expect signs([interval_trip], reports, "e0 e1") == ["R1 2 live", "R1 6 live, R1 8 every"]
+}
+
+const five_minutes = TestPeriod { start: 8h, end: 9h, headway: 300s }
+
+const three_routes: List<TestTrip> = [
+  interval_trip,
+  TestTrip { ..interval_trip, id: "second", route: "2", periods: [five_minutes] },
+  TestTrip { ..interval_trip, id: "third", route: "3", start: 40, periods: [] },
+]
+
+const shared_rows = "R1 2 live, R2 5 every, R3 29 timetable, R1 13 live, R1 10 every"
+
+test "intervals are shared out like any row" {
+  expect signs(three_routes, two_buses(), "e2") == [shared_rows]
+  expect signs(three_routes, two_buses(), "e2", room: 2) == ["R1 2 live, R2 5 every"]
+}
+
+test "a route's longer interval is shown only if it has another destination" {
+  (headsign, added) = each(("Centro", ""), ("Norte", ", R1 20 every"))
+  period = TestPeriod { ..five_minutes, headway: 1200s }
+  another = TestTrip { ..interval_trip, id: "another", headsign, periods: [period] }
+  expect signs(three_routes + [another], two_buses(), "e2") == ["{shared_rows}{added}"]
+}
+
+test "a period and its departures belong to their service day, even past midnight" {
+  owl = TestTrip { ..interval_trip, periods: [TestPeriod { start: 23h, end: 25h, headway: 900s }] }
+  reports = [on(24h + 25m, "00:25:00", 0), on(24h + 25m, "00:30:00", 1250)]
+  on_saturday = reports.map(report => Report { ..report, at: report.at + 24h })
+  expect signs([owl], on_saturday, "e2") == ["R1 3 live, R1 15 every"]
+  expect sign([owl], "e2", at("00:30:00")) == ""
+}

@@ -94,6 +94,8 @@ pub fn Trip.time_to(self, call: Size) -> Duration { @calls[call].arrival() - @ca
 // The timetable's time from leaving the first stop to leaving this one, or to reaching the last.
 pub fn Trip.time_from_start(self, call: Size) -> Duration { @calls[call].time - @calls[0].time }
 
+pub fn Trip.duration(self) -> Duration { @time_from_start(@calls.size - 1) }
+
 // How far a bus goes in this time, at the trip's average speed.
 pub fn Trip.usual_distance(self, elapsed: Duration) -> Meters {
   first = @calls[0]

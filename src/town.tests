@@ -158,7 +158,7 @@ pub fn feed(planned: [TestTrip] = trips, plaza: [Str] = []) -> Feed {
   var files: Feed = Map.of_pairs([
     ("agency.txt", "agency_timezone\nAmerica/Mexico_City\n"),
     ("calendar_dates.txt", "service_id,date,exception_type\n{dates}"),
-    ("routes.txt", "route_id,route_short_name\n1,R1\n2,R2\n"),
+    ("routes.txt", "route_id,route_short_name\n1,R1\n2,R2\n3,R3\n"),
     ("shapes.txt", shapes),
     ("stops.txt", stops),
     ("trips.txt", trip_rows),
