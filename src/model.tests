@@ -39,6 +39,21 @@ fn Run.new(trip: TestTrip, day: Int) -> Run {
   Run { trip, day, stops, path, places }
 }
 
+// The trip's run on each of its days.
+fn runs_of(trips: [TestTrip]) -> List<Run> {
+  friday = trips.filter(trip => trip.days is not :saturday).map(trip => Run(trip, 0))
+  saturday = trips.filter(trip => trip.days is not :friday).map(trip => Run(trip, 1))
+  friday + saturday
+}
+
+// A departure, written out as a trip. It has to leave on a whole minute.
+fn written_out(pattern: TestTrip, start_time: Duration) -> TestTrip {
+  start = (start_time - 8h) / 1m - pattern.wait_at(0)
+  TestTrip { ..pattern, id: "{pattern.id} at {start_time}", block: "", start }
+}
+
+fn is_interval(trip: TestTrip) -> Bool { not trip.periods.is_empty() and not trip.is_exact }
+
 fn Run.end(self) -> Int { @stops.size - 1 }
 
 // The minutes that the timetable has the bus stand at this call, before it goes on.
@@ -155,6 +170,7 @@ fn Drive.move(edit self, run: Run, spot: Spot, at: Moment, edit timings: List<Ti
 // `named` has each bus's runs since it last drove one or turned back on one, including that one.
 pub type Model {
   runs: List<Run>,
+  patterns: List<Run>,
   drives: List<Drive> = [],
   last_runs: Map<Text, Int> = Map(),
   in_service: Set<Text> = Set(),
@@ -164,9 +180,30 @@ pub type Model {
 
 // A block's trips have to be given in order.
 pub fn Model.new(trips: [TestTrip]) -> Model {
-  friday = trips.filter(trip => trip.days is not :saturday).map(trip => Run(trip, 0))
-  saturday = trips.filter(trip => trip.days is not :friday).map(trip => Run(trip, 1))
-  Model { runs: friday + saturday }
+  var planned = trips.filter(trip => trip.periods.is_empty())
+  for trip in trips.filter(trip => trip.is_exact) {
+    for period in trip.periods {
+      for minute in period.start / 1m..period.end / 1m by period.headway / 1m {
+        planned.push(written_out(trip, minute * 1m))
+      }
+    }
+  }
+
+  Model {
+    runs: runs_of(planned),
+    patterns: runs_of(trips.filter(trip => not trip.periods.is_empty())),
+  }
+}
+
+// The id of the trip that a row names. Naming a departure of an interval trip creates it.
+fn Model.name(edit self, trip_id: Text?, start_time: Duration?) -> Text? {
+  pattern = @patterns.first_where(run => run.trip.id == trip_id)?.trip else return trip_id
+  trip = written_out(pattern, try start_time)
+  if is_interval(trip) and not @runs.any(run => run.trip.id == trip.id) {
+    @runs.append(runs_of([trip]))
+  }
+
+  trip.id
 }
 
 fn Model.drive_of(self, bus: Str, run: Int?) -> Drive? {
@@ -208,11 +245,20 @@ fn Model.sign_on(edit self, bus: Str, index: Int) -> Int {
 }
 
 // Reports have to come in order of time.
-pub fn Model.hear(edit self, bus: Str, at: Moment, trip_id: Text?, spot: Spot?, turn: Text?) {
+pub fn Model.hear(
+  edit self,
+  bus: Str,
+  at: Moment,
+  trip_id: Text?,
+  start_time: Duration?,
+  spot: Spot?,
+  turn: Text?,
+) {
+  named = @name(trip_id, start_time)
   @drives.retain(drive => not @runs[drive.run].is_over(at))
   @in_service.swap_remove(bus)
   index = @runs.find_where(
-    run => run.trip.id == trip_id and at >= run.due(0) - 1h and not run.is_over(at)
+    run => run.trip.id == named and at >= run.due(0) - 1h and not run.is_over(at)
   ) else return
   found = @sign_on(bus, index)
   run = @runs[index]
@@ -338,7 +384,32 @@ fn Model.was_skipped(self, index: Int, now: Moment) -> Bool {
   })
 }
 
-// Every row that a sign with enough room would show.
+// An `every` row for each period and stop where it's in force, even if another is shorter.
+pub fn Model.intervals(self, now: Moment) -> List<Listing> {
+  var listings = List<Listing>()
+  for run in @patterns {
+    for call in 0..run.end() {
+      if not is_interval(run.trip) or run.trip.pickup_types.get(call) == "1" { continue }
+
+      // When a bus that's leaving this stop now would have left the first.
+      left = now - (run.due(call) - run.due(0)) - (town.at("00:00:00") + run.day * 24h)
+      period =
+        run.trip.periods.first_where(period => period.start <= left < period.end) else continue
+      if period.headway > 90m { continue }
+      listings.push(Listing {
+        stop: run.stops[call],
+        route: "R{run.trip.route}",
+        minutes: period.headway.seconds().ceil_div(60),
+        basis: "every",
+        destination: run.trip.headsign,
+      })
+    }
+  }
+
+  listings
+}
+
+// Every bus that a sign with enough room would show.
 pub fn Model.listings(self, now: Moment) -> List<Listing> {
   var listings = List<Listing>(), endings = Map<Int, Ending>()
   for index, run in @runs {
@@ -355,6 +426,7 @@ pub fn Model.listings(self, now: Moment) -> List<Listing> {
       continue
     }
 
+    if is_interval(run.trip) { continue }
     var first = 0, at = run.due(0)
     var ending = Ending { call: run.end(), at: Moment.epoch(), seen_at: none, will_go_on: false }
     if @run_before(index) is some(earlier) and endings.get(earlier) is some(before) {

@@ -4,7 +4,7 @@ import ./forecast { Forecast }
 import ./model { Listing, Model }
 import ./positions { Report }
 import ./timetable { Timetable }
-import ./town { Spot, TestTrip }
+import ./town { Spot, TestPeriod, TestTrip }
 
 const eastward = TestTrip {
   id: "",
@@ -45,6 +45,13 @@ type Call = Int where 0 <= it <= 4
 type Strides = Int where -15 <= it <= 45
 type Minutes = Int where 1 <= it <= 35
 
+// Tens of minutes after 23:30, or after midnight for the trip named early.
+type Slot = Int where 0 <= it <= 8
+
+fn time_of(slot: Int, trip: TestTrip) -> Duration {
+  (if trip.id == "early" { 0h } else { 23h + 30m }) + slot * 10m
+}
+
 // A bus moves along the trip that it named last, from wherever on it is nearest.
 type Action =
   | drive(Strides)
@@ -52,6 +59,7 @@ type Action =
   | appear_at(Call)
   | key(TripIndex)
   | key_next_trip
+  | key_start_time(Slot?)
   | turn_at(Call)
   | call_off_turn
   | sign_off
@@ -63,7 +71,13 @@ type Ticks = Int where 1 <= it <= 20            // Of four seconds each.
 type Reception = strong | fair | weak | no_fix  // Only the last makes a difference.
 data Step { bus: BusIndex, ticks: Ticks, action: Action, reception: Reception }
 
-data Driver { trip: Int, spot: Spot, turn: Text? = none, is_in_service: Bool = true }
+data Driver {
+  trip: Int,
+  spot: Spot,
+  slot: Slot? = 1,
+  turn: Text? = none,
+  is_in_service: Bool = true,
+}
 
 fn Driver.act(edit self, action: Action) {
   path = model.path_of(trips[@trip])
@@ -76,8 +90,9 @@ fn Driver.act(edit self, action: Action) {
         calls.map(model.spot_of).first_where(spot => path[here + 1..].has(spot)) else path[here]
     }
     :appear_at(call) => @spot = model.spot_of(calls[call % calls.size])
-    :key(trip) => self = Driver { trip, spot: @spot }
-    :key_next_trip => self = Driver { trip: (@trip + 1) % trips.size, spot: @spot }
+    :key(trip) => self = Driver { trip, spot: @spot, slot: @slot }
+    :key_next_trip => self = Driver { trip: (@trip + 1) % trips.size, spot: @spot, slot: @slot }
+    :key_start_time(slot) => @slot = slot
     :turn_at(call) => @turn = Text(calls[call % calls.size])
     :call_off_turn => @turn = none
     :sign_off => @is_in_service = not @is_in_service
@@ -87,13 +102,21 @@ fn Driver.act(edit self, action: Action) {
 
 fn expect_same_signs(schedule: Timetable, buses: Fleet, expected: Model, now: Moment) {
   forecast = Forecast(schedule, buses, now)
-  listings = expected.listings(now)
+  listings = expected.listings(now) + expected.intervals(now).sorted_by(row => row.minutes)
   for stop in stops {
     number = if plaza.has(stop) { "plaza" } else { stop }
-    wanted = listings
-      .filter(row => row.stop == stop or (plaza.has(stop) and plaza.has(row.stop)))
-      .map(row => (row.route, row.minutes, row.basis, row.destination))
-    rows = (forecast.rows(number, 16, now) else panic("no such stop")).map(row => {
+    var wanted = List<(Text, Int, Text, Text)>(), with_interval = Set<(Text, Text)>()
+    for row in listings {
+      if row.stop != stop and not (plaza.has(stop) and plaza.has(row.stop)) { continue }
+      if row.basis == "every" {
+        if with_interval.has((row.route, row.destination)) { continue }
+        with_interval.add((row.route, row.destination))
+      }
+
+      wanted.push((row.route, row.minutes, row.basis, row.destination))
+    }
+
+    rows = (forecast.rows(number, 999, now) else panic("no such stop")).map(row => {
       (row.banner.route_name, Int(row.minutes), Text(row.basis.name), row.banner.destination)
     })
 
@@ -113,7 +136,40 @@ test "every sign agrees with the model" (
   waits: Waits,
   pickup_types: PickupTypes,
 ) {
+  compare_signs(trips, steps, waits, pickup_types)
+}
+
+// A trip's periods last 40 minutes each. The first has a departure at the slot that drivers key at
+// first.
+type Headway = Int where 10 <= it <= 100
+data Frequency { is_exact: Bool, later_headways: [Headway?; 2] }
+
+test "every sign agrees with the model, when trips are planned by frequency" (
+  steps: List<Step>,
+  waits: Waits,
+  pickup_types: PickupTypes,
+  frequencies: [Frequency?; 6],
+) {
   var planned = copy trips
+  for index, edit trip in planned {
+    frequency = frequencies[index] else continue
+    trip.is_exact = frequency.is_exact
+    for period in 0..3 {
+      minutes = if period == 0 { 10 } else { frequency.later_headways[period - 1] else continue }
+      start = time_of(4 * period, trip)
+      trip.periods.push(TestPeriod { start, end: start + 40m, headway: minutes * 1m })
+    }
+  }
+
+  compare_signs(planned, steps, waits, pickup_types)
+}
+
+fn compare_signs(
+  take planned: List<TestTrip>,
+  steps: [Step],
+  waits: Waits,
+  pickup_types: PickupTypes,
+) {
   for index, edit trip in planned {
     trip.waits = List.filled_by(3, call => (call + 1, waits[index][call] else 0))
     trip.pickup_types = pickup_types[index].map(cell => cell.map(kind => "{kind}") else "")
@@ -136,11 +192,20 @@ test "every sign agrees with the model" (
       bus = "{step.bus}"
       trip_id = if driver.is_in_service { trips[driver.trip].id } else { none }
       spot = if step.reception is :no_fix { none } else { driver.spot }
-      expected.hear(bus, now, trip_id, spot, driver.turn)
+      start_time = driver.slot.map(slot => time_of(slot, trips[driver.trip]))
+      expected.hear(bus, now, trip_id, start_time, spot, driver.turn)
 
       // The file keeps a few rows that have been read already, and has the newest first.
       point = spot.map(((east, north)) => town.point(east, north))
-      file.insert(0, Report { bus, at: now, trip_id, point, turn_back_stop_id: driver.turn })
+      file.insert(0, Report {
+        bus,
+        at: now,
+        trip_id,
+        point,
+        turn_back_stop_id: driver.turn,
+        start_time,
+      })
+
       file.truncate(4)
       _ = buses.update(file, schedule, now)
     }
