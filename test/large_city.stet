@@ -1,10 +1,7 @@
 // Runs the built server on real sockets, with a large city: 200 routes, 16,000 stops, 2,400 buses,
 // 2.3 million stop times, and a position file that's nearly the largest allowed.
-import exec
 import io
-import net
-import settings
-import tasks
+import ./harness { Server }
 
 const route_count = 200
 const stops_per_trip = 40
@@ -41,24 +38,14 @@ fn write_timetable() {
         trips.add("{id},{route},daily,{route}-{trip % buses_per_route}\n")
         for call in 0..stops_per_trip {
           due = trip * headway + direction * trip_and_layover + call * link_time
-          clock = "{due / 3600}:{(due / 60 % 60).zero_pad(2)}:{(due % 60).zero_pad(2)}"
+          clock = harness.clock(due)
           times.add("{id},{call},{stop_number(route, direction, call)},{clock},{clock}\n")
         }
       }
     }
   }
 
-  week = "monday,tuesday,wednesday,thursday,friday,saturday,sunday"
-  io.make_folders("gtfs")
-  io.save("gtfs/agency.txt", "agency_timezone\nUTC\n")
-  io.save(
-    "gtfs/calendar.txt",
-    "service_id,{week},start_date,end_date\ndaily,1,1,1,1,1,1,1,20000101,29990101\n",
-  )
-  io.save("gtfs/routes.txt", routes)
-  io.save("gtfs/stops.txt", stops)
-  io.save("gtfs/trips.txt", trips)
-  io.save("gtfs/stop_times.txt", times)
+  harness.write_feed(routes, stops, trips, times)
 }
 
 // Every bus is on time, and has reported every 15 seconds. The newest rows come first.
@@ -84,27 +71,13 @@ fn write_positions() {
   io.save("positions.csv", rows)
 }
 
-// Returns the minutes and the basis of each row.
-fn ask(socket: net.Socket, stop: Int) -> List<(Int, Text)> {
-  _ = Udp.write(socket, "NEXT {stop} {stop} 16".pad_end(1200))
-  var bytes = List<u8>()
-  :ok(_, _) = tasks.limit_waits(10s, () => Udp.receive(socket, edit bytes, 1200))
-    else panic("stop {stop} got no reply")
-  reply = bytes.utf8_lossy()
-  if not reply.starts_with("BUSES {stop} ") { panic("stop {stop} got {reply}") }
-  reply.lines()[1..].map(line => {
-    [_, minutes, basis, _] = line.split('\t').list() else panic("a bad row: {line}")
-    (minutes.to_int() else panic("a bad row: {line}"), Text(basis))
-  })
-}
-
-fn check_every_sign(socket: net.Socket, expected_basis: Str) {
+fn check_every_sign(server: Server, expected_basis: Str) {
   began = Clock.monotonic()
   for route in 0..route_count {
     for direction in 0..2 {
       for call in 0..stops_per_trip - 1 {
         stop = stop_number(route, direction, call)
-        rows = ask(socket, stop)
+        rows = server.ask(stop)
         is_right = rows.size >= 8 and rows[0].0 <= 10 and rows[0].1 == expected_basis
         if not is_right { panic("stop {stop} got {rows}") }
       }
@@ -115,31 +88,12 @@ fn check_every_sign(socket: net.Socket, expected_basis: Str) {
 }
 
 fn main() {
-  program = Env.get("PROGRAM") else panic("PROGRAM isn't set")
-  port = settings.port("PORT") else panic("PORT isn't set")
   write_timetable()
-
-  began = Clock.monotonic()
-  options = ["--listen", "127.0.0.1:{port}", "--timetable", "gtfs", "--positions", "positions.csv"]
-  :started(server) = exec.start(exec.any_program(program, options), exec.Start {
-    output: :pipe,
-    error: :inherit,
-  }) else panic("the server didn't start")
-
-  if Exec.stream(server, :output)?.next() is none { panic("the server didn't start") }
-  Console.print("the server started in {Clock.monotonic() - began}")
-
-  :ok(socket) = Udp.connect("127.0.0.1", port) else panic("can't connect")
-  check_every_sign(socket, "timetable")
+  server = harness.start()
+  check_every_sign(server, "timetable")
 
   write_positions()
-  written = Clock.monotonic()
-  while ask(socket, 0)[0].1 != "live" {
-    if Clock.monotonic() - written > 60s { panic("the positions weren't read") }
-    _ = tasks.sleep(50ms)
-  }
-
-  Console.print("the positions were read in {Clock.monotonic() - written}")
-  check_every_sign(socket, "live")
-  if exec.stop(server, :term, 10s) is not :exited(0) { panic("the server didn't stop cleanly") }
+  server.wait_until_live(0)
+  check_every_sign(server, "live")
+  server.stop()
 }
