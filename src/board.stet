@@ -49,6 +49,7 @@ pub fn Arrival.row(self, now: Moment) -> Row? {
   claim if result is some(row) {
     (row.basis is :live) == (@seen_at is some(seen_at) and -10s <= now - seen_at <= 90s)
       and (row.basis is :timetable) == (@seen_at is none)
+      and row.basis is not :every
   }
 
   basis = @basis(now)
@@ -61,12 +62,23 @@ pub fn Arrival.row(self, now: Moment) -> Row? {
 
 // Minutes are rounded up, so as to promise no more buses than are planned.
 pub fn Interval.row(self, now: Moment) -> Row? {
+  claim (result is not none) == (@start <= now < @end and @headway <= 90m)
+  claim if result is some(row) {
+    row.banner == @banner
+      and row.basis is :every
+      and row.minutes * 1m - 1m < @headway <= row.minutes * 1m
+  }
+
   if now < @start or now >= @end or @headway > horizon { return none }
   Row { banner: @banner, minutes: @headway.round_up(1m) / 1m, basis: :every }
 }
 
 // The shortest interval that's in force for each route and destination, shortest first.
 fn interval_rows(intervals: [Interval], now: Moment) -> List<Row> {
+  claim every row in result {
+    any interval in intervals { interval.row(now) == row }
+  }
+
   var rows = List<Row>()
   for row in intervals.filter_map(interval => interval.row(now)).sorted_by(row => row.minutes) {
     if not rows.any(shorter => shorter.banner.goes_like(row.banner.value)) { rows.push(row) }
@@ -88,12 +100,29 @@ pub spec fn is_fair(rows: [Row], coming: [Row]) -> Bool {
   }
 }
 
+spec fn is_bus_of(row: Row, route_id: Str) -> Bool {
+  row.basis is not :every and row.banner.route_id == route_id
+}
+
+// By the time that an interval is shown, every bus of its route has been, and none is shown later.
+spec fn buses_come_first(rows: [Row], coming: [Row]) -> Bool {
+  every i, interval in rows {
+    if interval.basis is :every {
+      route_id = interval.banner.route_id
+      (every row in coming {
+        if is_bus_of(row, route_id) { rows.has(row) }
+      }) and every later in i..rows.size { not is_bus_of(rows[later], route_id) }
+    }
+  }
+}
+
 // Returns each route's first row, then each route's second, and so on. Each round is in the order
 // of `coming`, and so are a route's rows, except that its intervals follow its buses.
 fn share_rows(coming: [Row], room: Size) -> List<Row> {
   claim result.size == min(room, coming.size)
   claim every row in result { coming.has(row) }
   claim is_fair(result, coming)
+  claim buses_come_first(result, coming)
 
   var rows = List<Row>(), waiting = copy coming
   while rows.size < room {
@@ -101,6 +130,14 @@ fn share_rows(coming: [Row], room: Size) -> List<Row> {
     invariant every row in waiting { coming.has(row) }
     invariant every row in coming { waiting.has(row) or shows_route(rows, row.banner.route_id) }
     invariant is_fair(rows, coming)
+    invariant every row in coming { waiting.has(row) or rows.has(row) }
+    invariant every shown in rows {
+      every row in waiting {
+        not (shown.basis is :every and is_bus_of(row, shown.banner.route_id))
+      }
+    }
+
+    invariant buses_come_first(rows, coming)
 
     next = waiting.find_min_by(
       row => (waits_for_bus(row, waiting), times_shown(rows, row.banner.route_id))
@@ -126,6 +163,7 @@ pub fn rows_for(arrivals: [Arrival], intervals: [Interval], room: Size, now: Mom
   spec due = arrivals.filter_map(arrival => arrival.row(now)) + interval_rows(intervals, now)
   claim result.size == min(room, due.size)
   claim is_fair(result, due)
+  claim buses_come_first(result, due)
   claim every row in result {
     if row.basis is :every {
       any interval in intervals { interval.row(now) == row }

@@ -132,11 +132,28 @@ pub fn Fleet.update(edit self, reports: [Report], schedule: Timetable, now: Mome
     }
   }
 
+  @expire(now)
+  problems
+}
+
+// Forgets the buses that have long been silent, and the runs that are long over.
+fn Fleet.expire(edit self, now: Moment) {
+  claim every name: Text {
+    before = (old @buses).get(name)
+    @buses.get(name)
+      == if before is some(bus) and bus.reported_at >= now - 24h { before } else { none }
+  }
+
+  claim every id: RunId, name: Text {
+    before = (old self).journey(id, name)
+    identical(@journey(id, name), before)
+      or (@journey(id, name) is none and before is some(journey) and journey.run.is_long_over(now))
+  }
+
   @buses.retain((_, bus) => bus.reported_at >= now - memory)
   @journeys.retain((_, by_bus) => not by_bus.all((_, journey) => journey.run.is_long_over(now)))
   for _, edit ids in @unbegun { ids.retain(id => @journeys.has(id)) }
   @unbegun.retain((_, ids) => not ids.is_empty())
-  problems
 }
 
 fn Fleet.apply(edit self, report: Report, schedule: Timetable, days: [ServiceDay]) fails Unusable {

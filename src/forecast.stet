@@ -3,6 +3,7 @@
 part forecast_specs
 
 import ./board { Arrival, Interval, Row }
+import ./calendar
 import ./fleet { Fleet }
 import ./intervals
 import ./itinerary { Itinerary, Prediction }
@@ -20,7 +21,7 @@ pub fn Forecast.new(schedule: Timetable, buses: Fleet, now: Moment) -> Forecast 
   claim every number, coming in result.arrivals {
     every arrival in coming {
       any stop, place in stops {
-        place.number == number and is_planned(arrival, stop, buses, stops)
+        place.number == number and is_planned(arrival, stop, buses, schedule)
       }
     }
   }
@@ -40,12 +41,18 @@ pub fn Forecast.new(schedule: Timetable, buses: Fleet, now: Moment) -> Forecast 
     result.arrivals.has(number) == stops.any(stop => stop.number == number)
   }
 
+  claim intervals.are_planned(
+    result.intervals,
+    schedule,
+    calendar.service_days_around(now, schedule.zone),
+  )
+
   var by_stop = List.filled(schedule.stops.size, List<Arrival>())
   itineraries = planner.itineraries(schedule, buses, now)
   for index, itinerary in itineraries {
     invariant by_stop.size == stops.size
     invariant every stop, coming in by_stop {
-      every arrival in coming { is_planned(arrival, stop, buses, stops) }
+      every arrival in coming { is_planned(arrival, stop, buses, schedule) }
     }
 
     invariant every done in itineraries[..index] {
@@ -149,9 +156,17 @@ pub proof fn no_row_misleads(
   claim if Forecast.new(schedule, buses, made_at) returns forecast
       and forecast.rows(stop_number, room, now) returns some(rows) {
     every row in rows {
-      row.basis is :every or is_honest(row, stop_number, schedule.stops, buses, now)
+      row.basis is :every or is_honest(row, stop_number, schedule, buses, now)
     }
   }
 
-  planned_rows_are_honest(stop_number, schedule.stops, buses, now)
+  claim if Forecast.new(schedule, buses, made_at) returns forecast
+      and forecast.rows(stop_number, room, now) returns some(rows) {
+    days = calendar.service_days_around(made_at, schedule.zone)
+    every row in rows {
+      if row.basis is :every { intervals.is_in_force(row, stop_number, schedule, days, now) }
+    }
+  }
+
+  planned_rows_are_honest(stop_number, schedule, buses, now)
 }

@@ -19,13 +19,14 @@ spec fn is_for(
     and leg.shows(arrival.banner.value, stops)
 }
 
-spec fn is_planned(arrival: Arrival, stop: Int, buses: Fleet, stops: [Stop]) -> Bool {
+spec fn is_planned(arrival: Arrival, stop: Int, buses: Fleet, schedule: Timetable) -> Bool {
   any itinerary: Itinerary, prediction: Prediction {
-    planner.is_sound(itinerary, buses, stops)
+    planner.is_sound(itinerary, buses, schedule.stops)
+      and planner.invents_no_run(itinerary, schedule, buses)
       and itinerary.covers(prediction)
       and itinerary.waits_for_layover(prediction)
       and stop_of(prediction, itinerary) == stop
-      and is_for(arrival, prediction, itinerary, stops)
+      and is_for(arrival, prediction, itinerary, schedule.stops)
   }
 }
 
@@ -71,12 +72,19 @@ spec fn only_adds(
 }
 
 // Whether the row is for a run of its route that takes riders at this stop. Either a bus is on that
-// run, hasn't passed the stop, and won't turn back by then, or else no bus has been on it. A live
-// row needs a fresh position, which is that bus's own, or else that of a bus on some other run. At
-// a layover, the row's minutes are at least those until the timetable's departure.
-spec fn is_honest(row: Row, stop_number: Str, stops: [Stop], buses: Fleet, now: Moment) -> Bool {
+// run, hasn't passed the stop, and won't turn back by then, or else no bus has been on it and the
+// timetable plans it. A live row needs a fresh position, which is that bus's own, or else that of a
+// bus on some other run. At a layover, the row's minutes are at least those until the timetable's
+// departure.
+spec fn is_honest(
+  row: Row,
+  stop_number: Str,
+  schedule: Timetable,
+  buses: Fleet,
+  now: Moment,
+) -> Bool {
   any run: Run, call: Size {
-    is_honest_for(row, run, call, stop_number, stops, buses, now)
+    is_honest_for(row, run, call, stop_number, schedule, buses, now)
   }
 }
 
@@ -85,17 +93,19 @@ spec fn is_honest_for(
   run: Run,
   call: Size,
   stop_number: Str,
-  stops: [Stop],
+  schedule: Timetable,
   buses: Fleet,
   now: Moment,
 ) -> Bool {
   row.banner.route_id == run.trip.banner.route_id
     and run.trip.calls.get(call) is some(visit)
-    and stops.get(visit.stop)?.number == stop_number
+    and schedule.stops.get(visit.stop)?.number == stop_number
     and visit.takes_riders
     and (visit.layover is none or row.minutes >= (run.time(call) - now) / 1m)
     and if planner.is_undriven(run, buses) {
-      row.basis is not :live or any id: RunId, name: Text { is_fresh_on(id, name, buses, now) }
+      schedule.plans(run)
+        and (row.basis is not :live
+          or any id: RunId, name: Text { is_fresh_on(id, name, buses, now) })
     } else {
       any name: Text {
         buses.has_on(run.id(), name)
@@ -111,12 +121,17 @@ spec fn is_fresh_on(run: RunId, name: Str, buses: Fleet, now: Moment) -> Bool {
   buses.has_on(run, name) and buses.journey(run, name)?.fix is some(fix) and now - fix.at <= 90s
 }
 
-proof fn planned_rows_are_honest(stop_number: Text, stops: [Stop], buses: Fleet, now: Moment) {
+proof fn planned_rows_are_honest(
+  stop_number: Text,
+  schedule: Timetable,
+  buses: Fleet,
+  now: Moment,
+) {
   claim every arrival: Arrival, stop: Size {
-    if is_planned(arrival, stop, buses, stops)
-        and stops.get(stop)?.number == stop_number
+    if is_planned(arrival, stop, buses, schedule)
+        and schedule.stops.get(stop)?.number == stop_number
         and arrival.row(now) is some(row) {
-      is_honest(row, stop_number, stops, buses, now)
+      is_honest(row, stop_number, schedule, buses, now)
     }
   }
 }

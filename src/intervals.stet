@@ -1,11 +1,13 @@
 // Works out when the periods of interval trips are in force at each stop. No position affects that.
-import ./board { Interval }
+import ./board { Interval, Row }
 import ./calendar { ServiceDay }
 import ./pattern { Period }
 import ./timetable { Stop, Timetable, Trip }
 
 // The intervals at each stop number, including all that are in force from now until the horizon.
 pub fn by_number(schedule: Timetable, now: Moment) -> Map<Text, List<Interval>> {
+  claim are_planned(result, schedule, calendar.service_days_around(now, schedule.zone))
+
   var found = Map<Text, List<Interval>>()
   for day in calendar.service_days_around(now, schedule.zone) {
     for _, planned in schedule.patterns {
@@ -34,6 +36,13 @@ fn file(
   day: ServiceDay,
   stops: [Stop],
 ) {
+  claim every number, listed in found {
+    every interval in listed {
+      ((old found).get(number) is some(before) and before.has(interval))
+        or is_for(interval, number, trip, period, day, stops)
+    }
+  }
+
   for call in 0..trip.calls.size - 1 {
     visit = trip.calls[call]
     if visit.takes_riders and stops[visit.stop].number is some(number) {
@@ -44,5 +53,69 @@ fn file(
         end: day.start + period.end + trip.time_from_start(call),
       })
     }
+  }
+}
+
+// Whether the interval is this period on this day, shifted to a call at a stop with this number,
+// which takes riders and isn't the trip's last.
+spec fn is_for(
+  interval: Interval,
+  number: Str,
+  trip: Trip,
+  period: Period,
+  day: ServiceDay,
+  stops: [Stop],
+) -> Bool {
+  interval.banner == trip.banner
+    and interval.headway == period.headway
+    and any call, visit in trip.calls {
+      shift = visit.time - trip.calls[0].time
+      call < trip.calls.size - 1
+        and visit.takes_riders
+        and stops.get(visit.stop)?.number == number
+        and interval.start == day.start + period.start + shift
+        and interval.end == day.start + period.end + shift
+    }
+}
+
+// Whether it's for a period of one of the timetable's interval trips, on a day when that runs.
+spec fn is_planned(
+  interval: Interval,
+  number: Str,
+  schedule: Timetable,
+  days: [ServiceDay],
+) -> Bool {
+  any _, planned in schedule.patterns {
+    not planned.is_exact and any day in days {
+      planned.trip.service.runs_on(day.date) and any period in planned.periods {
+        is_for(interval, number, planned.trip.value, period, day, schedule.stops)
+      }
+    }
+  }
+}
+
+pub spec fn are_planned(
+  found: Map<Text, List<Interval>>,
+  schedule: Timetable,
+  days: [ServiceDay],
+) -> Bool {
+  every number, listed in found {
+    every interval in listed { is_planned(interval, number, schedule, days) }
+  }
+}
+
+// Whether the row gives the headway of a period that's in force now at a stop with this number.
+pub spec fn is_in_force(
+  row: Row,
+  number: Str,
+  schedule: Timetable,
+  days: [ServiceDay],
+  now: Moment,
+) -> Bool {
+  any interval: Interval {
+    is_planned(interval, number, schedule, days)
+      and interval.start <= now < interval.end
+      and row.banner == interval.banner
+      and row.minutes * 1m - 1m < interval.headway <= row.minutes * 1m
   }
 }

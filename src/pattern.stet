@@ -2,7 +2,8 @@
 import ./timetable { Trip }
 
 // `start` and `end` count from the start of the service day, and `end` isn't included.
-pub data Period { start: Duration, end: Duration, headway: Duration } where headway >= 1s
+pub data Period { start: Duration, end: Duration, headway: Duration }
+  where 0s <= start < end, headway >= 1s
 
 fn Period.has_departure(self, start_time: Duration) -> Bool {
   @start <= start_time < @end and (start_time - @start).micros() % @headway.micros() == 0
@@ -13,14 +14,28 @@ fn Period.has_departure(self, start_time: Duration) -> Bool {
 // does.
 pub data Pattern { trip: Frozen<Trip>, is_exact: Bool, periods: List<Period> = [] }
 
+// Whether the trip is exact, and this time is in a period, a whole number of headways from its
+// start.
+pub spec fn Pattern.plans(self, start_time: Duration) -> Bool {
+  @is_exact and any period in @periods {
+    period.start <= start_time < period.end
+      and (start_time - period.start).micros() % period.headway.micros() == 0
+  }
+}
+
 // When the timetable has the trip leave its first stop, counting from the start of the service day.
 pub fn Pattern.departures(self) -> List<Duration> {
+  claim every start_time in result { @plans(start_time) }
+
   var found = List<Duration>()
   if not @is_exact { return found }
   for period in @periods {
     var departure = period.start
     while departure < period.end {
+      invariant departure >= period.end or period.has_departure(departure)
+
       found.push(departure)
+      proof next_multiple((departure - period.start).micros(), period.headway.micros())
       departure += period.headway
     }
   }
@@ -28,7 +43,16 @@ pub fn Pattern.departures(self) -> List<Duration> {
   found
 }
 
+proof fn next_multiple(multiple: Int, step: Int) {
+  require step > 0 and multiple >= 0 and multiple % step == 0
+  claim (multiple + step) % step == 0
+
+  prove multiple + step == (multiple / step + 1) * step
+}
+
 // Whether a bus may name this departure.
 pub fn Pattern.can_depart_at(self, start_time: Duration) -> Bool {
+  claim result == (not @is_exact or @plans(start_time))
+
   not @is_exact or @periods.any(period => period.has_departure(start_time))
 }

@@ -16,14 +16,28 @@ const position_lifetime = 30m
 pub fn itineraries(schedule: Timetable, buses: Fleet, now: Moment) -> List<Itinerary> {
   claim every itinerary in result { is_sound(itinerary, buses, schedule.stops) }
 
+  // No pattern is listed itself, and no departure of an interval trip unless a bus has named it.
+  claim every itinerary in result { invents_no_run(itinerary, schedule, buses) }
+
   var found = List<Itinerary>()
   for day in calendar.service_days_around(now, schedule.zone) {
+    invariant every made in found { invents_no_run(made, schedule, buses) }
+
     for block in schedule.blocks {
-      found.append(plan_block(current_runs(block, day, now), buses, schedule.stops, now))
+      invariant every made in found { invents_no_run(made, schedule, buses) }
+
+      runs = current_runs(block, day, now)
+      proof planned_runs_are_not_invented(runs, schedule, buses)
+      found.append(plan_block(runs, buses, schedule.stops, now))
     }
 
     for _, planned in schedule.patterns {
+      invariant every made in found { invents_no_run(made, schedule, buses) }
+
       for run in current_departures(planned, day, now) {
+        invariant every made in found { invents_no_run(made, schedule, buses) }
+
+        proof planned_runs_are_not_invented([run], schedule, buses)
         found.append(plan_block([run], buses, schedule.stops, now))
       }
     }
@@ -31,6 +45,8 @@ pub fn itineraries(schedule: Timetable, buses: Fleet, now: Moment) -> List<Itine
 
   // An interval trip's only departures are those that buses name.
   for run in buses.runs() {
+    invariant every made in found { invents_no_run(made, schedule, buses) }
+
     if schedule.patterns.get(run.trip.id)?.is_exact == false and is_current(run, now) {
       found.append(plan_buses(run, buses, schedule.stops, now))
     }
@@ -57,12 +73,19 @@ fn plan_block(runs: [Run], buses: Fleet, stops: [Stop], now: Moment) -> List<Iti
   // A bus goes on from each run to the very next.
   claim every itinerary in result { is_unbroken(itinerary, runs) }
 
+  claim every itinerary in result { keeps_to(itinerary, runs, buses) }
+
   last_driven = runs.find_last_where(run => has_a_bus(run, buses))
   var found = List<Itinerary>(), previous: Leg? = none, can_continue = false
   for index, run in runs {
     invariant every made in found { is_sound(made, buses, stops) }
     invariant every made in found { falls_back_fairly(made, runs, buses, stops) }
     invariant every made in found { is_unbroken(made, runs) }
+    invariant every made in found { keeps_to(made, runs, buses) }
+    invariant every at, done in runs[..index] {
+      if is_undriven(done, buses) and not is_overtaken(runs, at, buses) { has_leg_on(found, done) }
+    }
+
     invariant every done in runs[..index] { plans_buses_on(found, done, buses, now) }
 
     invariant if can_continue {
@@ -192,6 +215,10 @@ fn is_current(run: Run, now: Moment) -> Bool {
 }
 
 fn current_runs(block: Block, day: ServiceDay, now: Moment) -> List<Run> {
+  claim every run in result {
+    run.start_time is none and any trip in block { identical(trip, run.trip) }
+  }
+
   block.filter_map(trip => {
     run = Run { trip, day_start: day.start }
     if is_current(run, now) and trip.service.runs_on(day.date) { run } else { none }
@@ -199,6 +226,10 @@ fn current_runs(block: Block, day: ServiceDay, now: Moment) -> List<Run> {
 }
 
 fn current_departures(planned: Pattern, day: ServiceDay, now: Moment) -> List<Run> {
+  claim every run in result {
+    identical(planned.trip, run.trip) and run.start_time is some(time) and planned.plans(time)
+  }
+
   if not planned.trip.service.runs_on(day.date) { return [] }
   planned.departures().filter_map(start_time => {
     run = Run { trip: planned.trip, day_start: day.start, start_time }

@@ -99,6 +99,24 @@ spec fn is_unbroken(itinerary: Itinerary, runs: [Run]) -> Bool {
   any end in 0..=runs.size { runs_up_to(itinerary, runs, end) }
 }
 
+// Whether each run of the itinerary is one of these, or else has been named by a bus.
+spec fn keeps_to(itinerary: Itinerary, runs: [Run], buses: Fleet) -> Bool {
+  opaque
+  every leg in itinerary.legs {
+    if is_undriven(leg.run, buses) {
+      any run in runs { identical(run, leg.run) }
+    }
+  }
+}
+
+// Whether each run of the itinerary is in the timetable, or else has been named by a bus.
+pub spec fn invents_no_run(itinerary: Itinerary, schedule: Timetable, buses: Fleet) -> Bool {
+  opaque
+  every leg in itinerary.legs {
+    if is_undriven(leg.run, buses) { schedule.plans(leg.run) }
+  }
+}
+
 spec fn has_leg_on(planned: [Itinerary], run: Run) -> Bool {
   opaque
   any itinerary in planned {
@@ -142,13 +160,22 @@ proof fn extending_is_sound(
 ) {
   require after.seen_at == before.seen_at and identical(after.legs, before.legs + [leg])
   require is_sound(before, buses, stops) and falls_back_fairly(before, runs, buses, stops)
+  require keeps_to(before, runs, buses) and any run in runs { identical(run, leg.run) }
   require is_undriven(leg.run, buses)
     and before.legs.last() is some(last)
     and joins(leg, last, stops)
   claim is_sound(after, buses, stops) and falls_back_fairly(after, runs, buses, stops)
+  claim keeps_to(after, runs, buses)
 
   prove identical(after.legs.first(), before.legs.first())
   prove every name: Text {
     belongs_to(after, name, buses) == belongs_to(before, name, buses)
+  }
+}
+
+proof fn planned_runs_are_not_invented(runs: [Run], schedule: Timetable, buses: Fleet) {
+  require every run in runs { schedule.plans(run) }
+  claim every itinerary: Itinerary {
+    if keeps_to(itinerary, runs, buses) { invents_no_run(itinerary, schedule, buses) }
   }
 }

@@ -128,7 +128,11 @@ pub data Timetable {
   block_indexes: Map<Text, Size>,  // Each trip's block, by the trip's id.
   last_date: Date?,                // The last service day that has a trip.
   unusable_shapes: List<Text>,     // Their trips go in straight lines from stop to stop.
-} where every id, trip in trips { trip.id == id }
+}
+  where every id, trip in trips { trip.id == id },
+    every block in blocks {
+      every trip in block { not patterns.has(trip.id) }
+    }
 
 // Whether no trip runs today or later. Yesterday's may still be on the street.
 pub fn Timetable.has_run_out(self, now: Moment) -> Bool {
@@ -207,6 +211,19 @@ pub fn Run.is_long_over(self, now: Moment) -> Bool {
   now > @time(@last_call()) + max_lateness
 }
 
+// Whether the run is an ordinary trip of this timetable, or a departure of one of its exact trips.
+pub spec fn Timetable.plans(self, run: Run) -> Bool {
+  opaque
+  match run.start_time {
+    none => not @patterns.has(run.trip.id) and any block in @blocks {
+      any trip in block { identical(trip, run.trip) }
+    }
+    some(start_time) => any _, planned in @patterns {
+      identical(planned.trip, run.trip) and planned.plans(start_time)
+    }
+  }
+}
+
 // Finds the day's run of a trip that a bus says it's on at this time. `named_start` counts only if
 // the trip is a pattern.
 pub fn Timetable.run_near(
@@ -217,6 +234,13 @@ pub fn Timetable.run_near(
   days: [ServiceDay],
 ) -> Run? {
   claim if result is some(run) { run.trip.id == trip_id }
+  claim if result is some(run) {
+    match @patterns.get(trip_id) {
+      none => run.start_time is none
+      some(planned) =>
+        named_start is some(named) and run.start_time == named and planned.can_depart_at(named)
+    }
+  }
 
   trip = try @trips.get(trip_id)
   var start_time: Duration? = none
