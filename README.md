@@ -153,8 +153,9 @@ proved:
   Here and below, a wrong key that has been forgotten doesn't count as having been on a trip.
 - **Wrong keys.** When a bus's latest row has it drive, it's forgotten on each trip that it hasn't
   begun or been told to turn on. It isn't forgotten on a trip that it has begun, or whose turn stands,
-  and no bus is forgotten because of another's rows. That nothing is forgotten until the bus drives,
-  and that the trip is then listed just as if it had never been keyed, are only tested.
+  and no bus is forgotten because of another's rows. Until one of its rows has it drive, a bus keeps
+  every trip that it has named, in that read of the file or an earlier one, up to three hours after
+  the trip's end. That a forgotten trip is listed just as if it had never been keyed is only tested.
 - **Where a bus turns.** It's on the trip that its latest row names, and turns at that trip's first
   call at the row's `turn_back_stop_id` after the start, or at its next stop if there's none. Finding
   the day of that trip is only tested, as are rows of one bus that have the same time.

@@ -85,6 +85,27 @@ pub fn Fleet.update(edit self, reports: [Report], schedule: Timetable, now: Mome
     }
   }
 
+  // A bus that hasn't driven keeps every trip that it has named, whether in an earlier read or in
+  // this one, until that trip is long over.
+  claim every id: RunId, name: Text {
+    if (old self).journey(id, name) is some(earlier)
+        and not earlier.run.is_long_over(now)
+        and not has_driven(name, since: none) {
+      @journey(id, name) is some(journey) and journey.continues(earlier)
+    }
+  }
+
+  claim every report in reports {
+    if (old self).is_news(report, now)
+        and named_run(report, schedule, calendar.service_days_around(now, schedule.zone))
+          is some(run)
+        and (old self).journey(run.id(), report.bus) is none
+        and not run.is_long_over(now)
+        and not has_driven(report.bus, since: report.at) {
+      @journey(run.id(), report.bus) is not none
+    }
+  }
+
   // A bus that's driving keeps no other trip off the signs, unless it has begun or turned on it.
   claim every report in reports {
     if (old self).is_latest(report, reports, now) { @has_no_wrong_keys_if_driving(report.bus) }
@@ -114,12 +135,30 @@ pub fn Fleet.update(edit self, reports: [Report], schedule: Timetable, now: Mome
 
     invariant every name, bus in @buses {
       (old @buses).get(name)?.reported_at == bus.reported_at
-        or any given in reports { given.bus == name and given.at == bus.reported_at }
+        or any given in in_order[..index] { given.bus == name and given.at == bus.reported_at }
     }
 
     invariant every done in in_order[..index] {
       if (old self).is_latest(done, reports, now) and named_run(done, schedule, days) is some(run) {
         @follows(done, run, schedule.stops) and @buses.get(done.bus)?.reported_at == done.at
+      }
+    }
+
+    invariant every id: RunId, name: Text {
+      if (old self).journey(id, name) is some(earlier) and not has_driven(name, since: none) {
+        @journey(id, name) is some(journey) and journey.continues(earlier)
+      }
+    }
+
+    invariant every id: RunId, name: Text {
+      if @journey(id, name) is some(journey) and (old self).journey(id, name) is none {
+        identical(schedule.trips.get(id.trip_id), journey.run.trip)
+      }
+    }
+
+    invariant every done in in_order[..index] {
+      if (old self).is_news(done, now) and named_run(done, schedule, days) is some(run) {
+        @journey(run.id(), done.bus) is not none or has_driven(done.bus, since: done.at)
       }
     }
 
@@ -169,6 +208,10 @@ fn Fleet.apply(edit self, report: Report, schedule: Timetable, days: [ServiceDay
   claim if named is some(run) {
     @journey(run.id(), report.bus) is some(journey)
       and obeys(journey, report.turn_back_stop_id, schedule.stops)
+  }
+
+  claim if named is some(run) and (old self).journey(run.id(), report.bus) is none {
+    identical(@journey(run.id(), report.bus)?.run, run)
   }
 
   // Nothing else changes.

@@ -12,13 +12,33 @@ spec fn named_run(report: Report, schedule: Timetable, days: [ServiceDay]) -> Ru
 }
 
 // Whether the report's time is believable, and nothing that's known of its bus is newer.
-spec fn Fleet.is_latest(self, report: Report, reports: [Report], now: Moment) -> Bool {
+spec fn Fleet.is_news(self, report: Report, now: Moment) -> Bool {
   now - 24h <= report.at <= now + 10s
     and not @postdated.has((report.bus, report.at))
     and not (@buses.get(report.bus) is some(bus) and bus.reported_at > report.at)
-    and every other in reports {
-      other.bus != report.bus or other.at < report.at or identical(other, report)
+}
+
+// The same, and no other report of that bus is as new.
+spec fn Fleet.is_latest(self, report: Report, reports: [Report], now: Moment) -> Bool {
+  @is_news(report, now) and every other in reports {
+    other.bus != report.bus or other.at < report.at or identical(other, report)
+  }
+}
+
+// Whether one of the bus's reports in this update has left it driving, at `since` or later.
+spec fn has_driven(bus: Str, since: Moment?) -> Bool {
+  (any Fleet.apply(heard, report, _, _) returned _ {
+    report.bus == bus and heard.is_driving_since(bus, since)
+  })
+    or any Fleet.apply(heard, report, _, _) failed _ {
+      report.bus == bus and heard.is_driving_since(bus, since)
     }
+}
+
+spec fn Fleet.is_driving_since(self, name: Str, since: Moment?) -> Bool {
+  @is_driving(name)
+    and @buses.get(name) is some(bus)
+    and if since is some(at) { bus.reported_at >= at }
 }
 
 spec fn Fleet.follows(self, report: Report, run: Run, stops: [Stop]) -> Bool {

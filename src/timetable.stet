@@ -233,7 +233,10 @@ pub fn Timetable.run_near(
   at: Moment,
   days: [ServiceDay],
 ) -> Run? {
-  claim if result is some(run) { run.trip.id == trip_id }
+  claim if result is some(run) {
+    run.trip.id == trip_id and identical(@trips.get(trip_id), run.trip)
+  }
+
   claim if result is some(run) {
     match @patterns.get(trip_id) {
       none => run.start_time is none
