@@ -38,14 +38,14 @@ A request is one datagram of UTF-8 text, `NEXT TAG STOP ROWS`:
 Pad the request with spaces to at least 30 bytes for each row, and at most 1,200 in all. That keeps
 a forged request from flooding someone else. A sign that gets no reply should ask again.
 
-The reply is the line `BUSES TAG COUNT`, and then a line for each row. Every route's first bus comes
+The reply is the line `BUSES TAG COUNT`, and then a line for each row. Every route's first row comes
 before any route's second. A row has four fields, separated by tabs:
 
 | Field | |
 |-|-|
 | Route | Its name, cut to 24 bytes |
-| Minutes | From 0 to 90, rounded down |
-| Basis | `live` from a position at most 90 seconds old, `stale` from an older one, or `timetable` |
+| Minutes | From 0 to 90: until the bus comes, rounded down, or with `every`, between buses, rounded up |
+| Basis | `live` from a position at most 90 seconds old, `stale` from an older one, `timetable`, or `every` |
 | Destination | The trip's headsign, or the stop where the bus will turn back, cut to 32 bytes |
 
 A refusal is `ERROR TAG unknown-stop` or `ERROR TAG needs-padding`. A datagram that isn't a request
@@ -75,10 +75,46 @@ and trips that run past midnight are still listed.
   that have the same time, the last in the file says which trip it's on and where it turns.
 - Leave `trip_id` empty for a bus that's out of service, and the coordinates for one with no fix.
 - `turn_back_stop_id` cuts the trip short. Repeat it in each row, since an empty one calls that off.
+- A bus on a trip that's planned by frequency needs one more column, `start_time`. See below.
 - End every line, and replace the file by renaming a new one over it.
 
 A bad row is logged and left out. If the file can't be read, the buses go stale, and in time the
 signs show the timetable.
+
+## Trips planned by frequency
+
+Each row of frequencies.txt gives a trip a **period**, from `start_time` up to but not including
+`end_time`, and a `headway_secs`. That trip's stop times become a pattern, which is never listed
+itself. A **departure** is the pattern, layovers included, shifted to leave its first stop at a given
+time. It's a trip of its own in all of the rules here, but in no block, whatever its `block_id`.
+
+- With `exact_times` 1, it's an **exact** trip. It departs at each period's start, and at each headway
+  after that within the period.
+- With 0 or nothing, it's an **interval** trip. Its only departures are those that buses name.
+
+The position file's `start_time` names a bus's departure by the timetable's clock, as `08:10:00` or
+`24:25:00`. On an exact trip, it has to be one of the departures. On an interval trip, it can be
+outside the periods. If it's missing or unusable, the row is logged and the bus is out of service. An
+ordinary trip ignores the cell.
+
+A stop gets an `every` row while a period of an interval trip is in force there. That's the period, on
+a day when the trip runs, shifted by the pattern's time from leaving its first stop to leaving this one.
+
+- There's none at the trip's last call, at a call that takes no riders, or for a headway over 90 minutes.
+- A sign has at most one for each route and destination: the shortest. No position changes it.
+- A route's `every` rows come after all of its buses, shortest first. Otherwise they're shared out and
+  ordered by their minutes like any row, and follow a bus that has the same minutes.
+
+This has limits. **An interval says nothing of a day's first or last bus.** There's no row before the
+period begins, and the row stays until it ends, even if the last bus has gone. And since a departure
+is in no block, **a bus's delay or turn reaches its next trip only when it names that trip.**
+
+The timetable is refused, with the line's number, for:
+
+- an unknown trip, a malformed time, or any other `exact_times`;
+- a headway that isn't a whole number of at least 1, or at least 60 if exact;
+- a period that doesn't end after it starts, or whose end plus the pattern's length is past 48:00:00;
+- two periods of one trip that overlap, or of which only one is exact. They may touch.
 
 ## Signing on early
 
@@ -147,10 +183,21 @@ stops and positions, that each row's position is used, that the server remembers
 read to the next and keeps its forecast current, and when the timetable has run out.** These are
 proved:
 
-- **Passed stops and turns.** Each row is for a trip of its route that takes riders at a stop with the
-  sign's number. If any bus has been on that trip, one is on it now that hasn't passed the stop, and
-  isn't to turn back there or sooner. That's as of the forecast, normally two seconds old at most.
-  Here and below, a wrong key that has been forgotten doesn't count as having been on a trip.
+- **Passed stops and turns.** Each row that counts down is for a trip of its route that takes riders at
+  a stop with the sign's number. If any bus has been on that trip, one is on it now that hasn't passed
+  the stop, and isn't to turn back there or sooner. That's as of the forecast, normally two seconds old
+  at most. Here and below, each departure is a trip, and a wrong key that has been forgotten doesn't
+  count as having been on a trip.
+- **Departures.** If no bus has been on a row's trip, that's an ordinary trip of the timetable, or a
+  departure of an exact one. So no pattern is listed itself, and an interval trip counts down only to a
+  departure that a bus is on. A row puts its bus only on the departure at its `start_time`, which an
+  exact trip has to have. That every exact departure is listed, and how its times are shifted, are only
+  tested.
+- **Intervals.** An `every` row gives the headway, rounded up, of an interval trip's period that's in
+  force at a stop with the sign's number, by the clock as the sign asks. That call takes riders, and
+  isn't the trip's last. Every bus of its route that's forecast for the stop is on the sign, above it.
+  Which days a trip runs, that a period in force does get its row, that only the shortest is shown for
+  a destination, and the rest of the order are only tested.
 - **Wrong keys.** When a bus's latest row has it drive, it's forgotten on each trip that it hasn't
   begun or been told to turn on. It isn't forgotten on a trip that it has begun, or whose turn stands,
   and no bus is forgotten because of another's rows. Until one of its rows has it drive, a bus keeps
@@ -179,8 +226,8 @@ proved:
 - **Layovers.** A row at a layover never shows fewer minutes than are left until the timetable's
   departure, and by "Order" the bus is no sooner at its later stops. Which calls are layovers, and
   that a late bus doesn't wait, are only tested.
-- **Fair rows.** Of the buses that are forecast for a stop, every route gets a row before any gets
-  two, and a sign gets no more rows than it has room for, and no fewer while buses are left. The
+- **Fair rows.** Of the buses and intervals that are forecast for a stop, every route gets a row before
+  any gets two, and a sign gets no more rows than it has room for, and no fewer while any are left. The
   reply has one line for each. Reading the request, the text of each line, and that a route's
   soonest bus comes first are only tested.
 - **Flooding.** The server sends only in answer to a datagram, and then once, to its sender. The reply
@@ -188,12 +235,16 @@ proved:
 
 A claim covers the calls that return. Nothing is proved about panics. Once the server is
 answering, one would cost a reply or an update of the forecast. That a trip's stops are in order along
-its course, and that it's filed under its own id, are checked as the timetable is read.
+its course, that it's filed under its own id, and that no pattern is in a block, are checked as the
+timetable is read.
 
 The minutes themselves, with their travel times and rests, are only tested, and have never been
-compared with real buses. One test compares every sign in a town with a plain model (src/model.tests)
+compared with real buses. Two tests compare every sign in a town with a plain model (src/model.tests)
 while three buses on two routes drive, turn back, take over trips, key the wrong ones and fall silent,
-over two nights, on trips with waits and layovers. The model has no loops, which other tests cover with one bus.
+over two nights, on ordinary, exact and interval trips with waits and layovers. The model has no loops,
+which other tests cover with one bus.
 
 A test also runs a city of 16,000 stops and 2,400 buses. When measured, that started in 3 seconds,
-needed up to 370 MB, and answered over 30,000 requests a second. NOTES.md has the finer rules.
+needed up to 370 MB, and answered over 30,000 requests a second. Another has 600 routes of 50 stops,
+each every four minutes all day, and 7,800 buses. That started in under a second, whether exact or not.
+NOTES.md has the finer rules.
