@@ -139,9 +139,10 @@ fn share_rows(coming: [Row], room: Size) -> List<Row> {
 
     invariant buses_come_first(rows, coming)
 
-    next = waiting.find_min_by(
-      row => (waits_for_bus(row, waiting), times_shown(rows, row.banner.route_id))
-    ) else break
+    round = waiting.map(row => times_shown(rows, row.banner.route_id)).min() else break
+    next = waiting.find_where(
+      row => times_shown(rows, row.banner.route_id) == round and not waits_for_bus(row, waiting)
+    ) else panic("the bus that an interval waits for is in the same round")
     rows.push(waiting.remove(next))
   }
 
