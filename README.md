@@ -191,8 +191,7 @@ proved:
 - **Departures.** If no bus has been on a row's trip, that's an ordinary trip of the timetable, or a
   departure of an exact one. So no pattern is listed itself, and an interval trip counts down only to a
   departure that a bus is on. A row puts its bus only on the departure at its `start_time`, which an
-  exact trip has to have. That every exact departure is listed, and how its times are shifted, are only
-  tested.
+  exact trip has to have. That every exact departure is listed is only tested.
 - **Intervals.** An `every` row gives the headway, rounded up, of an interval trip's period that's in
   force at a stop with the sign's number, by the clock as the sign asks. That call takes riders, and
   isn't the trip's last. Every bus of its route that's forecast for the stop is on the sign, above it.

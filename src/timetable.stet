@@ -153,6 +153,11 @@ pub fn Run.id(self) -> RunId {
 pub fn Run.last_call(self) -> Size { @trip.calls.size - 1 }
 
 pub fn Run.time(self, call: Size) -> Moment {
+  claim result == match @start_time {
+    none => @day_start + @trip.calls[call].time
+    some(departure) => @day_start + departure + (@trip.calls[call].time - @trip.calls[0].time)
+  }
+
   start_time = @start_time else return @day_start + @trip.calls[call].time
   @day_start + start_time + @trip.time_from_start(call)
 }
