@@ -126,8 +126,6 @@ fn share_rows(coming: [Row], room: Size) -> List<Row> {
 
   var rows = List<Row>(), waiting = copy coming
   while rows.size < room {
-    invariant rows.size + waiting.size == coming.size and rows.size <= room
-    invariant every row in waiting { coming.has(row) }
     invariant every row in coming { waiting.has(row) or shows_route(rows, row.banner.route_id) }
     invariant is_fair(rows, coming)
     invariant every row in coming { waiting.has(row) or rows.has(row) }

@@ -50,7 +50,6 @@ pub fn Forecast.new(schedule: Timetable, buses: Fleet, now: Moment) -> Forecast 
   var by_stop = List.filled(schedule.stops.size, List<Arrival>())
   itineraries = planner.itineraries(schedule, buses, now)
   for index, itinerary in itineraries {
-    invariant by_stop.size == stops.size
     invariant every stop, coming in by_stop {
       every arrival in coming { is_planned(arrival, stop, buses, schedule) }
     }

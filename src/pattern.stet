@@ -35,19 +35,11 @@ pub fn Pattern.departures(self) -> List<Duration> {
       invariant departure >= period.end or period.has_departure(departure)
 
       found.push(departure)
-      proof next_multiple((departure - period.start).micros(), period.headway.micros())
       departure += period.headway
     }
   }
 
   found
-}
-
-proof fn next_multiple(multiple: Int, step: Int) {
-  require step > 0 and multiple >= 0 and multiple % step == 0
-  claim (multiple + step) % step == 0
-
-  prove multiple + step == (multiple / step + 1) * step
 }
 
 // Whether a bus may name this departure.

@@ -78,6 +78,8 @@ fn plan_block(runs: [Run], buses: Fleet, stops: [Stop], now: Moment) -> List<Iti
   last_driven = runs.find_last_where(run => has_a_bus(run, buses))
   var found = List<Itinerary>(), previous: Leg? = none, can_continue = false
   for index, run in runs {
+    // Each claim holds of the runs so far. The prover can find some of these steps by itself, but
+    // without them, this proof has been slowed by small changes elsewhere.
     invariant every made in found { is_sound(made, buses, stops) }
     invariant every made in found { falls_back_fairly(made, runs, buses, stops) }
     invariant every made in found { is_unbroken(made, runs) }
