@@ -39,7 +39,7 @@ fn write_timetable(is_exact: Bool) {
     }
   }
 
-  harness.write_feed(routes, stops, trips, times)
+  harness.write_feed("UTC", routes, stops, trips, times)
   io.save("gtfs/frequencies.txt", periods)
 }
 

@@ -10,11 +10,11 @@ pub fn clock(seconds: Int) -> Text {
   "{seconds / 3600}:{(seconds / 60 % 60).zero_pad(2)}:{(seconds % 60).zero_pad(2)}"
 }
 
-// The feed is in UTC, and has one service, named daily.
-pub fn write_feed(routes: Str, stops: Str, trips: Str, times: Str) {
+// The feed has one service, named daily.
+pub fn write_feed(zone: Str, routes: Str, stops: Str, trips: Str, times: Str) {
   week = "monday,tuesday,wednesday,thursday,friday,saturday,sunday"
   io.make_folders("gtfs")
-  io.save("gtfs/agency.txt", "agency_timezone\nUTC\n")
+  io.save("gtfs/agency.txt", "agency_timezone\n{zone}\n")
   io.save(
     "gtfs/calendar.txt",
     "service_id,{week},start_date,end_date\ndaily,1,1,1,1,1,1,1,20000101,29990101\n",

@@ -21,7 +21,8 @@ fn coordinates(route: Int, direction: Int, stops_along: F64) -> Text {
 
 fn stop_number(route: Int, direction: Int, call: Int) -> Int { route * 100 + direction * 50 + call }
 
-fn write_timetable() {
+// The city's clocks are `hours_ahead` of UTC.
+fn write_timetable(hours_ahead: Int) {
   var routes = "route_id,route_short_name\n", stops = "stop_id,stop_name,stop_lat,stop_lon\n"
   var trips = "trip_id,route_id,service_id,block_id\n"
   var times = "trip_id,stop_sequence,stop_id,arrival_time,departure_time\n"
@@ -45,11 +46,12 @@ fn write_timetable() {
     }
   }
 
-  harness.write_feed(routes, stops, trips, times)
+  zone = if hours_ahead > 0 { "Etc/GMT-{hours_ahead}" } else { "Etc/GMT+{-hours_ahead}" }
+  harness.write_feed(zone, routes, stops, trips, times)
 }
 
 // Every bus is on time, and has reported every 15 seconds. The newest rows come first.
-fn write_positions() {
+fn write_positions(hours_ahead: Int) {
   now = Clock.now().seconds()
   var rows = "bus,time,trip_id,latitude,longitude\n", at = now
   while rows.size < (16 << 20) - 200_000 {
@@ -59,7 +61,7 @@ fn write_positions() {
       along =
         F64(min(elapsed % trip_and_layover, (stops_per_trip - 1) * link_time)) / F64(link_time)
       for route in 0..route_count {
-        id = "{route}-{direction}-{trip % trips_per_day}"
+        id = "{route}-{direction}-{(trip + hours_ahead * 3600 / headway) % trips_per_day}"
         place = coordinates(route, direction, along)
         rows.add("{route}-{trip % buses_per_route},{Moment.from_seconds(at)},{id},{place}\n")
       }
@@ -88,11 +90,14 @@ fn check_every_sign(server: Server, expected_basis: Str) {
 }
 
 fn main() {
-  write_timetable()
+  // It's always about noon in the city. A block ends with its service day, so for two hours around
+  // midnight, the next bus at some stops would rightly be the timetable's.
+  hours_ahead = 12 - Clock.now().seconds() / 3600 % 24
+  write_timetable(hours_ahead)
   server = harness.start()
   check_every_sign(server, "timetable")
 
-  write_positions()
+  write_positions(hours_ahead)
   server.wait_until_live(0)
   check_every_sign(server, "live")
   server.stop()
