@@ -1,11 +1,13 @@
 # Notes
 
 ## Open questions
-- **Should a `start_time` past 48:00:00 name a departure of an interval trip?** It doesn't, since the
-  timetable's clock ends there. The row is logged, and the bus is out of service.
-- **Are Friday's `24:25:00` and Saturday's `00:25:00` one departure, if the trip runs on both days?**
-  They're two, as they would be if they were written out. So a bus that changes from one to the other
-  has changed trips, and an exact trip whose periods have both is listed for both.
+- **May an order send a bus off early from a layover?** It can't. An order replaces the timetable's
+  time "whether sooner or later", but rule 9 forbids that at a layover, and the ticket doesn't name
+  rule 9. So the signs keep the timetable's departure there until the bus has passed the stop, and
+  riders could miss a bus that really does leave early. An order for a later time holds it as usual.
+- **Should a bus that's held for over 90 minutes stay on the signs?** It's off them until its time is
+  within 90 minutes, like any bus that's further off, even at its starting stop. Rule 7 is taken to
+  cover only what a sign can show.
 
 ## Rules that must always hold
 1. Once a bus has begun its trip, a stop that it has passed never lists it again for that trip,
@@ -29,6 +31,8 @@
     its route.
 13. Once a bus has begun a departure, a stop that it has passed never lists it again for that
     departure. A departure is a trip of its own in every other rule too.
+14. A live or stale bus is never predicted to leave its next stop before its ordered time.
+15. An order changes the minutes of no other bus.
 
 ## Other rules
 - A bus has passed a stop once it's 30 m beyond it, or 100 m for the first stop of a trip.
@@ -42,10 +46,16 @@
 - A late driver rests five minutes between trips, or the timetable's gap if that's shorter. The rest
   counts from the bus's arrival, or else from when it was last seen on the trip before.
 - A bus isn't listed at the stop where its trip ends, or where it turns back.
+- An order replaces the time that the timetable or a rest gives a bus at its next stop, except as
+  rule 9 says. A row without a usable position still gives an order, or calls one off.
+- A bus may count as having arrived before it has passed a stop that's just short of its trip's end or
+  its turn. An order for that stop doesn't list it there, but its rest begins no sooner than that time.
 - A layover whose arrival is before the bus has left the stop before begins at that stop's departure.
 - The travel times that a bus gave on a wrongly keyed trip stay when that trip is forgotten.
 - A trip's periods may be listed in any order. Of two that clash, the refusal names the later line.
 - A bus can name a departure only for a day on which the trip's service runs.
+- A `start_time` past 48:00:00 names no departure, even of an interval trip.
+- Friday's `24:25:00` and Saturday's `00:25:00` are two departures, even of one trip.
 - Whether a period is in force goes by the clock as the sign asks.
 - Where a trip uses a street twice, the bus is put on the pass that best fits the timetable's pace.
   But one that's seen at a layover, before it's due to leave that, isn't put on a later pass.
