@@ -5,6 +5,7 @@ import ./geometry { Latitude, Longitude, Point }
 
 // A bus with no `trip_id` is out of service, and one with no `point` has no GPS fix.
 // A `start_time` that isn't a time counts as none, since an ordinary trip ignores that cell.
+// `leave_at` is when the bus has been ordered to leave its next stop.
 pub data Report {
   bus: Text,
   at: Moment,
@@ -12,6 +13,7 @@ pub data Report {
   point: Point?,
   turn_back_stop_id: Text?,
   start_time: Duration? = none,
+  leave_at: Moment? = none,
 }
 
 // `problems` describes each row that was left out.
@@ -25,6 +27,7 @@ data PositionRow is csv.Csv {
   longitude: Longitude?,
   turn_back_stop_id: Text?,
   start_time: Text?,
+  leave_at: Moment?,
 } where not bus.is_empty()
 
 fn PositionRow.report(self) -> Report {
@@ -41,12 +44,13 @@ fn PositionRow.report(self) -> Report {
     point,
     turn_back_stop_id: @turn_back_stop_id,
     start_time,
+    leave_at: @leave_at,
   }
 }
 
 pub fn parse(contents: [u8]) -> Positions {
   options = csv.RecordOptions {
-    allow_missing: ["turn_back_stop_id", "start_time"],
+    allow_missing: ["turn_back_stop_id", "start_time", "leave_at"],
     trim_cells: true,
   }
 

@@ -56,3 +56,23 @@ test "start_time is read by the timetable's clock, and a bad one doesn't cost th
   text = "bus,time,trip_id,latitude,longitude,start_time\n12,2027-01-08T14:00:00Z,out,,,{cell}\n"
   expect parse(text).reports.map(report => report.start_time) == [start_time]
 }
+
+fn with_leave_at(cell: Str) -> Positions {
+  parse("bus,time,trip_id,latitude,longitude,leave_at\n12,2027-01-08T14:00:00Z,out,,,{cell}\n")
+}
+
+test "leave_at has the same form as time, and may be empty" {
+  (cell, leave_at) = each(
+    ("2027-01-08T08:09:30-06:00", some(at("08:09:30"))),
+    (" 2027-01-08T14:09:30Z ", some(at("08:09:30"))),
+    ("", none),
+    (" ", none),
+  )
+  expect with_leave_at(cell).reports.map(report => report.leave_at) == [leave_at]
+}
+
+test "a malformed leave_at makes a bad row" {
+  positions = with_leave_at(each("soon", "08:09:30", "2027-01-08T08:09:30", "2027-02-30T08:09:30Z"))
+  expect positions.reports.is_empty()
+  expect positions.problems is [problem] and problem.contains("line 2")
+}
