@@ -249,6 +249,7 @@ fn Fleet.apply(edit self, report: Report, schedule: Timetable, days: [ServiceDay
   fresh = previous?.followed_by(run, schedule.stops) else Journey(run)
   edit journey = @journeys.get_or_insert(run.id(), Map()).get_or_insert(report.bus, fresh)
   advance(edit journey, previous, report, schedule.stops, edit @traffic)
+  journey.set_order(report.leave_at)
 
   if not journey.has_begun() { @unbegun.get_or_insert(report.bus, Set()).add(run.id()) }
   is_driving = journey.drove_at == report.at

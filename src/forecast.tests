@@ -914,3 +914,113 @@ test "a bus can turn back and join where it only lets riders off" {
   ]
   expect signs_in(with_pickup_type("1"), reports, "e3 w3 w2 w1") == ["", "", "", "R1 30 live"]
 }
+
+fn ordered(clock: Str, take plain: Report) -> Report { Report { ..plain, leave_at: at(clock) } }
+
+// The trip out is due at its terminal at 08:16, and the trip back leaves at 08:22:30.
+fn short_turnaround() -> Timetable {
+  var feed = town.feed([town.trips[0], TestTrip { ..town.trips[1], start: 22 }])
+  for minute in 22..=38 by 4 {
+    feed["stop_times.txt"] = feed["stop_times.txt"].replace("8:{minute}:00", "8:{minute}:30")
+  }
+
+  gtfs.parse(feed) catch e { panic("{e}") }
+}
+
+fn signs_on_street(reports: [Report], stops: Str) -> List<Text> {
+  signs_in(short_turnaround(), reports, stops)
+}
+
+fn on_out(clock: Str, east: Int) -> Report { report("12", clock, "out", east) }
+
+fn held_at_e1() -> List<Report> {
+  [on_out("08:00:00", 0), ordered("08:09:30", on_out("08:04:00", 1000))]
+}
+
+test "a held bus is shown when it will leave, and its later stops and trips count from then" {
+  expect signs_on_street(held_at_e1(), "e1 e2 w4") == ["R1 5 live", "R1 9 live", "R1 22 live"]
+  expect signs_on_street([on_out("08:00:00", 0), on_out("08:04:00", 1000)], "e1 e2 w4")
+    == ["R1 0 live", "R1 4 live", "R1 18 live"]
+}
+
+test "an empty leave_at calls the order off" {
+  expect signs_on_street(held_at_e1() + [on_out("08:05:00", 1000)], "e1 e2")
+    == ["R1 0 live", "R1 4 live"]
+}
+
+test "a row without a usable position still gives an order, or calls it off" {
+  unplaced = Report { ..on_out("08:05:00", 0), point: each(none, some(town.point(1000, 500))) }
+  expect signs_on_street(held_at_e1() + [unplaced], "e1") == ["R1 0 live"]
+  expect signs_on_street(held_at_e1() + [ordered("08:12:30", unplaced)], "e1") == ["R1 7 live"]
+}
+
+test "an order stands while the bus is stale, and until the timetable takes over" {
+  expect sign(short_turnaround(), "e1", at("08:06:00"), held_at_e1()) == "R1 3 stale"
+  expect sign(short_turnaround(), "e2", at("08:06:00"), held_at_e1()) == "R1 7 stale"
+
+  silent = [ordered("08:06:30", on_out("07:20:00", 0))]
+  expect sign(short_turnaround(), "e0", at("07:50:00"), silent) == "R1 16 stale"
+  expect sign(short_turnaround(), "e0", at("07:50:01"), silent) == "R1 9 timetable"
+}
+
+test "an order is for the first stop that the bus hasn't passed, which it still has to get to" {
+  (clock, expected) =
+    each(("08:10:30", "|R1 5 live|R1 9 live"), ("08:06:30", "|R1 3 live|R1 7 live"))
+  reports = [on_out("08:00:00", 0), ordered(clock, on_out("08:05:00", 1250))]
+  expect signs_on_street(reports, "e1 e2 e3").join("|") == expected
+}
+
+test "an order replaces the timetable's departure, but only for a bus that has a position" {
+  (clock, expected) = each(
+    ("07:55:30", "R1 5 live|R1 9 live"),
+    ("08:06:30", "R1 16 live|R1 20 live"),
+    ("07:40:00", "R1 0 live|R1 4 live"),
+  )
+  waiting = ordered(clock, on_out("07:50:00", 0))
+  expect signs_on_street([waiting], "e0 e1").join("|") == expected
+  expect signs_on_street([Report { ..waiting, point: none }], "e0 e1")
+    == ["R1 10 timetable", "R1 14 timetable"]
+}
+
+test "an order cuts a rest short" {
+  (arrival, resting) = (on_out("08:30:00", 4000), report("12", "08:31:00", "back", 4000))
+  expect signs_on_street([arrival, resting], "w4") == ["R1 4 live"]
+  expect signs_on_street([arrival, ordered("08:32:30", resting)], "w4 w3")
+    == ["R1 1 live", "R1 5 live"]
+}
+
+test "an order has no effect where the trip ends" {
+  last = on_out("08:14:00", 3500)
+  reports = [on_out("08:00:00", 0), each(last, ordered("08:40:30", last))]
+  expect signs_on_street(reports, "w4") == ["R1 8 live"]
+}
+
+test "an order has no effect where the bus turns back" {
+  last = turning("e2", on_out("08:05:00", 1250))
+  reports = [on_out("08:00:00", 0), each(last, ordered("08:40:30", last))]
+  expect signs_on_street(reports, "e2 w4 w2") == ["", "", "R1 25 live"]
+}
+
+test "an order can hold a bus at its layover, but the signs never have it leave there early" {
+  (clock, expected) =
+    each(("08:20:30", "R1 12 live|R1 16 live"), ("08:12:30", "R1 10 live|R1 14 live"))
+  reports = [on_out("08:00:00", 0), ordered(clock, on_out("08:08:00", 2000))]
+  expect signs_in(town.schedule(layover_trips), reports, "e2 e3").join("|") == expected
+}
+
+test "an order for a stop just short of the terminal still delays the next trip" {
+  schedule = town.schedule([TestTrip { ..town.trips[0], stops: "e0 e4 w4" }, town.trips[1]])
+  arrived = on_out("08:16:00", 4000)
+  expect signs_in(schedule, [arrived], "e4 w4") == ["", "R1 10 live"]
+  expect signs_in(schedule, [ordered("08:30:30", arrived)], "e4 w4") == ["", "R1 19 live"]
+}
+
+test "a bus that's held beyond a sign's reach isn't listed, and one long overdue to leave is" {
+  (leave_at, expected) = each(
+    (at("09:34:00"), "R1 90 live"),
+    (at("09:34:01"), ""),
+    (Moment.from_seconds(253_402_300_799), ""),
+    (Moment.from_seconds(-62_135_596_800), "R1 0 live"),
+  )
+  expect signs_on_street([Report { ..on_out("08:04:00", 1000), leave_at }], "e1") == [expected]
+}

@@ -44,7 +44,8 @@ pub spec fn Leg.shows(self, banner: Banner, stops: [Stop]) -> Bool {
 }
 
 // All that one bus has yet to drive, in order. Without `seen_at`, there's only the timetable.
-pub data Itinerary { seen_at: Moment?, legs: List<Leg> }
+// `held_until` is when the bus has been ordered to leave its next stop.
+pub data Itinerary { seen_at: Moment?, legs: List<Leg>, held_until: Moment? = none }
 
 // `leg` and `call` are positions in the itinerary's legs, and in that leg's trip.
 pub data Prediction { leg: Size, call: Size, at: Moment }
@@ -94,7 +95,7 @@ pub fn Itinerary.predict(self, traffic: TravelTimes, now: Moment) -> List<Predic
   claim every prediction in result { @covers(prediction) and @waits_for_layover(prediction) }
   claim result.size == @legs.sum(leg => leg.pickups_before(leg.last))
 
-  var predictions = List<Prediction>(), clock = Moment.epoch()
+  var predictions = List<Prediction>(), clock = @held_until else Moment.epoch()
   for leg_index, leg in @legs {
     invariant is_in_order(predictions)
     invariant predictions.size == @legs[..leg_index].sum(done => done.pickups_before(done.last))

@@ -19,6 +19,8 @@ pub data Fix { place: Meters, at: Moment }
 // A driver may sign on while still heading for `first_call`, and a position doesn't show which way
 // a bus is going. So the bus has begun only once it's seen to pass a stop when the trip is due.
 // `drove_at` is the time of the latest position that showed that.
+//
+// `leave_at` is the order in the bus's latest row on this trip.
 pub type Journey {
   pub readonly run: Run,
   pub readonly first_call: Size = 0,
@@ -28,6 +30,7 @@ pub type Journey {
   pub readonly arrived_at: Moment? = none,
   pub readonly drove_at: Moment? = none,
   pub readonly is_told_to_turn: Bool = false,
+  pub readonly leave_at: Moment? = none,
   passed_at: Moment? = none,
 }
   claim @first_call < @run.trip.calls.size and @last_call < @run.trip.calls.size
@@ -94,11 +97,19 @@ fn Journey.departure_from(self, call: Size) -> Moment {
   max(@run.time(call), @rested_at else Moment.epoch())
 }
 
-// The same, but allowing for the way there from the bus's position.
+// The same, but allowing for the way there from the bus's position. An order replaces the timetable
+// and the rest.
 pub fn Journey.soonest_start(self, call: Size) -> Moment {
   fix = @fix else return @departure_from(call)
-  max(@departure_from(call), fix.at + @run.trip.time_to_start(call, fix.place))
+  max(@order() else @departure_from(call), fix.at + @run.trip.time_to_start(call, fix.place))
 }
+
+// When the bus is to leave its next stop, unless that's where it ends its trip or turns back.
+pub fn Journey.order(self) -> Moment? {
+  if @next_call() < @last_call { @leave_at } else { none }
+}
+
+pub fn Journey.set_order(edit self, leave_at: Moment?) { @leave_at = leave_at }
 
 // The first call that the bus hasn't passed, which is one beyond the last if the trip is over.
 pub fn Journey.next_call(self) -> Size {

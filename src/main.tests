@@ -199,6 +199,26 @@ test "a bus names its departure by start_time, and one that names none is logged
   })
 }
 
+test "a bus is held until its leave_at, and a row with a malformed one is logged and left out" {
+  is_malformed = each(false, true)
+  with_feed(town.feed(town.trips[..2]), () => {
+    order: Text = if is_malformed { "soon" } else { "{town.at("08:09:30")}" }
+    var text = "bus,time,trip_id,latitude,longitude,leave_at\n"
+    for (clock, east, cell) in [("08:00:00", 0, Text("")), ("08:04:00", 1000, order)] {
+      place = town.point(east)
+      text.add("12,{town.at(clock)},out,{place.latitude},{place.longitude},{cell}\n")
+    }
+
+    move_clock(town.at("08:03:55") - Clock.now())
+    since = checkpoint()
+    write_file("positions.csv", text)
+    wait(4s)
+    expect [first_row("e2"), first_row("e3")]
+      == if is_malformed { ["4 stale", "8 stale"] } else { ["9 live", "13 live"] }
+    expect since.was_logged("leave_at") == is_malformed
+  })
+}
+
 test "a sign is told the time between the buses of an interval trip" {
   with_feed(town.feed([town.interval_trip]), () => {
     wait(town.at("08:09:00") - Clock.now())

@@ -185,13 +185,12 @@ fn extend_last(edit planned: List<Itinerary>, leg: Leg) {
 fn itinerary_of(journey: Journey, now: Moment) -> Itinerary {
   claim result.legs.size == 1 and starts_from(result, journey) and is_dated_by(result, journey, now)
 
-  seen_at = if journey.fix is some(fix) and now - fix.at <= position_lifetime {
-    fix.at
-  } else {
-    none
+  legs: List<Leg> = [remaining_leg(journey)]
+  if journey.fix is some(fix) and now - fix.at <= position_lifetime {
+    return Itinerary { seen_at: fix.at, legs, held_until: journey.order() }
   }
 
-  Itinerary { seen_at, legs: [remaining_leg(journey)] }
+  Itinerary { seen_at: none, legs }
 }
 
 fn remaining_leg(journey: Journey) -> Leg {
