@@ -1024,3 +1024,46 @@ test "a bus that's held beyond a sign's reach isn't listed, and one long overdue
   )
   expect signs_on_street([Report { ..on_out("08:04:00", 1000), leave_at }], "e1") == [expected]
 }
+
+data OrderedRow {
+  is_bus_12: Bool,
+  seconds: Seconds,
+  keyed: Keyed,
+  east: Along?,
+  turn: TurnStop?,
+  leave_in: Lateness?,
+}
+
+// No two rows have the same time, so an arrival's `seen_at` shows whose it is.
+test "a bus's orders change nothing for another bus, or for the timetable" (
+  rows: List<OrderedRow>,
+) {
+  schedule = town.schedule()
+  var with_orders = Fleet(), without = Fleet(), now = at("07:55:00"), times_of_12 = List<Moment?>()
+  for row in rows.first_items(30) {
+    now += row.seconds * 1s
+    sent = Report {
+      ..row.keyed.report(now, row.east else 0, has_fix: row.east is not none),
+      bus: if row.is_bus_12 { "12" } else { "13" },
+      turn_back_stop_id: row.turn.map(stop => "e{stop}"),
+      leave_at: row.leave_in.map(minutes => now + minutes * 3m),
+    }
+
+    if row.is_bus_12 { times_of_12.push(now) }
+    _ = with_orders.update([sent], schedule, now)
+    unordered = if row.is_bus_12 { Report { ..sent, leave_at: none } } else { sent }
+    _ = without.update([unordered], schedule, now)
+    expect arrivals_except(times_of_12, Forecast(schedule, with_orders, now))
+      == arrivals_except(times_of_12, Forecast(schedule, without, now))
+  }
+}
+
+fn arrivals_except(seen_at: [Moment?], forecast: Forecast) -> List<List<Arrival>> {
+  forecast.arrivals.map((_, coming) => coming.filter(arrival => not seen_at.has(arrival.seen_at)))
+}
+
+test "a held bus gives the same travel times as it would without its order" {
+  jam = crawl("12", "out") + crawl("13", "follower")
+  waiting = [report("20", "08:29:00", "north", 1000)]
+  expect route_2_at_e3(jam.map(sent => ordered("08:20:00", sent)) + waiting) == (14, :live)
+}

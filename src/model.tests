@@ -113,6 +113,7 @@ data Drive {
   seen: Seen? = none,
   has_begun: Bool = false,
   was_told_to_turn: Bool = false,
+  leave_at: Moment? = none,
   rested_at: Moment = Moment.epoch(),
   arrived_at: Moment? = none,
   passed_at: Moment? = none,
@@ -253,6 +254,7 @@ pub fn Model.hear(
   start_time: Duration?,
   spot: Spot?,
   turn: Text?,
+  leave_at: Moment?,
 ) {
   named = @name(trip_id, start_time)
   @drives.retain(drive => not @runs[drive.run].is_over(at))
@@ -274,6 +276,7 @@ pub fn Model.hear(
 
   drive.note_arrival(run)
   drive.was_told_to_turn = turn is not none
+  drive.leave_at = leave_at
   is_driving = drive.has_begun and drive.next(run) > was_next
   if is_driving {
     @drives.retain(kept => kept.bus != bus or kept.has_begun or kept.was_told_to_turn)
@@ -361,14 +364,16 @@ fn Model.list_drive(self, drive: Drive, now: Moment, edit listings: List<Listing
   }
 
   next = drive.next(run)
-  at = if drive.seen is some(seen) and next > 0 and next != drive.first {
+  var gets_there = drive.reaches_start(run, next), may_leave = max(run.due(next), drive.rested_at)
+  if drive.seen is some(seen) and next > 0 and next != drive.first {
     left = run.edge(next) - seen.place
-    seen.at + @travel_time(run, next, now) * left / (run.edge(next) - run.edge(next - 1))
-  } else {
-    max(max(run.due(next), drive.rested_at), drive.reaches_start(run, next))
+    gets_there =
+      seen.at + @travel_time(run, next, now) * left / (run.edge(next) - run.edge(next - 1))
+    may_leave = gets_there
   }
 
-  @list(run, next, at, ending, now, edit listings)
+  if drive.leave_at is some(ordered) and next != drive.last { may_leave = ordered }
+  @list(run, next, max(gets_there, may_leave), ending, now, edit listings)
 }
 
 fn Model.is_current(self, drive: Drive) -> Bool {

@@ -44,6 +44,7 @@ type TripIndex = Int where 0 <= it < 6
 type Call = Int where 0 <= it <= 4
 type Strides = Int where -15 <= it <= 45
 type Minutes = Int where 1 <= it <= 35
+type HalfMinutes = Int where -10 <= it <= 60
 
 // Tens of minutes after 23:30, or after midnight for the trip named early.
 type Slot = Int where 0 <= it <= 8
@@ -69,7 +70,15 @@ type Action =
 type BusIndex = Int where 0 <= it < 3
 type Ticks = Int where 1 <= it <= 20            // Of four seconds each.
 type Reception = strong | fair | weak | no_fix  // Only the last makes a difference.
-data Step { bus: BusIndex, ticks: Ticks, action: Action, reception: Reception }
+
+// `leave_in` is the row's order, counting from its time.
+data Step {
+  bus: BusIndex,
+  ticks: Ticks,
+  action: Action,
+  reception: Reception,
+  leave_in: HalfMinutes?,
+}
 
 data Driver {
   trip: Int,
@@ -193,7 +202,8 @@ fn compare_signs(
       trip_id = if driver.is_in_service { trips[driver.trip].id } else { none }
       spot = if step.reception is :no_fix { none } else { driver.spot }
       start_time = driver.slot.map(slot => time_of(slot, trips[driver.trip]))
-      expected.hear(bus, now, trip_id, start_time, spot, driver.turn)
+      leave_at = step.leave_in.map(count => now + count * 30s)
+      expected.hear(bus, now, trip_id, start_time, spot, driver.turn, leave_at)
 
       // The file keeps a few rows that have been read already, and has the newest first.
       point = spot.map(((east, north)) => town.point(east, north))
@@ -204,6 +214,7 @@ fn compare_signs(
         point,
         turn_back_stop_id: driver.turn,
         start_time,
+        leave_at,
       })
 
       file.truncate(4)
