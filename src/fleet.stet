@@ -114,7 +114,7 @@ pub fn Fleet.update(edit self, reports: [Report], schedule: Timetable, now: Mome
   // A new position is dated by that bus's own report of a position on that trip.
   claim @is_placed_by(reports, old self, now)
 
-  // A bus is on the run that its latest report names, and is to end it where that report says.
+  // A bus is on the run that its latest report names, and has that report's turn and order.
   claim every report in reports {
     if (old self).is_latest(report, reports, now)
         and named_run(report, schedule, calendar.service_days_around(now, schedule.zone))
@@ -200,7 +200,7 @@ fn Fleet.apply(edit self, report: Report, schedule: Timetable, days: [ServiceDay
     not ((old @buses).get(report.bus) is some(known) and report.at < known.reported_at)
   spec named = if is_newest { named_run(report, schedule, days) } else { none }
 
-  // The bus is on the run that it names, and on no other, and it's to end it where it says.
+  // The bus is on the run that it names, and on no other, and has the turn and order that it gives.
   claim if is_newest {
     every id: RunId { @has_on(id, report.bus) == (named?.id() == id) }
   }
@@ -208,6 +208,7 @@ fn Fleet.apply(edit self, report: Report, schedule: Timetable, days: [ServiceDay
   claim if named is some(run) {
     @journey(run.id(), report.bus) is some(journey)
       and obeys(journey, report.turn_back_stop_id, schedule.stops)
+      and journey.leave_at == report.leave_at
   }
 
   claim if named is some(run) and (old self).journey(run.id(), report.bus) is none {
@@ -334,6 +335,7 @@ fn apply_turn_back(edit journey: Journey, stop_id: Text?, stops: [Stop]) fails U
   claim obeys(journey, stop_id, stops)
   claim fails == (stop_id is some(id) and not calls_at(journey.run, id, stops))
   claim journey.continues(old journey) and journey.fix == old journey.fix
+  claim journey.leave_at == old journey.leave_at
 
   run = journey.run
   id = stop_id else return journey.end_at(none)

@@ -44,7 +44,7 @@ spec fn Fleet.is_driving_since(self, name: Str, since: Moment?) -> Bool {
 spec fn Fleet.follows(self, report: Report, run: Run, stops: [Stop]) -> Bool {
   @has_on(run.id(), report.bus)
     and if @journey(run.id(), report.bus) is some(journey) {
-      obeys(journey, report.turn_back_stop_id, stops)
+      obeys(journey, report.turn_back_stop_id, stops) and journey.leave_at == report.leave_at
     }
 }
 

@@ -25,6 +25,7 @@ spec fn is_planned(arrival: Arrival, stop: Int, buses: Fleet, schedule: Timetabl
       and planner.invents_no_run(itinerary, schedule, buses)
       and itinerary.covers(prediction)
       and itinerary.waits_for_layover(prediction)
+      and itinerary.waits_for_order(prediction)
       and stop_of(prediction, itinerary) == stop
       and is_for(arrival, prediction, itinerary, schedule.stops)
   }
@@ -75,7 +76,7 @@ spec fn only_adds(
 // run, hasn't passed the stop, and won't turn back by then, or else no bus has been on it and the
 // timetable plans it. A live row needs a fresh position, which is that bus's own, or else that of a
 // bus on some other run. At a layover, the row's minutes are at least those until the timetable's
-// departure.
+// departure. A live or stale row's are at least those until the order of the bus that's on its run.
 spec fn is_honest(
   row: Row,
   stop_number: Str,
@@ -113,6 +114,9 @@ spec fn is_honest_for(
           and not planner.has_passed(journey, call)
           and call < journey.last_call
           and (row.basis is not :live or is_fresh_on(run.id(), name, buses, now))
+          and if row.basis is not :timetable and journey.leave_at is some(ordered) {
+            row.minutes >= (ordered - now) / 1m
+          }
       }
     }
 }

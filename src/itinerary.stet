@@ -88,25 +88,33 @@ pub spec fn Itinerary.waits_for_layover(self, prediction: Prediction) -> Bool {
   }
 }
 
+pub spec fn Itinerary.waits_for_order(self, prediction: Prediction) -> Bool {
+  if @held_until is some(ordered) { prediction.at >= ordered }
+}
+
 // A leg's last stop gets no prediction, since nobody can ride on from there. Nor does a call that
 // takes no riders.
 pub fn Itinerary.predict(self, traffic: TravelTimes, now: Moment) -> List<Prediction> {
   claim is_in_order(result)
   claim every prediction in result { @covers(prediction) and @waits_for_layover(prediction) }
+  claim every prediction in result { @waits_for_order(prediction) }
   claim result.size == @legs.sum(leg => leg.pickups_before(leg.last))
 
   var predictions = List<Prediction>(), clock = @held_until else Moment.epoch()
   for leg_index, leg in @legs {
     invariant is_in_order(predictions)
+    invariant if @held_until is some(ordered) { clock >= ordered }
     invariant predictions.size == @legs[..leg_index].sum(done => done.pickups_before(done.last))
 
     for call in leg.first..leg.last + 1 {
       invariant predictions.size
         == @legs[..leg_index].sum(done => done.pickups_before(done.last))
           + leg.pickups_before(min(call, leg.last))
+      invariant if @held_until is some(ordered) { clock >= ordered }
       invariant every made in predictions {
         @covers(made)
           and @waits_for_layover(made)
+          and @waits_for_order(made)
           and made.at <= clock
           and made.is_before(leg_index, call)
       }

@@ -176,6 +176,7 @@ fn extend_last(edit planned: List<Itinerary>, leg: Leg) {
   claim planned.size == old planned.size and last >= 0
   claim every at in 0..last { identical(planned[at], old planned[at]) }
   claim planned[last].seen_at == old planned[last].seen_at
+    and planned[last].held_until == old planned[last].held_until
     and identical(planned[last].legs, old planned[last].legs + [leg])
   claim has_leg_on(planned, leg.run)
 

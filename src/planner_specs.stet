@@ -17,16 +17,27 @@ pub spec fn is_rest_of(leg: Leg, journey: Journey) -> Bool {
     and (every call in leg.first..leg.last { not has_passed(journey, call) })
     and match journey.fix {
       none => leg.first == journey.first_call
-      some(fix) =>
-        trip.has_reached(leg.last, fix.place) or leg.first == trip.first_call_ahead(fix.place)
+      some(fix) => leg.first
+        == if trip.has_reached(leg.last, fix.place) {
+          leg.last
+        } else {
+          trip.first_call_ahead(fix.place)
+        }
     }
 }
 
-// Whether the itinerary begins with the rest of this journey, and rests on no other position.
+// Whether the itinerary begins with the rest of this journey, and rests on no other position or
+// order. The order counts if the position does, and the bus is to go on from its next stop.
 pub spec fn starts_from(itinerary: Itinerary, journey: Journey) -> Bool {
   itinerary.legs.first() is some(leg)
     and is_rest_of(leg, journey)
     and (itinerary.seen_at is none or itinerary.seen_at == journey.fix?.at)
+    and itinerary.held_until
+      == if itinerary.seen_at is not none and journey.next_call() < journey.last_call {
+        journey.leave_at
+      } else {
+        none
+      }
 }
 
 // A position is used for 30 minutes.
@@ -65,7 +76,9 @@ pub spec fn is_sound(itinerary: Itinerary, buses: Fleet, stops: [Stop]) -> Bool 
   legs = itinerary.legs
   first = legs.first() else return false
   ((any name: Text { belongs_to(itinerary, name, buses) })
-      or (itinerary.seen_at is none and is_undriven(first.run, buses)))
+      or (itinerary.seen_at is none
+        and itinerary.held_until is none
+        and is_undriven(first.run, buses)))
     and every index in 1..legs.size {
       is_undriven(legs[index].run, buses) and joins(legs[index], legs[index - 1], stops)
     }
@@ -159,6 +172,7 @@ proof fn extending_is_sound(
   stops: [Stop],
 ) {
   require after.seen_at == before.seen_at and identical(after.legs, before.legs + [leg])
+  require after.held_until == before.held_until
   require is_sound(before, buses, stops) and falls_back_fairly(before, runs, buses, stops)
   require keeps_to(before, runs, buses) and any run in runs { identical(run, leg.run) }
   require is_undriven(leg.run, buses)
