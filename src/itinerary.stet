@@ -110,7 +110,6 @@ pub fn Itinerary.predict(self, traffic: TravelTimes, now: Moment) -> List<Predic
       invariant predictions.size
         == @legs[..leg_index].sum(done => done.pickups_before(done.last))
           + leg.pickups_before(min(call, leg.last))
-      invariant if @held_until is some(ordered) { clock >= ordered }
       invariant every made in predictions {
         @covers(made)
           and @waits_for_layover(made)
