@@ -72,14 +72,34 @@ and trips that run past midnight are still listed.
     15,2027-01-08T08:09:04-06:00,T105,19.4270,-99.1677,S77
 
 - It may have just each bus's latest row, or recent ones too, in any order. But of one bus's rows
-  that have the same time, the last in the file says which trip it's on and where it turns.
+  that have the same time, the last in the file says which trip it's on, where it turns and when
+  it's to leave.
 - Leave `trip_id` empty for a bus that's out of service, and the coordinates for one with no fix.
 - `turn_back_stop_id` cuts the trip short. Repeat it in each row, since an empty one calls that off.
 - A bus on a trip that's planned by frequency needs one more column, `start_time`. See below.
+- `leave_at` is an optional column, for a bus that's held or sent off early. See "Orders to leave".
 - End every line, and replace the file by renaming a new one over it.
 
 A bad row is logged and left out. If the file can't be read, the buses go stale, and in time the
 signs show the timetable.
+
+## Orders to leave
+
+A `leave_at` has the same form as `time`, and a malformed one makes a bad row. It's an **order** for
+the bus's next stop, the first on its trip that it hasn't passed.
+
+- The bus leaves that stop at the ordered time, or on getting there if that's later. This replaces the
+  time that the timetable or a rest would give it there, whether sooner or later, except at a layover.
+- That stop's sign shows when the bus leaves, and its later stops and trips count from then.
+- The bus's latest row decides. Repeat the order in each row, since an empty cell calls it off.
+- An order stands while the bus is stale. It has no effect on `timetable` or `every` rows, or if that
+  stop is where the trip ends or the bus turns back. To order a bus that's resting there, have it name
+  its next trip.
+
+This has limits. **An order names no stop, so it moves on to the next one if the bus drives off.**
+**At a layover, an order can only make a bus later:** one that's sent off early is shown at the
+timetable's departure until it has passed the stop. And orders don't change what's learned as traffic,
+so the time that a bus stands at a stop still counts towards the way there, held or not.
 
 ## Trips planned by frequency
 
@@ -152,7 +172,8 @@ A layover is a call between a trip's ends whose `departure_time` is at least two
 
 - The timetable's way to a layover ends at its arrival, also for stops before it that have no time.
 - A bus leaves it on getting there or at its departure, whichever is later, so a late bus doesn't
-  wait. That stop's sign shows when the bus leaves, and later stops count from then.
+  wait, unless it's ordered to. That stop's sign shows when the bus leaves, and later stops count from
+  then.
 - A bus that has passed it isn't held, even if it has only parked over 30 m beyond the stop.
 - A bus's time from the stop before to its own layover isn't learned as traffic.
 
@@ -225,6 +246,12 @@ proved:
 - **Layovers.** A row at a layover never shows fewer minutes than are left until the timetable's
   departure, and by "Order" the bus is no sooner at its later stops. Which calls are layovers, and
   that a late bus doesn't wait, are only tested.
+- **Orders to leave.** A bus has the order in its latest row, or none if that has none. A live or stale
+  row for the trip that it's on never shows fewer minutes than are left until that order. Nor is it
+  predicted any sooner on its later trips, unless its next stop is where it ends its trip or turns
+  back. A bus is held by no order but its own, and a `timetable` row by none. These are only tested:
+  that it's held no longer than ordered, that an order can send it off early, rows of one bus that have
+  the same time, and that an order changes no other bus's minutes in some other way, as through traffic.
 - **Fair rows.** Of the buses and intervals that are forecast for a stop, every route gets a row before
   any gets two, and a sign gets no more rows than it has room for, and no fewer while any are left. The
   reply has one line for each. Reading the request, the text of each line, and that a route's
@@ -239,9 +266,9 @@ timetable is read.
 
 The minutes themselves, with their travel times and rests, are only tested, and have never been
 compared with real buses. Two tests compare every sign in a town with a plain model (src/model.tests)
-while three buses on two routes drive, turn back, take over trips, key the wrong ones and fall silent,
-over two nights, on ordinary, exact and interval trips with waits and layovers. The model has no loops,
-which other tests cover with one bus.
+while three buses on two routes drive, turn back, get orders, take over trips, key the wrong ones and
+fall silent, over two nights, on ordinary, exact and interval trips with waits and layovers. The model
+has no loops, which other tests cover with one bus.
 
 A test also runs a city of 16,000 stops and 2,400 buses. When measured, that started in 3 seconds,
 needed up to 370 MB, and answered over 30,000 requests a second. Another has 600 routes of 50 stops,
