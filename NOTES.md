@@ -82,6 +82,7 @@
   the bus named last. Until it has begun, where it joins and when its rest ends are worked out again
   each time that it signs on from an earlier trip.
 - Three hours after a trip's timetabled end, its turn and its rest no longer affect the bus's next.
+  Nor is a bus that's still on an earlier trip of its block given any trip beyond it.
 - If a trip never calls at the stop where the bus is to turn back, it's taken to turn at its next stop.
 - The time from one stop to the next is the median of the timetable's and those of the last five
   buses, of any route, in the last 30 minutes. A bus whose way between those stops differs in length

@@ -240,7 +240,8 @@ proved:
 - **Nothing is lost.** Among a block's current trips, every bus is planned for, and so is every trip
   that nobody has been on, unless a bus is on a later one. Each prediction that's not over 90 seconds
   overdue is filed under its stop's number, even if stops share one. That every block and service day
-  is looked at, and that no bus is listed twice for one call, are only tested.
+  is looked at, that no bus is listed twice for one call, and a block in which a trip is long over
+  before an earlier one, are only tested.
 - **Order.** In one forecast, a bus's times never decrease along its trip or on into the trips that
   are planned for it, and rounding to minutes keeps that order.
 - **Layovers.** A row at a layover never shows fewer minutes than are left until the timetable's

@@ -78,6 +78,27 @@ test "a bus isn't due on its next trip before it has ended this one" {
   expect sign(schedule, "w2", at("08:00:00")) == "R1 8 timetable"
 }
 
+// The trip out ends at 00:20, but the next in its block ends at 00:19.
+test "a very late bus isn't given a trip that's beyond one which is long over" {
+  schedule = town.schedule([
+    TestTrip { ..town.trips[0], start: -8 * 60, waits: [(1, 4)] },
+    TestTrip { ..town.trips[1], start: -8 * 60 + 3 },
+    TestTrip { ..town.trips[2], start: -8 * 60 + 36 },
+  ])
+  reports = [report("13", "01:21:56", "back", 0), report("12", "03:11:04", "out", 4000)]
+  expect sign(schedule, "e2", at(each("03:19:00", "03:19:04")), reports) == ""
+}
+
+test "a bus on a later trip has done the one before, even if a trip between them is long over" {
+  schedule = town.schedule([
+    TestTrip { ..town.trips[0], waits: [(1, 4 * 60)] },
+    town.trips[1],
+    TestTrip { ..town.trips[2], start: 4 * 60 },
+  ])
+  expect sign(schedule, "e2", at("12:00:00")) == "R1 8 timetable, R1 8 timetable"
+  expect sign(schedule, "e2", at("12:00:00"), [report("12", "12:00:00", "again", 0)]) == "R1 8 live"
+}
+
 test "a bus's position replaces the timetable, for this trip and its next ones" {
   late = [report("12", "08:09:00", "out", 1530)]
   expect sign(town.schedule(), "e2", at("08:09:00"), late)

@@ -26,9 +26,21 @@ pub fn itineraries(schedule: Timetable, buses: Fleet, now: Moment) -> List<Itine
     for block in schedule.blocks {
       invariant every made in found { invents_no_run(made, schedule, buses) }
 
-      runs = current_runs(block, day, now)
-      proof planned_runs_are_not_invented(runs, schedule, buses)
-      found.append(plan_block(runs, buses, schedule.stops, now))
+      stretches = current_stretches(block, day, now)
+      for index, runs in stretches {
+        invariant every made in found { is_sound(made, buses, schedule.stops) }
+        invariant every made in found { invents_no_run(made, schedule, buses) }
+
+        // A bus that's on a later run, even beyond a gap, leaves none of these to the timetable.
+        was_skipped = stretches[index + 1..].any(later => later.any(run => has_a_bus(run, buses)))
+        proof planned_runs_are_not_invented(runs, schedule, buses)
+        for planned in take plan_block(runs, buses, schedule.stops, now) {
+          invariant every made in found { is_sound(made, buses, schedule.stops) }
+          invariant every made in found { invents_no_run(made, schedule, buses) }
+
+          if not was_skipped or has_a_bus(planned.legs[0].run, buses) { found.push(planned) }
+        }
+      }
     }
 
     for _, planned in schedule.patterns {
@@ -216,15 +228,27 @@ fn is_current(run: Run, now: Moment) -> Bool {
   run.time(0) <= now + board.horizon and not run.is_long_over(now)
 }
 
-fn current_runs(block: Block, day: ServiceDay, now: Moment) -> List<Run> {
-  claim every run in result {
-    run.start_time is none and any trip in block { identical(trip, run.trip) }
+// The block's current runs, divided at any gap. If its trips overlap, one may be long over before
+// an earlier one is, and nothing carries over from the runs before that to those after it.
+fn current_stretches(block: Block, day: ServiceDay, now: Moment) -> List<List<Run>> {
+  claim every runs in result {
+    every run in runs {
+      run.start_time is none and any trip in block { identical(trip, run.trip) }
+    }
   }
 
-  block.filter_map(trip => {
+  var stretches = List<List<Run>>(), runs = List<Run>()
+  for trip in block {
     run = Run { trip, day_start: day.start }
-    if is_current(run, now) and trip.service.runs_on(day.date) { run } else { none }
-  })
+    if is_current(run, now) {
+      if trip.service.runs_on(day.date) { runs.push(run) }
+    } else if not runs.is_empty() and trip.service.runs_on(day.date) {
+      stretches.push(replace(edit runs, []))
+    }
+  }
+
+  if not runs.is_empty() { stretches.push(runs) }
+  stretches
 }
 
 fn current_departures(planned: Pattern, day: ServiceDay, now: Moment) -> List<Run> {
