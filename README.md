@@ -199,71 +199,73 @@ A layover is a call between a trip's ends whose `departure_time` is at least two
 ## How sure it is
 
 The proofs start from the position file's rows once they're parsed, and from where a position is
-placed along a trip. **These are only tested: parsing the files, giving stops their numbers, placing
-stops and positions, that each row's position is used, that the server remembers the buses from one
-read to the next and keeps its forecast current, and when the timetable has run out.** These are
-proved:
+placed along a trip. Every rule below relies on these jobs, which are **only tested**:
+
+- reading the files and the request, giving stops their numbers, and writing the text of each row;
+- measuring distances, placing stops and buses along a trip, and using each row's position;
+- which days a trip runs, which day's trip a row names, which trips are in a block and in what order,
+  and when the timetable has run out;
+- which of one bus's rows counts, if they have the same time;
+- remembering the buses from one read to the next, gathering their predictions into one forecast, and
+  keeping that current. It's normally two seconds old at most.
+
+Below, each departure is a trip, and a wrong key that has been forgotten doesn't count as having been
+on a trip. These are proved:
 
 - **Passed stops and turns.** Each row that counts down is for a trip of its route that takes riders at
   a stop with the sign's number. If any bus has been on that trip, one is on it now that hasn't passed
-  the stop, and isn't to turn back there or sooner. That's as of the forecast, normally two seconds old
-  at most. Here and below, each departure is a trip, and a wrong key that has been forgotten doesn't
-  count as having been on a trip.
+  the stop, and isn't to turn back there or sooner.
 - **Departures.** If no bus has been on a row's trip, that's an ordinary trip of the timetable, or a
   departure of an exact one. So no pattern is listed itself, and an interval trip counts down only to a
-  departure that a bus is on. A row puts its bus only on the departure at its `start_time`, which an
-  exact trip has to have. That every exact departure is listed is only tested.
-- **Intervals.** An `every` row gives the headway, rounded up, of an interval trip's period that's in
-  force at a stop with the sign's number, by the clock as the sign asks. That call takes riders, and
-  isn't the trip's last. Every bus of its route that's forecast for the stop is on the sign, above it.
-  Which days a trip runs, that a period in force does get its row, that only the shortest is shown for
-  a destination, and the rest of the order are only tested.
+  departure that a bus is on. A bus is put only on the departure at its `start_time`, which an exact
+  trip has to have.
+- **Intervals.** An `every` row gives the headway, rounded up, of a period that's in force at that stop
+  as the sign asks. That call takes riders, and isn't the trip's last. Every bus of its route that's
+  forecast there within 90 minutes is on the sign, above it. That only the shortest is shown for a
+  destination is only tested.
 - **Wrong keys.** When a bus's latest row has it drive, it's forgotten on each trip that it hasn't
-  begun or been told to turn on. It isn't forgotten on a trip that it has begun, or whose turn stands,
-  and no bus is forgotten because of another's rows. Until one of its rows has it drive, a bus keeps
-  every trip that it has named, in that read of the file or an earlier one, up to three hours after
-  the trip's end. That a forgotten trip is listed just as if it had never been keyed is only tested.
+  begun or been told to turn on. Until it drives, it keeps every trip that it has named, up to three
+  hours after the trip's end. It isn't forgotten on a trip that it has begun, or whose turn stands, or
+  because of another bus's rows. That a forgotten trip is listed as if it had never been keyed is only
+  tested.
 - **Where a bus turns.** It's on the trip that its latest row names, and turns at that trip's first
-  call at the row's `turn_back_stop_id` after the start, or at its next stop if there's none. Finding
-  the day of that trip is only tested, as are rows of one bus that have the same time.
-- **Going back.** Once a bus has begun, no row undoes that or moves it back, and its progress is kept
-  until three hours after the trip's timetabled end, or a restart. It begins just as "Signing on
-  early" says. Until then, a newer position that would put it at its starting stop, as its first,
-  does put it there. That a position at that stop is placed there is only tested.
-- **Labels.** A row is live only if it rests on a position that's at most 90 seconds old by the clock
-  as the sign asks. That's the position of the bus that's planned for the trip, and its time is that
-  of a row in which that bus gave coordinates on the trip that it's on.
-- **Later trips.** Beyond its own trip, a bus is given only the next ones, up to any that a bus has
-  been on. If it turns back, it joins the next at the stop nearest its own turn. If every bus has left
-  a trip, the next keeps to the turn of one of them. That it's the last one seen, which trips are in
-  a block, and which turn and rest count when a driver signs on are only tested.
-- **Nothing is lost.** Among a block's current trips, every bus is planned for, and so is every trip
-  that nobody has been on, unless a bus is on a later one. Each prediction that's not over 90 seconds
-  overdue is filed under its stop's number, even if stops share one. That every block and service day
-  is looked at, that no bus is listed twice for one call, and a block in which a trip is long over
-  before an earlier one, are only tested.
-- **Order.** In one forecast, a bus's times never decrease along its trip or on into the trips that
-  are planned for it, and rounding to minutes keeps that order.
+  call at the row's `turn_back_stop_id` after the start, or at its next stop if there's no such call.
+- **Going back.** A bus begins, and until then is put back at its starting stop, just as "Signing on
+  early" says. Once it has begun, no row undoes that or moves it back, until three hours after the
+  trip's timetabled end, or a restart.
+- **Labels.** A row is live only if its bus gave a position, on the trip that it's on, that's at most
+  90 seconds old as the sign asks.
+- **Later trips.** Beyond its own trip, a bus is given only its block's next ones, up to any that a bus
+  has been on. If it turns back, it joins the next at the stop nearest its turn. If every bus has left
+  a trip, the next keeps to the turn of one of them. That it's the last one seen, and which turn and
+  rest count when a driver signs on, are only tested.
+- **Times along the way.** In one forecast, a bus's times never decrease along its trip or on into its
+  later trips, even when they're rounded to minutes.
 - **Layovers.** A row at a layover never shows fewer minutes than are left until the timetable's
-  departure, and by "Order" the bus is no sooner at its later stops. Which calls are layovers, and
-  that a late bus doesn't wait, are only tested.
-- **Orders to leave.** A bus has the order in its latest row, or none if that has none. A live or stale
-  row for the trip that it's on never shows fewer minutes than are left until that order. Nor is it
-  predicted any sooner on its later trips, unless its next stop is where it ends its trip or turns
-  back. A bus is held by no order but its own, and a `timetable` row by none. These are only tested:
-  that it's held no longer than ordered, that an order can send it off early, rows of one bus that have
-  the same time, and that an order changes no other bus's minutes in some other way, as through traffic.
+  departure, so the bus is no sooner at its later stops either. Which calls are layovers, and that a
+  late bus doesn't wait, are only tested.
+- **Orders to leave.** A bus has the order in its latest row, or none if that has none. While it's live
+  or stale, it's never predicted sooner than that order, on this trip or a later one, unless its next
+  stop is where it ends its trip or turns back. **The rest is only tested:** that it's held no longer
+  than ordered, that an order can send it off early, and that an order changes no other bus's minutes
+  and no `timetable` row.
 - **Fair rows.** Of the buses and intervals that are forecast for a stop, every route gets a row before
   any gets two, and a sign gets no more rows than it has room for, and no fewer while any are left. The
-  reply has one line for each. Reading the request, the text of each line, and that a route's
-  soonest bus comes first are only tested.
+  reply has one line for each. That the soonest come first is only tested.
 - **Flooding.** The server sends only in answer to a datagram, and then once, to its sender. The reply
   is at most three times the size of that datagram, and at most 1,200 bytes.
 
-A claim covers the calls that return. Nothing is proved about panics. Once the server is
-answering, one would cost a reply or an update of the forecast. That a trip's stops are in order along
-its course, that it's filed under its own id, and that no pattern is in a block, are checked as the
-timetable is read.
+**That every bus which is coming is listed, and only once, is only tested.** So is that every exact
+departure, and every period that's in force, gets its row. Just two steps on the way are proved:
+
+- Given a block's current trips, every bus on them gets a plan, and so does every trip that nobody has
+  been on, unless a bus is on a later one.
+- Given the plans, each prediction is filed under its stop's number, unless it's over 90 seconds
+  overdue.
+
+Nothing is proved about panics. Once the server is answering, one would cost a reply or an update of
+the forecast. That a trip's stops are in order along its course, that it's filed under its own id, and
+that no pattern is in a block, are checked as the timetable is read.
 
 The minutes themselves, with their travel times and rests, are only tested, and have never been
 compared with real buses. Two tests compare every sign in a town with a plain model (src/model.tests)
