@@ -56,3 +56,63 @@ Each of these follows a written rule or limit, but could hurt a rider. I saw eac
    shows `5 live` for a bus that has been told to leave in 15 minutes.
 9. **Should a bus that's held for over 90 minutes stay on the signs?** This is NOTES.md's second
    question. Even its starting stop shows nothing.
+
+## 2027-01-09, at b6118e2
+I read the program's code, and ran the built server where the review above didn't look. These were right:
+- feeds with byte-order marks, CR LF, quotes, empty files, huge numbers, accents and nine Mexican zone names;
+- a position file that's reached through a link which then moves, or whose folder is replaced;
+- 1,000 buses' random turns and keys, which gave the same signs read at once, doubled, or in ten parts;
+- 200,000 rows on shapes of 3,000 points, which took 1 s to start, or 9 s with a layover at every stop.
+
+I also drove 3,600 buses along made-up lines and loops, most with GPS noise, and compared the signs with
+where they were. None was listed 150 m or more past a stop. Eleven were missing from a stop ahead, all
+on routes that go out and back along one line, as in question 4 below and question 1 above.
+
+I found two more bugs. The two above are still open. Points and the street are as above.
+
+### Bugs
+1. **A wait that's written as two calls never counts down, so riders miss the bus.**
+   - Input: `out` calls at e0 at 08:00, e1 at 08:04, e1 again at 08:14, e2 at 08:18, and so on. Each row
+     has its own `stop_sequence`, so unlike bug 2 above, it's a valid feed. The bus is at 0 m at
+     08:00:00, and at 1,000 m at 08:04:00 and 08:13:30. Signs ask then.
+   - Right: e1 shows one `0 live` and e2 shows `4 live`, as they do if one row has both times. The bus
+     is on time and leaves in 30 s, and README.md has each bus listed "only once".
+   - Seen: e1 shows `0 live` and `10 live`, and e2 shows `14 live`, and nothing is logged. If the first
+     call takes no riders, e1 shows just `10 live`. So does a boarding bay 15 m on, with the bus in it.
+2. **Buses that take other streets wipe out what was learned of a jam.**
+   - Input: three buses take 14 minutes from e1 to e2, where the timetable has four, and reach e2 at
+     08:08, 08:09 and 08:10. Five buses of another route, whose shape is 2,000 m long from e1 to e2, reach
+     e2 on time, from 08:14 to 08:18. All report every 30 s. At 08:25:00, a bus is at e0 for a trip like
+     `out` that leaves at 08:25:30. Signs ask then.
+   - Right: e2 shows `18 live`, as it does without the other route. NOTES.md says that a bus whose way
+     "differs in length by over a fifth doesn't count".
+   - Seen: e2 shows `8 live`, as if there were no jam. With four of those buses, it shows `13 live`.
+
+### For the owner to decide
+Each of these follows a written rule or limit, or meets none, but could hurt a rider. I saw each, and
+the worst is first.
+
+1. **Should a turn take a different route's trip off the signs?** If the block's next trip leaves from e4
+   by other streets, and its last stop is the nearest to e2, 1.5 km off, a turn at e2 blanks all of its
+   stops.
+2. **Should a bus that's first seen past its start wait for its time?** One that's parked 150 m past e0
+   at 07:35 shows `3 live` at e1, where it's due in 29 minutes. And after a restart with only its latest
+   row, one that has turned and is resting at w2 shows `0 live` there, in place of `18 live`.
+3. **Should one wobble at a terminal begin a trip?** A shape leaves its first stop, makes a U-turn after
+   150 m, and comes back 20 m away. A late bus stands at the stop, and one position is 15 m towards the
+   other lane. That sign stays blank, though the bus's next rows are right at the stop.
+4. **Should the timetable's times decide which pass a stop is on?** A shape goes out to 1,500 m and back
+   along one line. The stop at 1,000 m is served on the way back, at 08:08, after one at 500 m at 08:02.
+   It's put on the way out, and is blank at 08:04:30, when the bus is at 1,125 m and three minutes away.
+5. **Should the drive between two trips be allowed for?** A block gives 25 minutes to reach a terminal
+   10 km away. A bus that ends its trip 20 minutes late shows `5 live` there.
+6. **Should a broken-down bus keep its block?** It stands at 500 m and still reports, while a relief bus
+   on the same trip is at 3,500 m. w4 shows `18 live` or `7 live`, by which of them reported last.
+7. **Should a turn that's left in the return trip's rows cancel that trip?** With e2 still in the row
+   once the bus names `back`, w2 and w1 are blank. That's logged.
+8. **Should a feed that contradicts itself always be refused?** These start with nothing logged. Trips
+   at 08:00, 08:05 and 08:10 that share a block and overlap are shown at e0 as leaving at 08:00, 08:16 and
+   08:21. Of two rows in calendar_dates.txt for one service and date, the last wins, and so does the last
+   of two time zones. Either can blank every sign.
+9. **Should every bad row be named in the log?** Only the first is, with a count. While one bus's bad row
+   lasts, another bus can drop off the signs, and the log never says which.
