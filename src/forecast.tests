@@ -1,6 +1,6 @@
 import ./gtfs
 import ./positions { Report }
-import ./town { TestTrip, at, report }
+import ./town { TestCall, TestTrip, at, report }
 
 fn rows_at(schedule: Timetable, stop: Str, now: Moment, reports: [Report]) -> List<Row> {
   var buses = Fleet()
@@ -1087,4 +1087,34 @@ test "a held bus gives the same travel times as it would without its order" {
   jam = crawl("12", "out") + crawl("13", "follower")
   waiting = [report("20", "08:29:00", "north", 1000)]
   expect route_2_at_e3(jam.map(sent => ordered("08:20:00", sent)) + waiting) == (14, :live)
+}
+
+// The trip out reaches e1 at 08:04, and leaves this stop at 08:14.
+fn with_two_calls(stop: Text, east: Int, is_e1_listed: Bool) -> Timetable {
+  town.schedule_of([
+    town.call("e0", (0, 0), 0),
+    TestCall { ..town.call("e1", (1000, 0), 4), takes_riders: is_e1_listed },
+    town.call(stop, (east, 0), 14),
+    town.call("e2", (2000, 0), 18),
+    town.call("e3", (3000, 0), 22),
+    town.call("e4", (4000, 0), 26),
+  ])
+}
+
+test "a wait that's written as the same stop twice counts down, and a late bus doesn't make it" {
+  schedule = with_two_calls("e1", 1000, is_e1_listed: each(true, false))
+  waiting = [on_out("08:00:00", 0), on_out("08:04:00", 1000), on_out("08:04:30", 1000)]
+  expect signs_in(schedule, waiting, "e1 e2") == ["R1 9 live", "R1 13 live"]
+  expect signs_in(schedule, waiting + [on_out("08:13:30", 1000)], "e1 e2")
+    == ["R1 0 live", "R1 4 live"]
+  expect signs_in(schedule, [on_out("08:15:00", 0), on_out("08:17:00", 500)], "e1 e2")
+    == ["R1 2 live", "R1 6 live"]
+}
+
+test "a wait that's written as a drop-off bay and a boarding bay counts down" {
+  schedule = with_two_calls("bay", 1015, is_e1_listed: false)
+  waiting = [on_out("08:00:00", 0), on_out("08:04:00", 1000), on_out("08:04:30", 1015)]
+  expect signs_in(schedule, waiting, "e1 bay e2") == ["", "R1 9 live", "R1 13 live"]
+  expect signs_in(schedule, waiting + [on_out("08:13:30", 1015)], "e1 bay e2")
+    == ["", "R1 0 live", "R1 4 live"]
 }

@@ -171,6 +171,44 @@ pub fn feed(planned: [TestTrip] = trips, plaza: [Str] = []) -> Feed {
   files
 }
 
+// A row of stop_times.txt, and where its stop is. The times count from 08:00.
+pub data TestCall {
+  stop: Text,
+  spot: Spot,
+  arrival: Duration?,
+  departure: Duration?,
+  takes_riders: Bool = true,
+}
+
+pub fn call(stop: Text, spot: Spot, minutes: Int) -> TestCall {
+  TestCall { stop, spot, arrival: minutes * 1m, departure: minutes * 1m }
+}
+
+// A feed that has only the trip out, and the stops that it calls at.
+pub fn feed_of(calls: [TestCall], shape: List<Spot> = []) -> Feed {
+  var stops = "stop_id,stop_code,stop_name,stop_lat,stop_lon\n"
+  for id, (east, north) in Map.of(calls, row => (row.stop, row.spot)) {
+    stops.add(stop_line(id, point(east, north), []))
+  }
+
+  var stop_times = "trip_id,stop_sequence,stop_id,arrival_time,departure_time,pickup_type\n"
+  for index, row in calls {
+    times = [row.arrival, row.departure].map(cell => cell.map(due => clock_text(8h + due)) else "")
+    stop_times.add(
+      "out,{index},{row.stop},{times.join(",")},{if row.takes_riders { 0 } else { 1 }}\n"
+    )
+  }
+
+  var files = feed([TestTrip { id: "out", start: 0, stops: "", shape }])
+  files["stops.txt"] = stops
+  files["stop_times.txt"] = stop_times
+  files
+}
+
+pub fn schedule_of(calls: [TestCall], shape: List<Spot> = []) -> Timetable {
+  gtfs.parse(feed_of(calls, shape)) catch e { panic("{e}") }
+}
+
 pub fn schedule(planned: [TestTrip] = trips, plaza: [Str] = []) -> Timetable {
   gtfs.parse(feed(planned, plaza)) catch e { panic("{e}") }
 }
