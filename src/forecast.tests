@@ -1,5 +1,6 @@
 import ./gtfs
 import ./positions { Report }
+import ./travel_times
 import ./town { TestCall, TestTrip, at, report }
 
 fn rows_at(schedule: Timetable, stop: Str, now: Moment, reports: [Report]) -> List<Row> {
@@ -1117,4 +1118,48 @@ test "a wait that's written as a drop-off bay and a boarding bay counts down" {
   expect signs_in(schedule, waiting, "e1 bay e2") == ["", "R1 9 live", "R1 13 live"]
   expect signs_in(schedule, waiting + [on_out("08:13:30", 1015)], "e1 bay e2")
     == ["", "R1 0 live", "R1 4 live"]
+}
+
+type BayGap = Int where 1 <= it <= 30
+type WaitMinutes = Int where 2 <= it <= 20
+type Bays = List<(BayGap, WaitMinutes)> where 1 <= it.size <= 3
+
+// The bus keeps to the timetable, and reports each minute. Each sign is right to within a minute.
+test "waits in the bays after a stop count down, and slow no bus that comes later" (
+  km: TurnStop?,
+  bays: Bays,
+) {
+  var calls = List<TestCall>(), minute = 0, route = List<Int>()
+  for stop in 0..=5 {
+    var east = 1000 * stop
+    calls.push(town.call("e{stop}", (east, 0), minute))
+    for index, (gap, wait) in bays.first_items(if stop == (km else 0) { 3 } else { 0 }) {
+      (east, minute) = (east + gap, minute + wait)
+      calls.push(town.call("bay{index}", (east, 0), minute))
+      route.grow_by(wait, east)
+    }
+
+    for quarter in 0..4 { route.push(east + 250 * quarter) }
+    minute += 4
+  }
+
+  schedule = town.schedule_of(calls)
+  var buses = Fleet()
+  for step, east in route.first_items(route.size - 4) {
+    now = at("08:00:00") + step * 1m
+    expect buses.update([Report { ..on_out("08:00:00", east), at: now }], schedule, now) == []
+    forecast = Forecast(schedule, buses, now)
+    for call in calls[..calls.size - 1] {
+      due = (call.departure else 0s) / 1m - step
+      if due <= 0 { continue }
+      [[minutes]] = live_minutes(forecast, call.stop, now) else panic("the bus isn't listed once")
+      expect (minutes - due).abs() <= 1
+    }
+  }
+
+  trip = schedule.blocks[0][0].value
+  for call in 1..trip.calls.size {
+    link = travel_times.link_to(trip, call)
+    expect buses.traffic.estimate(link, 4m, at("08:00:00") + route.size * 1m - 4m) < 4m + 45s
+  }
 }

@@ -1,4 +1,4 @@
-import ./town { TestTrip }
+import ./town { TestCall, TestTrip }
 
 const week =
   "service_id,monday,tuesday,wednesday,thursday,friday,saturday,sunday,start_date,end_date"
@@ -35,10 +35,12 @@ fn feed_with(file: Str, text: Str) -> Feed {
   feed
 }
 
-fn problem_with(file: Str, text: Str) -> Text {
-  _ = parse(feed_with(file, text)) catch e { return "{e}" }
+fn problem_of(feed: Feed) -> Text {
+  _ = parse(feed) catch e { return "{e}" }
   "none"
 }
+
+fn problem_with(file: Str, text: Str) -> Text { problem_of(feed_with(file, text)) }
 
 test "stops are put in sequence, and one without a time gets it by distance" {
   rows = "t,30,e4,25:08:00,25:20:00\nt,10,e0,24:50:00,25:00:00\nt,20,e1,,\n"
@@ -60,6 +62,58 @@ test "a wait at either end of a trip isn't a layover, and none begins before the
   trip = parse(feed_with("stop_times.txt", "{stop_times_header}\n{rows}")).blocks[0][0]
   expect trip.calls.map(call => (call.time - 8h, call.layover))
     == [(0m, none), (0m, none), (10m, some(10m)), (20m, none)]
+}
+
+type Gap = Int where 0 <= it <= 150
+type Gaps = List<(Gap, Gap, Bool)> where 1 <= it.size <= 3
+type Visits = List<Gaps?> where 2 <= it.size <= 5
+
+// Each visit to a stop is a few rows, with seconds before and during each, or one row without
+// times.
+test "a visit to a stop is the same call, however many rows it's written as" (visits: Visits) {
+  var split = List<TestCall>(), whole = List<TestCall>(), clock = 0s
+  for index, visit in visits {
+    stop = TestCall { stop: "s{index}", spot: (1000 * index, 0), arrival: none, departure: none }
+    is_an_end = index == 0 or index == visits.size - 1
+    var rows = List<TestCall>()
+    for (before, during, takes_riders) in visit else [] {
+      arrival = clock + before * 1s
+      clock = arrival + during * 1s
+      rows.push(TestCall { ..stop, arrival, departure: clock, takes_riders })
+    }
+
+    if rows.is_empty() {
+      rows.push(if is_an_end { TestCall { ..stop, departure: clock } } else { stop })
+    }
+
+    split.extend(rows)
+    whole.push(TestCall {
+      ..rows[0],
+      departure: rows[rows.size - 1].departure,
+      takes_riders: rows.any(row => row.takes_riders),
+    })
+  }
+
+  expect town.schedule_of(split).blocks[0][0].calls == town.schedule_of(whole).blocks[0][0].calls
+}
+
+type Bay = Int where 0 <= it <= 3
+type Bays = List<(Bay, Gap?, Gap?)> where 2 <= it.size <= 6
+
+// The stops are 20 m apart. An arrival may be before the bus has left the row before.
+test "only a trip's own times refuse it, however its stops repeat or crowd together" (bays: Bays) {
+  calls = bays.map(((bay, arrival, departure)) => TestCall {
+    stop: "s{bay}",
+    spot: (20 * bay, 0),
+    arrival: arrival.map(minutes => minutes * 1m),
+    departure: departure.map(minutes => minutes * 1m),
+  })
+
+  apart = List.filled_by(calls.size, index => {
+    TestCall { ..calls[index], stop: "s{index}", spot: (1000 * index, 0) }
+  })
+
+  expect problem_of(town.feed_of(calls)) == problem_of(town.feed_of(apart))
 }
 
 test "a block has its trips in order, and a trip with no block is by itself" {

@@ -144,8 +144,9 @@ test "every sign agrees with the model" (
   steps: List<Step>,
   waits: Waits,
   pickup_types: PickupTypes,
+  splits_waits: Bool,
 ) {
-  compare_signs(trips, steps, waits, pickup_types)
+  compare_signs(trips.map(trip => TestTrip { ..trip, splits_waits }), steps, waits, pickup_types)
 }
 
 // A trip's periods last 40 minutes each. The first has a departure at the slot that drivers key at

@@ -39,7 +39,8 @@ pub type Spot = (Int, Int)
 pub data TestPeriod { start: Duration, end: Duration, headway: Duration }
 
 // `stops` are separated by spaces, and are four minutes apart. `start` is in minutes after 08:00.
-// `waits` has the calls where the timetable has the bus stand, and for how many minutes.
+// `waits` has the calls where the timetable has the bus stand, and for how many minutes. With
+// `splits_waits`, each of those is written as two rows.
 // `pickup_types` has the cells of its first calls. The others are empty.
 pub data TestTrip {
   id: Text,
@@ -51,6 +52,7 @@ pub data TestTrip {
   headsign: Text = "",
   shape: List<Spot> = [],
   waits: List<(Int, Int)> = [],
+  splits_waits: Bool = false,
   pickup_types: List<Text> = [],
   periods: List<TestPeriod> = [],
   is_exact: Bool = false,
@@ -148,8 +150,14 @@ pub fn feed(planned: [TestTrip] = trips, plaza: [Str] = []) -> Feed {
     var arrival = 8 * 60 + trip.start
     for index, stop in trip.stops.words().list() {
       departure = arrival + trip.wait_at(index)
+      pickup_type = trip.pickup_types.get(index) else ""
+      if trip.splits_waits and departure > arrival {
+        stop_times.add("{trip.id},{2 * index},{stop},{feed_time(arrival)},,{pickup_type}\n")
+        arrival = departure
+      }
+
       times = "{feed_time(arrival)},{feed_time(departure)}"
-      stop_times.add("{trip.id},{index},{stop},{times},{trip.pickup_types.get(index) else ""}\n")
+      stop_times.add("{trip.id},{2 * index + 1},{stop},{times},{pickup_type}\n")
       arrival = departure + 4
     }
   }
