@@ -50,6 +50,8 @@
   rule 9 says. A row without a usable position still gives an order, or calls one off.
 - A bus may count as having arrived before it has passed a stop that's just short of its trip's end or
   its turn. An order for that stop doesn't list it there, but its rest begins no sooner than that time.
+- A trip whose last call is within 30 m of the one before ends when the timetable leaves that one.
+- A trip whose calls are all at one stop isn't listed, unless it has a shape and so may be a circuit.
 - A layover whose arrival is before the bus has left the stop before begins at that stop's departure.
 - The travel times that a bus gave on a wrongly keyed trip stay when that trip is forgotten.
 - A trip's periods may be listed in any order. Of two that clash, the refusal names the later line.

@@ -175,7 +175,14 @@ A layover is a call between a trip's ends whose `departure_time` is at least two
   wait, unless it's ordered to. That stop's sign shows when the bus leaves, and later stops count from
   then.
 - A bus that has passed it isn't held, even if it has only parked over 30 m beyond the stop.
-- A bus's time from the stop before to its own layover isn't learned as traffic.
+- A bus's time from the stop before to its own layover isn't learned as traffic. Nor is its time to
+  the bays that lead up to one.
+
+A feed may write a wait as two calls. When a call is at most 30 m along the trip from the one before,
+the time between them is a wait at the later call, and so a layover if it's two minutes or more. If both
+are at one stop, they're one call, with the first's arrival and the second's departure, which takes
+riders if either does. **Calls that are further apart aren't a wait:** the time between them counts as
+driving, and doesn't count down while the bus stands.
 
 ## Other limits
 

@@ -1120,6 +1120,26 @@ test "a wait that's written as a drop-off bay and a boarding bay counts down" {
     == ["", "R1 0 live", "R1 4 live"]
 }
 
+test "the time to a call that's over 30 m on is driving, and not a wait" {
+  (east, expected) = each((1030, "R1 4 live"), (1031, "R1 14 live"))
+  waiting = [on_out("08:00:00", 0), on_out("08:13:30", 1000)]
+  expect signs_in(with_two_calls("bay", east, is_e1_listed: false), waiting, "e2") == [expected]
+}
+
+test "a late bus doesn't sit out a wait between its last two calls" {
+  schedule =
+    town.schedule([TestTrip { ..town.trips[0], stops: "e0 e1 e2 e3 e4 w4" }, town.trips[1]])
+  expect signs_in(schedule, [on_out("08:27:00", 3030)], "w4") == ["R1 9 live"]
+}
+
+test "a trip that only calls at one stop is listed only if it has a shape to go round" {
+  circuit: List<town.Spot> = [(0, 0), (500, 0), (500, 500), (0, 0)]
+  (shape, expected) = each((circuit, "R1 5 timetable"), ([], ""))
+  schedule =
+    town.schedule([TestTrip { id: "t", start: 0, stops: each("e0 e0", "e0 e0 e0"), shape }])
+  expect sign(schedule, "e0", at("07:55:00")) == expected
+}
+
 type BayGap = Int where 1 <= it <= 30
 type WaitMinutes = Int where 2 <= it <= 20
 type Bays = List<(BayGap, WaitMinutes)> where 1 <= it.size <= 3

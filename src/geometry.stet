@@ -87,6 +87,13 @@ pub fn Course.locate(self, point: Point, search: Search) -> Meters? {
   @best_match(point, search, surprise_weight)?.along
 }
 
+// How far `point` is from this place in a straight line, or none if it's too far to be on the
+// course.
+pub fn Course.distance_at(self, point: Point, place: Meters) -> Meters? {
+  here = try @best_match(point, Search { from: place, to: place, expected: place }, 0.0)
+  whole_meters(here.offset)
+}
+
 // Returns the place up to `limit` that's nearest to `point`, if it's clearly nearer than `place`.
 pub fn Course.nearer_place(self, point: Point, place: Meters, limit: Meters) -> Meters? {
   here = try @best_match(point, Search { from: place, to: place, expected: place }, 0.0)

@@ -48,6 +48,21 @@ data StopTime {
   takes_riders: Bool,
 }
 
+// One call in place of this one and the next, which is at the same stop.
+fn StopTime.joined_with(self, next: StopTime) -> StopTime {
+  StopTime {
+    ..self,
+    arrival: @arrival else @departure else next.arrival,
+    departure: next.departure else next.arrival else @departure,
+    takes_riders: @takes_riders or next.takes_riders,
+  }
+}
+
+// A call's time is when the bus leaves it, or reaches the last.
+fn StopTime.time(self, is_last: Bool) -> Duration? {
+  if is_last { @arrival else @departure } else { @departure else @arrival }
+}
+
 fn StopTime.call(self, place: Meters, time: Duration) -> Call {
   Call { stop: @stop, place, time, layover: none, takes_riders: @takes_riders }
 }
@@ -108,34 +123,61 @@ fn Draft.invalid(self, problem: Str) -> InvalidFeed {
   InvalidFeed { file: "stop_times.txt", problem: "trip {@row.trip_id} {problem}" }
 }
 
-// A call's time is when the bus leaves it, or reaches the last. A stop without a time gets one by
-// its distance from those on either side.
-fn Draft.calls(self, places: [Meters]) -> List<Call> {
-  var calls = List<Call>()
-  calls.reserve(@stop_times.size)
+// The rows are judged as they're written, before any are joined.
+fn Draft.check(self) {
+  if @stop_times.size < 2 { fail @invalid("has fewer than two stops") }
+  var latest = 0s
   for index, stop_time in @stop_times {
     is_last = index == @stop_times.size - 1
-    given = if is_last {
-      stop_time.arrival else stop_time.departure
-    } else {
-      stop_time.departure else stop_time.arrival
-    }
-
+    given = stop_time.time(is_last)
     if given is none and (index == 0 or is_last) { fail @invalid("needs a time at each end") }
     due = given else continue
-    var call = stop_time.call(places[index], due)
+    if due < latest { fail @invalid("goes back in time") }
+    latest = due
+  }
+}
+
+// The stop times, with those that repeat a stop joined into one.
+fn Draft.visits(self) -> List<StopTime> {
+  var visits = List<StopTime>()
+  visits.reserve(@stop_times.size)
+  for stop_time in @stop_times {
+    if edit visits.last() is some(visit) and visit.stop == stop_time.stop {
+      visit = visit.joined_with(stop_time)
+    } else {
+      visits.push(stop_time)
+    }
+  }
+
+  if visits.size > 1 { return visits }
+
+  // A trip needs two ends. This one goes nowhere, unless its shape takes it round a circuit.
+  takes_riders = visits[0].takes_riders and @row.shape_id is not none
+  [StopTime { ..@stop_times[0], takes_riders }, @stop_times[@stop_times.size - 1]]
+}
+
+// A stop without a time gets one by its distance from those on either side.
+fn calls_of(visits: [StopTime], places: [Meters]) -> List<Call> {
+  var calls = List<Call>()
+  calls.reserve(visits.size)
+  for index, visit in visits {
+    is_last = index == visits.size - 1
+    due = visit.time(is_last) else continue
+    var call = visit.call(places[index], due)
     if calls.last() is some(earlier) {
-      if due < earlier.time { fail @invalid("goes back in time") }
-      if stop_time.arrival is some(arrival) and due - arrival >= min_layover {
-        // A layover can't begin before the bus has left the stop before.
-        call.layover = due - max(arrival, earlier.time)
+      // A wait can't begin before the bus has left the stop before.
+      arrival = max(visit.arrival else due, earlier.time)
+      if is_last {
+        call.time = arrival
+      } else if visit.arrival is some(given) and due - given >= min_layover {
+        call.layover = due - arrival
       }
 
       (way, length) = (call.arrival() - earlier.time, max(call.place - earlier.place, 1))
       for untimed in calls.size..index {
         place = places[untimed]
         calls.push(
-          @stop_times[untimed].call(place, earlier.time + way * (place - earlier.place) / length)
+          visits[untimed].call(place, earlier.time + way * (place - earlier.place) / length)
         )
       }
     }
@@ -146,9 +188,26 @@ fn Draft.calls(self, places: [Meters]) -> List<Call> {
   calls
 }
 
-fn Draft.trip(self, layout: Layout, stops: [Stop]) -> Trip {
-  if @stop_times.size < 2 { fail @invalid("has fewer than two stops") }
-  calls = @calls(layout.places)
+// A bus reaches a call that's beside the one before as it leaves that, and waits from then.
+fn add_bay_waits(edit calls: List<Call>) {
+  for index in 1..calls.size {
+    earlier = calls[index - 1]
+    edit call = calls[index]
+    if not call.is_beside(earlier) { continue }
+    if index == calls.size - 1 {
+      call.time = earlier.time
+    } else if call.time - earlier.time >= min_layover {
+      call.layover = call.time - earlier.time
+    }
+  }
+}
+
+fn Draft.trip(self, stops: [Stop], edit layouts: Layouts) -> Trip {
+  @check()
+  visits = @visits()
+  layout = layouts.get(@row.shape_id, visits.map(visit => visit.stop), stops)
+  var calls = calls_of(visits, layout.places)
+  add_bay_waits(edit calls)
   destination = @row.trip_headsign else stops[calls[calls.size - 1].stop].name
   banner = Banner { route_id: @row.route_id, route_name: @route_name, destination }
   Trip {
@@ -167,12 +226,7 @@ fn trips_of(
   edit layouts: Layouts,
 ) -> Map<Text, Frozen<Trip>> {
   var trips = Map<Text, Frozen<Trip>>()
-  for id, draft in drafts {
-    visited = draft.stop_times.map(stop_time => stop_time.stop)
-    layout = layouts.get(draft.row.shape_id, visited, stops)
-    trips[id] = Frozen.of(draft.trip(layout, stops))
-  }
-
+  for id, draft in drafts { trips[id] = Frozen.of(draft.trip(stops, edit layouts)) }
   trips
 }
 

@@ -146,6 +146,13 @@ test "a bus is found at its starting stop, however its trip winds and wherever i
   expect bus.fix == Fix { place: calls[bus.first_call].place, at: at("07:55:00") }
 }
 
+// It's 20 m from e0 to w0, so w0 is a layover, and the trip passes it on the way to e0.
+test "a bus that joins at a layover isn't put on an earlier pass of that spot" {
+  var bus = Journey { ..journey("l0 e0 w0 w1"), first_call: 2 }
+  _ = bus.move_to(point(0, 20), at("07:55:00"))
+  expect bus.fix?.place == 2020
+}
+
 type Layover = Int where 2 <= it <= 40
 type Short = Int where 0 <= it <= 60
 

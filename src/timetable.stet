@@ -3,7 +3,7 @@ import time { Date }
 import zone { Zone }
 import ./board { Banner }
 import ./calendar { Service, ServiceDay }
-import ./geometry { Course, Meters, Point, Search }
+import ./geometry { Course, Meters, Point }
 import ./pattern { Pattern }
 
 // A bus can be on a trip from this long before it starts, until this long after it ends.
@@ -37,6 +37,9 @@ pub data Call {
 }
 
 pub fn Call.is_layover(self) -> Bool { @layover is not none }
+
+// Whether a bus that's at this call is still at the one before, as with two bays of a station.
+pub fn Call.is_beside(self, earlier: Call) -> Bool { @place - earlier.place <= stop_radius }
 
 // When the timetable's way to this call ends.
 pub fn Call.arrival(self) -> Duration { @time - (@layover else 0s) }
@@ -86,6 +89,17 @@ pub fn Trip.is_at_start(self, call: Size, place: Meters) -> Bool {
   claim result == ((place - @calls[call].place).abs() <= 100 and @first_call_ahead(place) <= call)
 
   place >= @calls[call].place - starting_radius and @first_call_ahead(place) <= call
+}
+
+// Whether a bus may stand through a layover before it has passed this call. The layover is at the
+// call itself, or in one of the bays just after it.
+pub fn Trip.has_layover_by(self, call: Size) -> Bool {
+  for bay in call..@calls.size {
+    if bay > call and not @calls[bay].is_beside(@calls[bay - 1]) { break }
+    if @calls[bay].is_layover() { return true }
+  }
+
+  false
 }
 
 // The timetable's time from the stop before.
@@ -174,9 +188,11 @@ pub fn Run.expected_place(
   driven = place + @trip.usual_distance(elapsed)
   for index, call in @trip.calls {
     if call.is_layover() and place <= call.place + stop_radius and at <= @time(index) {
-      there = Search { from: call.place, to: call.place, expected: call.place }
-      if @trip.course.locate(point, there) is not none {
-        return min(driven, call.place - stop_radius)
+      if @trip.course.distance_at(point, call.place) is not none {
+        // Nor is it expected further behind `place` than it can be, which could be an earlier pass.
+        short = call.place - stop_radius
+        behind = @trip.course.distance_at(point, place).map(distance => place - distance)
+        return min(driven, max(short, behind else short))
       }
     }
   }
