@@ -1183,3 +1183,51 @@ test "waits in the bays after a stop count down, and slow no bus that comes late
     expect buses.traffic.estimate(link, 4m, at("08:00:00") + route.size * 1m - 4m) < 4m + 45s
   }
 }
+
+// The trip out goes to 1,100 m, and comes back along the same line.
+fn out_and_back() -> Timetable {
+  calls = [
+    town.call("s", (0, 0), 0),
+    town.call("a", (1000, 0), 4),
+    town.call("b", (1100, 0), 5),
+    town.call("c", (500, 0), 8),
+    town.call("z", (0, 0), 10),
+  ]
+  town.schedule_of(calls, shape: [(0, 0), (1100, 0), (0, 0)])
+}
+
+test "a bus that stands still isn't put on its way back, until it moves off" {
+  start: List<Report> = [on_out("08:00:00", 0)]
+  standing = [on_out("08:04:00", 1000), on_out("08:04:30", 1000), on_out("08:05:00", 990)]
+  expect signs_in(out_and_back(), start + standing, "a b c")
+    == ["R1 0 live", "R1 1 live", "R1 4 live"]
+  expect signs_in(out_and_back(), start + standing.map(row => ordered("08:10:30", row)), "a b c")
+    == ["R1 5 live", "R1 6 live", "R1 9 live"]
+  expect signs_in(out_and_back(), start + standing + [on_out("08:06:00", 750)], "a b c")
+    == ["", "", "R1 1 live"]
+}
+
+test "a bus may have gone round if it's over 30 m away, or wasn't placed for over 90 seconds" {
+  (clock, east, expected) = each(
+    ("08:05:30", 1000, "R1 0 live|R1 1 live|R1 4 live"),
+    ("08:05:30", 970, "R1 0 live|R1 1 live|R1 4 live"),
+    ("08:05:30", 969, "||R1 2 live"),
+    ("08:05:31", 1000, "||R1 2 live"),
+    ("08:06:00", 1000, "||R1 2 live"),
+  )
+  reports = [on_out("08:00:00", 0), on_out("08:04:00", 1000), on_out(clock, east)]
+  expect signs_in(out_and_back(), reports, "a b c").join("|") == expected
+}
+
+fn seen_at(clock: Str, east: Int, north: Int) -> Report {
+  Report { ..on_out(clock, 0), point: town.point(east, north) }
+}
+
+test "a GPS wobble at a terminal doesn't take a bus round its U-turn" {
+  schedule = town.schedule_of(
+    [town.call("s", (0, 0), 0), town.call("a", (-1000, 20), 4), town.call("z", (-2000, 20), 8)],
+    shape: [(0, 0), (150, 0), (150, 20), (-2000, 20)],
+  )
+  reports = [seen_at("08:01:00", 0, 0), seen_at("08:01:30", 0, 15), seen_at("08:02:00", 0, 0)]
+  expect signs_in(schedule, reports, "s a") == ["R1 0 live", "R1 4 live"]
+}
