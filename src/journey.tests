@@ -180,3 +180,97 @@ test "a layover doesn't change which end of a loop a late bus is put at" {
   _ = bus.move_to(town.loop_point(0), at(clock))
   expect bus.next_call() == next
 }
+
+// A trip along this shape, with a call at each of its corners, a minute apart.
+fn journey_along(shape: List<town.Spot>) -> Journey {
+  calls = List.filled_by(shape.size, index => town.call("s{index}", shape[index], index))
+  Journey(Run { trip: town.schedule_of(calls, shape).blocks[0][0], day_start: at("00:00:00") })
+}
+
+type Coordinate = Int where -150 <= it <= 150
+type Winding = List<(Coordinate, Coordinate)> where 2 <= it.size <= 7
+type Percent = Int where 0 <= it <= 100
+type Wobble = Int where -20 <= it <= 20
+type Pause = Int where 1 <= it <= 90
+type Pauses = List<Pause> where 1 <= it.size <= 8
+
+// The bus may be early or late, may have begun or not, and may be joining the trip at any call.
+test "a bus that keeps reporting from where it's placed passes no further stop, on any shape" (
+  winding: Winding,
+  street: u8,
+  percent: Percent,
+  aside: (Wobble, Wobble),
+  minutes_late: Wobble,
+  first_call: u8,
+  was_at_first_stop: Bool,
+  pauses: Pauses,
+) {
+  shape = winding.map(((east, north)) => (Int(east), Int(north)))
+  var bus = Journey { ..journey_along(shape), first_call: first_call % (shape.size - 1) }
+  (from, to) = (shape[street % (shape.size - 1)], shape[street % (shape.size - 1) + 1])
+  spot = point(
+    from.0 + (to.0 - from.0) * percent / 100 + aside.0,
+    from.1 + (to.1 - from.1) * percent / 100 + aside.1,
+  )
+
+  var now = at("08:00:00") + minutes_late * 1m
+  if was_at_first_stop { _ = bus.move_to(point(shape[0].0, shape[0].1), now - 5m) }
+  _ = bus.move_to(spot, now)
+  for pause in pauses {
+    before = copy bus
+    fix = before.fix else panic("the spot is on the course")
+    if (bus.run.trip.course.distance_at(spot, fix.place) else 100) > 30 { return }
+    now += pause * 1s
+    _ = bus.move_to(spot, now)
+    expect bus.next_call() <= before.next_call() and bus.fix?.at == now
+  }
+}
+
+type LaneGap = Int where 0 <= it <= 28
+type Reach = Int where 21 <= it <= 300
+type Wobbles = List<(Pause, Wobble, Percent)> where 1 <= it.size <= 12
+
+// The U-turn is at 0 m, and may be just after the start. Positions are anywhere between the lanes,
+// and at least as far from the U-turn as they are from the nearer lane.
+test "a bus that wobbles or crawls is followed along its own side of an avenue" (
+  reach: Reach,
+  lane_gap: LaneGap,
+  wobbles: Wobbles,
+) {
+  var bus = journey_along([(-reach, 0), (0, 0), (0, lane_gap), (-2000, lane_gap)])
+  var now = at("08:00:00"), placed = -reach
+  _ = bus.move_to(point(placed), now)
+  for (pause, step, across) in wobbles {
+    (east, north) = (placed + step, lane_gap * across / 100)
+    if step * step + north * north > 29 * 29 or east > -lane_gap / 2 - 3 { continue }
+    now += pause * 1s
+    _ = bus.move_to(point(east, north), now)
+    place = bus.fix?.place else panic("the bus has been placed")
+
+    // Until it has begun, a bus that's at its starting stop may go back.
+    expect place == reach + max(east, placed) or place == max(reach + east, 0)
+    placed = place - reach
+  }
+}
+
+type Stride = Int where 1 <= it <= 29
+type Corner = Int where -400 <= it <= 150
+
+test "a bus that crawls round a corner is followed round it" (
+  stride: Stride,
+  pause: Pause,
+  east: Corner,
+  comes_back: Bool,
+) {
+  // The second street turns from the first by up to 110 degrees.
+  there: List<town.Spot> = [(0, 0), (200, 0), (200 - east, 400)]
+  var bus = journey_along(if comes_back { there + [(200, 0), (0, 0)] } else { there })
+  length = F64(east).hypot(400.0).round().to_int_clamped(400, 999)
+  _ = bus.move_to(point(0), at("08:00:00"))
+  for step in 1..=300 / stride {
+    beyond = max(step * stride - 200, 0)
+    spot = point(min(step * stride, 200) - east * beyond / length, 400 * beyond / length)
+    _ = bus.move_to(spot, at("08:00:00") + step * pause * 1s)
+    expect bus.fix is some(fix) and (fix.place - step * stride).abs() <= 2
+  }
+}
