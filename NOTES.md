@@ -33,6 +33,8 @@
     departure. A departure is a trip of its own in every other rule too.
 14. A live or stale bus is never predicted to leave its next stop before its ordered time.
 15. An order changes the minutes of no other bus.
+16. A bus that keeps reporting from the spot where it's placed, at least every 90 seconds, passes no
+    further stop.
 
 ## Other rules
 - A bus has passed a stop once it's 30 m beyond it, or 100 m for the first stop of a trip.
@@ -61,6 +63,8 @@
 - Whether a period is in force goes by the clock as the sign asks.
 - Where a trip uses a street twice, the bus is put on the pass that best fits the timetable's pace.
   But one that's seen at a layover, before it's due to leave that, isn't put on a later pass.
+- For a bus that stands still, a later pass begins where the trip has turned back by over 120 degrees.
+  So it's still followed round an ordinary corner.
 - Where a shape passes a stop twice, and the order of the stops allows either, the stop is put on the
   nearer pass. Up to 10 m of difference may go to the first. `shape_dist_traveled` isn't read.
 - A bus can be on a trip from an hour before it starts until three hours after it ends. Any other

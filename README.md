@@ -145,13 +145,23 @@ is heading, so there's one rule:
 - A bus has **begun** its trip once a position dated at or after the trip's timetabled departure
   takes it past a stop that it hadn't passed. Its first position on the trip never does.
 - Until then, any newer position that would put it at its starting stop, if that were its first on
-  the trip, does put it there. "At" means within 100 m, and not past it. Its earlier positions on the
-  trip are forgotten, but the travel times that they gave stay.
+  the trip, does put it there, except as "Standing still" says. "At" means within 100 m, and not past
+  it. Its earlier positions on the trip are forgotten, but the travel times that they gave stay.
 
 This has limits. **The signs are wrong until the bus reaches its starting stop:** the stops in
 between omit it, and those beyond show it too soon. **They stay wrong if it seemed to begin on the
 way,** as when a late bus passes a stop on the last stretch of a loop, or its GPS wobbles past one.
 And a bus that never reports within 100 m of its starting stop stays missing at the stops in between.
+
+## Standing still
+
+Where a trip comes back along the same street, a position can't show which way a bus is heading, so
+there's one rule. A position that's within 30 m, in a straight line, of where the bus is placed on its
+trip, and at most 90 seconds after the last one that placed it, never puts it on a later pass of the
+street. Any other is put on the pass that best fits the timetable's pace.
+
+This has limits. **A bus that really did go round in that time is shown on the earlier pass until it
+moves off.** And the rule doesn't cover one that's parked over 30 m from its trip's line.
 
 ## Wrong keys
 

@@ -12,6 +12,12 @@ const surprise_weight = 0.05
 // Maps are drawn no more exactly than this, in meters.
 const map_error = 10.0
 
+// A course has turned back where two of its streets differ by over 120 degrees. This is the cosine.
+const turning_back = -0.5
+
+// A point that's near a place is less than this far on from it, even round a corner.
+const max_way_round = 100
+
 pub type Meters = Int
 pub type Latitude = F64 where -90.0 <= it <= 90.0
 pub type Longitude = F64 where -180.0 <= it <= 180.0
@@ -94,6 +100,39 @@ pub fn Course.distance_at(self, point: Point, place: Meters) -> Meters? {
   whole_meters(here.offset)
 }
 
+// Returns the place of a point that's near `from`, without going on to a later pass of the street.
+pub fn Course.locate_on_pass(self, point: Point, from: Meters) -> Meters? {
+  claim if result is some(along) { from <= along }
+
+  nearby = Search { from, to: from + max_way_round, expected: from }
+  found = try @locate(point, nearby)
+  turn = @turn_between(from, found) else return found
+  @locate(point, Search { ..nearby, to: turn })
+}
+
+// Where the course begins to turn back, if it has done so on the way from one place to the other.
+fn Course.turn_between(self, from: Meters, to: Meters) -> Meters? {
+  var driven = List<(Offset, Meters)>()  // The direction of each street, and where it ends.
+  for index in @first_street(from)..@corners.size {
+    (start, end) = (@corners[index - 1], @corners[index])
+    if start.along >= to { break }
+    if start.along == end.along { continue }
+    way = LocalMap(start.point).offset(end.point)
+    opposite = driven.last_where(
+      ((earlier, _)) => earlier.dot(way) < turning_back * earlier.length() * way.length()
+    )
+    if opposite is some((_, turn)) { return turn }
+    driven.push((way, end.along))
+  }
+
+  none
+}
+
+// The corner at the end of the first street that reaches this place.
+fn Course.first_street(self, place: Meters) -> Size {
+  max(@corners.partition_point(corner => corner.along < place), 1)
+}
+
 // Returns the place up to `limit` that's nearest to `point`, if it's clearly nearer than `place`.
 pub fn Course.nearer_place(self, point: Point, place: Meters, limit: Meters) -> Meters? {
   here = try @best_match(point, Search { from: place, to: place, expected: place }, 0.0)
@@ -110,9 +149,10 @@ fn Course.best_match(self, point: Point, search: Search, weight: F64) -> Match? 
 
   map = LocalMap(point)
   var best: Match? = none, best_score = F64.infinity()
-  for index in 1..@corners.size {
+  for index in @first_street(search.from)..@corners.size {
     start = @corners[index - 1]
     end = @corners[index]
+    if start.along > search.to { break }
     low = max(start.along, search.from)
     high = min(end.along, search.to)
     if low > high or map.is_off_to_one_side(start.point, end.point) { continue }

@@ -9,8 +9,16 @@ const max_speed = 30
 // Between positions that are further apart than this, there's no telling when a stop was passed.
 const max_timed_gap = 2m
 
+// A position can't show which way a bus is heading. One that's this near where the bus is placed,
+// and this soon after, is taken not to have gone round to a later pass of the street.
+const standing_radius = 30
+const max_standing_gap = 90s
+
 // Where a bus was on its trip's course, and when.
 pub data Fix { place: Meters, at: Moment }
+
+// The furthest that the bus can have got by this time.
+fn Fix.reach(self, at: Moment) -> Meters { @place + max_speed * (at - @at).seconds() }
 
 // The bus drives the trip's calls from `first_call` to `last_call`. `rested_at` is when its rest
 // before the trip ends, and `arrived_at` is when it was first seen at `last_call`. `passed_at`
@@ -125,11 +133,13 @@ pub fn Journey.move_to(edit self, point: Point, at: Moment) -> List<Sample> {
   spec is_at_start =
     first_place is some(there) and old @run.trip.is_at_start(old @first_call, there)
   spec starts_over = not old @has_begun() and is_newer and is_at_start
+  spec on_pass = old @standing_place(point, at)
 
   // A first position puts the bus at `first_place`. Until the bus has begun, so does any newer one,
-  // if that's at its starting stop.
+  // if that's at its starting stop, though a bus that's standing keeps to its pass of the street.
   claim if old @fix is none or starts_over {
-    @fix == first_place.map(there => Fix { place: there, at }) and result.is_empty()
+    @fix == first_place.map(there => Fix { place: min(there, on_pass else there), at })
+      and result.is_empty()
   }
 
   // Otherwise it never goes back along its trip, so a stop that it has passed stays passed.
@@ -150,18 +160,31 @@ pub fn Journey.move_to(edit self, point: Point, at: Moment) -> List<Sample> {
   claim @first_call == old @first_call and @last_call == old @last_call
 
   if @fix is some(fix) and at <= fix.at { return [] }
+  standing = @standing_place(point, at)
   if not @has_begun() and @starting_place(point, at) is some(place) {
-    @start_over(Fix { place, at })
+    @start_over(Fix { place: min(place, standing else place), at })
     return []
   }
 
-  place = @run.trip.course.locate(point, @search(point, at)) else return []
+  place = standing else @run.trip.course.locate(point, @search(point, at)) else return []
   next = Fix { place, at }
   drove_at = if @drives_to(next) { at } else { @drove_at }
   (samples, passed_at) = @time_links(next)
   arrived_at = arrival(@run, @last_call, next, @arrived_at)
   (@fix, @drove_at, @passed_at, @arrived_at) = (next, drove_at, passed_at, arrived_at)
   samples
+}
+
+// Where this position is on the bus's own pass of the street, provided that it has hardly moved.
+fn Journey.standing_place(self, point: Point, at: Moment) -> Meters? {
+  fix = try @fix
+  course = @run.trip.course
+  if at - fix.at > max_standing_gap
+      or (try course.distance_at(point, fix.place)) > standing_radius {
+    return none
+  }
+
+  min(try course.locate_on_pass(point, fix.place), fix.reach(at))
 }
 
 // Where this position would put the bus if it were its first, provided that's at its starting stop.
@@ -232,7 +255,7 @@ fn Journey.search(self, point: Point, at: Moment) -> Search {
   departure = @departure_from(@first_call)
   Search {
     from: fix.place,
-    to: fix.place + max_speed * (at - fix.at).seconds(),
+    to: fix.reach(at),
     expected: @run.expected_place(fix.place, at - max(fix.at, departure), point, at),
   }
 }
