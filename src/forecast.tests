@@ -1231,3 +1231,23 @@ test "a GPS wobble at a terminal doesn't take a bus round its U-turn" {
   reports = [seen_at("08:01:00", 0, 0), seen_at("08:01:30", 0, 15), seen_at("08:02:00", 0, 0)]
   expect signs_in(schedule, reports, "s a") == ["R1 0 live", "R1 4 live"]
 }
+
+test "a stop before a U-turn is on the way out, though it's mapped nearer the opposite lane" {
+  turn = each(1090, 1110)
+  calls = [
+    town.call("s", (0, 0), 0),
+    town.call("a", (1000, 20), 4),
+    town.call("b", (turn, 12), 5),
+    town.call("z", (0, 25), 10),
+  ]
+  schedule = town.schedule_of(calls, shape: [(0, 0), (turn, 0), (turn, 25), (0, 25)])
+  reports = [
+    seen_at("08:00:00", 0, 0),
+    seen_at("08:04:00", 1000, 0),
+    seen_at("08:04:30", 1080, 0),
+    seen_at("08:05:00", 1020, 25),
+  ]
+  expect schedule.unusable_shapes.is_empty()
+  expect signs_in(schedule, reports[..2], "a b") == ["R1 0 live", "R1 1 live"]
+  expect signs_in(schedule, reports, "a b") == ["", ""]
+}
