@@ -202,6 +202,85 @@ test "each stop is put on its own side of an avenue" (
   }
 }
 
+type LaneGap = Int where 15 <= it <= 90
+type Percent = Int where 0 <= it <= 100
+type Short = Int where 5 <= it <= 300
+type Side = List<(Short, Percent)> where it.size <= 4
+type Spacing = Int where 5 <= it <= 400
+
+// Each stop is anywhere between the lanes, and the middle one is at the U-turn, so only their order
+// shows which side they're on. The shape may have a corner every few meters.
+test "stops are put on the sides of an avenue that their order allows" (
+  lane_gap: LaneGap,
+  out: Side,
+  middle: Percent,
+  back: Side,
+  spacing: Spacing,
+) {
+  (length, across) = (2000, lane_gap * middle / 100)
+  lane = List.filled_by(length.ceil_div(spacing), step => step * spacing) + [length]
+  corners =
+    lane.map(east => town.point(east)) + lane.reversed().map(east => town.point(east, lane_gap))
+
+  // A stop that's nearer the U-turn than the lanes are apart could be taken to be on it.
+  var points: List<Point> = [town.point(length, across)], places: List<Int> = [length + across]
+  var short = lane_gap
+  for (gap, percent) in out {
+    short += gap
+    points.insert(0, town.point(length - short, lane_gap * percent / 100))
+    places.insert(0, length - short)
+  }
+
+  short = lane_gap
+  for (gap, percent) in back {
+    short += gap
+    points.push(town.point(length - short, lane_gap * percent / 100))
+    places.push(length + lane_gap + short)
+  }
+
+  layout = Layout.along(Frozen.of(Course(corners)), points) else panic("the shape passes its stops")
+  for index, place in places {
+    // The stop at the U-turn may be put up to its start.
+    slack = if index == out.size { across } else { 0 }
+    expect place - slack - 2 <= layout.places[index] <= place + 2
+  }
+}
+
+type Coordinate = Int where -200 <= it <= 200
+type Winding = List<(Coordinate, Coordinate)> where 2 <= it.size <= 7
+type Aside = Int where -20 <= it <= 20
+type Marks = List<(Percent, Aside, Aside)> where 2 <= it.size <= 8
+
+test "a shape that passes its stops in order is never dropped, however it winds" (
+  winding: Winding,
+  marks: Marks,
+) {
+  streets = winding.size - 1
+  points = marks.sorted().map(((percent, east, north)) => {
+    street = min(percent * streets / 100, streets - 1)
+    (from, to, part) = (winding[street], winding[street + 1], percent * streets - 100 * street)
+    town.point(
+      from.0 + (to.0 - from.0) * part / 100 + east,
+      from.1 + (to.1 - from.1) * part / 100 + north,
+    )
+  })
+
+  course = Course(winding.map(((east, north)) => town.point(east, north)))
+  layout = Layout.along(Frozen.of(course), points) else panic("the shape passes its stops")
+  expect layout.places.is_sorted()
+  for index, point in points {
+    expect course.distance_at(point, layout.places[index]) is not none
+  }
+}
+
+test "a stop that's on the way back stays there, even a few meters out of order" {
+  course =
+    Course([(0, 0), (1090, 0), (1090, 25), (0, 25)].map(((east, north)) => town.point(east, north)))
+  (next, place) = each((500, 1705), (1003, 1205))
+  points = [town.point(0), town.point(1000, 20), town.point(next, 25), town.point(0, 25)]
+  expect Layout.along(Frozen.of(course), points)?.places == some([0, 1205, place, 2205])
+}
+
 test "a trip is exact only if its exact_times is 1" {
   (column, cell) =
     each(("", ""), (",exact_times", ","), (",exact_times", ",0"), (",exact_times", ",1"))
