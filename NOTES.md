@@ -67,6 +67,9 @@
   So it's still followed round an ordinary corner.
 - Where a shape passes a stop twice, and the order of the stops allows either, the stop is put on the
   nearer pass. Up to 10 m of difference may go to the first. `shape_dist_traveled` isn't read.
+- The order of all of a trip's stops counts, so a stop that comes before the one at a U-turn is on the
+  way out, whichever lane it's nearer. One that's up to 10 m out of order stays on its own side,
+  and shares its place with its neighbor.
 - A bus can be on a trip from an hour before it starts until three hours after it ends. Any other
   report puts it out of service.
 - A report that's dated over 10 s ahead is refused, and stays refused while it's in the file.

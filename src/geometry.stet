@@ -10,7 +10,7 @@ const max_offset = 100.0
 const surprise_weight = 0.05
 
 // Maps are drawn no more exactly than this, in meters.
-const map_error = 10.0
+pub const map_error = 10
 
 // A course has turned back where two of its streets differ by over 120 degrees. This is the cosine.
 const turning_back = -0.5
@@ -137,7 +137,27 @@ fn Course.first_street(self, place: Meters) -> Size {
 pub fn Course.nearer_place(self, point: Point, place: Meters, limit: Meters) -> Meters? {
   here = try @best_match(point, Search { from: place, to: place, expected: place }, 0.0)
   nearest = try @best_match(point, Search { from: place, to: limit, expected: place }, 0.0)
-  if nearest.offset < here.offset - map_error { nearest.along } else { none }
+  if nearest.offset < here.offset - F64(map_error) { nearest.along } else { none }
+}
+
+// The place where the course is nearest to `point`, for each time that it passes that, in order.
+pub fn Course.passes(self, point: Point) -> List<Meters> {
+  map = LocalMap(point)
+  var found = List<Meters>(), was_nearing = true
+  for index in 1..@corners.size {
+    (start, end, is_last) = (@corners[index - 1], @corners[index], index == @corners.size - 1)
+    if start.along == end.along and not is_last { continue }
+    if map.is_off_to_one_side(start.point, end.point) { continue }
+
+    street = Street.new(map, start, end)
+    nearest = street.nearest_place()
+    along = nearest.clamp(start.along, end.along)
+    is_pass = (was_nearing or nearest > start.along) and (is_last or nearest < end.along)
+    if is_pass and street.offset_at(along).length() <= max_offset { found.push(along) }
+    was_nearing = nearest >= end.along
+  }
+
+  found
 }
 
 // A place on a course, and how far a point is from it.

@@ -240,9 +240,8 @@ test "stops are put on the sides of an avenue that their order allows" (
 
   layout = Layout.along(Frozen.of(Course(corners)), points) else panic("the shape passes its stops")
   for index, place in places {
-    // The stop at the U-turn may be put up to its start.
-    slack = if index == out.size { across } else { 0 }
-    expect place - slack - 2 <= layout.places[index] <= place + 2
+    // As above, a stop may be put 10 m early.
+    expect place - 12 <= layout.places[index] <= place + 2
   }
 }
 
@@ -279,6 +278,12 @@ test "a stop that's on the way back stays there, even a few meters out of order"
   (next, place) = each((500, 1705), (1003, 1205))
   points = [town.point(0), town.point(1000, 20), town.point(next, 25), town.point(0, 25)]
   expect Layout.along(Frozen.of(course), points)?.places == some([0, 1205, place, 2205])
+}
+
+test "stops that face each other just short of a U-turn stay on their own passes of one line" {
+  course = Course([town.point(0), town.point(1000), town.point(0)])
+  points = [town.point(961, -20), town.point(961, 20)]
+  expect Layout.along(Frozen.of(course), points)?.places == some([961, 1039])
 }
 
 test "a trip is exact only if its exact_times is 1" {

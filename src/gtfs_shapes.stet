@@ -30,18 +30,75 @@ fn Layout.straight(points: [Point]) -> Layout {
   Layout { places: course.corner_places(), course: Frozen.of(course) }
 }
 
+// A way to put a trip's stops on a course, as far as the one at `place`. `before` is the position
+// of the fit that this one extends. `disorder` adds up how far stops are out of order, and `offset`
+// how much further they are from the course than they could be. Neither counts the map's own error.
+data Fit { place: Meters, before: Size, disorder: Meters, offset: Meters }
+
+// The order of the stops counts for more than any offset.
+fn Fit.error(self) -> (Meters, Meters) { (@disorder, @offset) }
+
+fn beyond_map_error(error: Meters) -> Meters { max(error - geometry.map_error, 0) }
+
+// The ways to put one more stop after `earlier`, in order of place. One that's further along leaves
+// less room for the stops to come, so it's dropped if it has more error too.
+fn next_fits(earlier: [Fit], course: Course, point: Point) -> List<Fit> {
+  passes = course.passes(point)
+  nearest = passes.filter_map(pass => course.distance_at(point, pass)).min() else return []
+  var fits = List<Fit>()
+  for pass in passes {
+    for before, fit in reverse earlier {
+      place = max(pass, fit.place)
+      offset = course.distance_at(point, place) else continue
+      fits.push(Fit {
+        place,
+        before,
+        disorder: fit.disorder + beyond_map_error(place - pass),
+        offset: fit.offset + beyond_map_error(offset - nearest),
+      })
+    }
+  }
+
+  var kept = List<Fit>()
+  for fit in fits.sorted_by(fit => (fit.place, fit.error())) {
+    is_beaten =
+      kept.last() is some(last) and (last.place == fit.place or last.error() < fit.error())
+    if not is_beaten { kept.push(fit) }
+  }
+
+  kept
+}
+
+// Of the ways to put the points on the course in order with the least error, the furthest along.
+fn latest_fit(course: Course, points: [Point]) -> List<Meters>? {
+  var fits: List<List<Fit>> = [[Fit { place: 0, before: 0, disorder: 0, offset: 0 }]]
+  for index, point in points { fits.push(next_fits(fits[index], course, point)) }
+
+  var chosen = try Size.of(fits[points.size].size - 1), places = List<Meters>()
+  for choices in reverse fits[1..] {
+    places.push(choices[chosen].place)
+    chosen = choices[chosen].before
+  }
+
+  places.reversed()
+}
+
 // Returns none unless the course passes all of the points, in order.
 fn Layout.along(course: Frozen<Course>, points: [Point]) -> Layout? {
+  // No stop goes beyond these, or it could take a pass that leaves no room for the stops after it.
+  limits = try latest_fit(course.value, points)
   var places = List<Meters>(), place = 0
   for index, point in points {
     hop = if index == 0 { 0 } else { geometry.distance(points[index - 1], point) }
-    place = try course.locate(point, Search { from: place, expected: place + hop })
+    place =
+      try course.locate(point, Search { from: place, to: limits[index], expected: place + hop })
     places.push(place)
   }
 
   // That favors the first time that the course comes near a stop, which may be across the avenue.
   var limit = Int.max_value()
   for index, point in reverse points {
+    limit = min(limit, limits[index])
     if course.nearer_place(point, places[index], limit) is some(nearer) { places[index] = nearer }
     limit = places[index]
   }
