@@ -1251,3 +1251,67 @@ test "a stop before a U-turn is on the way out, though it's mapped nearer the op
   expect signs_in(schedule, reports[..2], "a b") == ["R1 0 live", "R1 1 live"]
   expect signs_in(schedule, reports, "a b") == ["", ""]
 }
+
+// The point so many meters from e0, by a way that's 2,000 m long from e1 to e2.
+fn on_long_way(along: Int) -> town.Spot {
+  aside = (along - 1200).clamp(0, 500) - (along - 2300).clamp(0, 500)
+  (along - (along - 1200).clamp(0, 500) - (along - 2300).clamp(0, 500), aside)
+}
+
+// Reports every 30 s from a bus that drives from e0 to beyond e2, which it reaches at this minute
+// after 08:00. It takes 14 minutes from e1 to e2, or four if it goes the long way round.
+fn past_the_jam(trip: TestTrip, minute: Int) -> List<Report> {
+  (steps, length) = if trip.shape.is_empty() { (28, 1000) } else { (8, 2000) }
+  List.filled_by(8 + steps + 4, step => {
+    along = 125 * min(step, 8)
+      + length * (step - 8).clamp(0, steps) / steps
+      + 125 * max(step - 8 - steps, 0)
+    (east, north) = if trip.shape.is_empty() { (along, 0) } else { on_long_way(along) }
+    Report {
+      ..report(trip.id, "08:00:00", trip.id, 0),
+      at: at("08:00:00") + minute * 1m + (step - 8 - steps) * 30s,
+      point: town.point(east, north),
+    }
+  })
+}
+
+test "buses that take other streets don't wipe out a jam" {
+  long_way = [0, 1200, 1700, 2300, 2800, 5000].map(along => on_long_way(along))
+  straight = TestTrip { ..town.trips[0], block: "" }
+  (others, goes_round, expected) =
+    each((0, false, "R1 18 live"), (5, false, "R1 18 live"), (5, true, "R1 8 live"))
+  var planned = List<TestTrip>(), reports = List<Report>()
+  for minute in [8, 9, 10, 14, 15, 16, 17, 18].first_items(3 + others) {
+    trip = if minute <= 10 {
+      TestTrip { ..straight, id: "{minute}", start: minute - 18 }
+    } else {
+      TestTrip {
+        ..straight,
+        id: "{minute}",
+        route: "2",
+        start: minute - 8,
+        shape: copy long_way[..],
+      }
+    }
+
+    reports.append(past_the_jam(trip, minute))
+    planned.push(trip)
+  }
+
+  planned.push(TestTrip {
+    ..straight,
+    start: 25,
+    shape: if goes_round { copy long_way[..] } else { [] },
+  })
+
+  var feed = town.feed(planned)
+  for minute in 25..=41 by 4 {
+    feed["stop_times.txt"] = feed["stop_times.txt"].replace(
+      ",8:{minute}:00,8:{minute}:00,",
+      ",8:{minute}:30,8:{minute}:30,",
+    )
+  }
+
+  reports.push(on_out("08:25:00", 0))
+  expect signs_in(gtfs.parse(feed), reports, "e1 e2") == ["R1 4 live", expected]
+}
