@@ -136,8 +136,9 @@ fn Drive.note_arrival(edit self, run: Run) {
   @arrived_at = if is_there { @arrived_at else seen.at } else { none }
 }
 
-// One bus's time from one stop to the next.
-data Timing { from: Text, to: Text, length: Int, took: Duration, ended: Moment }
+// One bus's time from one stop to the next. `way` is between the stops, and `length` between their
+// edges.
+data Timing { from: Text, to: Text, way: Int, length: Int, took: Duration, ended: Moment }
 
 fn Drive.move(edit self, run: Run, spot: Spot, at: Moment, edit timings: List<Timing>) {
   if run.locate(spot) is some(place) {
@@ -158,7 +159,8 @@ fn Drive.move(edit self, run: Run, spot: Spot, at: Moment, edit timings: List<Ti
     if is_timed and not run.is_layover(call) and @passed_at is some(began) {
       (from, to) = (run.stops[call - 1], run.stops[call])
       length = run.edge(call) - run.edge(call - 1)
-      timings.push(Timing { from, to, length, took: ended - began, ended })
+      way = run.places[call] - run.places[call - 1]
+      timings.push(Timing { from, to, way, length, took: ended - began, ended })
     }
 
     @passed_at = if is_timed { ended } else { none }
@@ -288,13 +290,15 @@ pub fn Model.hear(
 
 fn Model.travel_time(self, run: Run, call: Int, now: Moment) -> Duration {
   length = run.edge(call) - run.edge(call - 1)
+  way = run.places[call] - run.places[call - 1]
   recent = @timings
     .filter(timing => timing.from == run.stops[call - 1] and timing.to == run.stops[call])
+    .filter(timing => 5 * (timing.way - way).abs() <= way)
+    .filter(timing => 5 * (timing.length - length).abs() <= max(timing.length, length))
     .sorted_by(timing => timing.ended)
   var times: List<Duration> = [run.way_to(call)]
   for timing in recent.last_items(5) {
-    is_alike = 5 * (timing.length - length).abs() <= max(timing.length, length)
-    if is_alike and now - timing.ended <= 30m { times.push(timing.took * length / timing.length) }
+    if now - timing.ended <= 30m { times.push(timing.took * length / timing.length) }
   }
 
   times.sort()

@@ -38,3 +38,57 @@ test "a time says nothing about the other direction, or a much longer way round"
   expect times.estimate(Link { ..street, length: 1300 }, 4m, now) == 4m
   expect times.estimate(Link { ..street, length: 900 }, 4m, now) == 9m
 }
+
+type Hundreds = Int where 7 <= it <= 14
+type Extra = Int where 0 <= it <= 2
+
+// A way between two stops, either of which may be an end of its trip.
+data Way { hundreds: Hundreds, extra: Extra, is_first: Bool, is_last: Bool }
+
+fn Way.meters(self) -> Int { 100 * @hundreds + 20 * @extra }
+
+fn Way.link(self) -> Link {
+  var calls: List<town.TestCall> = [
+    town.call("from", (0, 0), 4),
+    town.call("to", (@meters(), 0), 8),
+  ]
+  if not @is_last { calls.push(town.call("after", (3000, 0), 12)) }
+  if not @is_first { calls.insert(0, town.call("before", (-1000, 0), 0)) }
+  trip = town.schedule_of(calls).blocks[0][0]
+  Link { ..link_to(trip.value, if @is_first { 1 } else { 2 }), from: 1, to: 2 }
+}
+
+type Minutes = Int where 0 <= it <= 40
+data Passage { way: Way, took: Minutes, ago: Minutes }
+type Passages = List<Passage> where it.size <= 30
+
+fn estimate_for(mine: Way, passages: [Passage]) -> Duration {
+  now = at("08:00:00")
+  var times = TravelTimes()
+  for bus in passages {
+    times.record(Sample { link: bus.way.link(), took: bus.took * 1m, ended: now - bus.ago * 1m })
+  }
+
+  times.estimate(mine.link(), 4m, now)
+}
+
+test "a bus whose way differs from mine by over a fifth never changes my time" (
+  mine: Way,
+  passages: Passages,
+) {
+  alike = passages.filter(bus => 5 * (bus.way.meters() - mine.meters()).abs() <= mine.meters())
+  expect estimate_for(mine, passages) == estimate_for(mine, alike)
+}
+
+// Every way here is in the middle of its trip, and the buses aren't heard of in order.
+test "the last five buses whose way is alike count, however many others came since" (
+  passages: Passages,
+) {
+  mine = Way { hundreds: 10, extra: 0, is_first: false, is_last: false }
+  buses =
+    passages.map(bus => Passage { ..bus, way: Way { ..bus.way, is_first: false, is_last: false } })
+  alike = buses.filter(bus => 800 <= bus.way.meters() <= 1200 and bus.ago <= 30)
+  latest = alike.sorted_by(bus => -bus.ago)
+  times = (latest.last_items(5).map(bus => bus.took * 1m * 1000 / bus.way.meters()) + [4m]).sorted()
+  expect estimate_for(mine, buses) == (times[(times.size - 1) / 2] + times[times.size / 2]) / 2
+}
