@@ -35,6 +35,8 @@
 15. An order changes the minutes of no other bus.
 16. A bus that keeps reporting from the spot where it's placed, at least every 90 seconds, passes no
     further stop.
+17. A bus whose way between two stops differs in length from mine by over a fifth never changes my
+    bus's time between them.
 
 ## Other rules
 - A bus has passed a stop once it's 30 m beyond it, or 100 m for the first stop of a trip.
@@ -94,5 +96,7 @@
   Nor is a bus that's still on an earlier trip of its block given any trip beyond it.
 - If a trip never calls at the stop where the bus is to turn back, it's taken to turn at its next stop.
 - The time from one stop to the next is the median of the timetable's and those of the last five
-  buses, of any route, in the last 30 minutes. A bus whose way between those stops differs in length
-  by over a fifth doesn't count. Rows that are labeled `timetable` ignore traffic.
+  buses whose way is alike, of any route, in the last 30 minutes. Rows that are labeled `timetable`
+  ignore traffic.
+- A way is alike if it's within a fifth of my own, from stop to stop. The parts that are timed, which
+  leave out the 100 m at a trip's ends, also have to be within a fifth of the longer.

@@ -1259,14 +1259,16 @@ fn on_long_way(along: Int) -> town.Spot {
 }
 
 // Reports every 30 s from a bus that drives from e0 to beyond e2, which it reaches at this minute
-// after 08:00. It takes 14 minutes from e1 to e2, or four if it goes the long way round.
+// after 08:00. Halfway from e1, it's stuck for ten minutes, unless it goes the long way round.
 fn past_the_jam(trip: TestTrip, minute: Int) -> List<Report> {
-  (steps, length) = if trip.shape.is_empty() { (28, 1000) } else { (8, 2000) }
+  steps = if trip.shape.is_empty() { 28 } else { 8 }
   List.filled_by(8 + steps + 4, step => {
-    along = 125 * min(step, 8)
-      + length * (step - 8).clamp(0, steps) / steps
-      + 125 * max(step - 8 - steps, 0)
-    (east, north) = if trip.shape.is_empty() { (along, 0) } else { on_long_way(along) }
+    (east, north) = if trip.shape.is_empty() {
+      (125 * (step - (step - 12).clamp(0, 20)), 0)
+    } else {
+      on_long_way(125 * (step + (step - 8).clamp(0, 8)))
+    }
+
     Report {
       ..report(trip.id, "08:00:00", trip.id, 0),
       at: at("08:00:00") + minute * 1m + (step - 8 - steps) * 30s,
