@@ -297,6 +297,13 @@ test "the server doesn't start with an unknown pickup_type, and names its line" 
   expect_refusal(feed, "stop_times.txt", line: 4)
 }
 
+test "the server doesn't start if a trip repeats a stop_sequence, and names the later line" {
+  var feed = town.feed(town.trips[..1])
+  row = Text(feed["stop_times.txt"].lines()[2])
+  feed["stop_times.txt"].add("{row.replace("e1", each("e1", "e2"))}\n")
+  expect_refusal(feed, "stop_times.txt", line: 7)
+}
+
 fn feed_with_third_period(row: Str) -> gtfs.Feed {
   var feed = town.feed([town.interval_trip])
   feed["frequencies.txt"].add("{row}\n")
