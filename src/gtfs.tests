@@ -137,6 +137,29 @@ test "a trip that makes no sense is refused" {
     == "stop_times.txt: {problem}"
 }
 
+type Sequence = Int where 0 <= it <= 9
+type TownStop = e0 | e1 | e2
+
+test "rows may come in any order, and the first to repeat its trip's stop_sequence is refused" (
+  rows: List<(Bool, Sequence, TownStop)>,
+) {
+  var feed = town.feed(["t", "u"].map(id => TestTrip { id, start: 0, stops: "" }))
+  var text = "{stop_times_header}\n", taken = Set<(Bool, Int)>(), problem: Text? = none
+  for index, (is_t, sequence, stop) in rows {
+    id = if is_t { "t" } else { "u" }
+    text.add("{id},{sequence},{stop.name},8:0{sequence}:00,\n")
+    if taken.has((is_t, sequence)) and problem is none {
+      problem = "stop_times.txt: line {index + 2}: trip {id} has stop_sequence {sequence} twice"
+    }
+
+    taken.add((is_t, sequence))
+  }
+
+  for id in ["t", "u"] { text.add("{id},10,e3,9:00:00,\n{id},11,e4,9:04:00,\n") }
+  feed["stop_times.txt"] = text
+  expect problem_of(feed) == (problem else "none")
+}
+
 test "a refusal names the file and the line" {
   expect problem_with("routes.txt", "route_id,route_long_name\n1,A\n1,B\n")
     == "routes.txt: line 3: 1 is listed twice"
