@@ -59,7 +59,8 @@ shapes.txt, buses are followed along their streets, and not in straight lines be
 trips a `block_id`, since that's how a delay or a turn is carried over to a bus's next trip.
 
 A call whose `pickup_type` is 1 gets no row, though a bus is followed past it, and can turn back or
-join there. With 0, 2, 3 or nothing it's listed, and any other value refuses the timetable.
+join there. With 0, 2, 3 or nothing it's listed, and any other value refuses the timetable. So
+does a trip that has the same `stop_sequence` twice, and the refusal names the later line.
 
 When no trip runs today or on any later date, in the feed's time zone, the server logs
 `the timetable has run out`. It does so once, at the start or at that midnight. It keeps answering,

@@ -107,7 +107,7 @@ fn add_stop_times(edit drafts: Map<Text, Draft>, feed: Feed, stops: [Stop]) {
 
   each_row<StopTimeRow>(feed, "stop_times.txt", ["pickup_type"], row => {
     edit draft = drafts.get(row.trip_id) else fail unknown("trip", row.trip_id)
-    draft.stop_times.push(StopTime {
+    draft.add(StopTime {
       sequence: row.stop_sequence,
       stop: stop_indexes.get(row.stop_id) else fail unknown("stop", row.stop_id),
       arrival: row.arrival_time.map(text => parse_trip_time(text)),
@@ -115,8 +115,17 @@ fn add_stop_times(edit drafts: Map<Text, Draft>, feed: Feed, stops: [Stop]) {
       takes_riders: row.pickup_type != 1,
     })
   })
+}
 
-  for _, edit draft in drafts { draft.stop_times.sort_by(stop_time => stop_time.sequence) }
+// The stop times are kept in sequence, so that a new one can only repeat the one that it goes
+// before.
+fn Draft.add(edit self, stop_time: StopTime) fails InvalidRow {
+  place = @stop_times.partition_point(earlier => earlier.sequence < stop_time.sequence)
+  if @stop_times.get(place)?.sequence == stop_time.sequence {
+    fail InvalidRow { problem: "trip {@row.trip_id} has stop_sequence {stop_time.sequence} twice" }
+  }
+
+  @stop_times.insert(place, stop_time)
 }
 
 fn Draft.invalid(self, problem: Str) -> InvalidFeed {
