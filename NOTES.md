@@ -1,13 +1,9 @@
 # Notes
 
 ## Open questions
-- **May an order send a bus off early from a layover?** It can't. An order replaces the timetable's
-  time "whether sooner or later", but rule 9 forbids that at a layover, and the ticket doesn't name
-  rule 9. So the signs keep the timetable's departure there until the bus has passed the stop, and
-  riders could miss a bus that really does leave early. An order for a later time holds it as usual.
-- **Should a bus that's held for over 90 minutes stay on the signs?** It's off them until its time is
-  within 90 minutes, like any bus that's further off, even at its starting stop. Rule 7 is taken to
-  cover only what a sign can show.
+- **Should a bus that's parked over 30 m from its trip's line count as standing?** It doesn't, since
+  "where the bus is placed" is taken to be the spot on that line. So it can still be put on a later
+  pass of the street, though its coordinates haven't changed.
 
 ## Rules that must always hold
 1. Once a bus has begun its trip, a stop that it has passed never lists it again for that trip,
@@ -21,7 +17,7 @@
 6. Nobody can use the server to flood someone else: a reply is at most three times the size of its
    request.
 7. A bus that's reporting from its starting stop, and hasn't begun its trip, is listed for that trip,
-   whenever its driver signed on, unless that call takes no riders.
+   whenever its driver signed on, unless that call takes no riders or is over 90 minutes off.
 8. A trip that a bus only keyed by mistake is back on the signs once that bus drives another.
    README.md says which trips those are.
 9. A bus that hasn't passed its layover is never predicted to leave it before the timetable says.

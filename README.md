@@ -81,8 +81,8 @@ and trips that run past midnight are still listed.
 - `leave_at` is an optional column, for a bus that's held or sent off early. See "Orders to leave".
 - End every line, and replace the file by renaming a new one over it.
 
-A bad row is logged and left out. If the file can't be read, the buses go stale, and in time the
-signs show the timetable.
+A bad row is left out. The log names only the first, with a count of them all. If the file can't be
+read, the buses go stale, and in time the signs show the timetable.
 
 ## Orders to leave
 
@@ -100,7 +100,15 @@ the bus's next stop, the first on its trip that it hasn't passed.
 This has limits. **An order names no stop, so it moves on to the next one if the bus drives off.**
 **At a layover, an order can only make a bus later:** one that's sent off early is shown at the
 timetable's departure until it has passed the stop. And orders don't change what's learned as traffic,
-so the time that a bus stands at a stop still counts towards the way there, held or not.
+so the time that a bus stands at a stop still counts towards the way there, held or not. Also:
+
+- **A bus that's held for over 90 minutes is off the signs** until its time is within 90 minutes, even
+  at its starting stop.
+- **An order in a row with no position is for the stop after the bus's last known place,** so it can
+  bring a stale bus back to signs that it had left.
+- **A malformed `leave_at` costs the row its position and its turn too.**
+- **A trip that's sent off early and ended before it was due never began,** so it can come back as
+  `timetable` rows, as a wrong key does.
 
 ## Trips planned by frequency
 
@@ -202,7 +210,17 @@ driving, and doesn't count down while the bus stands.
   leave, and a wobble of 50 m while it rests can take it off that stop's sign.
 - **A bus that's late at a loop's terminal can vanish.** If it turns up there over half a lap after it
   was due to leave, allowing for its rest, it's taken to have ended the lap, even if it's really about
-  to leave.
+  to leave, or has an order.
+- **One position that's over 30 m beyond a stop passes it,** even if the bus is still standing there.
+- **A bus that's first seen past its starting stop doesn't wait for its time.** After a restart, that
+  includes one that has turned and is resting where it joins.
+- **The timetable's times don't decide which pass a stop is on.** Where a shape goes out and back along
+  one line, and the order of the stops allows either, a stop is put on the way out.
+- **No time is allowed for the drive between two trips,** apart from the rest.
+- **Of two buses on one trip, the one that reported last gets the block's next trips,** even if it has
+  broken down.
+- **A turn can blank the whole of the block's next trip,** if that takes other streets and its last
+  stop is the nearest. So can a `turn_back_stop_id` that's left in that trip's rows, which is logged.
 - **A turned bus that goes to the terminal after all is missing** from the signs up to where it was
   to join, unless its first position on that trip is before them.
 - **A turn on a circuit takes the next lap off its early stops,** since the bus joins that lap at the
@@ -213,6 +231,8 @@ driving, and doesn't count down while the bus stands.
 - **A restart forgets all that's no longer in the position file.** So a trip that ended early or was
   cut short can come back as `timetable` rows, unless its bus is on a later trip in the same block.
   And unless the file shows that a bus has begun, it hasn't until it passes another stop.
+- **Not every feed that contradicts itself is refused.** Trips of one block that overlap are run one
+  after another. Of two rows for one service and date, or of two time zones, the last counts.
 
 ## How sure it is
 
@@ -220,7 +240,8 @@ The proofs start from the position file's rows once they're parsed, and from whe
 placed along a trip. Every rule below relies on these jobs, which are **only tested**:
 
 - reading the files and the request, giving stops their numbers, and writing the text of each row;
-- measuring distances, placing stops and buses along a trip, and using each row's position;
+- measuring distances, placing stops and buses along a trip, and using each row's position, including
+  that a bus which stands still passes no further stop;
 - which days a trip runs, which day's trip a row names, which trips are in a block and in what order,
   and when the timetable has run out;
 - which of one bus's rows counts, if they have the same time;
@@ -249,7 +270,7 @@ on a trip. These are proved:
 - **Where a bus turns.** It's on the trip that its latest row names, and turns at that trip's first
   call at the row's `turn_back_stop_id` after the start, or at its next stop if there's no such call.
 - **Going back.** A bus begins, and until then is put back at its starting stop, just as "Signing on
-  early" says. Once it has begun, no row undoes that or moves it back, until three hours after the
+  early" says, though which pass it's standing on is only tested. Once it has begun, no row undoes that or moves it back, until three hours after the
   trip's timetabled end, or a restart.
 - **Labels.** A row is live only if its bus gave a position, on the trip that it's on, that's at most
   90 seconds old as the sign asks.
@@ -267,6 +288,9 @@ on a trip. These are proved:
   stop is where it ends its trip or turns back. **The rest is only tested:** that it's held no longer
   than ordered, that an order can send it off early, and that an order changes no other bus's minutes
   and no `timetable` row.
+- **Other streets.** Recording a bus's time between two stops changes none of the recorded times that
+  count for a way from which its own differs by over a fifth. Measuring those ways, and that the last
+  five of the times give the estimate, are only tested.
 - **Fair rows.** Of the buses and intervals that are forecast for a stop, every route gets a row before
   any gets two, and a sign gets no more rows than it has room for, and no fewer while any are left. The
   reply has one line for each. That the soonest come first is only tested.
