@@ -71,12 +71,6 @@ proof fn unlike_sample_is_ignored(samples: [Sample], at: Size, others: [Sample])
         others.filter(kept => kept.counts_for(mine, now)),
       )
     }
-  } by {
-    filter_join(samples[..at], samples[at + 1..], kept => kept.counts_for(mine, now))
-    filter_join(samples[..at], samples[at..], kept => kept.counts_for(mine, now))
-    filter_join([samples[at]], samples[at + 1..], kept => kept.counts_for(mine, now))
-    prove identical(samples, samples[..at] + samples[at..])
-    prove identical(samples[at..], [samples[at]] + samples[at + 1..])
   }
 }
 
