@@ -219,6 +219,8 @@ fn Draft.trip(self, stops: [Stop], edit layouts: Layouts) -> Trip {
   add_bay_waits(edit calls)
   destination = @row.trip_headsign else stops[calls[calls.size - 1].stop].name
   banner = Banner { route_id: @row.route_id, route_name: @route_name, destination }
+
+  // allow(slow-guard): the order of the calls is checked once for each trip, as the feed is read.
   Trip {
     id: @row.trip_id,
     banner: Frozen.of(banner),
