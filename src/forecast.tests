@@ -41,7 +41,7 @@ test "only the same code makes stops share a sign, and an id counts if it's nobo
   codes: [Code?; 4],
 ) {
   ids: List<Text> = ["e0", "e1", "e2", "e3"]
-  var feed = town.feed(ids.map(id => TestTrip { id, start: 0, stops: "{id} e4", headsign: id }))
+  var feed = town.feed(ids.map(id => TestTrip { id, stops: "{id} e4", headsign: id }))
   for index, id in ids {
     code = codes[index]?.name else ""
     feed["stops.txt"] = feed["stops.txt"].replace("\n{id},,", "\n{id},{code},")
@@ -61,8 +61,8 @@ test "only the same code makes stops share a sign, and an id counts if it's nobo
 
 test "a trip runs only on its days, and may run past midnight" {
   schedule = town.schedule([
-    TestTrip { id: "owl", start: 16 * 60 + 30, stops: "e0 e1" },
-    TestTrip { id: "lark", start: -8 * 60 + 10, stops: "w1 w0" },
+    TestTrip { id: "owl", start: 24h + 30m, stops: "e0 e1" },
+    TestTrip { id: "lark", start: 10m, stops: "w1 w0" },
   ])
   midnight = at("00:00:00")
   expect sign(schedule, "w1", midnight - 5m) == "R1 15 timetable"
@@ -73,8 +73,8 @@ test "a trip runs only on its days, and may run past midnight" {
 
 test "a bus isn't due on its next trip before it has ended this one" {
   schedule = town.schedule([
-    TestTrip { id: "out", block: "b", start: 0, stops: "e0 e1 e2" },
-    TestTrip { id: "back", block: "b", start: 1, stops: "w2 w1 w0" },
+    TestTrip { id: "out", block: "b", stops: "e0 e1 e2" },
+    TestTrip { id: "back", block: "b", start: 8h + 1m, stops: "w2 w1 w0" },
   ])
   expect sign(schedule, "w2", at("08:00:00")) == "R1 8 timetable"
 }
@@ -82,9 +82,9 @@ test "a bus isn't due on its next trip before it has ended this one" {
 // The trip out ends at 00:20, but the next in its block ends at 00:19.
 test "a very late bus isn't given a trip that's beyond one which is long over" {
   schedule = town.schedule([
-    TestTrip { ..town.trips[0], start: -8 * 60, waits: [(1, 4)] },
-    TestTrip { ..town.trips[1], start: -8 * 60 + 3 },
-    TestTrip { ..town.trips[2], start: -8 * 60 + 36 },
+    TestTrip { ..town.trips[0], start: 0h, waits: [(1, 4)] },
+    TestTrip { ..town.trips[1], start: 3m },
+    TestTrip { ..town.trips[2], start: 36m },
   ])
   reports = [report("13", "01:21:56", "back", 0), report("12", "03:11:04", "out", 4000)]
   expect sign(schedule, "e2", at(each("03:19:00", "03:19:04")), reports) == ""
@@ -94,7 +94,7 @@ test "a bus on a later trip has done the one before, even if a trip between them
   schedule = town.schedule([
     TestTrip { ..town.trips[0], waits: [(1, 4 * 60)] },
     town.trips[1],
-    TestTrip { ..town.trips[2], start: 4 * 60 },
+    TestTrip { ..town.trips[2], start: 12h },
   ])
   expect sign(schedule, "e2", at("12:00:00")) == "R1 8 timetable, R1 8 timetable"
   expect sign(schedule, "e2", at("12:00:00"), [report("12", "12:00:00", "again", 0)]) == "R1 8 live"
@@ -192,8 +192,8 @@ test "a bus that rests for longer is due as soon as it was last seen" {
 
 test "no rest is added where the timetable has none" {
   schedule = town.schedule([
-    TestTrip { id: "out", block: "b", start: 0, stops: "e0 e1 e2" },
-    TestTrip { id: "back", block: "b", start: 8, stops: "w2 w1 w0" },
+    TestTrip { id: "out", block: "b", stops: "e0 e1 e2" },
+    TestTrip { id: "back", block: "b", start: 8h + 8m, stops: "w2 w1 w0" },
   ])
   expect sign(schedule, "w2", at("08:04:00"), [report("12", "08:04:00", "out", 1030)])
     == "R1 4 live"
@@ -238,7 +238,7 @@ test "a turn can be ordered and called off without a new position" {
 }
 
 test "a bus turns back at its trip's first call at that stop, apart from the start" {
-  schedule = town.schedule([TestTrip { id: "t", start: 0, stops: "e0 e1 e2 e3 e1 e0 e4" }])
+  schedule = town.schedule([TestTrip { id: "t", stops: "e0 e1 e2 e3 e1 e0 e4" }])
   now = at("08:00:00")
   waiting = report("12", "08:00:00", "t", 0)
   expect sign(schedule, each("e1", "e2", "e3"), now, [turning("e1", waiting)]) == ""
@@ -504,8 +504,8 @@ test "a late bus rests from its arrival, whatever its driver keys before or afte
 
 test "last night's turn doesn't move where a bus starts in the morning" {
   schedule = town.schedule([
-    TestTrip { id: "night", start: 14 * 60, stops: "e0 e1 e2 e3 e4" },
-    TestTrip { id: "morning", days: :saturday, start: 0, stops: "e0 e1 e2 e3 e4" },
+    TestTrip { id: "night", start: 22h, stops: "e0 e1 e2 e3 e4" },
+    TestTrip { id: "morning", days: :saturday, stops: "e0 e1 e2 e3 e4" },
   ])
   var buses = Fleet()
   last_row = turning("e2", report("12", "22:08:00", "night", 2000))
@@ -542,7 +542,7 @@ test "a bus that's first seen near the end of a lap ends it" {
 
 test "a stop across the avenue lists the bus until it has made its U-turn and come by" {
   shape: List<town.Spot> = [(0, 0), (1400, 0), (1400, 20), (0, 20)]
-  schedule = town.schedule([TestTrip { id: "t", start: 0, stops: "e0 e1 w1 w0", shape }])
+  schedule = town.schedule([TestTrip { id: "t", stops: "e0 e1 w1 w0", shape }])
   reports = [report("12", "08:03:30", "t", 900), report("12", "08:04:30", "t", 1150)]
   expect sign(schedule, "w1", at("08:04:30"), reports) == "R1 3 live"
 }
@@ -709,8 +709,8 @@ test "a late bus is due at each stop when it can drive there, wherever its trip 
   first_km = each(0..=3)
   stops = List.filled_by(5 - first_km, call => "e{first_km + call}").join(" ")
   schedule = town.schedule([
-    TestTrip { id: "in", block: "b", start: -30, stops: "w4 w3 w2 w1 w0" },
-    TestTrip { id: "t", block: "b", start: 0, stops, shape: [(0, 0), (4000, 0)] },
+    TestTrip { id: "in", block: "b", start: 7h + 30m, stops: "w4 w3 w2 w1 w0" },
+    TestTrip { id: "t", block: "b", stops, shape: [(0, 0), (4000, 0)] },
   ])
   var reports: List<Report> = [report("12", "08:30:00", "t", east)]
   if turn is some(km) {
@@ -781,7 +781,12 @@ test "a bus goes back only to its starting stop, and only until it has begun" (
   }
 }
 
-const other_trip = TestTrip { id: "other", block: "second", start: 20, stops: "e0 e1 e2 e3 e4" }
+const other_trip = TestTrip {
+  id: "other",
+  block: "second",
+  start: 8h + 20m,
+  stops: "e0 e1 e2 e3 e4",
+}
 
 // One bus drives out and back, and another follows it out.
 fn with_other() -> Timetable { town.schedule(town.trips[..2] + [other_trip]) }
@@ -878,7 +883,7 @@ test "once a bus drives, the signs are as if its driver had keyed nothing else, 
 // The trip out reaches e2 at 08:08 and leaves it at 08:18. The trip back leaves at 08:36.
 const layover_trips: List<TestTrip> = [
   TestTrip { ..town.trips[0], waits: [(2, 10)] },
-  TestTrip { ..town.trips[1], start: 36 },
+  TestTrip { ..town.trips[1], start: 8h + 36m },
 ]
 
 test "a bus is held at its layover, unless it's late or has gone by" {
@@ -912,7 +917,7 @@ test "a layover doesn't slow a late bus on its way to the stop where it joins" {
 }
 
 test "a bus that's first seen at its layover isn't put on its way back along the same street" {
-  trip = TestTrip { id: "t", start: 0, stops: "e0 e1 e2 e1 e0", waits: [(1, 30)] }
+  trip = TestTrip { id: "t", stops: "e0 e1 e2 e1 e0", waits: [(1, 30)] }
   expect signs_in(town.schedule([trip]), [report("12", "08:30:00", "t", 1000)], "e1 e2")
     == ["R1 4 live, R1 12 live", "R1 8 live"]
 }
@@ -941,12 +946,7 @@ fn ordered(clock: Str, take plain: Report) -> Report { Report { ..plain, leave_a
 
 // The trip out is due at its terminal at 08:16, and the trip back leaves at 08:22:30.
 fn short_turnaround() -> Timetable {
-  var feed = town.feed([town.trips[0], TestTrip { ..town.trips[1], start: 22 }])
-  for minute in 22..=38 by 4 {
-    feed["stop_times.txt"] = feed["stop_times.txt"].replace("8:{minute}:00", "8:{minute}:30")
-  }
-
-  gtfs.parse(feed) catch e { panic("{e}") }
+  town.schedule([town.trips[0], TestTrip { ..town.trips[1], start: 8h + 22m + 30s }])
 }
 
 fn signs_on_street(reports: [Report], stops: Str) -> List<Text> {
@@ -1092,14 +1092,16 @@ test "a held bus gives the same travel times as it would without its order" {
 
 // The trip out reaches e1 at 08:04, and leaves this stop at 08:14.
 fn with_two_calls(stop: Text, east: Int, is_e1_listed: Bool) -> Timetable {
-  town.schedule_of([
+  pickup_type = if is_e1_listed { "0" } else { "1" }
+  calls = [
     town.call("e0", (0, 0), 0),
-    TestCall { ..town.call("e1", (1000, 0), 4), takes_riders: is_e1_listed },
+    TestCall { ..town.call("e1", (1000, 0), 4), pickup_type },
     town.call(stop, (east, 0), 14),
     town.call("e2", (2000, 0), 18),
     town.call("e3", (3000, 0), 22),
     town.call("e4", (4000, 0), 26),
-  ])
+  ]
+  town.schedule([TestTrip { id: "out", calls }])
 }
 
 test "a wait that's written as the same stop twice counts down, and a late bus doesn't make it" {
@@ -1135,8 +1137,7 @@ test "a late bus doesn't sit out a wait between its last two calls" {
 test "a trip that only calls at one stop is listed only if it has a shape to go round" {
   circuit: List<town.Spot> = [(0, 0), (500, 0), (500, 500), (0, 0)]
   (shape, expected) = each((circuit, "R1 5 timetable"), ([], ""))
-  schedule =
-    town.schedule([TestTrip { id: "t", start: 0, stops: each("e0 e0", "e0 e0 e0"), shape }])
+  schedule = town.schedule([TestTrip { id: "t", stops: each("e0 e0", "e0 e0 e0"), shape }])
   expect sign(schedule, "e0", at("07:55:00")) == expected
 }
 
@@ -1163,7 +1164,7 @@ test "waits in the bays after a stop count down, and slow no bus that comes late
     minute += 4
   }
 
-  schedule = town.schedule_of(calls)
+  schedule = town.schedule([TestTrip { id: "out", calls }])
   var buses = Fleet()
   for step, east in route.first_items(route.size - 4) {
     now = at("08:00:00") + step * 1m
@@ -1193,7 +1194,7 @@ fn out_and_back() -> Timetable {
     town.call("c", (500, 0), 8),
     town.call("z", (0, 0), 10),
   ]
-  town.schedule_of(calls, shape: [(0, 0), (1100, 0), (0, 0)])
+  town.schedule([TestTrip { id: "out", calls, shape: [(0, 0), (1100, 0), (0, 0)] }])
 }
 
 test "a bus that stands still isn't put on its way back, until it moves off" {
@@ -1224,10 +1225,13 @@ fn seen_at(clock: Str, east: Int, north: Int) -> Report {
 }
 
 test "a GPS wobble at a terminal doesn't take a bus round its U-turn" {
-  schedule = town.schedule_of(
-    [town.call("s", (0, 0), 0), town.call("a", (-1000, 20), 4), town.call("z", (-2000, 20), 8)],
-    shape: [(0, 0), (150, 0), (150, 20), (-2000, 20)],
-  )
+  calls = [
+    town.call("s", (0, 0), 0),
+    town.call("a", (-1000, 20), 4),
+    town.call("z", (-2000, 20), 8),
+  ]
+  shape: List<town.Spot> = [(0, 0), (150, 0), (150, 20), (-2000, 20)]
+  schedule = town.schedule([TestTrip { id: "out", calls, shape }])
   reports = [seen_at("08:01:00", 0, 0), seen_at("08:01:30", 0, 15), seen_at("08:02:00", 0, 0)]
   expect signs_in(schedule, reports, "s a") == ["R1 0 live", "R1 4 live"]
 }
@@ -1240,7 +1244,8 @@ test "a stop before a U-turn is on the way out, though it's mapped nearer the op
     town.call("b", (turn, 12), 5),
     town.call("z", (0, 25), 10),
   ]
-  schedule = town.schedule_of(calls, shape: [(0, 0), (turn, 0), (turn, 25), (0, 25)])
+  schedule =
+    town.schedule([TestTrip { id: "out", calls, shape: [(0, 0), (turn, 0), (turn, 25), (0, 25)] }])
   reports = [
     seen_at("08:00:00", 0, 0),
     seen_at("08:04:00", 1000, 0),
@@ -1285,13 +1290,13 @@ test "buses that take other streets don't wipe out a jam" {
   var planned = List<TestTrip>(), reports = List<Report>()
   for minute in [8, 9, 10, 14, 15, 16, 17, 18].first_items(3 + others) {
     trip = if minute <= 10 {
-      TestTrip { ..straight, id: "{minute}", start: minute - 18 }
+      TestTrip { ..straight, id: "{minute}", start: 8h + (minute - 18) * 1m }
     } else {
       TestTrip {
         ..straight,
         id: "{minute}",
         route: "2",
-        start: minute - 8,
+        start: 8h + (minute - 8) * 1m,
         shape: copy long_way[..],
       }
     }
@@ -1302,18 +1307,10 @@ test "buses that take other streets don't wipe out a jam" {
 
   planned.push(TestTrip {
     ..straight,
-    start: 25,
+    start: 8h + 25m + 30s,
     shape: if goes_round { copy long_way[..] } else { [] },
   })
 
-  var feed = town.feed(planned)
-  for minute in 25..=41 by 4 {
-    feed["stop_times.txt"] = feed["stop_times.txt"].replace(
-      ",8:{minute}:00,8:{minute}:00,",
-      ",8:{minute}:30,8:{minute}:30,",
-    )
-  }
-
   reports.push(on_out("08:25:00", 0))
-  expect signs_in(gtfs.parse(feed), reports, "e1 e2") == ["R1 4 live", expected]
+  expect signs_in(town.schedule(planned), reports, "e1 e2") == ["R1 4 live", expected]
 }

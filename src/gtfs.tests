@@ -30,7 +30,7 @@ const periods_header = "trip_id,start_time,end_time,headway_secs"
 
 // The town's feed, with one trip named t, and one file replaced.
 fn feed_with(file: Str, text: Str) -> Feed {
-  var feed = town.feed([TestTrip { id: "t", start: 0, stops: "e0 e1" }])
+  var feed = town.feed([TestTrip { id: "t", stops: "e0 e1" }])
   feed[file] = text
   feed
 }
@@ -64,6 +64,10 @@ test "a wait at either end of a trip isn't a layover, and none begins before the
     == [(0m, none), (0m, none), (10m, some(10m)), (20m, none)]
 }
 
+fn calls_from(calls: List<TestCall>) -> List<Call> {
+  town.schedule([TestTrip { id: "t", calls }]).blocks[0][0].calls
+}
+
 type Gap = Int where 0 <= it <= 150
 type Gaps = List<(Gap, Gap, Bool)> where 1 <= it.size <= 3
 type Visits = List<Gaps?> where 2 <= it.size <= 5
@@ -73,13 +77,18 @@ type Visits = List<Gaps?> where 2 <= it.size <= 5
 test "a visit to a stop is the same call, however many rows it's written as" (visits: Visits) {
   var split = List<TestCall>(), whole = List<TestCall>(), clock = 0s
   for index, visit in visits {
-    stop = TestCall { stop: "s{index}", spot: (1000 * index, 0), arrival: none, departure: none }
+    stop = TestCall { stop: "s{index}", spot: (1000 * index, 0) }
     is_an_end = index == 0 or index == visits.size - 1
     var rows = List<TestCall>()
     for (before, during, takes_riders) in visit else [] {
       arrival = clock + before * 1s
       clock = arrival + during * 1s
-      rows.push(TestCall { ..stop, arrival, departure: clock, takes_riders })
+      rows.push(TestCall {
+        ..stop,
+        arrival,
+        departure: clock,
+        pickup_type: if takes_riders { "0" } else { "1" },
+      })
     }
 
     if rows.is_empty() {
@@ -90,11 +99,11 @@ test "a visit to a stop is the same call, however many rows it's written as" (vi
     whole.push(TestCall {
       ..rows[0],
       departure: rows[rows.size - 1].departure,
-      takes_riders: rows.any(row => row.takes_riders),
+      pickup_type: if rows.all(row => row.pickup_type == "1") { "1" } else { "0" },
     })
   }
 
-  expect town.schedule_of(split).blocks[0][0].calls == town.schedule_of(whole).blocks[0][0].calls
+  expect calls_from(split) == calls_from(whole)
 }
 
 type Bay = Int where 0 <= it <= 3
@@ -113,7 +122,8 @@ test "only a trip's own times refuse it, however its stops repeat or crowd toget
     TestCall { ..calls[index], stop: "s{index}", spot: (1000 * index, 0) }
   })
 
-  expect problem_of(town.feed_of(calls)) == problem_of(town.feed_of(apart))
+  expect problem_of(town.feed([TestTrip { id: "out", calls }]))
+    == problem_of(town.feed([TestTrip { id: "out", calls: apart }]))
 }
 
 test "a block has its trips in order, and a trip with no block is by itself" {
@@ -143,7 +153,7 @@ type TownStop = e0 | e1 | e2
 test "rows may come in any order, and the first to repeat its trip's stop_sequence is refused" (
   rows: List<(Bool, Sequence, TownStop)>,
 ) {
-  var feed = town.feed(["t", "u"].map(id => TestTrip { id, start: 0, stops: "" }))
+  var feed = town.feed(["t", "u"].map(id => TestTrip { id }))
   var text = "{stop_times_header}\n", taken = Set<(Bool, Int)>(), problem: Text? = none
   for index, (is_t, sequence, stop) in rows {
     id = if is_t { "t" } else { "u" }

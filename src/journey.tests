@@ -4,9 +4,7 @@ fn journey_on(planned: TestTrip) -> Journey {
   Journey(Run { trip: town.schedule([planned]).blocks[0][0], day_start: at("00:00:00") })
 }
 
-fn journey(stops: Str = "e0 e1 e2 e3 e4") -> Journey {
-  journey_on(TestTrip { id: "t", start: 0, stops })
-}
+fn journey(stops: Str = "e0 e1 e2 e3 e4") -> Journey { journey_on(TestTrip { id: "t", stops }) }
 
 fn first_seen(stops: Str, east: Int, clock: Str) -> Journey {
   var bus = journey(stops)
@@ -164,7 +162,7 @@ test "a bus that's at its layover in good time is never put on a later pass of t
   was_seen: Bool,
 ) {
   call = each(1, 2)
-  planned = TestTrip { id: "t", start: 0, stops: "e0 e1 e2 e1 e0", waits: [(call, layover)] }
+  planned = TestTrip { id: "t", stops: "e0 e1 e2 e1 e0", waits: [(call, layover)] }
   var bus = journey_on(planned)
   if was_seen { _ = bus.move_to(point(500), at("08:02:00")) }
   for minute in Int(minutes) % layover..layover {
@@ -184,7 +182,7 @@ test "a layover doesn't change which end of a loop a late bus is put at" {
 // A trip along this shape, with a call at each of its corners, a minute apart.
 fn journey_along(shape: List<town.Spot>) -> Journey {
   calls = List.filled_by(shape.size, index => town.call("s{index}", shape[index], index))
-  Journey(Run { trip: town.schedule_of(calls, shape).blocks[0][0], day_start: at("00:00:00") })
+  journey_on(TestTrip { id: "t", calls, shape })
 }
 
 type Coordinate = Int where -150 <= it <= 150

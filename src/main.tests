@@ -355,7 +355,7 @@ test "an expired timetable is logged once at the start, and signs are still answ
 
 test "a timetable that runs out is logged once at midnight, and its last trips are still listed" {
   is_file_hung = each(false, true)
-  with_feed(town.feed([town.TestTrip { id: "owl", start: 16 * 60 + 30, stops: "e0 e1" }]), () => {
+  with_feed(town.feed([town.TestTrip { id: "owl", start: 24h + 30m, stops: "e0 e1" }]), () => {
     write_file("positions.csv", "bus,time,trip_id,latitude,longitude\n")
     move_clock(town.at("23:58:00") - Clock.now())
     since = checkpoint()

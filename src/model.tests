@@ -48,7 +48,7 @@ fn runs_of(trips: [TestTrip]) -> List<Run> {
 
 // A departure, written out as a trip. It has to leave on a whole minute.
 fn written_out(pattern: TestTrip, start_time: Duration) -> TestTrip {
-  start = (start_time - 8h) / 1m - pattern.wait_at(0)
+  start = start_time - pattern.wait_at(0) * 1m
   TestTrip { ..pattern, id: "{pattern.id} at {start_time}", block: "", start }
 }
 
@@ -65,7 +65,7 @@ fn Run.is_layover(self, call: Int) -> Bool { call > 0 and @wait(call) >= 2 }
 
 fn Run.due(self, call: Int) -> Moment {
   waited = List.filled_by(call + 1, earlier => @wait(earlier)).sum()
-  town.at("08:00:00") + @day * 24h + (@trip.start + 4 * call + waited) * 1m
+  town.at("00:00:00") + @day * 24h + @trip.start + (4 * call + waited) * 1m
 }
 
 // The timetable's time from the stop before.

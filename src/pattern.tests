@@ -38,7 +38,7 @@ test "each period counts from its own start, on the trip's days, and may run pas
 }
 
 test "a departure may be earlier than its pattern's own times" {
-  late_pattern = TestTrip { ..exact_trip, start: 30 * 60 }
+  late_pattern = TestTrip { ..exact_trip, start: 38h }
   expect sign([late_pattern], "e1", at("08:15:00")) == "R1 9 timetable"
 }
 
@@ -199,7 +199,7 @@ const five_minutes = TestPeriod { start: 8h, end: 9h, headway: 300s }
 const three_routes: List<TestTrip> = [
   interval_trip,
   TestTrip { ..interval_trip, id: "second", route: "2", periods: [five_minutes] },
-  TestTrip { ..interval_trip, id: "third", route: "3", start: 40, periods: [] },
+  TestTrip { ..interval_trip, id: "third", route: "3", start: 8h + 40m, periods: [] },
 ]
 
 const shared_rows = "R1 2 live, R2 5 every, R3 29 timetable, R1 13 live, R1 10 every"

@@ -9,7 +9,6 @@ import ./town { Spot, TestPeriod, TestTrip }
 const eastward = TestTrip {
   id: "",
   days: :both,
-  start: 0,
   stops: "e0 e1 e2 e3 e4",
   shape: [(0, 0), (4000, 0)],
 }
@@ -24,17 +23,17 @@ const northward = TestTrip {
   shape: [(1000, 0), (2200, 0), (2200, 400), (2800, 400), (2800, 0), (3000, 0), (3000, 1000)],
 }
 
-const midnight = 16 * 60
+const midnight = 24h
 
 // The trips run around midnight, on Friday night and Saturday night. So the one named early belongs
 // to the day after the others that are on the street with it.
 const trips: List<TestTrip> = [
-  TestTrip { ..eastward, id: "out", block: "a", start: midnight - 20 },
-  TestTrip { ..westward, id: "back", block: "a", start: midnight + 3 },
-  TestTrip { ..northward, id: "extra", block: "a", days: :saturday, start: midnight + 22 },
-  TestTrip { ..eastward, id: "again", block: "a", start: midnight + 36 },
-  TestTrip { ..northward, id: "north", start: midnight - 15 },
-  TestTrip { ..eastward, id: "early", days: :saturday, start: -8 * 60 + 5 },
+  TestTrip { ..eastward, id: "out", block: "a", start: midnight - 20m },
+  TestTrip { ..westward, id: "back", block: "a", start: midnight + 3m },
+  TestTrip { ..northward, id: "extra", block: "a", days: :saturday, start: midnight + 22m },
+  TestTrip { ..eastward, id: "again", block: "a", start: midnight + 36m },
+  TestTrip { ..northward, id: "north", start: midnight - 15m },
+  TestTrip { ..eastward, id: "early", days: :saturday, start: 5m },
 ].map(trip => TestTrip { ..trip, headsign: trip.id })
 
 const stops: List<Text> = ["e0", "e1", "e2", "e3", "e4", "w0", "w1", "w2", "w3", "w4", "n"]

@@ -3,10 +3,10 @@ import ./town { TestTrip, at }
 
 test "the run before another is in its block, and runs on its day" {
   schedule = town.schedule([
-    TestTrip { id: "first", block: "b", days: :both, start: 0, stops: "e0 e1" },
-    TestTrip { id: "extra", block: "b", days: :saturday, start: 10, stops: "w1 w0" },
-    TestTrip { id: "other", days: :both, start: 15, stops: "e0 e1" },
-    TestTrip { id: "last", block: "b", days: :both, start: 20, stops: "e0 e1" },
+    TestTrip { id: "first", block: "b", days: :both, stops: "e0 e1" },
+    TestTrip { id: "extra", block: "b", days: :saturday, start: 8h + 10m, stops: "w1 w0" },
+    TestTrip { id: "other", days: :both, start: 8h + 15m, stops: "e0 e1" },
+    TestTrip { id: "last", block: "b", days: :both, start: 8h + 20m, stops: "e0 e1" },
   ])
   (trip_id, day, before) = each(
     ("last", 0, some("first")),

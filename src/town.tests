@@ -14,15 +14,20 @@ pub fn point(east: Int, north: Int = 0) -> Point {
   Point { latitude: 19.0 + F64(north) / 111_195.0, longitude: -99.0 + F64(east) / 105_137.0 }
 }
 
-// The point that's so many meters round the loop from l0.
-pub fn loop_point(round: Int) -> Point {
+// The spot that's so many meters round the loop from l0.
+pub fn loop_spot(round: Int) -> Spot {
   along = round % 1000
   match round / 1000 % 4 {
-    0 => point(along, 2000)
-    1 => point(1000, 2000 + along)
-    2 => point(1000 - along, 3000)
-    else => point(0, 3000 - along)
+    0 => (along, 2000)
+    1 => (1000, 2000 + along)
+    2 => (1000 - along, 3000)
+    else => (0, 3000 - along)
   }
+}
+
+pub fn loop_point(round: Int) -> Point {
+  (east, north) = loop_spot(round)
+  point(east, north)
 }
 
 // A time such as "08:00:00", in the town, on Friday 8 January 2027.
@@ -38,19 +43,35 @@ pub type Spot = (Int, Int)
 // `start` and `end` count from midnight.
 pub data TestPeriod { start: Duration, end: Duration, headway: Duration }
 
-// `stops` are separated by spaces, and are four minutes apart. `start` is in minutes after 08:00.
-// `waits` has the calls where the timetable has the bus stand, and for how many minutes. With
-// `splits_waits`, each of those is written as two rows.
-// `pickup_types` has the cells of its first calls. The others are empty.
+// A row of stop_times.txt. Its times count from the trip's `start`. With a `spot`, it adds its stop
+// to the town, or moves it.
+pub data TestCall {
+  stop: Text,
+  spot: Spot? = none,
+  arrival: Duration? = none,
+  departure: Duration? = none,
+  pickup_type: Text = "",
+}
+
+pub fn call(stop: Text, spot: Spot, minutes: Int) -> TestCall {
+  TestCall { stop, spot, arrival: minutes * 1m, departure: minutes * 1m }
+}
+
+// `start` counts from midnight. A trip gives either its `calls`, or for short, its `stops`, which
+// are separated by spaces and are four minutes apart. With those:
+// - `waits` has the calls where the timetable has the bus stand, and for how many minutes. With
+//   `splits_waits`, each of those is written as two rows.
+// - `pickup_types` has the cells of its first calls. The others are empty.
 pub data TestTrip {
   id: Text,
   route: Text = "1",
   block: Text = "",
   days: Days = :friday,
-  start: Int,
-  stops: Text,
+  start: Duration = 8h,
   headsign: Text = "",
   shape: List<Spot> = [],
+  calls: List<TestCall> = [],
+  stops: Text = "",
   waits: List<(Int, Int)> = [],
   splits_waits: Bool = false,
   pickup_types: List<Text> = [],
@@ -62,29 +83,47 @@ pub fn TestTrip.wait_at(self, call: Int) -> Int {
   @waits.sum(((index, minutes)) => if index == call { minutes } else { 0 })
 }
 
+fn TestTrip.rows(self) -> List<TestCall> {
+  if not @calls.is_empty() { return @calls }
+  var rows = List<TestCall>(), arrival = 0s
+  for index, stop in @stops.words().list() {
+    row = TestCall { stop, pickup_type: @pickup_types.get(index) else "" }
+    departure = arrival + @wait_at(index) * 1m
+    if @splits_waits and departure > arrival {
+      rows.push(TestCall { ..row, arrival })
+      arrival = departure
+    }
+
+    rows.push(TestCall { ..row, arrival, departure })
+    arrival = departure + 4m
+  }
+
+  rows
+}
+
 const eastward = "e0 e1 e2 e3 e4"
 const westward = "w4 w3 w2 w1 w0"
 
 // One bus drives route 1 out, back and out again, with ten minutes at each terminal. Another
 // follows it out. Route 2 shares part of the street.
 pub const trips: List<TestTrip> = [
-  TestTrip { id: "out", block: "first", start: 0, stops: eastward },
-  TestTrip { id: "back", block: "first", start: 26, stops: westward },
-  TestTrip { id: "again", block: "first", start: 52, stops: eastward },
-  TestTrip { id: "follower", start: 10, stops: eastward },
-  TestTrip { id: "north", route: "2", start: 30, stops: "e1 e2 e3 n" },
+  TestTrip { id: "out", block: "first", stops: eastward },
+  TestTrip { id: "back", block: "first", start: 8h + 26m, stops: westward },
+  TestTrip { id: "again", block: "first", start: 8h + 52m, stops: eastward },
+  TestTrip { id: "follower", start: 8h + 10m, stops: eastward },
+  TestTrip { id: "north", route: "2", start: 8h + 30m, stops: "e1 e2 e3 n" },
 ]
 
 // Another bus drives round the loop twice.
 pub const loop_trips: List<TestTrip> = [
-  TestTrip { id: "lap1", block: "loop", start: 0, stops: "l0 l1 l2 l3 l0" },
-  TestTrip { id: "lap2", block: "loop", start: 26, stops: "l0 l1 l2 l3 l0" },
+  TestTrip { id: "lap1", block: "loop", stops: "l0 l1 l2 l3 l0" },
+  TestTrip { id: "lap2", block: "loop", start: 8h + 26m, stops: "l0 l1 l2 l3 l0" },
 ]
 
 // The trip out, as a bus every ten minutes from 08:00, and then more often from 09:00 until 10:00.
 pub const interval_trip = TestTrip {
   ..trips[0],
-  start: -3 * 60,
+  start: 5h,
   headsign: "Centro",
   periods: [
     TestPeriod { start: 8h, end: 9h, headway: 600s },
@@ -99,66 +138,61 @@ pub const exact_trip = TestTrip {
   is_exact: true,
 }
 
-fn stop_line(id: Str, place: Point, plaza: [Str]) -> Text {
-  code = if plaza.has(id) { "plaza" } else { "" }
-  "{id},{code},Calle {id},{place.latitude},{place.longitude}\n"
-}
-
-fn feed_time(minutes: Int) -> Text { "{minutes / 60}:{(minutes % 60).zero_pad(2)}:00" }
-
 fn clock_text(since_midnight: Duration) -> Text {
   seconds = since_midnight.seconds()
   "{seconds / 3600}:{(seconds / 60 % 60).zero_pad(2)}:{(seconds % 60).zero_pad(2)}"
 }
 
-fn frequencies(planned: [TestTrip]) -> Text {
-  var rows = "trip_id,start_time,end_time,headway_secs,exact_times\n"
-  for trip in planned {
-    for period in trip.periods {
-      times = "{clock_text(period.start)},{clock_text(period.end)}"
-      rows.add("{trip.id},{times},{period.headway.seconds()},{if trip.is_exact { 1 } else { 0 }}\n")
-    }
+fn stops_file(planned: [TestTrip], plaza: [Str]) -> Text {
+  var spots = Map<Text, Spot>()
+  spots["n"] = (3000, 1000)
+  for km in 0..=4 {
+    (spots["e{km}"], spots["w{km}"]) = ((km * 1000, 0), (km * 1000, 20))
   }
 
-  rows
+  for km in 0..4 { spots["l{km}"] = loop_spot(km * 1000) }
+  for row in planned.flat_map(trip => trip.calls) {
+    if row.spot is some(spot) { spots[row.stop] = spot }
+  }
+
+  var text = "stop_id,stop_code,stop_name,stop_lat,stop_lon\n"
+  for id, spot in spots {
+    code = if plaza.has(id) { "plaza" } else { "" }
+    text.add("{id},{code},Calle {id},{coordinates(spot)}\n")
+  }
+
+  text
+}
+
+fn coordinates(spot: Spot) -> Text {
+  place = point(spot.0, spot.1)
+  "{place.latitude},{place.longitude}"
 }
 
 // A stop's number is its id, except that those in `plaza` share the number plaza.
 pub fn feed(planned: [TestTrip] = trips, plaza: [Str] = []) -> Feed {
-  var stops = "stop_id,stop_code,stop_name,stop_lat,stop_lon\n"
-  stops.add(stop_line("n", point(3000, 1000), plaza))
-  for km in 0..=4 {
-    stops.add(stop_line("e{km}", point(km * 1000), plaza))
-    stops.add(stop_line("w{km}", point(km * 1000, 20), plaza))
-  }
-
-  for km in 0..4 { stops.add(stop_line("l{km}", loop_point(km * 1000), plaza)) }
-
   var trip_rows = "trip_id,route_id,service_id,block_id,trip_headsign,shape_id\n"
   var shapes = "shape_id,shape_pt_sequence,shape_pt_lat,shape_pt_lon\n"
   var stop_times = "trip_id,stop_sequence,stop_id,arrival_time,departure_time,pickup_type\n"
+  var frequencies = "trip_id,start_time,end_time,headway_secs,exact_times\n"
   for trip in planned {
     shape_id = if trip.shape.is_empty() { "" } else { trip.id }
     trip_rows.add(
       "{trip.id},{trip.route},{trip.days.name},{trip.block},{trip.headsign},{shape_id}\n"
     )
-    for index, (east, north) in trip.shape {
-      corner = point(east, north)
-      shapes.add("{shape_id},{index},{corner.latitude},{corner.longitude}\n")
+    for index, corner in trip.shape { shapes.add("{shape_id},{index},{coordinates(corner)}\n") }
+
+    for index, row in trip.rows() {
+      times = [row.arrival, row.departure].map(
+        cell => cell.map(due => clock_text(trip.start + due)) else ""
+      )
+      stop_times.add("{trip.id},{index},{row.stop},{times.join(",")},{row.pickup_type}\n")
     }
 
-    var arrival = 8 * 60 + trip.start
-    for index, stop in trip.stops.words().list() {
-      departure = arrival + trip.wait_at(index)
-      pickup_type = trip.pickup_types.get(index) else ""
-      if trip.splits_waits and departure > arrival {
-        stop_times.add("{trip.id},{2 * index},{stop},{feed_time(arrival)},,{pickup_type}\n")
-        arrival = departure
-      }
-
-      times = "{feed_time(arrival)},{feed_time(departure)}"
-      stop_times.add("{trip.id},{2 * index + 1},{stop},{times},{pickup_type}\n")
-      arrival = departure + 4
+    for period in trip.periods {
+      times = "{clock_text(period.start)},{clock_text(period.end)}"
+      exact_times = if trip.is_exact { 1 } else { 0 }
+      frequencies.add("{trip.id},{times},{period.headway.seconds()},{exact_times}\n")
     }
   }
 
@@ -168,53 +202,12 @@ pub fn feed(planned: [TestTrip] = trips, plaza: [Str] = []) -> Feed {
     ("calendar_dates.txt", "service_id,date,exception_type\n{dates}"),
     ("routes.txt", "route_id,route_short_name\n1,R1\n2,R2\n3,R3\n"),
     ("shapes.txt", shapes),
-    ("stops.txt", stops),
+    ("stops.txt", stops_file(planned, plaza)),
     ("trips.txt", trip_rows),
     ("stop_times.txt", stop_times),
   ])
-  if planned.any(trip => not trip.periods.is_empty()) {
-    files["frequencies.txt"] = frequencies(planned)
-  }
-
+  if planned.any(trip => not trip.periods.is_empty()) { files["frequencies.txt"] = frequencies }
   files
-}
-
-// A row of stop_times.txt, and where its stop is. The times count from 08:00.
-pub data TestCall {
-  stop: Text,
-  spot: Spot,
-  arrival: Duration?,
-  departure: Duration?,
-  takes_riders: Bool = true,
-}
-
-pub fn call(stop: Text, spot: Spot, minutes: Int) -> TestCall {
-  TestCall { stop, spot, arrival: minutes * 1m, departure: minutes * 1m }
-}
-
-// A feed that has only the trip out, and the stops that it calls at.
-pub fn feed_of(calls: [TestCall], shape: List<Spot> = []) -> Feed {
-  var stops = "stop_id,stop_code,stop_name,stop_lat,stop_lon\n"
-  for id, (east, north) in Map.of(calls, row => (row.stop, row.spot)) {
-    stops.add(stop_line(id, point(east, north), []))
-  }
-
-  var stop_times = "trip_id,stop_sequence,stop_id,arrival_time,departure_time,pickup_type\n"
-  for index, row in calls {
-    times = [row.arrival, row.departure].map(cell => cell.map(due => clock_text(8h + due)) else "")
-    stop_times.add(
-      "out,{index},{row.stop},{times.join(",")},{if row.takes_riders { 0 } else { 1 }}\n"
-    )
-  }
-
-  var files = feed([TestTrip { id: "out", start: 0, stops: "", shape }])
-  files["stops.txt"] = stops
-  files["stop_times.txt"] = stop_times
-  files
-}
-
-pub fn schedule_of(calls: [TestCall], shape: List<Spot> = []) -> Timetable {
-  gtfs.parse(feed_of(calls, shape)) catch e { panic("{e}") }
 }
 
 pub fn schedule(planned: [TestTrip] = trips, plaza: [Str] = []) -> Timetable {

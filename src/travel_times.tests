@@ -1,4 +1,4 @@
-import ./town { at }
+import ./town { TestCall, TestTrip, at }
 
 const street = Link { from: 1, to: 2, way: 1000, length: 1000 }
 
@@ -48,13 +48,10 @@ data Way { hundreds: Hundreds, extra: Extra, is_first: Bool, is_last: Bool }
 fn Way.meters(self) -> Int { 100 * @hundreds + 20 * @extra }
 
 fn Way.link(self) -> Link {
-  var calls: List<town.TestCall> = [
-    town.call("from", (0, 0), 4),
-    town.call("to", (@meters(), 0), 8),
-  ]
+  var calls: List<TestCall> = [town.call("from", (0, 0), 4), town.call("to", (@meters(), 0), 8)]
   if not @is_last { calls.push(town.call("after", (3000, 0), 12)) }
   if not @is_first { calls.insert(0, town.call("before", (-1000, 0), 0)) }
-  trip = town.schedule_of(calls).blocks[0][0]
+  trip = town.schedule([TestTrip { id: "out", calls }]).blocks[0][0]
   Link { ..link_to(trip.value, if @is_first { 1 } else { 2 }), from: 1, to: 2 }
 }
 
