@@ -1,38 +1,60 @@
 import ./gtfs
 import ./positions { Report }
 import ./travel_times
-import ./town { TestCall, TestTrip, at, report }
+import ./town { TestCall, TestTrip, at, one_block, ordered, report, street_and_loop, turning }
 
-fn rows_at(schedule: Timetable, stop: Str, now: Moment, reports: [Report]) -> List<Row> {
+// A forecast from reports that are all usable.
+pub fn forecast_after(schedule: Timetable, reports: [Report], now: Moment) -> Forecast {
   var buses = Fleet()
   expect buses.update(reports, schedule, now) == []
-  Forecast(schedule, buses, now).rows(stop, 9, now) else panic("no such stop")
+  Forecast(schedule, buses, now)
 }
 
-fn sign(schedule: Timetable, stop: Str, now: Moment, reports: [Report] = []) -> Text {
-  rows = rows_at(schedule, stop, now, reports)
+pub fn rows_at(forecast: Forecast, stop: Str, now: Moment, room: Size = 16) -> List<Row> {
+  forecast.rows(stop, room, now) else panic("no such stop")
+}
+
+// A sign's rows, as in "R1 2 live, R2 25 timetable".
+pub fn shown(forecast: Forecast, stop: Str, now: Moment, room: Size = 16) -> Text {
+  rows = rows_at(forecast, stop, now, room)
   rows.map(row => "{row.banner.route_name} {row.minutes} {row.basis.name}").join(", ")
 }
 
-// A sign in a town that has only the trips out, back and again.
-fn one_bus_sign(stop: Str, clock: Str, reports: [Report]) -> Text {
-  sign(town.schedule(town.trips[..3]), stop, at(clock), reports)
+// What each of these stops shows after the reports. Unless a time is given, the signs ask at that
+// of the last report.
+pub fn signs(
+  schedule: Timetable,
+  reports: [Report],
+  stops: Str,
+  asked_at: Moment? = none,
+  room: Size = 16,
+) -> List<Text> {
+  now = asked_at else reports[reports.size - 1].at
+  forecast = forecast_after(schedule, reports, now)
+  stops.words().map(stop => shown(forecast, stop, now, room))
+}
+
+// The minutes of each stop's live rows.
+pub fn live_minutes(forecast: Forecast, stops: Str, now: Moment) -> List<List<Int>> {
+  stops.words().map(stop => {
+    rows_at(forecast, stop, now).filter(row => row.basis is :live).map(row => Int(row.minutes))
+  })
 }
 
 test "with no positions, a sign shows the timetable" {
-  expect sign(town.schedule(), "e2", at("08:09:00"))
-    == "R1 9 timetable, R2 25 timetable, R1 51 timetable"
+  expect signs(town.schedule(), [], "e2", at("08:09:00"))
+    == ["R1 9 timetable, R2 25 timetable, R1 51 timetable"]
 }
 
 test "a terminal's sign shows departures, and not the trips that end there" {
-  expect sign(town.schedule(), "w4", at("08:00:00")) == "R1 26 timetable"
-  expect sign(town.schedule(), "e4", at("08:00:00")) == ""
+  expect signs(town.schedule(), [], "w4", at("08:00:00")) == ["R1 26 timetable"]
+  expect signs(town.schedule(), [], "e4", at("08:00:00")) == [""]
 }
 
 test "stops that share a number share a sign" {
   schedule = town.schedule(plaza: ["e2", "w2"])
-  expect sign(schedule, "plaza", at("08:09:00"))
-    == "R1 9 timetable, R2 25 timetable, R1 25 timetable, R1 51 timetable"
+  expect signs(schedule, [], "plaza", at("08:09:00"))
+    == ["R1 9 timetable, R2 25 timetable, R1 25 timetable, R1 51 timetable"]
 }
 
 type Code = e0 | e1 | e2 | e3 | other
@@ -51,7 +73,7 @@ test "only the same code makes stops share a sign, and an id counts if it's nobo
   forecast = Forecast(gtfs.parse(feed), Fleet(), now)
   for index, id in ids {
     if codes[index] is none and codes.any(code => code?.name == id) { continue }
-    rows = forecast.rows(codes[index]?.name else id, 9, now) else panic("no such stop")
+    rows = rows_at(forecast, codes[index]?.name else id, now)
     for other, other_id in ids {
       is_shared = other == index or (codes[index] is not none and codes[other] == codes[index])
       expect rows.any(row => row.banner.destination == other_id) == is_shared
@@ -65,10 +87,10 @@ test "a trip runs only on its days, and may run past midnight" {
     TestTrip { id: "lark", start: 10m, stops: "w1 w0" },
   ])
   midnight = at("00:00:00")
-  expect sign(schedule, "w1", midnight - 5m) == "R1 15 timetable"
-  expect sign(schedule, "w1", midnight + 24h) == ""
-  expect sign(schedule, "e0", midnight + 5m) == ""
-  expect sign(schedule, "e0", midnight + 24h + 5m) == "R1 25 timetable"
+  expect signs(schedule, [], "w1", midnight - 5m) == ["R1 15 timetable"]
+  expect signs(schedule, [], "w1", midnight + 24h) == [""]
+  expect signs(schedule, [], "e0", midnight + 5m) == [""]
+  expect signs(schedule, [], "e0", midnight + 24h + 5m) == ["R1 25 timetable"]
 }
 
 test "a bus isn't due on its next trip before it has ended this one" {
@@ -76,7 +98,7 @@ test "a bus isn't due on its next trip before it has ended this one" {
     TestTrip { id: "out", block: "b", stops: "e0 e1 e2" },
     TestTrip { id: "back", block: "b", start: 8h + 1m, stops: "w2 w1 w0" },
   ])
-  expect sign(schedule, "w2", at("08:00:00")) == "R1 8 timetable"
+  expect signs(schedule, [], "w2", at("08:00:00")) == ["R1 8 timetable"]
 }
 
 // The trip out ends at 00:20, but the next in its block ends at 00:19.
@@ -87,7 +109,7 @@ test "a very late bus isn't given a trip that's beyond one which is long over" {
     TestTrip { ..town.trips[2], start: 36m },
   ])
   reports = [report("13", "01:21:56", "back", 0), report("12", "03:11:04", "out", 4000)]
-  expect sign(schedule, "e2", at(each("03:19:00", "03:19:04")), reports) == ""
+  expect signs(schedule, reports, "e2", at(each("03:19:00", "03:19:04"))) == [""]
 }
 
 test "a bus on a later trip has done the one before, even if a trip between them is long over" {
@@ -96,70 +118,70 @@ test "a bus on a later trip has done the one before, even if a trip between them
     town.trips[1],
     TestTrip { ..town.trips[2], start: 12h },
   ])
-  expect sign(schedule, "e2", at("12:00:00")) == "R1 8 timetable, R1 8 timetable"
-  expect sign(schedule, "e2", at("12:00:00"), [report("12", "12:00:00", "again", 0)]) == "R1 8 live"
+  expect signs(schedule, [], "e2", at("12:00:00")) == ["R1 8 timetable, R1 8 timetable"]
+  expect signs(schedule, [report("12", "12:00:00", "again", 0)], "e2") == ["R1 8 live"]
 }
 
 test "a bus's position replaces the timetable, for this trip and its next ones" {
   late = [report("12", "08:09:00", "out", 1530)]
-  expect sign(town.schedule(), "e2", at("08:09:00"), late)
-    == "R1 2 live, R2 25 timetable, R1 9 timetable, R1 51 live"
+  expect signs(town.schedule(), late, "e2", at("08:09:00"))
+    == ["R1 2 live, R2 25 timetable, R1 9 timetable, R1 51 live"]
 }
 
 test "an early bus isn't listed at a stop that it has passed, however old its position gets" {
   early = [report("12", "07:30:00", "out", 2031)]
-  expect one_bus_sign("e2", "07:30:00", early) == "R1 90 live"
-  expect one_bus_sign("e2", "07:40:00", early) == "R1 80 stale"
-  expect one_bus_sign("e2", "08:01:00", early) == "R1 59 timetable"
-  expect one_bus_sign("e3", "08:01:00", early) == "R1 11 timetable, R1 63 timetable"
+  expect signs(one_block(), early, "e2", at("07:30:00")) == ["R1 90 live"]
+  expect signs(one_block(), early, "e2", at("07:40:00")) == ["R1 80 stale"]
+  expect signs(one_block(), early, "e2", at("08:01:00")) == ["R1 59 timetable"]
+  expect signs(one_block(), early, "e3", at("08:01:00")) == ["R1 11 timetable, R1 63 timetable"]
 }
 
 test "a live bus stays listed while it's overdue, which doesn't delay it at later stops" {
   last_heard = [report("12", "08:09:00", "out", 1030)]
-  expect one_bus_sign("e1", "08:10:30", last_heard) == "R1 0 live, R1 45 live"
-  expect one_bus_sign("e3", "08:10:30", last_heard) == "R1 6 live, R1 53 live"
+  expect signs(one_block(), last_heard, "e1", at("08:10:30")) == ["R1 0 live, R1 45 live"]
+  expect signs(one_block(), last_heard, "e3", at("08:10:30")) == ["R1 6 live, R1 53 live"]
 }
 
 test "a silent bus goes stale, and is taken to drive on" {
   last_heard = [report("12", "08:09:00", "out", 1030)]
-  expect one_bus_sign("e2", "08:10:30", last_heard) == "R1 2 live, R1 49 live"
-  expect one_bus_sign("e2", "08:10:31", last_heard) == "R1 2 stale, R1 49 stale"
-  expect one_bus_sign("e2", "08:13:01", last_heard) == "R1 46 stale"
+  expect signs(one_block(), last_heard, "e2", at("08:10:30")) == ["R1 2 live, R1 49 live"]
+  expect signs(one_block(), last_heard, "e2", at("08:10:31")) == ["R1 2 stale, R1 49 stale"]
+  expect signs(one_block(), last_heard, "e2", at("08:13:01")) == ["R1 46 stale"]
 }
 
 test "a bus on a detour goes stale, though it keeps reporting" {
-  detour = Report { ..report("12", "08:11:00", "out", 0), point: town.point(1400, 400) }
-  expect one_bus_sign("e2", "08:11:00", [report("12", "08:09:00", "out", 1030), detour])
-    == "R1 2 stale, R1 49 stale"
-  expect one_bus_sign("e3", "08:11:00", [detour]) == "R1 1 timetable, R1 53 timetable"
+  detour = report("12", "08:11:00", "out", 1400, 400)
+  expect signs(one_block(), [report("12", "08:09:00", "out", 1030), detour], "e2", at("08:11:00"))
+    == ["R1 2 stale, R1 49 stale"]
+  expect signs(one_block(), [detour], "e3", at("08:11:00")) == ["R1 1 timetable, R1 53 timetable"]
 }
 
 test "a bus at the terminal waits for its time, and stays listed if it's late" {
-  expect one_bus_sign("e1", "07:50:00", [report("12", "07:50:00", "out", 20)])
-    == "R1 14 live, R1 66 live"
-  expect one_bus_sign("e0", "08:05:00", [report("12", "08:04:00", "out", 20)])
-    == "R1 0 live, R1 47 live"
+  expect signs(one_block(), [report("12", "07:50:00", "out", 20)], "e1")
+    == ["R1 14 live, R1 66 live"]
+  expect signs(one_block(), [report("12", "08:04:00", "out", 20)], "e0", at("08:05:00"))
+    == ["R1 0 live, R1 47 live"]
 }
 
 test "a bus that leaves service is taken off its trip, and its later trips go by the timetable" {
   reports = [report("12", "08:04:00", "out", 1000), report("12", "08:05:00", none, 1000)]
-  expect one_bus_sign("e2", "08:05:00", reports) == "R1 55 timetable"
+  expect signs(one_block(), reports, "e2") == ["R1 55 timetable"]
 }
 
 test "a bus that's on its next trip has done the one before, even if nobody saw it" {
-  expect one_bus_sign("e3", "08:10:00", [report("12", "08:10:00", "back", 4000)]) == "R1 54 live"
+  expect signs(one_block(), [report("12", "08:10:00", "back", 4000)], "e3") == ["R1 54 live"]
 }
 
 test "when a second bus takes over a trip, each later trip is still listed once" {
   reports = [report("12", "08:06:00", "out", 1030), report("13", "08:08:00", "out", 530)]
-  expect one_bus_sign("e2", "08:08:00", reports) == "R1 2 stale, R1 6 live, R1 52 live"
+  expect signs(one_block(), reports, "e2") == ["R1 2 stale, R1 6 live, R1 52 live"]
 }
 
 // The trip out is due at its terminal at 08:16, and the trip back is due to leave at 08:26.
 test "a layover absorbs a delay, until only five minutes of rest are left" {
-  expect one_bus_sign("w4", "08:17:00", [report("12", "08:17:00", "out", 3030)]) == "R1 9 live"
-  expect one_bus_sign("w4", "08:27:00", [report("12", "08:27:00", "out", 3030)]) == "R1 9 live"
-  expect one_bus_sign("w3", "08:27:00", [report("12", "08:27:00", "out", 3030)]) == "R1 13 live"
+  expect signs(one_block(), [report("12", "08:17:00", "out", 3030)], "w4") == ["R1 9 live"]
+  expect signs(one_block(), [report("12", "08:27:00", "out", 3030)], "w4") == ["R1 9 live"]
+  expect signs(one_block(), [report("12", "08:27:00", "out", 3030)], "w3") == ["R1 13 live"]
 }
 
 test "a rest counts from the bus's arrival, whichever trip it reports meanwhile" {
@@ -167,7 +189,7 @@ test "a rest counts from the bus's arrival, whichever trip it reports meanwhile"
   between = report("12", "08:31:00", each("out", "back", none), 3990)
   trip = if between.trip_id == "back" { "back" } else { each("out", "back") }
   resting = report("12", "08:33:00", trip, 3990)
-  expect one_bus_sign("w4", "08:33:00", [arrival, between, resting]) == "R1 2 live"
+  expect signs(one_block(), [arrival, between, resting], "w4", at("08:33:00")) == ["R1 2 live"]
 }
 
 test "a wrong key, before a late bus arrives or after, doesn't take away its rest" {
@@ -179,7 +201,7 @@ test "a wrong key, before a late bus arrives or after, doesn't take away its res
     report("12", "08:31:00", "back", 4000),
     wrong,
   ]
-  expect one_bus_sign("w4", "08:31:00", reports) == "R1 4 live"
+  expect signs(one_block(), reports, "w4", at("08:31:00")) == ["R1 4 live"]
 }
 
 test "a bus that rests for longer is due as soon as it was last seen" {
@@ -187,7 +209,7 @@ test "a bus that rests for longer is due as soon as it was last seen" {
     report("12", "08:30:00", "out", 3990),
     report("12", "08:40:00", each("out", "back"), 3990),
   ]
-  expect one_bus_sign("w3", "08:40:00", reports) == "R1 4 live"
+  expect signs(one_block(), reports, "w3") == ["R1 4 live"]
 }
 
 test "no rest is added where the timetable has none" {
@@ -195,28 +217,23 @@ test "no rest is added where the timetable has none" {
     TestTrip { id: "out", block: "b", stops: "e0 e1 e2" },
     TestTrip { id: "back", block: "b", start: 8h + 8m, stops: "w2 w1 w0" },
   ])
-  expect sign(schedule, "w2", at("08:04:00"), [report("12", "08:04:00", "out", 1030)])
-    == "R1 4 live"
-}
-
-fn turning(stop_id: Text, take plain: Report) -> Report {
-  Report { ..plain, turn_back_stop_id: stop_id }
+  expect signs(schedule, [report("12", "08:04:00", "out", 1030)], "w2") == ["R1 4 live"]
 }
 
 test "a bus that will turn back is listed only before the turn, and shows where that is" {
   reports = [turning("e2", report("12", "08:22:00", "out", 565))]
-  expect one_bus_sign("e2", "08:22:00", reports) == "R1 38 live"
-  expect one_bus_sign("e3", "08:22:00", reports) == "R1 42 live"
-  rows = rows_at(town.schedule(town.trips[..3]), "e1", at("08:22:00"), reports)
+  expect signs(one_block(), reports, "e2") == ["R1 38 live"]
+  expect signs(one_block(), reports, "e3") == ["R1 42 live"]
+  rows = rows_at(forecast_after(one_block(), reports, at("08:22:00")), "e1", at("08:22:00"))
   expect rows.map(row => (Int(row.minutes), row.banner.destination))
     == [(2, "Calle e2"), (34, "Calle e4")]
 }
 
 test "a bus that turns back joins its return trip across the street, after a rest" {
   reports = [turning("e2", report("12", "08:30:00", "out", 1030))]
-  expect one_bus_sign(each("w4", "w3"), "08:30:00", reports) == ""
-  expect one_bus_sign("w2", "08:30:00", reports) == "R1 9 live"
-  expect one_bus_sign("w1", "08:30:00", reports) == "R1 13 live"
+  expect signs(one_block(), reports, each("w4", "w3")) == [""]
+  expect signs(one_block(), reports, "w2") == ["R1 9 live"]
+  expect signs(one_block(), reports, "w1") == ["R1 13 live"]
 }
 
 test "the stops beyond the turn stay unlisted, whatever the bus does as it turns" {
@@ -227,30 +244,32 @@ test "the stops beyond the turn stay unlisted, whatever the bus does as it turns
     (report("12", "08:21:00", none, 2000), "R1 13 timetable"),
     (Report { ..report("12", "08:21:00", "back", 0), point: none }, "R1 13 timetable"),
   )
-  expect one_bus_sign(each("w4", "w3"), "08:21:00", [turn, next]) == ""
-  expect one_bus_sign("w2", "08:21:00", [turn, next]) == expected
+  expect signs(one_block(), [turn, next], each("w4", "w3"), at("08:21:00")) == [""]
+  expect signs(one_block(), [turn, next], "w2", at("08:21:00")) == [expected]
 }
 
 test "a turn can be ordered and called off without a new position" {
   plain = report("12", "08:04:00", "out", 1030)
-  expect one_bus_sign("e3", "08:04:00", [plain, turning("e2", plain)]) == "R1 60 live"
-  expect one_bus_sign("e3", "08:04:00", [turning("e2", plain), plain]) == "R1 8 live, R1 60 live"
+  expect signs(one_block(), [plain, turning("e2", plain)], "e3", at("08:04:00")) == ["R1 60 live"]
+  expect signs(one_block(), [turning("e2", plain), plain], "e3", at("08:04:00"))
+    == ["R1 8 live, R1 60 live"]
 }
 
 test "a bus turns back at its trip's first call at that stop, apart from the start" {
   schedule = town.schedule([TestTrip { id: "t", stops: "e0 e1 e2 e3 e1 e0 e4" }])
   now = at("08:00:00")
   waiting = report("12", "08:00:00", "t", 0)
-  expect sign(schedule, each("e1", "e2", "e3"), now, [turning("e1", waiting)]) == ""
-  expect sign(schedule, "e0", now, [turning("e0", waiting)]) == "R1 0 live"
-  expect sign(schedule, "e3", now, [turning("e0", waiting)]) == "R1 12 live"
+  expect signs(schedule, [turning("e1", waiting)], each("e1", "e2", "e3"), now) == [""]
+  expect signs(schedule, [turning("e0", waiting)], "e0", now) == ["R1 0 live"]
+  expect signs(schedule, [turning("e0", waiting)], "e3", now) == ["R1 12 live"]
 }
 
 test "a bus's next trip follows its own turn, and not that of a bus that has left its trip" {
   (staying, leaving) = (report("12", "08:04:00", "out", 1030), report("13", "08:04:30", "out", 500))
   left = report("13", "08:05:00", none, 500)
-  expect one_bus_sign("w4", "08:05:00", [turning("e2", staying), leaving, left]) == ""
-  expect one_bus_sign("w4", "08:05:00", [staying, turning("e2", leaving), left]) == "R1 21 live"
+  expect signs(one_block(), [turning("e2", staying), leaving, left], "w4", at("08:05:00")) == [""]
+  expect signs(one_block(), [staying, turning("e2", leaving), left], "w4", at("08:05:00"))
+    == ["R1 21 live"]
 }
 
 test "a bus that's to turn back at an unknown stop isn't listed anywhere on its trip" {
@@ -262,18 +281,6 @@ test "a bus that's to turn back at an unknown stop isn't listed anywhere on its 
   expect Forecast(schedule, buses, now).arrivals.all((_, coming) => coming.is_empty())
 }
 
-// One bus drives out and back, and another drives the loop.
-fn two_buses() -> Timetable { town.schedule(town.trips[..2] + town.loop_trips) }
-
-// The signs of these stops at the time of the last report.
-fn signs_in(schedule: Timetable, reports: [Report], stops: Str) -> List<Text> {
-  stops.words().map(stop => sign(schedule, stop, reports[reports.size - 1].at, reports))
-}
-
-fn signs_after(reports: [Report], stops: Str) -> List<Text> {
-  signs_in(two_buses(), reports, stops)
-}
-
 test "a bus that signs on short of the terminal is listed once it gets there" {
   reports = [
     report("12", "08:14:00", "out", 3450),
@@ -282,8 +289,8 @@ test "a bus that signs on short of the terminal is listed once it gets there" {
     report("12", "08:16:00", "back", 4000),
     report("12", "08:18:00", "back", 4000),
   ]
-  expect signs_after(reports[..3], "w4 w3 w2") == ["", "R1 2 live", "R1 6 live"]
-  expect signs_after(reports, "w4 w3 w2") == ["R1 8 live", "R1 12 live", "R1 16 live"]
+  expect signs(street_and_loop(), reports[..3], "w4 w3 w2") == ["", "R1 2 live", "R1 6 live"]
+  expect signs(street_and_loop(), reports, "w4 w3 w2") == ["R1 8 live", "R1 12 live", "R1 16 live"]
 }
 
 test "a late bus that signs on early rests from when it was last seen on the trip before" {
@@ -292,7 +299,7 @@ test "a late bus that signs on early rests from when it was last seen on the tri
     report("12", "08:30:30", "back", 3600),
     report("12", "08:32:00", "back", 4000),
   ]
-  expect signs_after(reports, "w4 w3") == ["R1 3 live", "R1 7 live"]
+  expect signs(street_and_loop(), reports, "w4 w3") == ["R1 3 live", "R1 7 live"]
 }
 
 test "a bus that comes from a depot along its route is listed once it reaches the start" {
@@ -301,7 +308,7 @@ test "a bus that comes from a depot along its route is listed once it reaches th
     report("12", "07:52:00", "out", 1500),
     report("12", "07:56:00", "out", 0),
   ]
-  expect signs_after(reports, "e0 e1 e3") == ["R1 4 live", "R1 8 live", "R1 16 live"]
+  expect signs(street_and_loop(), reports, "e0 e1 e3") == ["R1 4 live", "R1 8 live", "R1 16 live"]
 }
 
 test "a bus that waits up the street is listed again once it's back" {
@@ -310,7 +317,7 @@ test "a bus that waits up the street is listed again once it's back" {
     report("12", "07:51:00", "out", 300),
     report("12", "07:56:00", "out", 0),
   ]
-  expect signs_after(reports, "e0 e1") == ["R1 4 live", "R1 8 live"]
+  expect signs(street_and_loop(), reports, "e0 e1") == ["R1 4 live", "R1 8 live"]
 }
 
 test "a GPS slip doesn't put a bus that has begun back at the start" {
@@ -319,7 +326,7 @@ test "a GPS slip doesn't put a bus that has begun back at the start" {
     report("12", "08:04:00", "out", 1100),
     report("12", "08:05:00", "out", 0),
   ]
-  expect signs_after(reports, "e0 e1 e2") == ["", "", "R1 2 live"]
+  expect signs(street_and_loop(), reports, "e0 e1 e2") == ["", "", "R1 2 live"]
 }
 
 test "a bus that signs on short of its turn is listed from where it joins" {
@@ -328,7 +335,7 @@ test "a bus that signs on short of its turn is listed from where it joins" {
     report("12", "08:07:00", "back", 1700),
     report("12", "08:08:00", "back", 2000),
   ]
-  expect signs_after(reports, "w4 w3 w2 w1") == ["", "", "R1 26 live", "R1 30 live"]
+  expect signs(street_and_loop(), reports, "w4 w3 w2 w1") == ["", "", "R1 26 live", "R1 30 live"]
 }
 
 test "a late bus that's 900 m short of where it joins isn't shown as there" {
@@ -336,7 +343,7 @@ test "a late bus that's 900 m short of where it joins isn't shown as there" {
     turning("e2", report("12", "08:20:00", "out", 2000)),
     report("12", "08:45:00", "back", 2900),
   ]
-  expect signs_after(reports, "w2 w1") == ["R1 3 live", "R1 7 live"]
+  expect signs(street_and_loop(), reports, "w2 w1") == ["R1 3 live", "R1 7 live"]
 }
 
 test "a bus is listed from where it really joins, if its turn changed after it first signed on" {
@@ -345,10 +352,11 @@ test "a bus is listed from where it really joins, if its turn changed after it f
   signing_on = report("12", "08:05:00", "back", 1250)
 
   called_off = [turning("e2", plain), signing_on, later, report("12", "08:16:00", "back", 4000)]
-  expect signs_after(called_off, "w4 w3 w2") == ["R1 10 live", "R1 14 live", "R1 18 live"]
+  expect signs(street_and_loop(), called_off, "w4 w3 w2")
+    == ["R1 10 live", "R1 14 live", "R1 18 live"]
 
-  ordered = [plain, signing_on, turning("e2", later), report("12", "08:08:00", "back", 2000)]
-  expect signs_after(ordered, "w4 w3 w2 w1") == ["", "", "R1 26 live", "R1 30 live"]
+  turned = [plain, signing_on, turning("e2", later), report("12", "08:08:00", "back", 2000)]
+  expect signs(street_and_loop(), turned, "w4 w3 w2 w1") == ["", "", "R1 26 live", "R1 30 live"]
 }
 
 test "a bus that has turned back keeps its starting stop if it names a later trip by mistake" {
@@ -358,7 +366,7 @@ test "a bus that has turned back keeps its starting stop if it names a later tri
     report("12", "08:07:30", "again", 1850),
     report("12", "08:08:00", "back", 2000),
   ]
-  expect one_bus_sign("w2", "08:08:00", reports) == "R1 26 live"
+  expect signs(one_block(), reports, "w2") == ["R1 26 live"]
 }
 
 test "a bus that has turned back keeps its starting stop if it names another trip on the way" {
@@ -370,8 +378,7 @@ test "a bus that has turned back keeps its starting stop if it names another tri
     report("12", "08:07:30", second, 1850),
     report("12", "08:08:00", "back", 2000),
   ]
-  signs = ["w4", "w2"].map(stop => sign(town.schedule(), stop, at("08:08:00"), reports))
-  expect signs == ["", "R1 26 live"]
+  expect signs(town.schedule(), reports, "w4 w2") == ["", "R1 26 live"]
 }
 
 // Bus 12 has driven the trip out, and is to turn back at w2 on the trip back.
@@ -390,8 +397,7 @@ test "a bus that has turned back keeps its starting stop if it names a trip that
     report("12", "08:33:00", "again", 2300),
     report("12", "08:34:00", "again", 2000),
   ]
-  signs = ["e1", "e2", "e3"].map(stop => one_bus_sign(stop, "08:34:00", reports))
-  expect signs == ["", "R1 26 live", "R1 30 live"]
+  expect signs(one_block(), reports, "e1 e2 e3") == ["", "R1 26 live", "R1 30 live"]
 }
 
 test "a bus that goes on to drive another trip no longer joins at its turn" {
@@ -402,7 +408,7 @@ test "a bus that goes on to drive another trip no longer joins at its turn" {
     report("12", "08:24:00", "back", 3600),
     report("12", "08:26:00", "back", 4000),
   ]
-  expect sign(town.schedule(), "w4", at("08:26:00"), reports) == "R1 0 live"
+  expect signs(town.schedule(), reports, "w4") == ["R1 0 live"]
 }
 
 test "a turn moves the start of only the next trip, even if the bus has no fix on that one" {
@@ -411,7 +417,7 @@ test "a turn moves the start of only the next trip, even if the bus has no fix o
     Report { ..report("12", "08:30:00", "back", 0), point: none },
     Report { ..report("12", "08:45:00", "again", 0), point: none },
   ]
-  expect one_bus_sign("e0", "08:45:00", reports) == "R1 7 timetable"
+  expect signs(one_block(), reports, "e0") == ["R1 7 timetable"]
 }
 
 type Keyed = out | back | again | follower | north | unknown | nothing
@@ -426,14 +432,6 @@ fn Keyed.report(self, now: Moment, east: Int, has_fix: Bool) -> Report {
   }
 }
 
-// The minutes of each stop's live rows.
-fn live_minutes(forecast: Forecast, stops: Str, now: Moment) -> List<List<Int>> {
-  stops.words().map(stop => {
-    rows = forecast.rows(stop, 9, now) else panic("no such stop")
-    rows.filter(row => row.basis is :live).map(row => Int(row.minutes))
-  })
-}
-
 // The bus passes no stop between e1 and its turn, so it can't seem to drive any of these trips.
 test "a bus that turns back joins across the street, whatever its driver keys" (
   keys: List<(Keyed, Bool)>,
@@ -445,12 +443,12 @@ test "a bus that turns back joins across the street, whatever its driver keys" (
     (now, east) = (now + 15s, east + 60)
     sent = keyed.report(now, east, has_fix)
     _ = buses.update([if keyed is :out { turning("e2", sent) } else { sent }], schedule, now)
-    expect Forecast(schedule, buses, now).rows("w3", 9, now) == some([])
+    expect rows_at(Forecast(schedule, buses, now), "w3", now).is_empty()
   }
 
   now = at("08:10:00")
   expect buses.update([report("12", "08:10:00", "back", 2000)], schedule, now) == []
-  rows = Forecast(schedule, buses, now).rows("w2", 9, now) else panic("no such stop")
+  rows = rows_at(Forecast(schedule, buses, now), "w2", now)
   expect rows.map(row => (Int(row.minutes), row.basis.name)) == [(24, "live")]
 }
 
@@ -518,33 +516,29 @@ test "last night's turn doesn't move where a bus starts in the morning" {
   }
 
   now = at("07:56:00") + 24h
-  rows = Forecast(schedule, buses, now).rows("e0", 9, now) else panic("no such stop")
+  rows = rows_at(Forecast(schedule, buses, now), "e0", now)
   expect rows.map(row => (Int(row.minutes), row.basis.name)) == [(4, "live")]
-}
-
-fn on_loop(clock: Str, trip_id: Text, round: Int) -> Report {
-  Report { ..report("12", clock, trip_id, 0), point: town.loop_point(round) }
 }
 
 test "a bus that signs on to its next lap early is at that lap's start, and not its end" {
   reports = [
-    on_loop("08:14:00", "lap1", 3450),
-    on_loop("08:14:30", "lap2", 3600),
-    on_loop("08:16:00", "lap2", 0),
+    report("12", "08:14:00", "lap1", 0, 2550),
+    report("12", "08:14:30", "lap2", 0, 2400),
+    report("12", "08:16:00", "lap2", 0, 2000),
   ]
-  expect signs_after(reports, "l0 l1") == ["R1 10 live", "R1 14 live"]
+  expect signs(street_and_loop(), reports, "l0 l1") == ["R1 10 live", "R1 14 live"]
 }
 
 test "a bus that's first seen near the end of a lap ends it" {
-  reports = [on_loop("08:14:30", "lap1", 3600), on_loop("08:16:00", "lap1", 0)]
-  expect signs_after(reports, "l0 l1") == ["R1 10 live", "R1 14 live"]
+  reports = [report("12", "08:14:30", "lap1", 0, 2400), report("12", "08:16:00", "lap1", 0, 2000)]
+  expect signs(street_and_loop(), reports, "l0 l1") == ["R1 10 live", "R1 14 live"]
 }
 
 test "a stop across the avenue lists the bus until it has made its U-turn and come by" {
   shape: List<town.Spot> = [(0, 0), (1400, 0), (1400, 20), (0, 20)]
   schedule = town.schedule([TestTrip { id: "t", stops: "e0 e1 w1 w0", shape }])
   reports = [report("12", "08:03:30", "t", 900), report("12", "08:04:30", "t", 1150)]
-  expect sign(schedule, "w1", at("08:04:30"), reports) == "R1 3 live"
+  expect signs(schedule, reports, "w1") == ["R1 3 live"]
 }
 
 // Reports each minute from a bus that takes ten minutes from e1 to e2, and passes e2 at 08:20.
@@ -553,7 +547,7 @@ fn crawl(bus: Str, trip_id: Str) -> List<Report> {
 }
 
 fn route_2_at_e3(reports: [Report]) -> (Int, board.Basis) {
-  rows = rows_at(town.schedule(), "e3", at("08:29:00"), reports)
+  rows = rows_at(forecast_after(town.schedule(), reports, at("08:29:00")), "e3", at("08:29:00"))
   row = rows.first_where(row => row.banner.route_id == "2") else panic("route 2 isn't listed")
   (row.minutes, row.basis)
 }
@@ -576,7 +570,7 @@ test "the travel times that a bus gave stay when it's put back at its start" {
     report("12", "07:53:00", "out", 2500),
     report("12", "07:59:00", "out", 0),
   ]
-  expect signs_after(reports, "e1 e2") == ["R1 5 live", "R1 8 live"]
+  expect signs(street_and_loop(), reports, "e1 e2") == ["R1 5 live", "R1 8 live"]
 }
 
 type Seconds = Int where 1 <= it <= 200
@@ -621,7 +615,7 @@ test "the signs along a street agree with what a bus reported" (steps: List<Step
     is_fresh = now - seen_at <= 90s
     var minutes = List<Int>()
     for stop in 0..=4 {
-      rows = forecast.rows("e{stop}", 9, now) else panic("no such stop")
+      rows = rows_at(forecast, "e{stop}", now)
       is_coming = stop < last_stop and furthest <= max(stop * 1000 + 30, 100)
       expect rows.size <= if is_coming { 1 } else { 0 }
       expect rows.any(row => row.basis is :live) == (is_coming and is_fresh)
@@ -647,7 +641,7 @@ fn Approach.fleet(self, schedule: Timetable, former_turn: TurnStop? = none) -> F
     :depot => []
     :terminal => [report("12", "08:14:00", "out", 3450)]
     :turn => [turning("e2", report("12", "08:06:00", "out", 1500))]
-    :lap => [on_loop("08:14:00", "lap1", 3450)]
+    :lap => [report("12", "08:14:00", "lap1", 0, 2550)]
   }
 
   var buses = Fleet()
@@ -682,7 +676,7 @@ test "a bus that's at its starting stop in good time is listed, wherever it has 
   former_turn: TurnStop?,
   wandering: Wandering,
 ) {
-  schedule = two_buses()
+  schedule = street_and_loop()
   departure = at(approach.departure)
   var buses = approach.fleet(schedule, former_turn), now = departure - 11m
   for (seconds, along) in wandering {
@@ -695,7 +689,7 @@ test "a bus that's at its starting stop in good time is listed, wherever it has 
   expect buses.update([approach.report(approach.start * 1000, now)], schedule, now) == []
   forecast = Forecast(schedule, buses, now)
   for call, stop in approach.stops.words().list() {
-    rows = forecast.rows(stop, 9, now) else panic("no such stop")
+    rows = rows_at(forecast, stop, now)
     expect rows.map(row => row.basis.name) == if call < approach.start { [] } else { ["live"] }
     if call == approach.start { expect rows[0].minutes == (departure + call * 4m - now) / 1m }
   }
@@ -721,7 +715,8 @@ test "a late bus is due at each stop when it can drive there, wherever its trip 
   for km in first_km..4 {
     distance = km * 1000 - east
     if distance < 0 { continue }
-    [row] = rows_at(schedule, "e{km}", now, reports) else panic("the bus isn't listed once")
+    [row] = rows_at(forecast_after(schedule, reports, now), "e{km}", now)
+      else panic("the bus isn't listed once")
     expect (distance - 100) / 250 <= row.minutes <= (distance + 100) / 250
   }
 }
@@ -740,7 +735,7 @@ test "a bus goes back only to its starting stop, and only until it has begun" (
   minutes_late: Lateness,
   moves: List<(Seconds, Move)>,
 ) {
-  schedule = two_buses()
+  schedule = street_and_loop()
   approach = each(Approach.depot, :terminal, :turn)
   (departure, start) = (at(approach.departure), approach.start * 1000)
   var buses = approach.fleet(schedule), now = departure + minutes_late * 1m, along = start
@@ -773,7 +768,7 @@ test "a bus goes back only to its starting stop, and only until it has begun" (
     seen = progress else panic("a first position is believed")
     forecast = Forecast(schedule, buses, now)
     for call, stop in approach.stops.words().list() {
-      rows = forecast.rows(stop, 9, now) else panic("no such stop")
+      rows = rows_at(forecast, stop, now)
       is_coming = call >= stops_behind(seen.place)
       expect rows.size <= if is_coming { 1 } else { 0 }
       expect rows.any(row => row.basis is :live) == (is_coming and now - seen.at <= 90s)
@@ -798,7 +793,7 @@ test "a return trip that was keyed by mistake is back once the bus drives on" {
     report("12", "08:04:30", "back", 1100),
     report("12", "08:05:00", "out", 1250),
   ]
-  expect signs_after(reports, "e1 e2 w4 w3 w2")
+  expect signs(street_and_loop(), reports, "e1 e2 w4 w3 w2")
     == ["", "R1 3 live", "R1 21 live", "R1 25 live", "R1 29 live"]
 }
 
@@ -808,9 +803,8 @@ test "another bus's trip that was keyed by mistake is back once the bus drives, 
     report("12", "07:56:00", "out", 0),
     report("12", "08:02:00", "out", 500),
   ]
-  expect signs_in(with_other(), reports[..2], "e0") == ["R1 4 live"]
-  expect signs_in(with_other(), reports, "e0 e1")
-    == ["R1 18 timetable", "R1 2 live, R1 22 timetable"]
+  expect signs(with_other(), reports[..2], "e0") == ["R1 4 live"]
+  expect signs(with_other(), reports, "e0 e1") == ["R1 18 timetable", "R1 2 live, R1 22 timetable"]
 }
 
 test "a trip whose last row ordered a turn stays off" {
@@ -819,7 +813,7 @@ test "a trip whose last row ordered a turn stays off" {
     report("12", "07:56:00", "out", 0),
     report("12", "08:02:00", "out", 500),
   ]
-  expect signs_in(with_other(), reports, "e0 e3") == ["", "R1 10 live"]
+  expect signs(with_other(), reports, "e0 e3") == ["", "R1 10 live"]
 }
 
 test "a trip that the bus has begun stays off" {
@@ -829,11 +823,11 @@ test "a trip that the bus has begun stays off" {
     report("12", "08:22:30", "out", 600),
     report("12", "08:24:00", "out", 1100),
   ]
-  expect signs_in(with_other(), reports, "e2") == ["R1 3 live"]
+  expect signs(with_other(), reports, "e2") == ["R1 3 live"]
 }
 
 test "a wrong key stays forgotten when the file is read again, even if the next row has its time" {
-  schedule = two_buses()
+  schedule = street_and_loop()
   now = at("08:02:00")
   reports = [
     report("12", "08:00:00", "out", 0),
@@ -893,7 +887,7 @@ test "a bus is held at its layover, unless it's late or has gone by" {
     ("08:00:00", "08:10:00", 2500, "|R1 2 live"),
   )
   reports = [report("12", left_at, "out", 0), report("12", clock, "out", east)]
-  expect signs_in(town.schedule(layover_trips), reports, "e2 e3").join("|") == expected
+  expect signs(town.schedule(layover_trips), reports, "e2 e3").join("|") == expected
 }
 
 test "a layover isn't taken for traffic" {
@@ -903,7 +897,7 @@ test "a layover isn't taken for traffic" {
   })
 
   reports.push(report("13", "08:19:00", "other", 0))
-  expect signs_in(town.schedule(layover_trips + [other_trip]), reports, "e1 e2")
+  expect signs(town.schedule(layover_trips + [other_trip]), reports, "e1 e2")
     == ["R1 4 live", "R1 8 live"]
 }
 
@@ -913,12 +907,12 @@ test "a layover doesn't slow a late bus on its way to the stop where it joins" {
     turning("e2", report("12", "08:20:00", "out", 2000)),
     report("12", "08:45:00", "back", 2900),
   ]
-  expect signs_in(schedule, reports, "w2 w1") == ["R1 3 live", "R1 13 live"]
+  expect signs(schedule, reports, "w2 w1") == ["R1 3 live", "R1 13 live"]
 }
 
 test "a bus that's first seen at its layover isn't put on its way back along the same street" {
   trip = TestTrip { id: "t", stops: "e0 e1 e2 e1 e0", waits: [(1, 30)] }
-  expect signs_in(town.schedule([trip]), [report("12", "08:30:00", "t", 1000)], "e1 e2")
+  expect signs(town.schedule([trip]), [report("12", "08:30:00", "t", 1000)], "e1 e2")
     == ["R1 4 live, R1 12 live", "R1 8 live"]
 }
 
@@ -930,8 +924,7 @@ fn with_pickup_type(cell: Text) -> Timetable {
 test "a bus isn't listed where it only lets riders off" {
   (cell, expected) = each(("1", ""), ("0", "R1 6 live"), ("2", "R1 6 live"), ("3", "R1 6 live"))
   reports = [report("12", "08:00:00", "out", 0), report("12", "08:02:00", "out", 500)]
-  expect signs_in(with_pickup_type(cell), reports, "e1 e2 e3")
-    == ["R1 2 live", expected, "R1 10 live"]
+  expect signs(with_pickup_type(cell), reports, "e1 e2 e3") == ["R1 2 live", expected, "R1 10 live"]
 }
 
 test "a bus can turn back and join where it only lets riders off" {
@@ -939,57 +932,58 @@ test "a bus can turn back and join where it only lets riders off" {
     turning("e2", report("12", "08:06:00", "out", 1500)),
     report("12", "08:08:00", "back", 2000),
   ]
-  expect signs_in(with_pickup_type("1"), reports, "e3 w3 w2 w1") == ["", "", "", "R1 30 live"]
+  expect signs(with_pickup_type("1"), reports, "e3 w3 w2 w1") == ["", "", "", "R1 30 live"]
 }
-
-fn ordered(clock: Str, take plain: Report) -> Report { Report { ..plain, leave_at: at(clock) } }
 
 // The trip out is due at its terminal at 08:16, and the trip back leaves at 08:22:30.
 fn short_turnaround() -> Timetable {
   town.schedule([town.trips[0], TestTrip { ..town.trips[1], start: 8h + 22m + 30s }])
 }
 
-fn signs_on_street(reports: [Report], stops: Str) -> List<Text> {
-  signs_in(short_turnaround(), reports, stops)
-}
-
-fn on_out(clock: Str, east: Int) -> Report { report("12", clock, "out", east) }
-
 fn held_at_e1() -> List<Report> {
-  [on_out("08:00:00", 0), ordered("08:09:30", on_out("08:04:00", 1000))]
+  [report("12", "08:00:00", "out", 0), ordered("08:09:30", report("12", "08:04:00", "out", 1000))]
 }
 
 test "a held bus is shown when it will leave, and its later stops and trips count from then" {
-  expect signs_on_street(held_at_e1(), "e1 e2 w4") == ["R1 5 live", "R1 9 live", "R1 22 live"]
-  expect signs_on_street([on_out("08:00:00", 0), on_out("08:04:00", 1000)], "e1 e2 w4")
-    == ["R1 0 live", "R1 4 live", "R1 18 live"]
+  expect signs(short_turnaround(), held_at_e1(), "e1 e2 w4")
+    == ["R1 5 live", "R1 9 live", "R1 22 live"]
+  not_held = [report("12", "08:00:00", "out", 0), report("12", "08:04:00", "out", 1000)]
+  expect signs(short_turnaround(), not_held, "e1 e2 w4") == ["R1 0 live", "R1 4 live", "R1 18 live"]
 }
 
 test "an empty leave_at calls the order off" {
-  expect signs_on_street(held_at_e1() + [on_out("08:05:00", 1000)], "e1 e2")
+  expect signs(short_turnaround(), held_at_e1() + [report("12", "08:05:00", "out", 1000)], "e1 e2")
     == ["R1 0 live", "R1 4 live"]
 }
 
 test "a row without a usable position still gives an order, or calls it off" {
-  unplaced = Report { ..on_out("08:05:00", 0), point: each(none, some(town.point(1000, 500))) }
-  expect signs_on_street(held_at_e1() + [unplaced], "e1") == ["R1 0 live"]
-  expect signs_on_street(held_at_e1() + [ordered("08:12:30", unplaced)], "e1") == ["R1 7 live"]
+  unplaced = Report {
+    ..report("12", "08:05:00", "out", 0),
+    point: each(none, some(town.point(1000, 500))),
+  }
+
+  expect signs(short_turnaround(), held_at_e1() + [unplaced], "e1") == ["R1 0 live"]
+  expect signs(short_turnaround(), held_at_e1() + [ordered("08:12:30", unplaced)], "e1")
+    == ["R1 7 live"]
 }
 
 test "an order stands while the bus is stale, and until the timetable takes over" {
-  expect sign(short_turnaround(), "e1", at("08:06:00"), held_at_e1()) == "R1 3 stale"
-  expect sign(short_turnaround(), "e2", at("08:06:00"), held_at_e1()) == "R1 7 stale"
+  expect signs(short_turnaround(), held_at_e1(), "e1", at("08:06:00")) == ["R1 3 stale"]
+  expect signs(short_turnaround(), held_at_e1(), "e2", at("08:06:00")) == ["R1 7 stale"]
 
-  silent = [ordered("08:06:30", on_out("07:20:00", 0))]
-  expect sign(short_turnaround(), "e0", at("07:50:00"), silent) == "R1 16 stale"
-  expect sign(short_turnaround(), "e0", at("07:50:01"), silent) == "R1 9 timetable"
+  silent = [ordered("08:06:30", report("12", "07:20:00", "out", 0))]
+  expect signs(short_turnaround(), silent, "e0", at("07:50:00")) == ["R1 16 stale"]
+  expect signs(short_turnaround(), silent, "e0", at("07:50:01")) == ["R1 9 timetable"]
 }
 
 test "an order is for the first stop that the bus hasn't passed, which it still has to get to" {
   (clock, expected) =
     each(("08:10:30", "|R1 5 live|R1 9 live"), ("08:06:30", "|R1 3 live|R1 7 live"))
-  reports = [on_out("08:00:00", 0), ordered(clock, on_out("08:05:00", 1250))]
-  expect signs_on_street(reports, "e1 e2 e3").join("|") == expected
+  reports = [
+    report("12", "08:00:00", "out", 0),
+    ordered(clock, report("12", "08:05:00", "out", 1250)),
+  ]
+  expect signs(short_turnaround(), reports, "e1 e2 e3").join("|") == expected
 }
 
 test "an order replaces the timetable's departure, but only for a bus that has a position" {
@@ -998,43 +992,47 @@ test "an order replaces the timetable's departure, but only for a bus that has a
     ("08:06:30", "R1 16 live|R1 20 live"),
     ("07:40:00", "R1 0 live|R1 4 live"),
   )
-  waiting = ordered(clock, on_out("07:50:00", 0))
-  expect signs_on_street([waiting], "e0 e1").join("|") == expected
-  expect signs_on_street([Report { ..waiting, point: none }], "e0 e1")
+  waiting = ordered(clock, report("12", "07:50:00", "out", 0))
+  expect signs(short_turnaround(), [waiting], "e0 e1").join("|") == expected
+  expect signs(short_turnaround(), [Report { ..waiting, point: none }], "e0 e1")
     == ["R1 10 timetable", "R1 14 timetable"]
 }
 
 test "an order cuts a rest short" {
-  (arrival, resting) = (on_out("08:30:00", 4000), report("12", "08:31:00", "back", 4000))
-  expect signs_on_street([arrival, resting], "w4") == ["R1 4 live"]
-  expect signs_on_street([arrival, ordered("08:32:30", resting)], "w4 w3")
+  (arrival, resting) =
+    (report("12", "08:30:00", "out", 4000), report("12", "08:31:00", "back", 4000))
+  expect signs(short_turnaround(), [arrival, resting], "w4") == ["R1 4 live"]
+  expect signs(short_turnaround(), [arrival, ordered("08:32:30", resting)], "w4 w3")
     == ["R1 1 live", "R1 5 live"]
 }
 
 test "an order has no effect where the trip ends" {
-  last = on_out("08:14:00", 3500)
-  reports = [on_out("08:00:00", 0), each(last, ordered("08:40:30", last))]
-  expect signs_on_street(reports, "w4") == ["R1 8 live"]
+  last = report("12", "08:14:00", "out", 3500)
+  reports = [report("12", "08:00:00", "out", 0), each(last, ordered("08:40:30", last))]
+  expect signs(short_turnaround(), reports, "w4") == ["R1 8 live"]
 }
 
 test "an order has no effect where the bus turns back" {
-  last = turning("e2", on_out("08:05:00", 1250))
-  reports = [on_out("08:00:00", 0), each(last, ordered("08:40:30", last))]
-  expect signs_on_street(reports, "e2 w4 w2") == ["", "", "R1 25 live"]
+  last = turning("e2", report("12", "08:05:00", "out", 1250))
+  reports = [report("12", "08:00:00", "out", 0), each(last, ordered("08:40:30", last))]
+  expect signs(short_turnaround(), reports, "e2 w4 w2") == ["", "", "R1 25 live"]
 }
 
 test "an order can hold a bus at its layover, but the signs never have it leave there early" {
   (clock, expected) =
     each(("08:20:30", "R1 12 live|R1 16 live"), ("08:12:30", "R1 10 live|R1 14 live"))
-  reports = [on_out("08:00:00", 0), ordered(clock, on_out("08:08:00", 2000))]
-  expect signs_in(town.schedule(layover_trips), reports, "e2 e3").join("|") == expected
+  reports = [
+    report("12", "08:00:00", "out", 0),
+    ordered(clock, report("12", "08:08:00", "out", 2000)),
+  ]
+  expect signs(town.schedule(layover_trips), reports, "e2 e3").join("|") == expected
 }
 
 test "an order for a stop just short of the terminal still delays the next trip" {
   schedule = town.schedule([TestTrip { ..town.trips[0], stops: "e0 e4 w4" }, town.trips[1]])
-  arrived = on_out("08:16:00", 4000)
-  expect signs_in(schedule, [arrived], "e4 w4") == ["", "R1 10 live"]
-  expect signs_in(schedule, [ordered("08:30:30", arrived)], "e4 w4") == ["", "R1 19 live"]
+  arrived = report("12", "08:16:00", "out", 4000)
+  expect signs(schedule, [arrived], "e4 w4") == ["", "R1 10 live"]
+  expect signs(schedule, [ordered("08:30:30", arrived)], "e4 w4") == ["", "R1 19 live"]
 }
 
 test "a bus that's held beyond a sign's reach isn't listed, and one long overdue to leave is" {
@@ -1044,7 +1042,8 @@ test "a bus that's held beyond a sign's reach isn't listed, and one long overdue
     (Moment.from_seconds(253_402_300_799), ""),
     (Moment.from_seconds(-62_135_596_800), "R1 0 live"),
   )
-  expect signs_on_street([Report { ..on_out("08:04:00", 1000), leave_at }], "e1") == [expected]
+  held = Report { ..report("12", "08:04:00", "out", 1000), leave_at }
+  expect signs(short_turnaround(), [held], "e1") == [expected]
 }
 
 data OrderedRow {
@@ -1106,39 +1105,47 @@ fn with_two_calls(stop: Text, east: Int, is_e1_listed: Bool) -> Timetable {
 
 test "a wait that's written as the same stop twice counts down, and a late bus doesn't make it" {
   schedule = with_two_calls("e1", 1000, is_e1_listed: each(true, false))
-  waiting = [on_out("08:00:00", 0), on_out("08:04:00", 1000), on_out("08:04:30", 1000)]
-  expect signs_in(schedule, waiting, "e1 e2") == ["R1 9 live", "R1 13 live"]
-  expect signs_in(schedule, waiting + [on_out("08:13:30", 1000)], "e1 e2")
+  waiting = [
+    report("12", "08:00:00", "out", 0),
+    report("12", "08:04:00", "out", 1000),
+    report("12", "08:04:30", "out", 1000),
+  ]
+  expect signs(schedule, waiting, "e1 e2") == ["R1 9 live", "R1 13 live"]
+  expect signs(schedule, waiting + [report("12", "08:13:30", "out", 1000)], "e1 e2")
     == ["R1 0 live", "R1 4 live"]
-  expect signs_in(schedule, [on_out("08:15:00", 0), on_out("08:17:00", 500)], "e1 e2")
-    == ["R1 2 live", "R1 6 live"]
+  late = [report("12", "08:15:00", "out", 0), report("12", "08:17:00", "out", 500)]
+  expect signs(schedule, late, "e1 e2") == ["R1 2 live", "R1 6 live"]
 }
 
 test "a wait that's written as a drop-off bay and a boarding bay counts down" {
   schedule = with_two_calls("bay", 1015, is_e1_listed: false)
-  waiting = [on_out("08:00:00", 0), on_out("08:04:00", 1000), on_out("08:04:30", 1015)]
-  expect signs_in(schedule, waiting, "e1 bay e2") == ["", "R1 9 live", "R1 13 live"]
-  expect signs_in(schedule, waiting + [on_out("08:13:30", 1015)], "e1 bay e2")
+  waiting = [
+    report("12", "08:00:00", "out", 0),
+    report("12", "08:04:00", "out", 1000),
+    report("12", "08:04:30", "out", 1015),
+  ]
+  expect signs(schedule, waiting, "e1 bay e2") == ["", "R1 9 live", "R1 13 live"]
+  expect signs(schedule, waiting + [report("12", "08:13:30", "out", 1015)], "e1 bay e2")
     == ["", "R1 0 live", "R1 4 live"]
 }
 
 test "the time to a call that's over 30 m on is driving, and not a wait" {
   (east, expected) = each((1030, "R1 4 live"), (1031, "R1 14 live"))
-  waiting = [on_out("08:00:00", 0), on_out("08:13:30", 1000)]
-  expect signs_in(with_two_calls("bay", east, is_e1_listed: false), waiting, "e2") == [expected]
+  waiting = [report("12", "08:00:00", "out", 0), report("12", "08:13:30", "out", 1000)]
+  expect signs(with_two_calls("bay", east, is_e1_listed: false), waiting, "e2") == [expected]
 }
 
 test "a late bus doesn't sit out a wait between its last two calls" {
   schedule =
     town.schedule([TestTrip { ..town.trips[0], stops: "e0 e1 e2 e3 e4 w4" }, town.trips[1]])
-  expect signs_in(schedule, [on_out("08:27:00", 3030)], "w4") == ["R1 9 live"]
+  expect signs(schedule, [report("12", "08:27:00", "out", 3030)], "w4") == ["R1 9 live"]
 }
 
 test "a trip that only calls at one stop is listed only if it has a shape to go round" {
   circuit: List<town.Spot> = [(0, 0), (500, 0), (500, 500), (0, 0)]
   (shape, expected) = each((circuit, "R1 5 timetable"), ([], ""))
   schedule = town.schedule([TestTrip { id: "t", stops: each("e0 e0", "e0 e0 e0"), shape }])
-  expect sign(schedule, "e0", at("07:55:00")) == expected
+  expect signs(schedule, [], "e0", at("07:55:00")) == [expected]
 }
 
 type BayGap = Int where 1 <= it <= 30
@@ -1168,7 +1175,8 @@ test "waits in the bays after a stop count down, and slow no bus that comes late
   var buses = Fleet()
   for step, east in route.first_items(route.size - 4) {
     now = at("08:00:00") + step * 1m
-    expect buses.update([Report { ..on_out("08:00:00", east), at: now }], schedule, now) == []
+    sent = Report { ..report("12", "08:00:00", "out", east), at: now }
+    expect buses.update([sent], schedule, now) == []
     forecast = Forecast(schedule, buses, now)
     for call in calls[..calls.size - 1] {
       due = (call.departure else 0s) / 1m - step
@@ -1198,13 +1206,16 @@ fn out_and_back() -> Timetable {
 }
 
 test "a bus that stands still isn't put on its way back, until it moves off" {
-  start: List<Report> = [on_out("08:00:00", 0)]
-  standing = [on_out("08:04:00", 1000), on_out("08:04:30", 1000), on_out("08:05:00", 990)]
-  expect signs_in(out_and_back(), start + standing, "a b c")
-    == ["R1 0 live", "R1 1 live", "R1 4 live"]
-  expect signs_in(out_and_back(), start + standing.map(row => ordered("08:10:30", row)), "a b c")
+  start: List<Report> = [report("12", "08:00:00", "out", 0)]
+  standing = [
+    report("12", "08:04:00", "out", 1000),
+    report("12", "08:04:30", "out", 1000),
+    report("12", "08:05:00", "out", 990),
+  ]
+  expect signs(out_and_back(), start + standing, "a b c") == ["R1 0 live", "R1 1 live", "R1 4 live"]
+  expect signs(out_and_back(), start + standing.map(row => ordered("08:10:30", row)), "a b c")
     == ["R1 5 live", "R1 6 live", "R1 9 live"]
-  expect signs_in(out_and_back(), start + standing + [on_out("08:06:00", 750)], "a b c")
+  expect signs(out_and_back(), start + standing + [report("12", "08:06:00", "out", 750)], "a b c")
     == ["", "", "R1 1 live"]
 }
 
@@ -1216,12 +1227,12 @@ test "a bus may have gone round if it's over 30 m away, or wasn't placed for ove
     ("08:05:31", 1000, "||R1 2 live"),
     ("08:06:00", 1000, "||R1 2 live"),
   )
-  reports = [on_out("08:00:00", 0), on_out("08:04:00", 1000), on_out(clock, east)]
-  expect signs_in(out_and_back(), reports, "a b c").join("|") == expected
-}
-
-fn seen_at(clock: Str, east: Int, north: Int) -> Report {
-  Report { ..on_out(clock, 0), point: town.point(east, north) }
+  reports = [
+    report("12", "08:00:00", "out", 0),
+    report("12", "08:04:00", "out", 1000),
+    report("12", clock, "out", east),
+  ]
+  expect signs(out_and_back(), reports, "a b c").join("|") == expected
 }
 
 test "a GPS wobble at a terminal doesn't take a bus round its U-turn" {
@@ -1232,8 +1243,12 @@ test "a GPS wobble at a terminal doesn't take a bus round its U-turn" {
   ]
   shape: List<town.Spot> = [(0, 0), (150, 0), (150, 20), (-2000, 20)]
   schedule = town.schedule([TestTrip { id: "out", calls, shape }])
-  reports = [seen_at("08:01:00", 0, 0), seen_at("08:01:30", 0, 15), seen_at("08:02:00", 0, 0)]
-  expect signs_in(schedule, reports, "s a") == ["R1 0 live", "R1 4 live"]
+  reports = [
+    report("12", "08:01:00", "out", 0),
+    report("12", "08:01:30", "out", 0, 15),
+    report("12", "08:02:00", "out", 0),
+  ]
+  expect signs(schedule, reports, "s a") == ["R1 0 live", "R1 4 live"]
 }
 
 test "a stop before a U-turn is on the way out, though it's mapped nearer the opposite lane" {
@@ -1247,14 +1262,14 @@ test "a stop before a U-turn is on the way out, though it's mapped nearer the op
   schedule =
     town.schedule([TestTrip { id: "out", calls, shape: [(0, 0), (turn, 0), (turn, 25), (0, 25)] }])
   reports = [
-    seen_at("08:00:00", 0, 0),
-    seen_at("08:04:00", 1000, 0),
-    seen_at("08:04:30", 1080, 0),
-    seen_at("08:05:00", 1020, 25),
+    report("12", "08:00:00", "out", 0),
+    report("12", "08:04:00", "out", 1000),
+    report("12", "08:04:30", "out", 1080),
+    report("12", "08:05:00", "out", 1020, 25),
   ]
   expect schedule.unusable_shapes.is_empty()
-  expect signs_in(schedule, reports[..2], "a b") == ["R1 0 live", "R1 1 live"]
-  expect signs_in(schedule, reports, "a b") == ["", ""]
+  expect signs(schedule, reports[..2], "a b") == ["R1 0 live", "R1 1 live"]
+  expect signs(schedule, reports, "a b") == ["", ""]
 }
 
 // The point so many meters from e0, by a way that's 2,000 m long from e1 to e2.
@@ -1311,6 +1326,6 @@ test "buses that take other streets don't wipe out a jam" {
     shape: if goes_round { copy long_way[..] } else { [] },
   })
 
-  reports.push(on_out("08:25:00", 0))
-  expect signs_in(town.schedule(planned), reports, "e1 e2") == ["R1 4 live", expected]
+  reports.push(report("12", "08:25:00", "out", 0))
+  expect signs(town.schedule(planned), reports, "e1 e2") == ["R1 4 live", expected]
 }

@@ -1,6 +1,6 @@
 // Compares every sign in a town with the model, while several buses do whatever they like.
 import ./fleet { Fleet }
-import ./forecast { Forecast }
+import ./forecast { Forecast, rows_at }
 import ./model { Listing, Model }
 import ./positions { Report }
 import ./timetable { Timetable }
@@ -124,7 +124,7 @@ fn expect_same_signs(schedule: Timetable, buses: Fleet, expected: Model, now: Mo
       wanted.push((row.route, row.minutes, row.basis, row.destination))
     }
 
-    rows = (forecast.rows(number, 999, now) else panic("no such stop")).map(row => {
+    rows = rows_at(forecast, number, now, room: 999).map(row => {
       (row.banner.route_name, Int(row.minutes), Text(row.basis.name), row.banner.destination)
     })
 

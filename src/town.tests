@@ -2,7 +2,7 @@
 //
 // One street runs east. It has the stops e0 to e4 on its south side, a kilometer apart, and w0 to
 // w4 opposite them. The stop n is a kilometer north of e3. Further north, l0 to l3 are the corners
-// of a square loop, a kilometer a side.
+// of a square loop, a kilometer a side, which starts at (0, 2000) and comes back from (0, 3000).
 import time
 import ./geometry { Point }
 import ./gtfs { Feed }
@@ -214,7 +214,19 @@ pub fn schedule(planned: [TestTrip] = trips, plaza: [Str] = []) -> Timetable {
   gtfs.parse(feed(planned, plaza)) catch e { panic("{e}") }
 }
 
-// A bus on the street, so many meters east of e0.
-pub fn report(bus: Str, clock: Str, trip_id: Text?, east: Int) -> Report {
-  Report { bus, at: at(clock), trip_id, point: point(east), turn_back_stop_id: none }
+// Only the trips out, back and again.
+pub fn one_block() -> Timetable { schedule(trips[..3]) }
+
+// One bus drives out and back, and another drives the loop.
+pub fn street_and_loop() -> Timetable { schedule(trips[..2] + loop_trips) }
+
+// A bus that's so many meters east and north of e0.
+pub fn report(bus: Str, clock: Str, trip_id: Text?, east: Int, north: Int = 0) -> Report {
+  Report { bus, at: at(clock), trip_id, point: point(east, north), turn_back_stop_id: none }
 }
+
+pub fn turning(stop_id: Text, take plain: Report) -> Report {
+  Report { ..plain, turn_back_stop_id: stop_id }
+}
+
+pub fn ordered(clock: Str, take plain: Report) -> Report { Report { ..plain, leave_at: at(clock) } }
