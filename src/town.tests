@@ -120,6 +120,20 @@ pub const loop_trips: List<TestTrip> = [
   TestTrip { id: "lap2", block: "loop", start: 8h + 26m, stops: "l0 l1 l2 l3 l0" },
 ]
 
+// A trip that follows the trip out, in another block.
+pub const other_trip = TestTrip {
+  id: "other",
+  block: "second",
+  start: 8h + 20m,
+  stops: "e0 e1 e2 e3 e4",
+}
+
+// The trip out reaches e2 at 08:08 and leaves it at 08:18. The trip back leaves at 08:36.
+pub const layover_trips: List<TestTrip> = [
+  TestTrip { ..trips[0], waits: [(2, 10)] },
+  TestTrip { ..trips[1], start: 8h + 36m },
+]
+
 // The trip out, as a bus every ten minutes from 08:00, and then more often from 09:00 until 10:00.
 pub const interval_trip = TestTrip {
   ..trips[0],

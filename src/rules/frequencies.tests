@@ -1,8 +1,8 @@
 // What the signs show for trips that are planned by frequency.
-import ./fleet { Fleet }
-import ./forecast { Forecast, shown, signs }
-import ./positions { Report }
-import ./town { TestPeriod, TestTrip, at, exact_trip, interval_trip }
+import ../fleet { Fleet }
+import ../forecast { Forecast, shown, signs }
+import ../positions { Report }
+import ../town { TestPeriod, TestTrip, at, exact_trip, interval_trip }
 
 test "an exact trip departs at each headway, but not at its period's end" {
   expect signs(town.schedule([exact_trip]), [], "e1", at("07:58:00"))
