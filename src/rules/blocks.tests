@@ -19,6 +19,18 @@ test "a bus that's on its next trip has done the one before, even if nobody saw 
   expect signs(one_block(), [report("12", "08:10:00", "back", 4000)], "e3") == ["R1 54 live"]
 }
 
+test "a bus on a later trip leaves an earlier one off, unless another bus will come to it" {
+  schedule = town.schedule([
+    town.trips[0],
+    TestTrip { ..town.trips[1], start: 8h + 26m + 30s },
+    TestTrip { ..town.trips[2], start: 8h + 52m + 30s },
+  ])
+  later = [report("13", "08:05:00", "again", 0)]
+  expect signs(schedule, later, "w3 e2") == ["", "R1 55 live"]
+  earlier = [report("12", "08:00:00", "out", 0), report("12", "08:05:00", "out", 1250)]
+  expect signs(schedule, earlier[..] + later, "w3 e2") == ["R1 25 live", "R1 3 live, R1 55 live"]
+}
+
 test "when a second bus takes over a trip, each later trip is still listed once" {
   reports = [report("12", "08:06:00", "out", 1030), report("13", "08:08:00", "out", 530)]
   expect signs(one_block(), reports, "e2") == ["R1 2 stale, R1 6 live, R1 52 live"]

@@ -3,7 +3,7 @@ import ../fleet { Fleet }
 import ../forecast { Forecast, live_minutes, signs }
 import ../positions { Report }
 import ../timetable { Timetable }
-import ../town { TestCall, TestTrip, at, layover_trips, report, turning }
+import ../town { TestCall, TestPeriod, TestTrip, at, layover_trips, ordered, report, turning }
 import ../travel_times
 import ./drawn { TurnStop }
 
@@ -27,9 +27,9 @@ test "a layover doesn't slow a late bus on its way to the stop where it joins" {
 }
 
 // The trip out reaches e1 at 08:04, and leaves this stop at 08:14.
-fn with_two_calls(stop: Text, east: Int, is_e1_listed: Bool) -> Timetable {
+fn two_calls(stop: Text, east: Int, is_e1_listed: Bool) -> List<TestCall> {
   pickup_type = if is_e1_listed { "0" } else { "1" }
-  calls = [
+  [
     town.call("e0", (0, 0), 0),
     TestCall { ..town.call("e1", (1000, 0), 4), pickup_type },
     town.call(stop, (east, 0), 14),
@@ -37,7 +37,10 @@ fn with_two_calls(stop: Text, east: Int, is_e1_listed: Bool) -> Timetable {
     town.call("e3", (3000, 0), 22),
     town.call("e4", (4000, 0), 26),
   ]
-  town.schedule([TestTrip { id: "out", calls }])
+}
+
+fn with_two_calls(stop: Text, east: Int, is_e1_listed: Bool) -> Timetable {
+  town.schedule([TestTrip { id: "out", calls: two_calls(stop, east, is_e1_listed) }])
 }
 
 test "a wait that's written as the same stop twice counts down, and a late bus doesn't make it" {
@@ -54,6 +57,22 @@ test "a wait that's written as the same stop twice counts down, and a late bus d
   expect signs(schedule, late, "e1 e2") == ["R1 2 live", "R1 6 live"]
 }
 
+test "a stop that has no time is timed by the arrival at a wait that's written as two calls" {
+  calls = [
+    town.call("e0", (0, 0), 0),
+    TestCall { stop: "e1" },
+    town.call("e2", (2000, 0), 8),
+    town.call("e2", (2000, 0), 18),
+    town.call("e3", (3000, 0), 22),
+    town.call("e4", (4000, 0), 26),
+  ]
+  schedule = town.schedule([TestTrip { id: "out", calls }])
+  expect signs(schedule, [], "e1 e2 e3", at("07:59:30"))
+    == ["R1 4 timetable", "R1 18 timetable", "R1 22 timetable"]
+  late = [report("12", "08:15:00", "out", 0), report("12", "08:17:00", "out", 500)]
+  expect signs(schedule, late, "e1 e2 e3") == ["R1 2 live", "R1 6 live", "R1 10 live"]
+}
+
 test "a wait that's written as a drop-off bay and a boarding bay counts down" {
   schedule = with_two_calls("bay", 1015, is_e1_listed: false)
   waiting = [
@@ -64,6 +83,30 @@ test "a wait that's written as a drop-off bay and a boarding bay counts down" {
   expect signs(schedule, waiting, "e1 bay e2") == ["", "R1 9 live", "R1 13 live"]
   expect signs(schedule, waiting + [report("12", "08:13:30", "out", 1015)], "e1 bay e2")
     == ["", "R1 0 live", "R1 4 live"]
+}
+
+test "an order in the drop-off bay can make a bus later from the boarding bay, but not earlier" {
+  (clock, expected) =
+    each(("08:20:00", "|R1 15 live|R1 19 live"), ("08:06:00", "|R1 9 live|R1 13 live"))
+  reports = [
+    report("12", "08:00:00", "out", 0),
+    report("12", "08:04:00", "out", 1000),
+    ordered(clock, report("12", "08:04:30", "out", 1000)),
+  ]
+  expect signs(with_two_calls("bay", 1015, is_e1_listed: false), reports, "e1 bay e2").join("|")
+    == expected
+}
+
+test "an interval is in force at a boarding bay from the end of the wait there" {
+  (clock, expected) = each(
+    ("08:13:30", "||"),
+    ("08:14:30", "|R1 10 every|"),
+    ("08:18:30", "|R1 10 every|R1 10 every"),
+  )
+  calls = two_calls("bay", 1015, is_e1_listed: false)
+  period = TestPeriod { start: 8h, end: 9h, headway: 600s }
+  schedule = town.schedule([TestTrip { id: "out", calls, periods: [period] }])
+  expect signs(schedule, [], "e1 bay e2", at(clock)).join("|") == expected
 }
 
 test "the time to a call that's over 30 m on is driving, and not a wait" {

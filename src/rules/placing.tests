@@ -9,6 +9,21 @@ test "a bus that's first seen near the end of a lap ends it" {
   expect signs(street_and_loop(), reports, "l0 l1") == ["R1 10 live", "R1 14 live"]
 }
 
+test "a bus whose trip goes twice round a square is listed for each lap that it has yet to make" {
+  corners: List<town.Spot> = [(0, 0), (1000, 0), (1000, 1000), (0, 1000)]
+  shape = List.filled_by(9, call => corners[call % 4])
+  calls = List.filled_by(9, call => town.call("l{call % 4}", shape[call], 4 * call))
+  schedule = town.schedule([TestTrip { id: "out", calls, shape }])
+  reports = [
+    report("12", "08:00:00", "out", 0),
+    report("12", "08:02:00", "out", 500),
+    report("12", "08:10:00", "out", 500, 1000),
+    report("12", "08:18:00", "out", 500),
+  ]
+  expect signs(schedule, reports[..2], "l0 l1") == ["R1 14 live", "R1 2 live, R1 18 live"]
+  expect signs(schedule, reports, "l0 l1") == ["", "R1 2 live"]
+}
+
 test "a bus that's first seen at its layover isn't put on its way back along the same street" {
   trip = TestTrip { id: "t", stops: "e0 e1 e2 e1 e0", waits: [(1, 30)] }
   expect signs(town.schedule([trip]), [report("12", "08:30:00", "t", 1000)], "e1 e2")
@@ -53,6 +68,16 @@ test "a bus may have gone round if it's over 30 m away, or wasn't placed for ove
     report("12", "08:00:00", "out", 0),
     report("12", "08:04:00", "out", 1000),
     report("12", clock, "out", east),
+  ]
+  expect signs(out_and_back(), reports, "a b c").join("|") == expected
+}
+
+test "a bus that's parked over 30 m from its trip's line isn't standing" {
+  (north, expected) = each((25, "R1 0 live|R1 1 live|R1 4 live"), (40, "||R1 2 live"))
+  reports = [
+    report("12", "08:00:00", "out", 0),
+    report("12", "08:04:00", "out", 1000, north),
+    report("12", "08:04:30", "out", 1000, north),
   ]
   expect signs(out_and_back(), reports, "a b c").join("|") == expected
 }

@@ -3,7 +3,7 @@ import ../fleet { Fleet }
 import ../forecast { Forecast, arrivals_of, live_minutes, signs }
 import ../positions { Report }
 import ../timetable { Timetable }
-import ../town { at, other_trip, report, street_and_loop, turning }
+import ../town { TestTrip, at, other_trip, report, street_and_loop, turning }
 import ./drawn { Keyed }
 
 // One bus drives out and back, and another follows it out.
@@ -28,6 +28,23 @@ test "another bus's trip that was keyed by mistake is back once the bus drives, 
   ]
   expect signs(with_other(), reports[..2], "e0") == ["R1 4 live"]
   expect signs(with_other(), reports, "e0 e1") == ["R1 18 timetable", "R1 2 live, R1 22 timetable"]
+}
+
+test "several wrong keys all come back once the bus drives, even if it signed off between them" {
+  schedule = town.schedule([
+    town.trips[0],
+    TestTrip { ..town.trips[1], start: 8h + 26m + 30s },
+    TestTrip { ..other_trip, block: "", start: 8h + 20m + 30s },
+  ])
+  reports = [
+    report("12", "07:55:00", "other", 0),
+    report("12", "07:56:00", "back", 0),
+    report("12", "07:57:00", none, 0),
+    report("12", "07:59:30", "out", 0),
+    report("12", "08:02:00", "out", 500),
+  ]
+  expect signs(schedule, reports[..4], "e1 w4") == ["R1 4 live", ""]
+  expect signs(schedule, reports, "e1 w4") == ["R1 2 live, R1 22 timetable", "R1 24 live"]
 }
 
 test "a trip whose last row ordered a turn stays off" {
