@@ -1,6 +1,6 @@
 // Reads a timetable from the files of a GTFS feed. A feed that contradicts itself is refused.
 
-part gtfs_patterns, gtfs_shapes, gtfs_trips
+part gtfs_calls, gtfs_patterns, gtfs_shapes, gtfs_trips
 
 import csv
 import io

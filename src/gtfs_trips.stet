@@ -1,9 +1,6 @@
 // Builds a feed's trips, from the files that each have a part of them.
 part of gtfs
 
-// A shorter wait is part of the way to its stop.
-const min_layover = 2m
-
 data RouteRow is csv.Csv { route_id: Text, route_short_name: Text?, route_long_name: Text? }
 
 fn parse_route_names(feed: Feed) -> Map<Text, Text> {
@@ -37,34 +34,6 @@ data StopTimeRow is csv.Csv {
   arrival_time: Text?,
   departure_time: Text?,
   pickup_type: PickupType?,
-}
-
-// A feed may give times for only some of a trip's stops.
-data StopTime {
-  sequence: Size,
-  stop: StopIndex,
-  arrival: Duration?,
-  departure: Duration?,
-  takes_riders: Bool,
-}
-
-// One call in place of this one and the next, which is at the same stop.
-fn StopTime.joined_with(self, next: StopTime) -> StopTime {
-  StopTime {
-    ..self,
-    arrival: @arrival else @departure else next.arrival,
-    departure: next.departure else next.arrival else @departure,
-    takes_riders: @takes_riders or next.takes_riders,
-  }
-}
-
-// A call's time is when the bus leaves it, or reaches the last.
-fn StopTime.time(self, is_last: Bool) -> Duration? {
-  if is_last { @arrival else @departure } else { @departure else @arrival }
-}
-
-fn StopTime.call(self, place: Meters, time: Duration) -> Call {
-  Call { stop: @stop, place, time, layover: none, takes_riders: @takes_riders }
 }
 
 data Draft {
@@ -138,85 +107,20 @@ fn Draft.check(self) {
   var latest = 0s
   for index, stop_time in @stop_times {
     is_last = index == @stop_times.size - 1
-    given = stop_time.time(is_last)
+    given = stop_time.times()
     if given is none and (index == 0 or is_last) { fail @invalid("needs a time at each end") }
-    due = given else continue
+    times = given else continue
+    due = if is_last { times.arrival } else { times.departure }
     if due < latest { fail @invalid("goes back in time") }
     latest = due
   }
 }
 
-// The stop times, with those that repeat a stop joined into one.
-fn Draft.visits(self) -> List<StopTime> {
-  var visits = List<StopTime>()
-  visits.reserve(@stop_times.size)
-  for stop_time in @stop_times {
-    if edit visits.last() is some(visit) and visit.stop == stop_time.stop {
-      visit = visit.joined_with(stop_time)
-    } else {
-      visits.push(stop_time)
-    }
-  }
-
-  if visits.size > 1 { return visits }
-
-  // A trip needs two ends. This one goes nowhere, unless its shape takes it round a circuit.
-  takes_riders = visits[0].takes_riders and @row.shape_id is not none
-  [StopTime { ..@stop_times[0], takes_riders }, @stop_times[@stop_times.size - 1]]
-}
-
-// A stop without a time gets one by its distance from those on either side.
-fn calls_of(visits: [StopTime], places: [Meters]) -> List<Call> {
-  var calls = List<Call>()
-  calls.reserve(visits.size)
-  for index, visit in visits {
-    is_last = index == visits.size - 1
-    due = visit.time(is_last) else continue
-    var call = visit.call(places[index], due)
-    if calls.last() is some(earlier) {
-      // A wait can't begin before the bus has left the stop before.
-      arrival = max(visit.arrival else due, earlier.time)
-      if is_last {
-        call.time = arrival
-      } else if visit.arrival is some(given) and due - given >= min_layover {
-        call.layover = due - arrival
-      }
-
-      (way, length) = (call.arrival() - earlier.time, max(call.place - earlier.place, 1))
-      for untimed in calls.size..index {
-        place = places[untimed]
-        calls.push(
-          visits[untimed].call(place, earlier.time + way * (place - earlier.place) / length)
-        )
-      }
-    }
-
-    calls.push(call)
-  }
-
-  calls
-}
-
-// A bus reaches a call that's beside the one before as it leaves that, and waits from then.
-fn add_bay_waits(edit calls: List<Call>) {
-  for index in 1..calls.size {
-    earlier = calls[index - 1]
-    edit call = calls[index]
-    if not call.is_beside(earlier) { continue }
-    if index == calls.size - 1 {
-      call.time = earlier.time
-    } else if call.time - earlier.time >= min_layover {
-      call.layover = call.time - earlier.time
-    }
-  }
-}
-
 fn Draft.trip(self, stops: [Stop], edit layouts: Layouts) -> Trip {
   @check()
-  visits = @visits()
+  visits = visits_of(@stop_times, has_shape: @row.shape_id is not none)
   layout = layouts.get(@row.shape_id, visits.map(visit => visit.stop), stops)
-  var calls = calls_of(visits, layout.places)
-  add_bay_waits(edit calls)
+  calls = calls_of(visits, layout.places)
   destination = @row.trip_headsign else stops[calls[calls.size - 1].stop].name
   banner = Banner { route_id: @row.route_id, route_name: @route_name, destination }
 
