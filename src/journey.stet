@@ -1,24 +1,16 @@
 // Follows one bus along one trip.
-import ./geometry { Meters, Point, Search }
-import ./timetable { Run, Stop }
-import ./travel_times { Sample }
 
-// A position that would take more than this many meters a second to reach is a GPS error.
-const max_speed = 30
+part journey_placing
+
+import ./geometry { Meters, Point, Search }
+import ./timetable { Call, Run, Stop, stop_radius }
+import ./travel_times { Sample }
 
 // Between positions that are further apart than this, there's no telling when a stop was passed.
 const max_timed_gap = 2m
 
-// A position can't show which way a bus is heading. One that's this near where the bus is placed,
-// and this soon after, is taken not to have gone round to a later pass of the street.
-const standing_radius = 30
-const max_standing_gap = 90s
-
 // Where a bus was on its trip's course, and when.
 pub data Fix { place: Meters, at: Moment }
-
-// The furthest that the bus can have got by this time.
-fn Fix.reach(self, at: Moment) -> Meters { @place + max_speed * (at - @at).seconds() }
 
 // The bus drives the trip's calls from `first_call` to `last_call`. `rested_at` is when its rest
 // before the trip ends, and `arrived_at` is when it was first seen at `last_call`. `passed_at`
@@ -129,7 +121,7 @@ pub fn Journey.next_call(self) -> Size {
 // is off its course, or can't be right, the bus keeps its last position, which then goes stale.
 pub fn Journey.move_to(edit self, point: Point, at: Moment) -> List<Sample> {
   spec is_newer = not (old @fix is some(before) and at <= before.at)
-  spec first_place = old @run.trip.course.locate(point, old @first_search(point, at))
+  spec first_place = old @first_place(point, at)
   spec is_at_start =
     first_place is some(there) and old @run.trip.is_at_start(old @first_call, there)
   spec starts_over = not old @has_begun() and is_newer and is_at_start
@@ -159,38 +151,14 @@ pub fn Journey.move_to(edit self, point: Point, at: Moment) -> List<Sample> {
   claim @fix == old @fix or (@fix is some(after) and after.at == at)
   claim @first_call == old @first_call and @last_call == old @last_call
 
-  if @fix is some(fix) and at <= fix.at { return [] }
-  standing = @standing_place(point, at)
-  if not @has_begun() and @starting_place(point, at) is some(place) {
-    @start_over(Fix { place: min(place, standing else place), at })
-    return []
+  match @placing(point, at) {
+    :ignored => []
+    :afresh(place) => {
+      @start_over(Fix { place, at })
+      []
+    }
+    :onward(place) => @drive_on(Fix { place, at })
   }
-
-  place = standing else @run.trip.course.locate(point, @search(point, at)) else return []
-  next = Fix { place, at }
-  drove_at = if @drives_to(next) { at } else { @drove_at }
-  (samples, passed_at) = @time_links(next)
-  arrived_at = arrival(@run, @last_call, next, @arrived_at)
-  (@fix, @drove_at, @passed_at, @arrived_at) = (next, drove_at, passed_at, arrived_at)
-  samples
-}
-
-// Where this position is on the bus's own pass of the street, provided that it has hardly moved.
-fn Journey.standing_place(self, point: Point, at: Moment) -> Meters? {
-  fix = try @fix
-  course = @run.trip.course
-  if at - fix.at > max_standing_gap
-      or (try course.distance_at(point, fix.place)) > standing_radius {
-    return none
-  }
-
-  min(try course.locate_on_pass(point, fix.place), fix.reach(at))
-}
-
-// Where this position would put the bus if it were its first, provided that's at its starting stop.
-fn Journey.starting_place(self, point: Point, at: Moment) -> Meters? {
-  place = try @run.trip.course.locate(point, @first_search(point, at))
-  if @run.trip.is_at_start(@first_call, place) { place } else { none }
 }
 
 // Forgets the bus's earlier positions on this trip.
@@ -200,9 +168,19 @@ fn Journey.start_over(edit self, fix: Fix) {
   (@fix, @passed_at, @arrived_at) = (fix, none, arrival(@run, @last_call, fix, none))
 }
 
+// Returns the bus's times for the links that it finishes on the way.
+fn Journey.drive_on(edit self, next: Fix) -> List<Sample> {
+  proved require @fix is some(fix) and fix.place <= next.place
+
+  drove_at = if @drives_to(next) { next.at } else { @drove_at }
+  (samples, passed_at) = @time_links(next)
+  arrived_at = arrival(@run, @last_call, next, @arrived_at)
+  (@fix, @drove_at, @passed_at, @arrived_at) = (next, drove_at, passed_at, arrived_at)
+  samples
+}
+
 fn Journey.drives_to(self, next: Fix) -> Bool {
-  @fix is not none
-    and (@has_begun() or next.at >= @run.time(0))
+  (@has_begun() or next.at >= @run.time(0))
     and @run.trip.first_call_ahead(next.place) > @next_call()
 }
 
@@ -247,21 +225,4 @@ pub fn Journey.end_at(edit self, turn: Size?) {
 // When the bus was first seen at this call, if it's there. `earlier` is the answer until now.
 fn arrival(run: Run, call: Size, fix: Fix, earlier: Moment?) -> Moment? {
   if run.trip.has_reached(call, fix.place) { earlier else fix.at } else { none }
-}
-
-// The bus is expected to have kept the timetable's pace since it was last seen.
-fn Journey.search(self, point: Point, at: Moment) -> Search {
-  fix = @fix else return @first_search(point, at)
-  departure = @departure_from(@first_call)
-  Search {
-    from: fix.place,
-    to: fix.reach(at),
-    expected: @run.expected_place(fix.place, at - max(fix.at, departure), point, at),
-  }
-}
-
-// A first position may be anywhere. The bus is expected to have left on time, and kept pace.
-fn Journey.first_search(self, point: Point, at: Moment) -> Search {
-  elapsed = at - @departure_from(@first_call)
-  Search { expected: @run.expected_place(@run.trip.calls[@first_call].place, elapsed, point, at) }
 }

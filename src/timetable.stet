@@ -14,7 +14,7 @@ const max_lateness = 3h
 const late_rest = 5m
 
 // A bus this near a stop is still at it. A terminal is larger, since buses park around it.
-const stop_radius = 30
+pub const stop_radius = 30
 const terminal_radius = 100
 
 // A bus this far short of the stop where it begins its trip is already at it.
@@ -174,30 +174,6 @@ pub fn Run.time(self, call: Size) -> Moment {
 
   start_time = @start_time else return @day_start + @trip.calls[call].time
   @day_start + start_time + @trip.time_from_start(call)
-}
-
-// Where a bus that's seen at `point` is expected, having driven for `elapsed` from `place`. If that
-// point is at a layover that it isn't yet due to leave, it's expected no further.
-pub fn Run.expected_place(
-  self,
-  place: Meters,
-  elapsed: Duration,
-  point: Point,
-  at: Moment,
-) -> Meters {
-  driven = place + @trip.usual_distance(elapsed)
-  for index, call in @trip.calls {
-    if call.is_layover() and place <= call.place + stop_radius and at <= @time(index) {
-      if @trip.course.distance_at(point, call.place) is not none {
-        // Nor is it expected further behind `place` than it can be, which could be an earlier pass.
-        short = call.place - stop_radius
-        behind = @trip.course.distance_at(point, place).map(distance => place - distance)
-        return min(driven, max(short, behind else short))
-      }
-    }
-  }
-
-  driven
 }
 
 // The least that a bus rests before this run. It's never more than the timetable allows, so a bus
