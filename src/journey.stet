@@ -62,17 +62,9 @@ pub fn Journey.followed_by(self, run: Run, stops: [Stop]) -> Journey {
   claim identical(result.run, run) and result.fix is none
   claim result.first_call == run.joining_call(@run, @last_call, stops)
 
-  Journey {
-    ..Journey(run),
-    first_call: run.joining_call(@run, @last_call, stops),
-    rested_at: @rest_ends(run),
-  }
-}
-
-// When the bus has rested before `next`. If it was never seen to arrive, its rest counts from when
-// it was last seen.
-fn Journey.rest_ends(self, next: Run) -> Moment? {
-  (try (@arrived_at else @fix?.at)) + next.rest_after(@run)
+  var next = Journey(run)
+  next.join_after(self, stops)
+  next
 }
 
 // The bus signs on again after `previous`, on which it may meanwhile have arrived, or had a turn
@@ -86,10 +78,19 @@ pub fn Journey.rejoin(edit self, previous: Journey, stops: [Stop]) {
       and @rested_at == previous.rest_ends(@run)
   }
 
-  if not @has_begun() and previous.run.time(0) < @run.time(0) {
-    @first_call = @run.joining_call(previous.run, previous.last_call, stops)
-    @rested_at = previous.rest_ends(@run)
-  }
+  if not @has_begun() and previous.run.time(0) < @run.time(0) { @join_after(previous, stops) }
+}
+
+// Works out where the bus joins this trip and when its rest ends, from how it left `previous`.
+fn Journey.join_after(edit self, previous: Journey, stops: [Stop]) {
+  @first_call = @run.joining_call(previous.run, previous.last_call, stops)
+  @rested_at = previous.rest_ends(@run)
+}
+
+// When the bus has rested before `next`. If it was never seen to arrive, its rest counts from when
+// it was last seen.
+fn Journey.rest_ends(self, next: Run) -> Moment? {
+  (try (@arrived_at else @fix?.at)) + next.rest_after(@run)
 }
 
 // The earliest that the bus would leave this call, if it begins its trip there.
