@@ -1,6 +1,6 @@
 // What's known about every bus, from all of the reports so far.
 
-part fleet_specs
+part fleet_keys, fleet_specs
 
 import ./board
 import ./calendar { ServiceDay }
@@ -12,30 +12,22 @@ import ./travel_times { TravelTimes }
 // Older reports are ignored, so a bus that has been silent for this long can be forgotten.
 const memory = 24h
 
-// A bus that names a trip which the timetable doesn't have isn't in service. `keyed` has the last
-// run that it drove or was told to turn back on, and any that it has named since.
+// A bus that names a trip which the timetable doesn't have isn't in service. fleet_keys.stet
+// explains `may_come_from`.
 data Bus {
   reported_at: Moment,
   last_run: RunId? = none,
   is_in_service: Bool = false,
-  keyed: List<RunId> = [],
+  may_come_from: List<RunId> = [],
 }
 
 fn Bus.is_on(self, run: RunId) -> Bool { @is_in_service and @last_run == run }
-
-// The run that the bus comes to this one from. Its driver may have keyed others by mistake since.
-fn Bus.comes_from(self, run: Run, schedule: Timetable, days: [ServiceDay]) -> RunId? {
-  if @keyed.all(id => id == @last_run) { return @last_run }  // This usually saves a search.
-  before = schedule.run_before(run, days) else return @last_run
-  if @keyed.has(before.id()) { before.id() } else { @last_run }
-}
 
 // The journeys on each run, by bus.
 type Journeys = Map<RunId, Map<Text, Journey>>
 
 // A journey is kept after its bus moves on, so that the timetable can't bring the trip back. But
-// one that may be a mistake goes when its bus drives. To find those, `unbegun` has the runs that
-// each bus has named since it last drove, without having begun them.
+// one that may be a mistake goes when its bus drives. fleet_keys.stet finds those by `unbegun`.
 //
 // `postdated` has the reports in the file that came before their time. They stay refused, or one
 // would look fresh when the server's clock caught up with it.
@@ -238,96 +230,57 @@ fn Fleet.apply(edit self, report: Report, schedule: Timetable, days: [ServiceDay
   edit bus = @buses.get_or_insert(report.bus, Bus { reported_at: report.at })
   if report.at < bus.reported_at { return }
 
+  // The bus is out of service, unless it names a trip that runs.
   (bus.reported_at, bus.is_in_service) = (report.at, false)
   trip_id = report.trip_id else return
   run = schedule.run_near(trip_id, report.start_time, report.at, days)
     else fail no_such_run(trip_id, schedule)
-  bus.keyed.retain(id => @journeys.has(id))  // Or a bus without GPS would keep them forever.
-  previous_run = bus.comes_from(run, schedule, days)
+
+  edit journey = sign_on(edit @journeys, edit bus, report.bus, run, schedule, days)
+  advance(edit journey, report, edit @traffic)
+  note_key(edit bus, journey, report, edit @unbegun)
+  give_orders(edit journey, report, schedule.stops)
+}
+
+// Puts the bus on this run, and returns its journey there.
+fn sign_on(
+  edit journeys: Journeys,
+  edit bus: Bus,
+  name: Str,
+  run: Run,
+  schedule: Timetable,
+  days: [ServiceDay],
+) -> edit Journey {
+  bus.may_come_from.retain(id => journeys.has(id))  // Or a bus without GPS would keep them forever.
+  previous = journey_on(journeys, bus.comes_from(run, schedule, days), name, bus.reported_at)
   (bus.last_run, bus.is_in_service) = (run.id(), true)
 
-  previous = journey_on(@journeys, previous_run, report.bus, report.at)
   fresh = previous?.followed_by(run, schedule.stops) else Journey(run)
-  edit journey = @journeys.get_or_insert(run.id(), Map()).get_or_insert(report.bus, fresh)
-  advance(edit journey, previous, report, schedule.stops, edit @traffic)
-  journey.set_order(report.leave_at)
-
-  if not journey.has_begun() { @unbegun.get_or_insert(report.bus, Set()).add(run.id()) }
-  is_driving = journey.drove_at == report.at
-  if is_driving or report.turn_back_stop_id is not none { bus.keyed.clear() }
-  bus.keyed.push_unique(run.id())
-  apply_turn_back(edit journey, report.turn_back_stop_id, schedule.stops)
+  edit journey = journeys.get_or_insert(run.id(), Map()).get_or_insert(name, fresh)
+  if previous is some(left) { journey.rejoin(left, schedule.stops) }
+  journey
 }
 
-// If the bus is driving a trip, it's as if it had never named those that may be mistakes.
-fn Fleet.forget_wrong_keys(edit self, bus: Str) {
-  claim identical(self, Fleet { ..old self, journeys: @journeys, unbegun: @unbegun })
-  claim every id: RunId, name: Text {
-    before = (old self).journey(id, name)
-    if name == bus and (old self).is_driving(bus) and is_wrong_key(before) {
-      @journey(id, name) is none
-    } else {
-      identical(@journey(id, name), before)
-    }
-  }
-
-  if not @is_driving(bus) { return }
-  runs = @unbegun.swap_remove(bus) else return
-  for run in runs {
-    invariant every id: RunId, name: Text {
-      before = (old self).journey(id, name)
-      if name == bus and not _rest.has(id) and is_wrong_key(before) {
-        @journeys.get(id)?.get(name) is none
-      } else {
-        identical(@journeys.get(id)?.get(name), before)
-      }
-    }
-
-    forget_if_mistaken(edit @journeys, run, bus)
-  }
+// A journey that's long over is still here if the file hasn't changed since, as happens overnight.
+fn journey_on(journeys: Journeys, run: RunId?, bus: Str, at: Moment) -> Journey? {
+  journey = try journeys.get(try run)?.get(bus)
+  if journey.run.is_long_over(at) { none } else { journey }
 }
 
-fn forget_if_mistaken(edit journeys: Journeys, run: RunId, bus: Str) {
-  claim every id: RunId, name: Text {
-    before = (old journeys).get(id)?.get(name)
-    if id == run and name == bus and is_wrong_key(before) {
-      journeys.get(id)?.get(name) is none
-    } else {
-      identical(journeys.get(id)?.get(name), before)
-    }
-  }
-
-  edit by_bus = journeys.get(run) else return
-  by_bus.retain((name, journey) => name != bus or not journey.may_be_mistaken())
-}
-
-// Whether the bus's latest report took it past a stop, on a trip that it has begun.
-fn Fleet.is_driving(self, name: Str) -> Bool {
-  claim every id: RunId {
-    if @has_on(id, name) and @journey(id, name) is some(journey) {
-      result == (journey.drove_at is some(at) and @buses.get(name)?.reported_at == at)
-    }
-  }
-
-  bus = @buses.get(name) else return false
-  run = bus.last_run else return false
-  @journeys.get(run)?.get(name)?.drove_at == bus.reported_at
-}
-
-fn advance(
-  edit journey: Journey,
-  previous: Journey?,
-  report: Report,
-  stops: [Stop],
-  edit traffic: TravelTimes,
-) {
+// Moves the bus to the report's position, if it has one, and learns from its travel times.
+fn advance(edit journey: Journey, report: Report, edit traffic: TravelTimes) {
   claim journey.continues(old journey)
   claim journey.fix == old journey.fix
     or (report.point is not none and journey.fix?.at == report.at)
 
-  if previous is some(left) { journey.rejoin(left, stops) }
   point = report.point else return
   for sample in journey.move_to(point, report.at) { traffic.record(sample) }
+}
+
+// Each report replaces the bus's order to leave, and its turn.
+fn give_orders(edit journey: Journey, report: Report, stops: [Stop]) fails Unusable {
+  journey.set_order(report.leave_at)
+  apply_turn_back(edit journey, report.turn_back_stop_id, stops)
 }
 
 // When in doubt the bus is taken to turn back sooner, so that nobody waits for it in vain.
@@ -345,12 +298,6 @@ fn apply_turn_back(edit journey: Journey, stop_id: Text?, stops: [Stop]) fails U
 
   journey.end_at(min(journey.next_call(), run.last_call()))
   fail Unusable { problem: "trip {run.trip.id} doesn't go to {id}, where it's to turn back" }
-}
-
-// A journey that's long over is still here if the file hasn't changed since, as happens overnight.
-fn journey_on(journeys: Journeys, run: RunId?, bus: Str, at: Moment) -> Journey? {
-  journey = try journeys.get(try run)?.get(bus)
-  if journey.run.is_long_over(at) { none } else { journey }
 }
 
 // The journey of the bus that was seen last on this run, even if it has left the run since.

@@ -78,5 +78,5 @@ test "a bus without GPS doesn't keep the trips of days gone by" {
     expect fleet.update([row], schedule, now) == []
   }
 
-  expect fleet.buses.get("12")?.keyed.size == 2 and fleet.unbegun.get("12")?.size == 2
+  expect fleet.buses.get("12")?.may_come_from.size == 2 and fleet.unbegun.get("12")?.size == 2
 }
