@@ -26,21 +26,9 @@ pub fn itineraries(schedule: Timetable, buses: Fleet, now: Moment) -> List<Itine
     for block in schedule.blocks {
       invariant every made in found { invents_no_run(made, schedule, buses) }
 
-      stretches = current_stretches(block, day, now)
-      for index, runs in stretches {
-        invariant every made in found { is_sound(made, buses, schedule.stops) }
-        invariant every made in found { invents_no_run(made, schedule, buses) }
-
-        // A bus that's on a later run, even beyond a gap, leaves none of these to the timetable.
-        was_skipped = stretches[index + 1..].any(later => later.any(run => has_a_bus(run, buses)))
-        proof planned_runs_are_not_invented(runs, schedule, buses)
-        for planned in take plan_block(runs, buses, schedule.stops, now) {
-          invariant every made in found { is_sound(made, buses, schedule.stops) }
-          invariant every made in found { invents_no_run(made, schedule, buses) }
-
-          if not was_skipped or has_a_bus(planned.legs[0].run, buses) { found.push(planned) }
-        }
-      }
+      (runs, gaps) = current_runs(block, day, now)
+      proof planned_runs_are_not_invented(runs, schedule, buses)
+      found.append(plan_block(runs, gaps, buses, schedule.stops, now))
     }
 
     for _, planned in schedule.patterns {
@@ -50,7 +38,7 @@ pub fn itineraries(schedule: Timetable, buses: Fleet, now: Moment) -> List<Itine
         invariant every made in found { invents_no_run(made, schedule, buses) }
 
         proof planned_runs_are_not_invented([run], schedule, buses)
-        found.append(plan_block([run], buses, schedule.stops, now))
+        found.append(plan_block([run], [], buses, schedule.stops, now))
       }
     }
   }
@@ -67,8 +55,21 @@ pub fn itineraries(schedule: Timetable, buses: Fleet, now: Moment) -> List<Itine
   found
 }
 
-// A run that no bus has been on falls to the bus on the run before it, or else to the timetable.
-fn plan_block(runs: [Run], buses: Fleet, stops: [Stop], now: Moment) -> List<Itinerary> {
+// What one of a block's runs hands on to the next, in case no bus has been on that.
+type Handover =
+  | nothing
+  | going_on(Leg)  // The latest itinerary ends with this leg, and can take the next run too.
+  | left(Leg)      // Every bus has left the run, but the last one's turn still counts.
+
+// A run that no bus has been on falls to the itinerary that has the run before it, or else to the
+// timetable. `gaps` has the positions of the runs to which nothing is handed on.
+fn plan_block(
+  runs: [Run],
+  gaps: [Size],
+  buses: Fleet,
+  stops: [Stop],
+  now: Moment,
+) -> List<Itinerary> {
   claim every itinerary in result { is_sound(itinerary, buses, stops) }
 
   // Every bus that's on one of these runs is planned for.
@@ -80,21 +81,23 @@ fn plan_block(runs: [Run], buses: Fleet, stops: [Stop], now: Moment) -> List<Iti
     if is_undriven(run, buses) and not is_overtaken(runs, index, buses) { has_leg_on(result, run) }
   }
 
-  claim every itinerary in result { falls_back_fairly(itinerary, runs, buses, stops) }
+  claim every itinerary in result { falls_back_fairly(itinerary, runs, gaps, buses, stops) }
 
-  // A bus goes on from each run to the very next.
-  claim every itinerary in result { is_unbroken(itinerary, runs) }
+  // A bus goes on from each run to the very next, and never across a gap.
+  claim every itinerary in result { is_unbroken(itinerary, runs, gaps) }
 
   claim every itinerary in result { keeps_to(itinerary, runs, buses) }
 
-  last_driven = runs.find_last_where(run => has_a_bus(run, buses))
-  var found = List<Itinerary>(), previous: Leg? = none, can_continue = false
+  // A bus that's on a later run, even beyond a gap, leaves none before it to the timetable.
+  timetable_from = runs.find_last_where(run => has_a_bus(run, buses)) else 0
+
+  var found = List<Itinerary>(), handover = Handover.nothing
   for index, run in runs {
     // Each claim holds of the runs so far. The prover can find some of these steps by itself, but
     // without them, this proof has been slowed by small changes elsewhere.
     invariant every made in found { is_sound(made, buses, stops) }
-    invariant every made in found { falls_back_fairly(made, runs, buses, stops) }
-    invariant every made in found { is_unbroken(made, runs) }
+    invariant every made in found { falls_back_fairly(made, runs, gaps, buses, stops) }
+    invariant every made in found { is_unbroken(made, runs, gaps) }
     invariant every made in found { keeps_to(made, runs, buses) }
     invariant every at, done in runs[..index] {
       if is_undriven(done, buses) and not is_overtaken(runs, at, buses) { has_leg_on(found, done) }
@@ -102,57 +105,56 @@ fn plan_block(runs: [Run], buses: Fleet, stops: [Stop], now: Moment) -> List<Iti
 
     invariant every done in runs[..index] { plans_buses_on(found, done, buses, now) }
 
-    invariant if can_continue {
+    invariant if handover is :going_on(leg) {
       found.last() is some(open)
-        and identical(previous, open.legs.last())
-        and runs_up_to(open, runs, index)
+        and identical(open.legs.last(), leg)
+        and runs_up_to(open, runs, gaps, index)
     }
 
-    invariant if not can_continue
+    invariant if handover is not :going_on(_)
         and index > 0
-        and buses.latest_journey(runs[index - 1]) is some(left) {
-      previous is some(ended) and is_rest_of(ended, left)
+        and buses.latest_journey(runs[index - 1]) is some(latest) {
+      handover is :left(leg) and is_rest_of(leg, latest)
     }
 
     spec before = found
     if buses.latest_journey(run) is some(latest) {
       driven = plan_buses(run, buses, stops, now)
-      previous = driven.last()?.legs.last() else remaining_leg(latest)
-      can_continue = not driven.is_empty()
-      prove every made in driven { runs_up_to(made, runs, index + 1) }
+      handover = match driven.last()?.legs.last() {
+        some(leg) => :going_on(leg)
+        none => :left(remaining_leg(latest))
+      }
+
+      prove every made in driven { runs_up_to(made, runs, gaps, index + 1) }
       proof appending_plans_them(before, driven, run, buses, now)
       found.append(driven)
       prove every made in found { is_sound(made, buses, stops) }
       continue
     }
 
-    leg = previous?.followed_by(run, stops) else Leg.whole(run)
-    previous = leg
-    was_skipped = last_driven is some(later) and later > index
-    prove is_undriven(run, buses)
-    prove was_skipped == is_overtaken(runs, index, buses)
-    if can_continue {
-      extend_last(edit found, leg)
-      proof extending_is_sound(
-        before[before.size - 1],
-        found[found.size - 1],
-        leg,
-        runs,
-        buses,
-        stops,
-      )
-      prove every at in 0..found.size { is_sound(found[at], buses, stops) } by {
-        cases at == found.size - 1
-      }
-    } else if not was_skipped {
-      found.push(Itinerary { seen_at: none, legs: [leg] })
-      can_continue = true
-      prove is_sound(found[before.size], buses, stops)
-      prove falls_back_fairly(found[before.size], runs, buses, stops)
+    if gaps.has(index) { handover = :nothing }
+    leg = match handover {
+      :nothing => Leg.whole(run)
+      :going_on(previous) | :left(previous) => previous.followed_by(run, stops)
     }
 
-    prove if can_continue { runs_up_to(found[found.size - 1], runs, index + 1) }
-    prove if not was_skipped { has_leg_on(found, run) }
+    prove is_undriven(run, buses)
+    prove (index < timetable_from) == is_overtaken(runs, index, buses)
+    if handover is :going_on(_) {
+      extend_last(edit found, leg)
+      proof extending_is_sound(before, found, leg, runs, gaps, buses, stops)
+    } else if index >= timetable_from {
+      found.push(Itinerary { seen_at: none, legs: [leg] })
+      prove is_sound(found[before.size], buses, stops)
+      prove falls_back_fairly(found[before.size], runs, gaps, buses, stops)
+    } else {
+      handover = :nothing
+      continue
+    }
+
+    handover = :going_on(leg)
+    prove runs_up_to(found[found.size - 1], runs, gaps, index + 1)
+    prove has_leg_on(found, run)
   }
 
   found
@@ -228,27 +230,25 @@ fn is_current(run: Run, now: Moment) -> Bool {
   run.time(0) <= now + board.horizon and not run.is_long_over(now)
 }
 
-// The block's current runs, divided at any gap. If its trips overlap, one may be long over before
-// an earlier one is, and nothing carries over from the runs before that to those after it.
-fn current_stretches(block: Block, day: ServiceDay, now: Moment) -> List<List<Run>> {
-  claim every runs in result {
-    every run in runs {
-      run.start_time is none and any trip in block { identical(trip, run.trip) }
-    }
+// The block's current runs, and the positions among them where there's a gap. If its trips overlap,
+// one may be long over before an earlier one is, and nothing carries over from the runs before that
+// to those after it.
+fn current_runs(block: Block, day: ServiceDay, now: Moment) -> (List<Run>, List<Size>) {
+  claim every run in result.0 {
+    run.start_time is none and any trip in block { identical(trip, run.trip) }
   }
 
-  var stretches = List<List<Run>>(), runs = List<Run>()
+  var runs = List<Run>(), gaps = List<Size>()
   for trip in block {
     run = Run { trip, day_start: day.start }
     if is_current(run, now) {
       if trip.service.runs_on(day.date) { runs.push(run) }
-    } else if not runs.is_empty() and trip.service.runs_on(day.date) {
-      stretches.push(replace(edit runs, []))
+    } else if not runs.is_empty() and not gaps.has(runs.size) and trip.service.runs_on(day.date) {
+      gaps.push(runs.size)
     }
   }
 
-  if not runs.is_empty() { stretches.push(runs) }
-  stretches
+  (runs, gaps)
 }
 
 fn current_departures(planned: Pattern, day: ServiceDay, now: Moment) -> List<Run> {

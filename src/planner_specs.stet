@@ -100,16 +100,17 @@ spec fn plans_buses_on(planned: [Itinerary], run: Run, buses: Fleet, now: Moment
   }
 }
 
-// Whether the itinerary's legs are the runs that come just before `end`.
-spec fn runs_up_to(itinerary: Itinerary, runs: [Run], end: Int) -> Bool {
+// Whether the itinerary's legs are the runs that come just before `end`, with no gap among them.
+spec fn runs_up_to(itinerary: Itinerary, runs: [Run], gaps: [Size], end: Int) -> Bool {
   start = end - itinerary.legs.size
   0 <= start
     and end <= runs.size
-    and every at, leg in itinerary.legs { leg.run.id() == runs[start + at].id() }
+    and (every at, leg in itinerary.legs { leg.run.id() == runs[start + at].id() })
+    and every gap in gaps { gap <= start or gap >= end }
 }
 
-spec fn is_unbroken(itinerary: Itinerary, runs: [Run]) -> Bool {
-  any end in 0..=runs.size { runs_up_to(itinerary, runs, end) }
+spec fn is_unbroken(itinerary: Itinerary, runs: [Run], gaps: [Size]) -> Bool {
+  any end in 0..=runs.size { runs_up_to(itinerary, runs, gaps, end) }
 }
 
 // Whether each run of the itinerary is one of these, or else has been named by a bus.
@@ -138,17 +139,25 @@ spec fn has_leg_on(planned: [Itinerary], run: Run) -> Bool {
 }
 
 // If the itinerary is the timetable's, no bus is on a later run than its first, and it keeps to the
-// turn of the last bus to be seen on the run before.
-spec fn falls_back_fairly(itinerary: Itinerary, runs: [Run], buses: Fleet, stops: [Stop]) -> Bool {
+// turn of the last bus to be seen on the run before, unless there's a gap between them.
+spec fn falls_back_fairly(
+  itinerary: Itinerary,
+  runs: [Run],
+  gaps: [Size],
+  buses: Fleet,
+  stops: [Stop],
+) -> Bool {
   opaque
   leg = itinerary.legs.first() else return false
   if not is_undriven(leg.run, buses) { return true }
   any index, run in runs {
     identical(run, leg.run)
       and not is_overtaken(runs, index, buses)
-      and if index > 0 and buses.latest_journey(runs[index - 1]) is some(left) {
-        leg.first == run.joining_call(left.run, left.last_call, stops)
-      }
+      and if index > 0
+          and not gaps.has(index)
+          and buses.latest_journey(runs[index - 1]) is some(left) {
+            leg.first == run.joining_call(left.run, left.last_call, stops)
+          }
   }
 }
 
@@ -164,27 +173,38 @@ proof fn appending_plans_them(
 }
 
 proof fn extending_is_sound(
-  before: Itinerary,
-  after: Itinerary,
+  before: [Itinerary],
+  after: [Itinerary],
   leg: Leg,
   runs: [Run],
+  gaps: [Size],
   buses: Fleet,
   stops: [Stop],
 ) {
-  require after.seen_at == before.seen_at and identical(after.legs, before.legs + [leg])
-  require after.held_until == before.held_until
-  require is_sound(before, buses, stops) and falls_back_fairly(before, runs, buses, stops)
-  require keeps_to(before, runs, buses) and any run in runs { identical(run, leg.run) }
-  require is_undriven(leg.run, buses)
-    and before.legs.last() is some(last)
-    and joins(leg, last, stops)
-  claim is_sound(after, buses, stops) and falls_back_fairly(after, runs, buses, stops)
-  claim keeps_to(after, runs, buses)
+  spec last = before.size - 1
 
-  prove identical(after.legs.first(), before.legs.first())
+  require after.size == before.size and last >= 0
+  require every at in 0..last { identical(after[at], before[at]) }
+  require after[last].seen_at == before[last].seen_at
+    and after[last].held_until == before[last].held_until
+    and identical(after[last].legs, before[last].legs + [leg])
+  require every made in before { is_sound(made, buses, stops) }
+  require falls_back_fairly(before[last], runs, gaps, buses, stops)
+  require keeps_to(before[last], runs, buses) and any run in runs { identical(run, leg.run) }
+  require is_undriven(leg.run, buses)
+    and before[last].legs.last() is some(previous)
+    and joins(leg, previous, stops)
+
+  claim every made in after { is_sound(made, buses, stops) }
+  claim falls_back_fairly(after[last], runs, gaps, buses, stops)
+  claim keeps_to(after[last], runs, buses)
+
+  prove identical(after[last].legs.first(), before[last].legs.first())
   prove every name: Text {
-    belongs_to(after, name, buses) == belongs_to(before, name, buses)
+    belongs_to(after[last], name, buses) == belongs_to(before[last], name, buses)
   }
+
+  prove is_sound(after[last], buses, stops)
 }
 
 proof fn planned_runs_are_not_invented(runs: [Run], schedule: Timetable, buses: Fleet) {
