@@ -15,24 +15,25 @@ pub fn parse_time(text: Str) -> Duration? {
   if minutes < 60 and seconds < 60 and total <= max_trip_time { total } else { none }
 }
 
-// `weekdays` begins with Monday.
-pub data WeeklyPattern { weekdays: [Bool; 7], first: Date, last: Date }
+// The days of the week on which a service runs, from one date to another. `weekdays` begins with
+// Monday.
+pub data Week { weekdays: [Bool; 7], first: Date, last: Date }
 
-// `exceptions` says whether the service runs on a date, whatever the pattern says.
-pub data Service { pattern: WeeklyPattern? = none, exceptions: Map<Date, Bool> = Map() }
+// `exceptions` says whether the service runs on a date, whatever its week says.
+pub data Service { week: Week? = none, exceptions: Map<Date, Bool> = Map() }
 
 pub fn Service.runs_on(self, date: Date) -> Bool {
   if @exceptions.get(date) is some(runs) { return runs }
-  pattern = @pattern else return false
-  pattern.first <= date <= pattern.last and pattern.weekdays[date.weekday() - 1]
+  week = @week else return false
+  week.first <= date <= week.last and week.weekdays[date.weekday() - 1]
 }
 
 // The last date on which the service runs, if it ever does.
 pub fn Service.last_date(self) -> Date? {
   var dates = @exceptions.filter_map((date, runs) => if runs { date } else { none })
-  if @pattern is some(pattern) and pattern.weekdays.has(true) {
-    var date = pattern.last
-    while date > pattern.first and not @runs_on(date) {
+  if @week is some(week) and week.weekdays.has(true) {
+    var date = week.last
+    while date > week.first and not @runs_on(date) {
       date = Date.from_day_number(date.day_number() - 1)
     }
 

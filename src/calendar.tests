@@ -5,7 +5,7 @@ fn january(day: Int) -> Date { Date.of(2027, 1, day) else panic("not a date") }
 test "a service runs on its weekdays between its dates, apart from its exceptions" {
   weekdays = [true, true, true, true, true, false, false]
   service = Service {
-    pattern: WeeklyPattern { weekdays, first: january(5), last: january(12) },
+    week: Week { weekdays, first: january(5), last: january(12) },
     exceptions: Map.of_pairs([(january(6), false), (january(17), true)]),
   }
 
@@ -13,10 +13,10 @@ test "a service runs on its weekdays between its dates, apart from its exception
   expect dates == [5, 7, 8, 11, 12, 17].map(january)
 }
 
-test "a service's last date is found, even if its pattern spans every year" {
+test "a service's last date is found, even if its dates span every year" {
   (first, last) = (Date { year: 0, month: 1, day: 1 }, Date { year: 9999, month: 12, day: 31 })
   runs = each(false, true)
-  service = Service { pattern: WeeklyPattern { weekdays: [runs; 7], first, last } }
+  service = Service { week: Week { weekdays: [runs; 7], first, last } }
   expect service.last_date() == if runs { last } else { none }
 }
 

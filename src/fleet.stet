@@ -252,7 +252,7 @@ fn sign_on(
   days: [ServiceDay],
 ) -> edit Journey {
   bus.may_come_from.retain(id => journeys.has(id))  // Or a bus without GPS would keep them forever.
-  previous = journey_on(journeys, bus.comes_from(run, schedule, days), name, bus.reported_at)
+  previous = unexpired_journey(journeys, bus.comes_from(run, schedule, days), name, bus.reported_at)
   (bus.last_run, bus.is_in_service) = (run.id(), true)
 
   fresh = previous?.followed_by(run, schedule.stops) else Journey(run)
@@ -261,8 +261,9 @@ fn sign_on(
   journey
 }
 
-// A journey that's long over is still here if the file hasn't changed since, as happens overnight.
-fn journey_on(journeys: Journeys, run: RunId?, bus: Str, at: Moment) -> Journey? {
+// The bus's journey on this run, unless that's long over. Such a journey is still kept if the file
+// hasn't changed since, as happens overnight.
+fn unexpired_journey(journeys: Journeys, run: RunId?, bus: Str, at: Moment) -> Journey? {
   journey = try journeys.get(try run)?.get(bus)
   if journey.run.is_long_over(at) { none } else { journey }
 }

@@ -27,8 +27,8 @@ pub fn Forecast.new(schedule: Timetable, buses: Fleet, now: Moment) -> Forecast 
   }
 
   // Each prediction is filed under its stop's number, if there is one, unless it's long overdue.
-  claim if planner.itineraries(schedule, buses, now) returns planned {
-    every itinerary in planned {
+  claim if planner.itineraries(schedule, buses, now) returns found {
+    every itinerary in found {
       if itinerary.predict(buses.traffic, now) returns predictions {
         every prediction in predictions {
           prediction.at < now - 90s or result.has(prediction, itinerary, stops)

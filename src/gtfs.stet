@@ -1,4 +1,5 @@
-// Reads a timetable from the files of a GTFS feed. A feed that contradicts itself is refused.
+// Reads a timetable from the files of a GTFS feed. One that has a bad row or a trip that makes no
+// sense is refused. Some other contradictions are let through, which README.md lists as limits.
 
 part gtfs_calls, gtfs_patterns, gtfs_shapes, gtfs_trips
 
@@ -8,7 +9,7 @@ import time { Date }
 import tzdata
 import zone { Zone }
 import ./board { Banner }
-import ./calendar { Service, WeeklyPattern }
+import ./calendar { Service, Week }
 import ./geometry { Course, Latitude, Longitude, Meters, Point, Search }
 import ./pattern { Pattern, Period }
 import ./timetable { Block, Call, Stop, StopIndex, Timetable, Trip }
@@ -149,13 +150,8 @@ fn parse_services(feed: Feed) -> Map<Text, Service> {
         row.saturday == 1,
         row.sunday == 1,
       ]
-      pattern = WeeklyPattern {
-        weekdays,
-        first: parse_date(row.start_date),
-        last: parse_date(row.end_date),
-      }
-
-      add_new(edit services, row.service_id, Service { pattern })
+      week = Week { weekdays, first: parse_date(row.start_date), last: parse_date(row.end_date) }
+      add_new(edit services, row.service_id, Service { week })
     })
   }
 

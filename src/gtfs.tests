@@ -323,9 +323,9 @@ test "a trip is exact only if its exact_times is 1" {
   (column, cell) =
     each(("", ""), (",exact_times", ","), (",exact_times", ",0"), (",exact_times", ",1"))
   text = "{periods_header}{column}\nt,8:00:00,25:00:00,60{cell}\n"
-  planned = parse(feed_with("frequencies.txt", text)).patterns["t"]
-  expect planned.is_exact == (cell == ",1")
-  expect planned.periods == [Period { start: 8h, end: 25h, headway: 1m }]
+  pattern = parse(feed_with("frequencies.txt", text)).patterns["t"]
+  expect pattern.is_exact == (cell == ",1")
+  expect pattern.periods == [Period { start: 8h, end: 25h, headway: 1m }]
 }
 
 test "a headway is at least a second, or a minute on an exact trip" {

@@ -48,12 +48,12 @@ fn parse_patterns(feed: Feed, trips: Map<Text, Frozen<Trip>>) -> Map<Text, Patte
   if not feed.has("frequencies.txt") { return patterns }
   each_row<FrequencyRow>(feed, "frequencies.txt", ["exact_times"], row => {
     trip = trips.get(row.trip_id) else fail unknown("trip", row.trip_id)
-    edit planned = patterns.get_or_insert(row.trip_id, Pattern { trip, is_exact: row.is_exact() })
-    if planned.is_exact != row.is_exact() {
+    edit pattern = patterns.get_or_insert(row.trip_id, Pattern { trip, is_exact: row.is_exact() })
+    if pattern.is_exact != row.is_exact() {
       fail InvalidRow { problem: "only some of the trip's periods are exact" }
     }
 
-    add_period(edit planned.periods, row.period(trip.value))
+    add_period(edit pattern.periods, row.period(trip.value))
   })
 
   patterns

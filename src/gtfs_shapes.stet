@@ -114,10 +114,10 @@ type Layouts {
   misfits: Set<Text> = Set(),
 }
 
-fn Layouts.get(edit self, shape_id: Text?, pattern: List<StopIndex>, stops: [Stop]) -> Layout {
-  key = (shape_id, pattern)
+fn Layouts.get(edit self, shape_id: Text?, called_at: List<StopIndex>, stops: [Stop]) -> Layout {
+  key = (shape_id, called_at)
   if @made.get(key) is some(layout) { return layout }
-  layout = @make(shape_id, pattern.map(stop => stops[stop].point))
+  layout = @make(shape_id, called_at.map(stop => stops[stop].point))
   @made[key] = layout
   layout
 }

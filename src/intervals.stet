@@ -10,10 +10,10 @@ pub fn by_number(schedule: Timetable, now: Moment) -> Map<Text, List<Interval>> 
 
   var found = Map<Text, List<Interval>>()
   for day in calendar.service_days_around(now, schedule.zone) {
-    for _, planned in schedule.patterns {
-      trip = planned.trip.value
-      if planned.is_exact or not trip.service.runs_on(day.date) { continue }
-      for period in planned.periods {
+    for _, pattern in schedule.patterns {
+      trip = pattern.trip.value
+      if pattern.is_exact or not trip.service.runs_on(day.date) { continue }
+      for period in pattern.periods {
         if is_current(trip, period, day, now) {
           file(edit found, trip, period, day, schedule.stops)
         }
@@ -85,10 +85,10 @@ spec fn is_planned(
   schedule: Timetable,
   days: [ServiceDay],
 ) -> Bool {
-  any _, planned in schedule.patterns {
-    not planned.is_exact and any day in days {
-      planned.trip.service.runs_on(day.date) and any period in planned.periods {
-        is_for(interval, number, planned.trip.value, period, day, schedule.stops)
+  any _, pattern in schedule.patterns {
+    not pattern.is_exact and any day in days {
+      pattern.trip.service.runs_on(day.date) and any period in pattern.periods {
+        is_for(interval, number, pattern.trip.value, period, day, schedule.stops)
       }
     }
   }

@@ -203,7 +203,7 @@ fn Journey.time_links(self, next: Fix) -> (List<Sample>, Moment?) {
     // Nor does the time to a layover, which includes the wait there.
     if passed_at is some(began) and not trip.has_layover_by(call) {
       link = travel_times.link_to(trip, call)
-      if link.length > 0 { samples.push(Sample { link, took: ended - began, ended }) }
+      if link.timed_length > 0 { samples.push(Sample { link, took: ended - began, ended }) }
     }
 
     passed_at = ended

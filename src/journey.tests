@@ -1,10 +1,10 @@
 import ./town { TestTrip, at, point }
 
-fn journey_on(planned: TestTrip) -> Journey {
+fn journey_for(planned: TestTrip) -> Journey {
   Journey(Run { trip: town.schedule([planned]).blocks[0][0], day_start: at("00:00:00") })
 }
 
-fn journey(stops: Str = "e0 e1 e2 e3 e4") -> Journey { journey_on(TestTrip { id: "t", stops }) }
+fn journey(stops: Str = "e0 e1 e2 e3 e4") -> Journey { journey_for(TestTrip { id: "t", stops }) }
 
 fn first_seen(stops: Str, east: Int, clock: Str) -> Journey {
   var bus = journey(stops)
@@ -128,15 +128,15 @@ test "a rest where the bus turns back isn't taken for traffic" {
 }
 
 type TownStop = e0 | e1 | e2 | w0 | w1 | w2 | n | l0 | l1
-type Pattern = List<TownStop> where 2 <= it.size <= 7
+type TownStops = List<TownStop> where 2 <= it.size <= 7
 
 test "a bus is found at its starting stop, however its trip winds and wherever it was before" (
-  pattern: Pattern,
+  called_at: TownStops,
   start: u8,
   former: u8,
 ) {
   stops = town.schedule().stops
-  var bus = journey(pattern.map(stop => stop.name).join(" "))
+  var bus = journey(called_at.map(stop => stop.name).join(" "))
   calls = bus.run.trip.calls
   bus = Journey { ..bus, first_call: start % (calls.size - 1) }
   _ = bus.move_to(stops[calls[former % calls.size].stop].point, at("07:50:00"))
@@ -163,7 +163,7 @@ test "a bus that's at its layover in good time is never put on a later pass of t
 ) {
   call = each(1, 2)
   planned = TestTrip { id: "t", stops: "e0 e1 e2 e1 e0", waits: [(call, layover)] }
-  var bus = journey_on(planned)
+  var bus = journey_for(planned)
   if was_seen { _ = bus.move_to(point(500), at("08:02:00")) }
   for minute in Int(minutes) % layover..layover {
     _ = bus.move_to(point(call * 1000 - short), at("08:00:00") + (4 * call + minute) * 1m)
@@ -174,7 +174,7 @@ test "a bus that's at its layover in good time is never put on a later pass of t
 test "a layover doesn't change which end of a loop a late bus is put at" {
   planned = TestTrip { ..town.loop_trips[0], waits: [(each(1, 2, 3), 20)] }
   (clock, next) = each(("08:17:00", 0), ("08:19:00", 5))
-  var bus = journey_on(planned)
+  var bus = journey_for(planned)
   _ = bus.move_to(town.loop_point(0), at(clock))
   expect bus.next_call() == next
 }
@@ -182,7 +182,7 @@ test "a layover doesn't change which end of a loop a late bus is put at" {
 // A trip along this shape, with a call at each of its corners, a minute apart.
 fn journey_along(shape: List<town.Spot>) -> Journey {
   calls = List.filled_by(shape.size, index => town.call("s{index}", shape[index], index))
-  journey_on(TestTrip { id: "t", calls, shape })
+  journey_for(TestTrip { id: "t", calls, shape })
 }
 
 type Coordinate = Int where -150 <= it <= 150

@@ -31,10 +31,10 @@ pub fn itineraries(schedule: Timetable, buses: Fleet, now: Moment) -> List<Itine
       found.append(plan_block(runs, gaps, buses, schedule.stops, now))
     }
 
-    for _, planned in schedule.patterns {
+    for _, pattern in schedule.patterns {
       invariant every made in found { invents_no_run(made, schedule, buses) }
 
-      for run in current_departures(planned, day, now) {
+      for run in current_departures(pattern, day, now) {
         invariant every made in found { invents_no_run(made, schedule, buses) }
 
         proof planned_runs_are_not_invented([run], schedule, buses)
@@ -177,24 +177,24 @@ fn plan_buses(run: Run, buses: Fleet, stops: [Stop], now: Moment) -> List<Itiner
   }
 
   journeys = buses.journeys_on(run)
-  planned = journeys.map(journey => itinerary_of(journey, now))
+  found = journeys.map(journey => itinerary_of(journey, now))
   prove every at, journey in journeys {
-    starts_from(planned[at], journey) and is_dated_by(planned[at], journey, now)
+    starts_from(found[at], journey) and is_dated_by(found[at], journey, now)
   }
 
-  planned
+  found
 }
 
-fn extend_last(edit planned: List<Itinerary>, leg: Leg) {
-  spec last = old planned.size - 1
-  claim planned.size == old planned.size and last >= 0
-  claim every at in 0..last { identical(planned[at], old planned[at]) }
-  claim planned[last].seen_at == old planned[last].seen_at
-    and planned[last].held_until == old planned[last].held_until
-    and identical(planned[last].legs, old planned[last].legs + [leg])
-  claim has_leg_on(planned, leg.run)
+fn extend_last(edit found: List<Itinerary>, leg: Leg) {
+  spec last = old found.size - 1
+  claim found.size == old found.size and last >= 0
+  claim every at in 0..last { identical(found[at], old found[at]) }
+  claim found[last].seen_at == old found[last].seen_at
+    and found[last].held_until == old found[last].held_until
+    and identical(found[last].legs, old found[last].legs + [leg])
+  claim has_leg_on(found, leg.run)
 
-  planned[planned.size - 1].legs.push(leg)
+  found[found.size - 1].legs.push(leg)
 }
 
 fn itinerary_of(journey: Journey, now: Moment) -> Itinerary {
@@ -251,14 +251,14 @@ fn current_runs(block: Block, day: ServiceDay, now: Moment) -> (List<Run>, List<
   (runs, gaps)
 }
 
-fn current_departures(planned: Pattern, day: ServiceDay, now: Moment) -> List<Run> {
+fn current_departures(pattern: Pattern, day: ServiceDay, now: Moment) -> List<Run> {
   claim every run in result {
-    identical(planned.trip, run.trip) and run.start_time is some(time) and planned.plans(time)
+    identical(pattern.trip, run.trip) and run.start_time is some(time) and pattern.plans(time)
   }
 
-  if not planned.trip.service.runs_on(day.date) { return [] }
-  planned.departures().filter_map(start_time => {
-    run = Run { trip: planned.trip, day_start: day.start, start_time }
+  if not pattern.trip.service.runs_on(day.date) { return [] }
+  pattern.departures().filter_map(start_time => {
+    run = Run { trip: pattern.trip, day_start: day.start, start_time }
     if is_current(run, now) { run } else { none }
   })
 }

@@ -89,11 +89,11 @@ spec fn joins(leg: Leg, before: Leg, stops: [Stop]) -> Bool {
     and leg.last == leg.run.trip.calls.size - 1
 }
 
-spec fn plans_buses_on(planned: [Itinerary], run: Run, buses: Fleet, now: Moment) -> Bool {
+spec fn plans_buses_on(found: [Itinerary], run: Run, buses: Fleet, now: Moment) -> Bool {
   opaque
   every name: Text {
     if buses.has_on(run.id(), name) and buses.journey(run.id(), name) is some(journey) {
-      any itinerary in planned {
+      any itinerary in found {
         starts_from(itinerary, journey) and is_dated_by(itinerary, journey, now)
       }
     }
@@ -131,9 +131,9 @@ pub spec fn invents_no_run(itinerary: Itinerary, schedule: Timetable, buses: Fle
   }
 }
 
-spec fn has_leg_on(planned: [Itinerary], run: Run) -> Bool {
+spec fn has_leg_on(found: [Itinerary], run: Run) -> Bool {
   opaque
-  any itinerary in planned {
+  any itinerary in found {
     any leg in itinerary.legs { identical(leg.run, run) }
   }
 }

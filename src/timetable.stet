@@ -215,8 +215,8 @@ pub spec fn Timetable.plans(self, run: Run) -> Bool {
     none => not @patterns.has(run.trip.id) and any block in @blocks {
       any trip in block { identical(trip, run.trip) }
     }
-    some(start_time) => any _, planned in @patterns {
-      identical(planned.trip, run.trip) and planned.plans(start_time)
+    some(start_time) => any _, pattern in @patterns {
+      identical(pattern.trip, run.trip) and pattern.plans(start_time)
     }
   }
 }
@@ -237,15 +237,15 @@ pub fn Timetable.run_near(
   claim if result is some(run) {
     match @patterns.get(trip_id) {
       none => run.start_time is none
-      some(planned) =>
-        named_start is some(named) and run.start_time == named and planned.can_depart_at(named)
+      some(pattern) =>
+        named_start is some(named) and run.start_time == named and pattern.can_depart_at(named)
     }
   }
 
   trip = try @trips.get(trip_id)
   var start_time: Duration? = none
-  if @patterns.get(trip_id) is some(planned) {
-    if not planned.can_depart_at(try named_start) { return none }
+  if @patterns.get(trip_id) is some(pattern) {
+    if not pattern.can_depart_at(try named_start) { return none }
     start_time = named_start
   }
 

@@ -5,23 +5,24 @@ import ./timetable { StopIndex, Trip }
 const samples_kept = 5
 const sample_lifetime = 30m
 
-// It's `way` meters from one stop to the next. `length` is between their thresholds, so a time for
-// it includes the wait at the second stop.
-pub data Link { from: StopIndex, to: StopIndex, way: Meters, length: Meters }
+// `way_length` is from one stop to the next. The part that's timed, `timed_length`, is between
+// their thresholds, so a time for it includes the wait at the second stop.
+pub data Link { from: StopIndex, to: StopIndex, way_length: Meters, timed_length: Meters }
 
 pub fn link_to(trip: Trip, call: Size) -> Link {
   require 0 < call < trip.calls.size
 
   (from, to) = (trip.calls[call - 1], trip.calls[call])
-  length = trip.threshold(call) - trip.threshold(call - 1)
-  Link { from: from.stop, to: to.stop, way: to.place - from.place, length }
+  timed_length = trip.threshold(call) - trip.threshold(call - 1)
+  Link { from: from.stop, to: to.stop, way_length: to.place - from.place, timed_length }
 }
 
 // Two routes may take different streets between the same stops, which shows in the distance. And
 // where one of them starts or ends, its time may be for too different a part of the way.
 fn Link.is_like(self, mine: Link) -> Bool {
-  is_within_a_fifth(@way, mine.way, of: mine.way)
-    and is_within_a_fifth(@length, mine.length, of: max(@length, mine.length))
+  longer = max(@timed_length, mine.timed_length)
+  is_within_a_fifth(@way_length, mine.way_length, of: mine.way_length)
+    and is_within_a_fifth(@timed_length, mine.timed_length, of: longer)
 }
 
 // This can't overflow, which the proof below needs.
@@ -30,7 +31,7 @@ fn is_within_a_fifth(a: Meters, b: Meters, of: Meters) -> Bool {
 }
 
 // One bus's time over a link.
-pub data Sample { link: Link, took: Duration, ended: Moment } where link.length > 0
+pub data Sample { link: Link, took: Duration, ended: Moment } where link.timed_length > 0
 
 fn Sample.counts_for(self, link: Link, now: Moment) -> Bool {
   now - @ended <= sample_lifetime and @link.is_like(link)
@@ -60,7 +61,9 @@ pub fn TravelTimes.record(edit self, sample: Sample) {
   proof unlike_sample_is_ignored(full, oldest, samples)
 }
 
-spec fn differs(link: Link, mine: Link) -> Bool { (link.way - mine.way).abs() * 5 > mine.way }
+spec fn differs(link: Link, mine: Link) -> Bool {
+  (link.way_length - mine.way_length).abs() * 5 > mine.way_length
+}
 
 proof fn unlike_sample_is_ignored(samples: [Sample], at: Size, others: [Sample]) {
   require at < samples.size and identical(others, samples[..at] + samples[at + 1..])
@@ -87,7 +90,7 @@ pub fn TravelTimes.estimate(self, link: Link, planned: Duration, now: Moment) ->
   if recent.is_empty() { return planned }
   var times: List<Duration> = [planned]
   for sample in recent.last_items(samples_kept) {
-    times.push(sample.took * link.length / sample.link.length)
+    times.push(sample.took * link.timed_length / sample.link.timed_length)
   }
 
   times.sort()

@@ -1,6 +1,6 @@
 import ./town { TestCall, TestTrip, at }
 
-const street = Link { from: 1, to: 2, way: 1000, length: 1000 }
+const street = Link { from: 1, to: 2, way_length: 1000, timed_length: 1000 }
 
 // Each bus ends a minute after the one before it, and the last at 08:00.
 fn after_buses(minutes: [Int]) -> TravelTimes {
@@ -35,8 +35,8 @@ test "a time says nothing about the other direction, or a much longer way round"
   times = after_buses([10, 10])
   now = at("08:00:00")
   expect times.estimate(Link { ..street, from: 2, to: 1 }, 4m, now) == 4m
-  expect times.estimate(Link { ..street, way: 1300, length: 1300 }, 4m, now) == 4m
-  expect times.estimate(Link { ..street, way: 900, length: 900 }, 4m, now) == 9m
+  expect times.estimate(Link { ..street, way_length: 1300, timed_length: 1300 }, 4m, now) == 4m
+  expect times.estimate(Link { ..street, way_length: 900, timed_length: 900 }, 4m, now) == 9m
 }
 
 type Hundreds = Int where 7 <= it <= 14
