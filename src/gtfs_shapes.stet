@@ -84,9 +84,19 @@ fn latest_fit(course: Course, points: [Point]) -> List<Meters>? {
 }
 
 // Returns none unless the course passes all of the points, in order.
+//
+// `latest_fit` alone won't do. Where two passes suit a stop equally, as on a shape that goes out
+// and back along one line, it takes the later, and the stop belongs on the first. So it only sets a
+// limit for each stop, beyond which there might be no room for the stops after it.
 fn Layout.along(course: Frozen<Course>, points: [Point]) -> Layout? {
-  // No stop goes beyond these, or it could take a pass that leaves no room for the stops after it.
   limits = try latest_fit(course.value, points)
+  var places = try first_places(course.value, points, limits)
+  move_to_nearer_passes(edit places, course.value, points, limits)
+  Layout { course, places }
+}
+
+// Puts each stop after the one before, favoring the first time that the course comes near it.
+fn first_places(course: Course, points: [Point], limits: [Meters]) -> List<Meters>? {
   var places = List<Meters>(), place = 0
   for index, point in points {
     hop = if index == 0 { 0 } else { geometry.distance(points[index - 1], point) }
@@ -95,15 +105,23 @@ fn Layout.along(course: Frozen<Course>, points: [Point]) -> Layout? {
     places.push(place)
   }
 
-  // That favors the first time that the course comes near a stop, which may be across the avenue.
+  places
+}
+
+// That first time may be across the avenue, so a stop moves on to a pass that's clearly nearer. The
+// last moves first, since each leaves room for the one before it.
+fn move_to_nearer_passes(
+  edit places: List<Meters>,
+  course: Course,
+  points: [Point],
+  limits: [Meters],
+) {
   var limit = Int.max_value()
   for index, point in reverse points {
     limit = min(limit, limits[index])
     if course.nearer_place(point, places[index], limit) is some(nearer) { places[index] = nearer }
     limit = places[index]
   }
-
-  Layout { course, places }
 }
 
 // Trips with the same shape and stops share a layout. `misfits` has the shapes that were missing or
