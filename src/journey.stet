@@ -122,7 +122,7 @@ pub fn Journey.next_call(self) -> Size {
 // is off its course, or can't be right, the bus keeps its last position, which then goes stale.
 pub fn Journey.move_to(edit self, point: Point, at: Moment) -> List<Sample> {
   spec is_newer = not (old @fix is some(before) and at <= before.at)
-  spec first_place = old @first_place(point, at)
+  spec first_place = old @run.trip.course.locate(point, old @first_search(point, at))
   spec is_at_start =
     first_place is some(there) and old @run.trip.is_at_start(old @first_call, there)
   spec starts_over = not old @has_begun() and is_newer and is_at_start

@@ -38,11 +38,15 @@ fn Journey.placing(self, point: Point, at: Moment) -> Placing {
   :onward(@driven_place(fix, point, at) else return :ignored)
 }
 
-// Where this position would put the bus if it were its first. The bus is expected to have left on
-// time.
-fn Journey.first_place(self, point: Point, at: Moment) -> Meters? {
+// A first position may be anywhere. The bus is expected to have left on time.
+fn Journey.first_search(self, point: Point, at: Moment) -> Search {
   start = Fix { place: @run.trip.calls[@first_call].place, at: @departure_from(@first_call) }
-  @run.trip.course.locate(point, Search { expected: @expected_place(start, point, at) })
+  Search { expected: @expected_place(start, point, at) }
+}
+
+// Where this position would put the bus if it were its first.
+fn Journey.first_place(self, point: Point, at: Moment) -> Meters? {
+  @run.trip.course.locate(point, @first_search(point, at))
 }
 
 // The same, provided that's at its starting stop.
