@@ -255,8 +255,12 @@ fn sign_on(
   previous = unexpired_journey(journeys, bus.comes_from(run, schedule, days), name, bus.reported_at)
   (bus.last_run, bus.is_in_service) = (run.id(), true)
 
-  fresh = previous?.followed_by(run, schedule.stops) else Journey(run)
-  edit journey = journeys.get_or_insert(run.id(), Map()).get_or_insert(name, fresh)
+  edit by_bus = journeys.get_or_insert(run.id(), Map())
+  if not by_bus.has(name) {
+    by_bus[name] = previous?.followed_by(run, schedule.stops) else Journey(run)
+  }
+
+  edit journey = by_bus[name]
   if previous is some(left) { journey.rejoin(left, schedule.stops) }
   journey
 }
