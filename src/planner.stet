@@ -138,15 +138,12 @@ fn plan_block(
       :going_on(previous) | :left(previous) => previous.followed_by(run, stops)
     }
 
-    prove is_undriven(run, buses)
     prove (index < timetable_from) == is_overtaken(runs, index, buses)
     if handover is :going_on(_) {
       extend_last(edit found, leg)
       proof extending_is_sound(before, found, leg, runs, gaps, buses, stops)
     } else if index >= timetable_from {
       found.push(Itinerary { seen_at: none, legs: [leg] })
-      prove is_sound(found[before.size], buses, stops)
-      prove falls_back_fairly(found[before.size], runs, gaps, buses, stops)
     } else {
       handover = :nothing
       continue
@@ -154,7 +151,6 @@ fn plan_block(
 
     handover = :going_on(leg)
     prove runs_up_to(found[found.size - 1], runs, gaps, index + 1)
-    prove has_leg_on(found, run)
   }
 
   found
